@@ -1,0 +1,42 @@
+# Notes
+
+## Open questions for the owner
+
+1. **May a cake that's ordered today be baked today?** The brief doesn't rule it out, but at 11 at night a day's hours would still look free. So the bakery has a setting for the notice that it needs. It starts at one day, and 0 lets customers use today.
+2. **Should booked cakes move when hours come free?** A cake takes the latest day that has room when it's ordered. It stays there if a later day opens up, and isn't shuffled to make room for a new order, since the baker may have planned around it.
+3. **What if the baker cuts hours that are booked?** The cakes that no longer fit are booked again by the same rule. If any has nowhere to go, the cut is refused, and she's told which.
+4. **Should one customer's orders be limited?** Anyone with an email address can join and order any number of cakes, and pays at pickup. The baker can cancel their orders and disable their account.
+
+## Rules that must always hold
+
+### Who may see and do what
+
+- A **visitor** sees the menu, and the dates on which each cake could be picked up.
+- A **customer** can also order. They see their own orders, and can reword or cancel one until its baking day begins or it's marked ready.
+- A **baker** sees every order, and can reword, cancel and mark them. Only a baker changes the menu, the hours and the bakery's details. She can invite and disable customers.
+- An **admin** is a baker who also gives out roles.
+- Nobody orders from someone else's account.
+- No customer can find out what another's cake says, or their name, phone number or note.
+
+### Booking
+
+- No cake is baked after its pickup, or further ahead than it stays fresh.
+- Each cake takes the latest such day that has enough free hours. Its work is never split over two days.
+- No day is booked for more hours than the baker has. If two customers go for the last hours at once, only one order is accepted.
+- A pickup date is offered exactly when an order for it would be accepted.
+- No cake is booked on a day that has passed.
+- A day's booked hours are the work of its cakes that aren't canceled, so canceling gives the hours back.
+- An order is never lost. Its cake, its price and its pickup date stay as they were when it was placed.
+- Nobody's order is placed twice because a reply was lost.
+
+### Baking
+
+- An order goes from booked to ready to picked up, and a baker can take back one step at a time. A canceled order stays canceled, and one that's picked up can't be canceled.
+- No cake is marked ready so early that it would be stale at pickup.
+
+## Other rules that a user would notice
+
+- "Today" is the date in the bakery's time zone, which is UTC until a baker sets it.
+- The baker enters her usual hours for each weekday, and can give any date hours of its own. A new bakery has no hours.
+- Hours have up to two decimals, such as 1.25.
+- A cake can be picked up on a day that has no baking hours.
