@@ -15,6 +15,20 @@ h3 { font-size: 1.2rem }
 .brand { font-family: var(--font-heading); font-size: 1.2rem }
 .back { display: inline-flex; align-items: center; gap: 0.35rem; width: fit-content; text-decoration: none }
 
+dialog.roomy { width: 38rem }
+.field-pair { display: grid; grid-template-columns: repeat(auto-fit, minmax(13rem, 1fr)); gap: 1rem }
+
+/* A ticket is a card with a cake's picture, some text, and then its buttons. */
+.tickets { display: grid; gap: 0.75rem; padding: 0; list-style: none }
+.tickets:empty { display: none }
+.ticket { display: grid; grid-template-columns: 6.5rem 1fr auto; align-items: center; gap: 0.75rem 1rem; padding: 0.75rem 1rem 0.75rem 0.75rem; break-inside: avoid }
+.ticket-text { display: grid; gap: 0.2rem; min-width: 0; overflow-wrap: anywhere }
+
+@media (max-width: 40rem) {
+  .ticket { grid-template-columns: 5rem 1fr }
+  .ticket > .row { grid-column: 1 / -1; justify-content: end }
+}
+
 .doorway { max-width: 28rem }
 
 .sign-in { width: 100%; max-width: 24rem; margin-inline: auto }

@@ -1,7 +1,7 @@
 // These tests break each rule on purpose. The mutations never do, so nothing else would notice if
 // one were weakened or removed.
 
-const lemon = Cake { name: "Lemon", price: 30, work: 3, days_ahead: 2 }
+import ./samples { lemon }
 
 // Returns the rule that stops this edit, if any. The user "baker" is one, and the rest are
 // customers.

@@ -1,7 +1,9 @@
 // What the screens share.
 import avatar { Avatar }
 import icons { Icon }
+import widgets/dialog
 import widgets/menus
+import widgets/toasts
 import ../../src/account { Me }
 import ./sign_in { SignInAgain }
 
@@ -12,6 +14,9 @@ pub view Layout(children: view()) {
 
   // An invisible screen keeps its typing and its scroll position.
   <div class.signed-out={Server.session_ended}>children()</div>
+
+  <dialog.ConfirmDialog/>
+  <toasts.ToastList/>
 
   // The last title wins, and the screen's may be private.
   if Server.session_ended { <title>"Sign in again"</title> }
@@ -66,4 +71,19 @@ pub view BackLink(children: view(), ...a) {
 
 // An input and its label. If what's typed is refused, Stet puts the reason after the label, inside
 // the div.
-pub view Field(label: Str, ...input) {<div><label>{label} <input .../></label></div>}
+pub view Field(label: Str, hint: Str = "", ...input) {
+  <div>
+    <label>
+      {label}
+      <input aria-label={label} aria-description={if not hint.is_empty() { hint }} .../>
+      if not hint.is_empty() { <small>{hint}</small> }
+    </label>
+  </div>
+}
+
+pub view FormButtons(label: Str, on.cancel) {
+  <footer>
+    <button type="button" on.click={on.cancel()}>"Cancel"</button>
+    <button class="primary">{label}</button>
+  </footer>
+}
