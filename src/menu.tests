@@ -20,13 +20,13 @@ test "the baker adds, edits and deletes a cake" with test_tabs {
     expect tab.is_visible("Enter more than 0 hours, and at most 24.")
     tab.type("Hours of work", "2.5")
     tab.click("Add to the menu")
-    expect tab.texts(css(".ticket p")) == ["32.00 · 2.5 h of work · Made up to 3 days ahead"]
+    expect tab.texts(css(".ticket p")) == ["$32.00 · 2.5 h of work · Made up to 3 days ahead"]
     expect baker.send(Server.menu.list())[0].cake.look is :carrot
 
     tab.click("Edit Carrot cake")
     tab.type("Days ahead it may be made", "0")
     tab.click("Save")
-    expect tab.texts(css(".ticket p")) == ["32.00 · 2.5 h of work · Made on the day"]
+    expect tab.texts(css(".ticket p")) == ["$32.00 · 2.5 h of work · Made on the day"]
 
     tab.click("Delete Carrot cake")
     tab.click("Delete")

@@ -3,6 +3,7 @@
 import server/members
 import server/saved_state
 import server/store
+import ./bakery_details { Bakery }
 import ./cake { Cake }
 import ./roles { Role }
 
@@ -16,6 +17,7 @@ pub data MenuEntry { cake: Cake, is_offered: Bool = true }
 pub type State {
   // By user id. Show these to others, and not email addresses.
   pub names: store.Table<Text, UserName> = store.Table(),
+  pub bakery: Bakery = Bakery {},
   pub menu: store.Table<Text, MenuEntry> = store.Table(),  // by cake id
 }
 
@@ -43,11 +45,15 @@ pub State is saved_state.Stored {
   // nothing is saved. A `proved require` has `stet prove` show that no change can break its rule.
   fn rules(before: State, after: State, edit tx: saved_state.Tx) {
     // A new table won't compile until it's listed here. Give it a rule, or write `name: _`.
-    State { names, menu } = after
+    State { names, bakery, menu } = after
     is_baker = roles.is_baker(tx.role)
 
     only_own_name = names.all_changes(before.names, (member_id, _, _) => member_id == tx.user_id)
     tx.guard_rule("only a baker can set someone else's name", only_own_name or is_baker)
+
+    kept_bakery =
+      tx.keeps_rule("only a baker changes the settings", is_baker or bakery == before.bakery)
+    proved require kept_bakery
 
     has_same_menu = menu.all_changes(before.menu, (_, _, _) => false)
     kept_menu = tx.keeps_rule("only a baker changes the menu", is_baker or has_same_menu)

@@ -23,3 +23,8 @@ test "only a baker changes the menu" {
   expect broken_rule("baker", db => db.menu.put("new", MenuEntry { cake: lemon })) is none
   expect broken_rule("ann", db => db.menu.put("new", MenuEntry { cake: lemon })) is not none
 }
+
+test "only a baker changes the settings" {
+  expect broken_rule("baker", db => { db.bakery.notice_days = 0 }) is none
+  expect broken_rule("ann", db => { db.bakery.notice_days = 0 }) is not none
+}

@@ -5,6 +5,7 @@ import widgets/dialog
 import widgets/menus
 import widgets/toasts
 import ../../src/account { Me }
+import ../../src/shop
 import ./sign_in { SignInAgain }
 
 // Goes around every screen.
@@ -25,18 +26,20 @@ pub view Layout(children: view()) {
 // Adds the bar with the links and the account's menu.
 pub view Shell(children: view()) in Layout {
   live me = await Server.account.me()
+  live bakery_name = await Server.shop.bakery_name()
 
   // Keeps each screen up to date with other people's changes.
   task live { await Server.follow_changes() }
 
+  <title>{@bakery_name}</title>
   <div class="shell">
     <header>
-      <a class="brand" href="/"><Icon name={icons.cake}/>"Cake Order Calendar"</a>
+      <a class="brand" href="/"><Icon name={icons.cake}/>{@bakery_name}</a>
       <div class="row end">
         if @me is some(me) {
           <AccountMenu me={me}/>
         } else {
-          <a class="button" href="/sign-in">"Sign in"</a>
+          <a class="button" href="/sign-in">"Sign in or join"</a>
         }
       </div>
     </header>
@@ -51,13 +54,16 @@ view AccountMenu(me: Me) {
       <span class="wide-only">{me.name}</span>
       <Icon name={icons.chevron_down}/>
     }
-    if me.is_baker { <menus.MenuLink href="/people">"People"</menus.MenuLink> }
+    if me.is_baker {
+      <menus.MenuLink href="/settings">"Bakery settings"</menus.MenuLink>
+      <menus.MenuLink href="/people">"People"</menus.MenuLink>
+    }
     <menus.MenuLink href="/account">"Your account"</menus.MenuLink>
     <menus.MenuItem on.click={Server.sign_out("/")}>"Sign out"</menus.MenuItem>
   </menus.Menu>
 }
 
-// A narrow column with no bar, for signing in and for errors.
+// A narrow column with no bar, for signing in and choosing a password.
 pub view Doorway(children: view()) in Layout {
   <main class="flow narrow doorway">
     <BackLink href="/">"See the cakes"</BackLink>

@@ -1,6 +1,7 @@
 // The baker's list of cakes.
 import calls
 import icons { Icon }
+import locale
 import widgets/dialog
 import ../../share/hours { hours_text }
 import ../../src/menu { ListedCake }
@@ -8,9 +9,11 @@ import ./cake_forms { EditCakeDialog, NewCakeDialog }
 import ./cake_picture { CakePicture }
 import ./layout { Shell }
 import ./words { freshness_text }
+import ../../src/bakery
 
 view MenuScreen() at "/menu" in Shell {
   live cakes = await Server.menu.list()
+  live bakery = await Server.bakery.details()
   var is_adding = false
 
   <title>"Menu"</title>
@@ -27,13 +30,13 @@ view MenuScreen() at "/menu" in Shell {
       <p class="empty">"Add your first cake, and customers will see it in the shop."</p>
     }
     <ul class="tickets">
-      for listed in @cakes { <MenuRow listed={listed}/> }
+      for listed in @cakes { <MenuRow listed={listed} currency={@bakery.currency}/> }
     </ul>
     if @is_adding { <NewCakeDialog on.close={@is_adding = false}/> }
   </main>
 }
 
-view MenuRow(listed: ListedCake) {
+view MenuRow(listed: ListedCake, currency: Str) {
   live cake = listed.cake
   live decision = calls.deciding_on(listed)
   live is_offered =
@@ -59,7 +62,7 @@ view MenuRow(listed: ListedCake) {
     <div class="ticket-text">
       <h3>{@cake.name}</h3>
       <p class="muted">
-        "{@cake.price} · {hours_text(@cake.work)} of work · {freshness_text(@cake.days_ahead)}"
+        "{locale.money(@cake.price, currency)} · {hours_text(@cake.work)} of work · {freshness_text(@cake.days_ahead)}"
       </p>
     </div>
     <div class="row">
