@@ -4,6 +4,7 @@ import server/http
 import ./account
 import ./account_mail
 import ./bakery
+import ./calendar
 import ./menu
 import ./people
 import ./reset
@@ -21,6 +22,7 @@ pub fn config() -> http.Config {
 pub fn add(edit router: backend.Router) {
   account.add_routes(edit router)
   bakery.add_routes(edit router)
+  calendar.add_routes(edit router)
   menu.add_routes(edit router)
   people.add_routes(edit router)
   reset.add_routes(edit router)

@@ -1,10 +1,13 @@
 // What the server saves, and the rules that it follows. Rows are held in memory, and each change is
 // synced to a log on disk before the reply is sent.
+import time
+import tzdata
 import server/members
 import server/saved_state
 import server/store
 import ./bakery_details { Bakery }
 import ./cake { Cake }
+import ./days { Day, DayHours, Week }
 import ./roles { Role }
 
 // A form shows the message that follows each `where`.
@@ -19,6 +22,8 @@ pub type State {
   pub names: store.Table<Text, UserName> = store.Table(),
   pub bakery: Bakery = Bakery {},
   pub menu: store.Table<Text, MenuEntry> = store.Table(),  // by cake id
+  pub usual_week: Week = Week {},
+  pub own_hours: store.Table<Day, DayHours> = store.Table(),  // These replace the usual week's.
 }
 
 pub State is store.Tables
@@ -45,7 +50,7 @@ pub State is saved_state.Stored {
   // nothing is saved. A `proved require` has `stet prove` show that no change can break its rule.
   fn rules(before: State, after: State, edit tx: saved_state.Tx) {
     // A new table won't compile until it's listed here. Give it a rule, or write `name: _`.
-    State { names, bakery, menu } = after
+    State { names, bakery, menu, usual_week, own_hours } = after
     is_baker = roles.is_baker(tx.role)
 
     only_own_name = names.all_changes(before.names, (member_id, _, _) => member_id == tx.user_id)
@@ -58,5 +63,21 @@ pub State is saved_state.Stored {
     has_same_menu = menu.all_changes(before.menu, (_, _, _) => false)
     kept_menu = tx.keeps_rule("only a baker changes the menu", is_baker or has_same_menu)
     proved require kept_menu
+
+    has_same_hours = usual_week == before.usual_week
+      and own_hours.all_changes(before.own_hours, (_, _, _) => false)
+    kept_hours = tx.keeps_rule("only a baker changes the hours", is_baker or has_same_hours)
+    proved require kept_hours
   }
+}
+
+// Returns the date at the bakery. If a later release were to drop its time zone, that's UTC's.
+pub fn State.today(self, now: Moment) -> Day { day_in(@bakery.time_zone, now) }
+
+fn day_in(time_zone: Str, now: Moment) -> Day {
+  (tzdata.load(time_zone)?.to_local(now).date else time.date(now)).day_number()
+}
+
+pub fn State.hours_on(self, day: Day) -> DayHours {
+  @own_hours.get(day) else @usual_week.hours_on(day)
 }

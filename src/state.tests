@@ -28,3 +28,9 @@ test "only a baker changes the settings" {
   expect broken_rule("baker", db => { db.bakery.notice_days = 0 }) is none
   expect broken_rule("ann", db => { db.bakery.notice_days = 0 }) is not none
 }
+
+test "only a baker changes the hours" {
+  expect broken_rule("baker", db => db.own_hours.put(5, 8)) is none
+  expect broken_rule("ann", db => db.own_hours.put(5, 8)) is not none
+  expect broken_rule("ann", db => { db.usual_week.monday = 8 }) is not none
+}
