@@ -6,7 +6,7 @@ import server/members
 import server/saved_state
 import server/store
 import ./bakery_details { Bakery }
-import ./cake { Cake }
+import ./cake { Cake, Work }
 import ./days { Day, DayHours, Week }
 import ./roles { Role }
 
@@ -24,6 +24,7 @@ pub type State {
   pub menu: store.Table<Text, MenuEntry> = store.Table(),  // by cake id
   pub usual_week: Week = Week {},
   pub own_hours: store.Table<Day, DayHours> = store.Table(),  // These replace the usual week's.
+  pub booked: store.Table<Day, DayHours> = store.Table(),  // The work that each day has been given.
 }
 
 pub State is store.Tables
@@ -50,7 +51,7 @@ pub State is saved_state.Stored {
   // nothing is saved. A `proved require` has `stet prove` show that no change can break its rule.
   fn rules(before: State, after: State, edit tx: saved_state.Tx) {
     // A new table won't compile until it's listed here. Give it a rule, or write `name: _`.
-    State { names, bakery, menu, usual_week, own_hours } = after
+    State { names, bakery, menu, usual_week, own_hours, booked: _ } = after
     is_baker = roles.is_baker(tx.role)
 
     only_own_name = names.all_changes(before.names, (member_id, _, _) => member_id == tx.user_id)
@@ -79,5 +80,18 @@ fn day_in(time_zone: Str, now: Moment) -> Day {
 }
 
 pub fn State.hours_on(self, day: Day) -> DayHours {
+  // The rules and the code both call this, so only this claim would notice a mistake in it.
+  claim if @own_hours.get(day) is some(own) {
+    result == own
+  } else {
+    result == @usual_week.hours_on(day)
+  }
+
   @own_hours.get(day) else @usual_week.hours_on(day)
+}
+
+pub fn State.booked_on(self, day: Day) -> DayHours { @booked.get(day) else 0 }
+
+pub fn State.has_room(self, day: Day, work: Work) -> Bool {
+  @booked_on(day) + work <= @hours_on(day)
 }
