@@ -1,14 +1,19 @@
-// What the server saves, and the rules that it follows. Rows are held in memory, and each change is
-// synced to a log on disk before the reply is sent.
+// What the server saves. Rows are held in memory, and each change is synced to a log on disk before
+// the reply is sent. rules.stet has the rules that every change follows.
+part rules
+
 import time
 import tzdata
 import server/members
+import server/private_rows { Private }
 import server/saved_state
 import server/store
 import ./bakery_details { Bakery }
 import ./cake { Cake, Work }
 import ./days { Day, DayHours, Week }
+import ./order { Order }
 import ./roles { Role }
+import ./wording { Wording }
 
 // A form shows the message that follows each `where`.
 pub type UserName = Text
@@ -16,6 +21,12 @@ pub type UserName = Text
 
 // A cake that isn't offered is hidden from customers, as when it's out of season.
 pub data MenuEntry { cake: Cake, is_offered: Bool = true }
+
+pub data OrderIndexes { customer: store.Index<Text> }
+
+pub OrderIndexes is store.Indexes<Text, Order> {
+  fn add_keys(edit self, _id: Text, order: Order) { @customer.add(order.customer_id) }
+}
 
 pub type State {
   // By user id. Show these to others, and not email addresses.
@@ -25,6 +36,11 @@ pub type State {
   pub usual_week: Week = Week {},
   pub own_hours: store.Table<Day, DayHours> = store.Table(),  // These replace the usual week's.
   pub booked: store.Table<Day, DayHours> = store.Table(),  // The work that each day has been given.
+
+  // These two are by order id. The schedule needs everyone's orders, so what's personal is kept
+  // apart, where only access.stet can read it.
+  pub orders: store.Table<Text, Order, store.InMemory, OrderIndexes> = store.Table(),
+  pub wordings: store.Table<Text, Private<Wording>> = store.Table(),
 }
 
 pub State is store.Tables
@@ -40,36 +56,6 @@ pub const store_options: saved_state.Options = saved_state.Options {
     // the rest, so say that in your README.
     top_role: Role.admin.rank(),
   },
-}
-
-pub State is saved_state.Stored {
-  keeps_members = true
-  keeps_jobs = true
-  staff_role = Role.baker.rank()  // The lowest rank for an export that takes `Staff`.
-
-  // This runs after every change, whichever mutation, job or sign-up made it. If a rule is broken,
-  // nothing is saved. A `proved require` has `stet prove` show that no change can break its rule.
-  fn rules(before: State, after: State, edit tx: saved_state.Tx) {
-    // A new table won't compile until it's listed here. Give it a rule, or write `name: _`.
-    State { names, bakery, menu, usual_week, own_hours, booked: _ } = after
-    is_baker = roles.is_baker(tx.role)
-
-    only_own_name = names.all_changes(before.names, (member_id, _, _) => member_id == tx.user_id)
-    tx.guard_rule("only a baker can set someone else's name", only_own_name or is_baker)
-
-    kept_bakery =
-      tx.keeps_rule("only a baker changes the settings", is_baker or bakery == before.bakery)
-    proved require kept_bakery
-
-    has_same_menu = menu.all_changes(before.menu, (_, _, _) => false)
-    kept_menu = tx.keeps_rule("only a baker changes the menu", is_baker or has_same_menu)
-    proved require kept_menu
-
-    has_same_hours = usual_week == before.usual_week
-      and own_hours.all_changes(before.own_hours, (_, _, _) => false)
-    kept_hours = tx.keeps_rule("only a baker changes the hours", is_baker or has_same_hours)
-    proved require kept_hours
-  }
 }
 
 // Returns the date at the bakery. If a later release were to drop its time zone, that's UTC's.
@@ -94,4 +80,10 @@ pub fn State.booked_on(self, day: Day) -> DayHours { @booked.get(day) else 0 }
 
 pub fn State.has_room(self, day: Day, work: Work) -> Bool {
   @booked_on(day) + work <= @hours_on(day)
+}
+
+pub fn State.is_overbooked(self, day: Day) -> Bool { @booked_on(day) > @hours_on(day) }
+
+pub fn State.overbooked_days(self, today: Day) -> List<Day> {
+  @booked.all().from(today).keys().filter(day => @is_overbooked(day))
 }

@@ -1,36 +1,139 @@
 // These tests break each rule on purpose. The mutations never do, so nothing else would notice if
 // one were weakened or removed.
-
+import ./order { Status }
 import ./samples { lemon }
 
-// Returns the rule that stops this edit, if any. The user "baker" is one, and the rest are
+// Day 0 is a Thursday. Every Wednesday and Thursday has 6 hours, and Ann's order has 3 of day 7's.
+fn sample_state() -> State {
+  var db = State { usual_week: Week { wednesday: 6, thursday: 6 } }
+  db.menu.put("lemon", MenuEntry { cake: lemon })
+  db.menu.put("hidden", MenuEntry { cake: lemon, is_offered: false })
+  force(edit db, "ann's", order_by("ann"))
+  word(edit db, "ann's", "ann", "Hello")
+  db
+}
+
+fn order_by(customer_id: Str, status: Status = :booked) -> Order {
+  Order {
+    customer_id,
+    cake_id: "lemon",
+    cake: lemon,
+    currency: "USD",
+    pickup: 7,
+    baking_day: 7,
+    status,
+  }
+}
+
+// Saves an order with no checks, but keeps the days' totals right.
+fn force(edit db: State, id: Str, order: Order) {
+  if db.orders.get(id) is some(previous) {
+    db.booked.put(previous.baking_day, db.booked_on(previous.baking_day) - previous.hours_held())
+  }
+
+  db.booked.put(order.baking_day, db.booked_on(order.baking_day) + order.hours_held())
+  db.orders.put(id, order)
+}
+
+fn word(edit db: State, id: Str, owner: Str, inscription: Str) {
+  db.wordings.put(id, Private(owner, Wording { inscription, name: owner }))
+}
+
+// Returns the rule that stops this edit, or "". The user "baker" is one, and the rest are
 // customers.
-fn broken_rule(user_id: Str, make_edit: fn(edit State)) -> Text? {
+fn broken_rule(user_id: Str, today: Day = 0, make_edit: fn(edit State)) -> Text {
   role = if user_id == "baker" { Role.baker } else { Role.customer }
-  before = State {}
-  var after = copy before, tx = saved_state.fake_tx(user_id, Moment.epoch(), role.rank())
+  before = sample_state()
+  var after = copy before
+  var tx = saved_state.fake_tx(user_id, Moment.epoch() + 24h * today, role.rank())
   make_edit(edit after)
   saved_state.run_rules(before, after, edit tx)
-  tx.broken_rule.map(rule => "{rule.text()}")
+  if tx.broken_rule is some(rule) { "{rule.text()}" } else { "" }
 }
 
 test "only a baker can set someone else's name" {
-  expect broken_rule(each("ann", "baker"), db => db.names.put("ann", "Ann")) is none
-  expect broken_rule("bo", db => db.names.put("ann", "Ann")) is not none
+  expect broken_rule(each("ann", "baker"), db => db.names.put("ann", "Ann")) == ""
+  expect broken_rule("bo", db => db.names.put("ann", "Ann")).contains("else's name")
 }
 
-test "only a baker changes the menu" {
-  expect broken_rule("baker", db => db.menu.put("new", MenuEntry { cake: lemon })) is none
-  expect broken_rule("ann", db => db.menu.put("new", MenuEntry { cake: lemon })) is not none
+test "only a baker changes the settings, the menu or the hours" {
+  user = each("ann", "baker")
+  rules = [
+    broken_rule(user, db => db.menu.put("new", MenuEntry { cake: lemon })),
+    broken_rule(user, db => { db.bakery.notice_days = 0 }),
+    broken_rule(user, db => db.own_hours.put(5, 8)),
+    broken_rule(user, db => { db.usual_week.monday = 8 }),
+  ]
+  expect rules.all(rule => rule.is_empty() == (user == "baker"))
 }
 
-test "only a baker changes the settings" {
-  expect broken_rule("baker", db => { db.bakery.notice_days = 0 }) is none
-  expect broken_rule("ann", db => { db.bakery.notice_days = 0 }) is not none
+test "a new order is the caller's own, for a cake that's offered" {
+  expect broken_rule("bo", db => force(edit db, "new", order_by("bo"))) == ""
+  order = each(
+    order_by("ann"),
+    order_by("bo", :ready),
+    Order { ..order_by("bo"), cake_id: "hidden" },
+    Order { ..order_by("bo"), cake: Cake { ..lemon, price: 1 } },
+  )
+  expect broken_rule("bo", db => force(edit db, "new", order)).contains("a new order")
 }
 
-test "only a baker changes the hours" {
-  expect broken_rule("baker", db => db.own_hours.put(5, 8)) is none
-  expect broken_rule("ann", db => db.own_hours.put(5, 8)) is not none
-  expect broken_rule("ann", db => { db.usual_week.monday = 8 }) is not none
+test "a customer can only cancel their own order, before it's started" {
+  (canceled, moved) = (order_by("ann", :canceled), Order { ..order_by("ann"), baking_day: 6 })
+  expect broken_rule("ann", today: 6, db => force(edit db, "ann's", canceled)) == ""
+  expect broken_rule("ann", today: 7, db => force(edit db, "ann's", canceled)).contains("cancel")
+  expect broken_rule("bo", db => force(edit db, "ann's", canceled)).contains("cancel")
+  expect broken_rule("ann", db => force(edit db, "ann's", moved)).contains("cancel")
+}
+
+test "a customer can only reword their own order, before it's started" {
+  expect broken_rule(each("ann", "baker"), db => word(edit db, "ann's", "ann", "Hi")) == ""
+  expect broken_rule("ann", today: 7, db => word(edit db, "ann's", "ann", "Hi")).contains("reword")
+  expect broken_rule("ann", db => word(edit db, "ann's", "bo", "Hi")).contains("reword")
+  expect broken_rule("bo", db => word(edit db, "ann's", each("ann", "bo"), "Hi")).contains("reword")
+}
+
+test "an order is never lost, and keeps its cake, price and pickup date" {
+  changed = each(
+    order_by("bo"),
+    Order { ..order_by("ann"), pickup: 8 },
+    Order { ..order_by("ann"), currency: "EUR" },
+    Order { ..order_by("ann"), cake: Cake { ..lemon, price: 99 } },
+  )
+  expect broken_rule("baker", db => force(edit db, "ann's", changed)).contains("never lost")
+  expect broken_rule("baker", db => db.orders.remove("ann's")).contains("never lost")
+}
+
+test "a status moves one step at a time, and no cake is ready too early" {
+  (ready, picked_up) = (order_by("ann", :ready), order_by("ann", :picked_up))
+  expect broken_rule("baker", today: 5, db => force(edit db, "ann's", ready)) == ""
+  expect broken_rule("baker", today: 4, db => force(edit db, "ann's", ready)).contains("early")
+  expect broken_rule("baker", today: 7, db => force(edit db, "ann's", picked_up)).contains("step")
+}
+
+test "no cake is booked on a day that has passed" {
+  expect broken_rule("bo", today: 7, db => force(edit db, "new", order_by("bo"))) == ""
+  expect broken_rule("bo", today: 8, db => force(edit db, "new", order_by("bo"))).contains("passed")
+}
+
+test "a cake takes the latest day that has room" {
+  too_soon = Order { ..order_by("bo"), baking_day: 6 }
+  expect broken_rule("bo", db => force(edit db, "new", too_soon)).contains("latest day")
+}
+
+test "no day is booked for more hours than it has" {
+  rules = [
+    broken_rule("bo", db => {
+      for id in ["one", "two"] { force(edit db, id, order_by("bo")) }
+    }),
+    broken_rule("baker", db => db.own_hours.put(7, 2.99)),
+    broken_rule("baker", today: 7, db => { db.usual_week.thursday = 2 }),
+  ]
+  expect rules.all(rule => rule.contains("more hours"))
+  expect broken_rule("baker", db => db.own_hours.put(7, 3)) == ""
+  expect broken_rule("baker", today: 8, db => { db.usual_week.thursday = 2 }) == ""
+}
+
+test "a day's booked hours are the work of its cakes" {
+  expect broken_rule("baker", db => db.booked.put(7, each(0, 4))).contains("work of its cakes")
 }

@@ -1,0 +1,170 @@
+// The rules that every change has to follow, whichever mutation, job or sign-up makes it. If one is
+// broken, nothing is saved. A `proved require` has `stet prove` show that no change can break it.
+part of state
+
+pub State is saved_state.Stored {
+  keeps_members = true
+  keeps_jobs = true
+  staff_role = Role.baker.rank()  // The lowest rank for an export that takes `Staff`.
+
+  fn rules(before: State, after: State, edit tx: saved_state.Tx) {
+    // A new table won't compile until it's listed here. Give it a rule, or write `name: _`.
+    State {
+      names,
+      orders,
+      bakery: _,
+      menu: _,
+      usual_week: _,
+      own_hours: _,
+      booked: _,
+      wordings: _,
+    } = after
+
+    (is_baker, today) = (roles.is_baker(tx.role), before.today(tx.now))
+
+    only_own_name = names.all_changes(before.names, (member_id, _, _) => member_id == tx.user_id)
+    tx.guard_rule("only a baker can set someone else's name", only_own_name or is_baker)
+
+    setup = tx.keeps_rule(
+      "only a baker changes the settings, the menu or the hours",
+      is_baker or has_same_setup(before, after),
+    )
+    proved require setup
+
+    placing = tx.keeps_rule(
+      "a new order is the caller's own, for a cake that's offered",
+      are_placed_properly(before, after, tx.user_id),
+    )
+    proved require placing
+
+    canceling = tx.keeps_rule(
+      "a customer can only cancel their own order, before it's started",
+      is_baker or only_cancels_own(before, after, tx.user_id, today),
+    )
+    proved require canceling
+
+    rewording = tx.keeps_rule(
+      "a customer can only reword their own order, before it's started",
+      is_baker or only_words_own(before, after, tx.user_id, today),
+    )
+    proved require rewording
+
+    terms = tx.keeps_rule(
+      "an order is never lost, and keeps its cake, price and pickup date",
+      keep_their_terms(before, after),
+    )
+    proved require terms
+
+    steps = tx.keeps_rule(
+      "a status moves one step at a time, and no cake is ready too early",
+      move_by_steps(before, after, today),
+    )
+    proved require steps
+
+    is_not_past =
+      orders.all_new_values(before.orders, order => order.baking_day, day => day >= today)
+    not_past = tx.keeps_rule("no cake is booked on a day that has passed", is_not_past)
+    proved require not_past
+
+    latest =
+      tx.keeps_rule("a cake takes the latest day that has room", take_latest_days(before, after))
+    proved require latest
+
+    capacity = tx.keeps_rule(
+      "no day is booked for more hours than it has",
+      fits_the_hours(before, after, today),
+    )
+    proved require capacity
+  }
+
+  // A release also tests this on the rows that it starts with.
+  fn invariants(before: State, after: State, edit checks: saved_state.Checks) {
+    adds_up = after.orders.totals_match(
+      before.orders,
+      key: order => order.baking_day,
+      amount: order => order.hours_held().units,
+      totals: after.booked,
+      totals_before: before.booked,
+      total: hours => hours.units,
+    )
+    totals = checks.keeps_rule("a day's booked hours are the work of its cakes", adds_up)
+    proved require totals
+  }
+}
+
+fn has_same_setup(before: State, after: State) -> Bool {
+  after.bakery == before.bakery
+    and after.usual_week == before.usual_week
+    and after.menu.all_changes(before.menu, (_, _, _) => false)
+    and after.own_hours.all_changes(before.own_hours, (_, _, _) => false)
+}
+
+fn are_placed_properly(before: State, after: State, user_id: Str) -> Bool {
+  after.orders.all_changes(before.orders, (_, old_order, new_order) => {
+    (none, some(order)) = (old_order, new_order) else return true
+    order.customer_id == user_id
+      and order.status is :booked
+      and before.menu.get(order.cake_id) is some(entry)
+      and entry.is_offered
+      and entry.cake == order.cake
+  })
+}
+
+fn only_cancels_own(before: State, after: State, user_id: Str, today: Day) -> Bool {
+  after.orders.all_changes(before.orders, (_, old_order, new_order) => {
+    order = old_order else return true
+    order.customer_id == user_id and order.is_unstarted(today) and new_order?.status == :canceled
+  })
+}
+
+fn only_words_own(before: State, after: State, user_id: Str, today: Day) -> Bool {
+  after.wordings.all_changes(before.wordings, (id, _, wording) => {
+    if wording?.owner != user_id { return false }
+    order = before.orders.get(id) else return true
+    order.customer_id == user_id and order.is_unstarted(today)
+  })
+}
+
+fn keep_their_terms(before: State, after: State) -> Bool {
+  after.orders.all_changes(before.orders, (_, old_order, new_order) => {
+    agreed = old_order else return true
+    new_order is some(order) and order.has_terms_of(agreed)
+  })
+}
+
+fn move_by_steps(before: State, after: State, today: Day) -> Bool {
+  after.orders.all_changes(before.orders, (_, old_order, new_order) => {
+    (some(order), some(next)) = (old_order, new_order?.status) else return true
+    if order.status is :booked and next is :ready { return order.stays_fresh_from(today) }
+    next == order.status or order.status.can_become(next)
+  })
+}
+
+fn take_latest_days(before: State, after: State) -> Bool {
+  after.orders.all_changes(before.orders, (_, old_order, new_order) => {
+    order = new_order else return true
+    old_order?.baking_day == order.baking_day or after.has_no_later_day(order)
+  })
+}
+
+pub fn State.has_no_later_day(self, order: Order) -> Bool {
+  claim result == every day: Day {
+    if order.baking_day < day <= order.pickup { not @has_room(day, order.cake.work) }
+  }
+
+  for day in order.baking_day + 1..=order.pickup {
+    if @has_room(day, order.cake.work) { return false }
+  }
+
+  true
+}
+
+// A day can be overbooked by more work, by fewer hours of its own, or by a shorter usual week. A
+// new usual week says nothing about the days that have passed.
+fn fits_the_hours(before: State, after: State, today: Day) -> Bool {
+  after.booked.all_changes(before.booked, (day, _, _) => {
+    after.booked_on(day) <= before.booked_on(day) or not after.is_overbooked(day)
+  })
+    and after.own_hours.all_changes(before.own_hours, (day, _, _) => not after.is_overbooked(day))
+    and (after.usual_week == before.usual_week or after.overbooked_days(today).is_empty())
+}
