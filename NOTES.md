@@ -40,3 +40,6 @@
 - The baker enters her usual hours for each weekday, and can give any date hours of its own. A new bakery has no hours.
 - Hours have up to two decimals, such as 1.25.
 - A cake can be picked up on a day that has no baking hours.
+- Pickups are offered up to 90 days ahead, which the baker can change.
+- A baker can order for someone who phones, under their name. She needs no notice, so she can use today's hours.
+- If a cake's price or description changes while a customer is looking at it, they're shown the change before their order is taken.

@@ -1,19 +1,23 @@
+import calls { Seen }
 import server/access_test { Customer }
 import server/scenarios { anonymous }
 import server/two_worlds
 import ./account { joined, signed_in }
 import ./main { play }
 import ./people { invited }
+import ./samples { cream, lemon, march, offer_of, open_bakery, place_order }
+import ./wording { Wording }
+import ./orders
 
 // This fails if a user can see or change what's another's, or use what's only for staff. It finds
-// each export by itself, so keep it when you replace the example. If the app is meant to share
-// something, list that here.
+// each export by itself. The list has what the app is meant to share.
 test "each route keeps users apart" with scenarios {
   set_time_limit(5m)
-  access_test.run(play, set_up_users, [
+  access_test.run(play_in_open_bakery, set_up_users, [
     :shared("/_calls/account/join"),
     :shared("/_calls/reset/*"),
     :shared("/_calls/shop/*"),
+    :shared_table("booked"),
   ])
 }
 
@@ -33,6 +37,30 @@ test "only a baker can tell what a customer's email address is" with scenarios {
   })
 }
 
+test "no other customer can tell what an order says" with scenarios {
+  set_time_limit(5m)
+  two_worlds.run(play_in_open_bakery, worlds => {
+    (ann, bo) = (joined("ann"), joined("bo"))
+    seen = Seen.of(offer_of(ann, lemon))
+    one = Wording { inscription: "It's a girl", name: "Ann", phone: "555 0100", note: "No nuts" }
+    other = Wording { inscription: "It's a boy", name: "Annie" }
+    _ = worlds.secretly_either(
+      owner: ann,
+      outsiders: [copy bo, anonymous()],
+      () => ann.post_call(Server.orders.place(seen, march(6), one)),
+      () => ann.post_call(Server.orders.place(seen, march(6), other)),
+    )
+    _ = place_order(bo, lemon, 6, "Bo")
+  })
+}
+
+fn play_in_open_bakery(scene: fn()) {
+  play(() => {
+    _ = open_bakery()
+    scene()
+  })
+}
+
 // List what a lower role may use after `except`, so that a route that's added later is refused too.
 const only_for_admins = """
   /_calls/people/* except /_calls/people/list /_calls/people/invite /_calls/people/withdraw
@@ -46,6 +74,7 @@ fn set_up_users(name: Str) -> Customer {
   expect signed_out.post("/_calls/sign_out", "").status() == 204
   ((clerk, _), (leaver, leaver_id)) =
     (invited("clerk-{name}", :baker), invited("left-{name}", :baker))
+  _ = place_order(user, cream, 13, name)
   Customer {
     people: [user],
     staff: [copy admin, copy clerk],  // They may see every user's data.

@@ -11,7 +11,7 @@ pub type Currency = Text
     "Enter three capital letters, such as USD."
 
 pub type NoticeDays = Int where 0 <= it <= 30, "Enter a number of days from 0 to 30."
-pub type OpenDays = Int where 30 <= it <= 365, "Enter a number of days from 30 to 365."
+pub type Horizon = Int where 30 <= it <= 365, "Enter a number of days from 30 to 365."
 
 pub data Bakery {
   name: BakeryName = "Cake Order Calendar",
@@ -19,7 +19,7 @@ pub data Bakery {
   time_zone: Text = "UTC",
   currency: Currency = "USD",
   notice_days: NoticeDays = 1,  // From a customer's order to the first day that it may be baked.
-  open_days: OpenDays = 90,     // From today to the last pickup date that's offered.
+  open_days: Horizon = 90,      // From today to the last pickup date that's offered.
 }
 
 pub Bakery is Json

@@ -1,12 +1,16 @@
 // Days, and the hours that the baker has in them.
 import json { Json }
 import time
+import zone
 import ../share/hours { Hours }
 
 // Saved dates are numbers, so that a day's neighbors are a sum away. The page gets `time.Date`s.
 pub type Day = time.DayNumber
 
 pub fn date_of(day: Day) -> time.Date { time.Date.from_day_number(day) }
+
+// Writes a day for a refusal or an email, as in "Saturday, March 6".
+pub fn day_text(day: Day) -> Text { zone.format("%A, %B %-d", date_of(day).start_of_day()) }
 
 pub type DayHours = Hours where 0 <= it <= 24, "Enter from 0 to 24 hours."
 

@@ -1,5 +1,5 @@
 // What the tests share. A scene starts on Monday, March 1, 2027, just after 09:00 UTC.
-import calls { Edit }
+import calls { Edit, ExportCall, Seen }
 import time { Date }
 import server/scenarios { TestClient }
 import ./account { signed_in }
@@ -7,6 +7,10 @@ import ./cake { Cake }
 import ./calendar
 import ./days { DayHours, Week }
 import ./menu
+import ./orders
+import ./shop { Offer }
+import ./shown_order { ShownOrder }
+import ./wording { Wording }
 
 pub const lemon = Cake { name: "Lemon", look: :lemon, price: 30, work: 3, days_ahead: 2 }
 pub const cream = Cake { name: "Cream", price: 24.50, work: 1.5, days_ahead: 0 }
@@ -28,3 +32,19 @@ pub fn set_hours(baker: TestClient, date: Date, hours: DayHours?) {
   was = baker.send(Server.calendar.month(date)).days[date.day - 1].own_hours
   _ = baker.send(Server.calendar.set_own_hours(date, Edit.of(was, hours)))
 }
+
+pub fn offer_of(customer: TestClient, cake: Cake) -> Offer {
+  offers = customer.send(Server.shop.cakes()).map(listed => listed.offer)
+  offers.first_where(offer => offer.name == cake.name) else panic("it isn't in the shop")
+}
+
+pub fn ordering(offer: Offer, pickup: Date, name: Str = "Ann") -> ExportCall<Text> {
+  Server.orders.place(Seen.of(offer), pickup, Wording { inscription: "For {name}", name })
+}
+
+// Orders a cake for a day in March, and returns the order's id.
+pub fn place_order(customer: TestClient, cake: Cake, pickup: Int, name: Str = "Ann") -> Text {
+  customer.send(ordering(offer_of(customer, cake), march(pickup), name))
+}
+
+pub fn shown(viewer: TestClient, id: Str) -> ShownOrder { viewer.send(Server.orders.one(id)).order }

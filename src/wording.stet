@@ -1,4 +1,5 @@
 // What a customer writes on an order. A form shows the message that follows each `where`.
+import json { Json }
 
 pub type Inscription = Text where it.char_count() <= 50, "A cake has room for 50 characters."
 
@@ -14,3 +15,5 @@ pub data Wording {
   phone: Phone = "",
   note: Note = "",
 }
+
+pub Wording is Json

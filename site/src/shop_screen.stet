@@ -9,7 +9,7 @@ view ShopScreen() at "/" in Shell {
     <h1>"Cakes"</h1>
     if @cakes.is_empty() { <p class="empty">"There are no cakes on the menu yet."</p> }
     <ul class="list">
-      for cake in @cakes { <li>{cake.name}</li> }
+      for cake in @cakes key cake.offer.id { <li>{cake.offer.name}</li> }
     </ul>
   </main>
 }

@@ -1,0 +1,63 @@
+// Placing an order, and what its customer can do with it afterward.
+import calls { Seen }
+import time { Date }
+import server/backend { Tx, User }
+import server/private_rows { Private }
+import ./access
+import ./booking { OpenDays }
+import ./days { Day, day_text }
+import ./order { Order }
+import ./shop { Offer }
+import ./shown_order { ShownOrder }
+import ./state { State }
+import ./wording { Wording }
+
+// Returns the new order's id. Changes are made one at a time, so of two customers who go for the
+// last hours, the second finds them taken.
+// allow(mass-assignment): all of a wording is its customer's to write.
+export mutation place(
+  user: User,
+  edit db: State,
+  edit tx: Tx,
+  seen: Seen<Offer>,
+  pickup_date: Date,
+  wording: Wording,
+) -> Text {
+  (cake_id, pickup) = (seen.value.id, pickup_date.day_number())
+  cake = access.offered_cake(db, cake_id)
+  currency = db.bakery.currency
+  seen.check_unchanged(Offer(cake_id, cake, currency))
+
+  open_days = OpenDays(db, tx.now, access.notice_days(db, user))
+  baking_day =
+    open_days.baking_day(db, cake, pickup) else fail calls.invalid(why_not(open_days, pickup))
+
+  id = tx.new_id()
+  order = Order { customer_id: tx.user_id, cake_id, cake, currency, pickup, baking_day }
+  booking.put_in(edit db, id, order)
+  db.wordings.insert(id, Private(tx.user_id, wording))
+  id
+}
+
+fn why_not(open_days: OpenDays, pickup: Day) -> Text {
+  if pickup < open_days.first {
+    return "It's too late to order for {day_text(pickup)}. Choose a later date."
+  }
+
+  if pickup > open_days.last {
+    return "Orders are only open up to {day_text(open_days.last)}."
+  }
+
+  "There isn't enough baking time left for {day_text(pickup)}. Choose another date."
+}
+
+export query mine(user: User, db: State) -> List<ShownOrder> {
+  viewer = access.viewer(user)
+  viewer.own_order_ids(db).map(id => ShownOrder(db, viewer, id)).sorted_by(order => order.pickup)
+}
+
+pub data OrderPage { order: ShownOrder, directions: Text }
+
+export query one(user: User, db: State, id: Text) -> OrderPage {
+  OrderPage { order: ShownOrder(db, access.viewer(user), id), directions: db.bakery.directions }
+}

@@ -1,0 +1,128 @@
+// These scenes call the server directly, as anyone could.
+import calls { Edit }
+import tasks
+import server/scenarios { anonymous, kill, start, wait }
+import ./account { joined }
+import ./bakery_details { Bakery }
+import ./cake { Cake }
+import ./main { play }
+import ./samples {
+  cream, lemon, march, offer_of, open_bakery, ordering, place_order, set_hours, shown,
+}
+import ./bakery
+import ./menu
+
+with scenarios
+
+test "orders for a Saturday reach back a day at a time, until no fresh day has room" {
+  play(() => {
+    (_, ann) = (open_bakery(), joined("ann"))
+    ids = List.filled_by(4, _ => place_order(ann, lemon, 6))
+    expect ids.map(id => shown(ann, id).baking_day) == [6, 6, 5, 4].map(march)
+    expect place_order(ann, lemon, 6) fails e
+      and e.message
+        == "There isn't enough baking time left for Saturday, March 6. Choose another date."
+  })
+}
+
+test "of four customers who go for the last hours at once, exactly one gets them" {
+  play(() => {
+    simulate(only: [], () => {
+      offer = offer_of(open_bakery(), lemon)
+      customers = ["ann", "bo", "cy", "di"].map(name => joined(name))
+      replies =
+        tasks.map_index(customers.size, i => customers[i].post_call(ordering(offer, march(4))))
+      expect replies.count(reply => reply.status() == 200) == 1
+      expect replies.count(reply => reply.contains("enough baking time")) == 3
+      expect customers.sum(customer => customer.send(Server.orders.mine()).size) == 1
+    })
+  })
+}
+
+test "a date is offered exactly when an order for it is accepted" {
+  play(() => {
+    (_, ann) = (open_bakery(), joined("ann"))
+    for cake in [lemon, cream, lemon] {
+      offer = offer_of(ann, cake)
+      for date in march(1).through(march(10)) {
+        is_offered = ann.send(Server.shop.one(offer.id)).pickups.possible.has(date)
+        expect ann.post_call(ordering(offer, date)).status() == if is_offered { 200 } else { 400 }
+      }
+    }
+  })
+}
+
+test "a customer has to give notice, but the baker can use today" {
+  play(() => {
+    (baker, ann) = (open_bakery(), joined("ann"))
+    set_hours(baker, march(1), 8)
+    expect place_order(ann, lemon, 1) fails e and e.message.contains("too late to order")
+    expect place_order(ann, lemon, 2) fails e and e.message.contains("enough baking time")
+    expect shown(baker, place_order(baker, lemon, 2)).baking_day == march(1)
+
+    _ = baker.send(Server.bakery.update(Edit.of(Bakery {}, Bakery { notice_days: 0 })))
+    expect shown(ann, place_order(ann, lemon, 1)).baking_day == march(1)
+  })
+}
+
+test "a date that has passed, or is too far off, is refused" {
+  play(() => {
+    (baker, ann) = (open_bakery(), joined("ann"))
+    offer = offer_of(ann, lemon)
+    _ = ann.send(ordering(offer, Date { year: 2027, month: 5, day: 30 }))
+    for date in [Date { year: 2027, month: 5, day: 31 }, Date { year: 9999, month: 12, day: 31 }] {
+      expect ann.send(ordering(offer, date)) fails e
+        and e.message == "Orders are only open up to Sunday, May 30."
+    }
+
+    wait(24h * 4)
+    for date in [march(4), Date { year: 0, month: 1, day: 1 }] {
+      expect baker.send(ordering(offer, date)) fails e and e.message.contains("too late to order")
+    }
+  })
+}
+
+test "a change to the menu stops an order from an old screen, and leaves earlier orders alone" {
+  play(() => {
+    (baker, ann) = (open_bakery(), joined("ann"))
+    offer = offer_of(ann, lemon)
+    agreed = shown(ann, place_order(ann, lemon, 6))
+    _ = baker.send(Server.menu.update(offer.id, Edit.of(lemon, Cake {
+      ..lemon,
+      price: 45,
+      work: 1,
+    })))
+
+    expect ann.send(ordering(offer, march(6))) fails e and e.code == "changed_elsewhere"
+
+    dearer = offer_of(ann, lemon)
+    baker.send(Server.menu.set_offered(offer.id, false))
+    expect ann.send(ordering(dearer, march(6))) fails e
+      and e.message == "That cake isn't on the menu any more."
+    expect shown(ann, agreed.id) == agreed
+  })
+}
+
+test "a visitor can't order, and a customer sees only their own orders" {
+  play(() => {
+    (_, ann, bo) = (open_bakery(), joined("ann"), joined("bo"))
+    expect place_order(anonymous(), lemon, 6) fails e and e.kind is :signed_out
+    id = place_order(ann, lemon, 6)
+    expect shown(bo, id) fails e and e.kind is :not_found
+    expect bo.send(Server.orders.mine()).is_empty()
+  })
+}
+
+test "an order is saved once, and keeps its hours, through crashes and a failing disk" {
+  play(() => {
+    (_, ann) = (open_bakery(), joined("ann"))
+    call = ordering(offer_of(ann, lemon), march(4))
+    same_call = ann.with_header("idempotency-key", "first-order")
+    _ = simulate(() => same_call.post_call(call))
+    id = same_call.send(call)
+    kill()
+    start([])
+    expect same_call.send(call) == id and ann.send(Server.orders.mine()).size == 1
+    expect ann.send(call) fails e and e.message.contains("enough baking time")
+  })
+}
