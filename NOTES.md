@@ -43,3 +43,5 @@
 - Pickups are offered up to 90 days ahead, which the baker can change.
 - A baker can order for someone who phones, under their name. She needs no notice, so she can use today's hours.
 - If a cake's price or description changes while a customer is looking at it, they're shown the change before their order is taken.
+- When a day's hours are cut, cakes that are already baked keep theirs first, then the cakes that keep least long, then the earliest orders. The rest may move to any day from today on, and the baker sees the moves before she saves. No other arrangement is tried.
+- A day that has passed can't be given hours.

@@ -1,7 +1,7 @@
 // Who may see and do what. Queries and mutations get their rows from these functions, and don't
 // test the user themselves. An export that's only for bakers takes `Staff` as well.
 import calls
-import server/backend { Tx, User }
+import server/backend { Staff, Tx, User }
 import server/private_rows { Private }
 import ./bakery_details { NoticeDays }
 import ./cake { Cake }
@@ -14,6 +14,10 @@ import ./wording { Wording }
 pub check Viewer { id: Text, is_baker: Bool }
 
 pub fn viewer(user: User) -> Viewer { Viewer { id: user.id, is_baker: roles.is_baker(user.role) } }
+
+pub fn baker(staff: Staff) -> Viewer {
+  Viewer { id: staff.id, is_baker: roles.is_baker(staff.role) }
+}
 
 // A mutation asks as whoever its change is for, since that's who the rules are about.
 pub fn writer(tx: Tx) -> Viewer { Viewer { id: tx.user_id, is_baker: roles.is_baker(tx.role) } }

@@ -3,9 +3,10 @@ import server/access_test { Customer }
 import server/scenarios { anonymous }
 import server/two_worlds
 import ./account { joined, signed_in }
+import ./cake { Cake }
 import ./main { play }
 import ./people { invited }
-import ./samples { cream, lemon, march, offer_of, open_bakery, place_order }
+import ./samples { march, offer_of, open_bakery, place_order }
 import ./wording { Wording }
 import ./orders
 
@@ -41,7 +42,7 @@ test "no other customer can tell what an order says" with scenarios {
   set_time_limit(5m)
   two_worlds.run(play_in_open_bakery, worlds => {
     (ann, bo) = (joined("ann"), joined("bo"))
-    seen = Seen.of(offer_of(ann, lemon))
+    seen = Seen.of(offer_of(ann, cupcake))
     one = Wording { inscription: "It's a girl", name: "Ann", phone: "555 0100", note: "No nuts" }
     other = Wording { inscription: "It's a boy", name: "Annie" }
     _ = worlds.secretly_either(
@@ -50,13 +51,16 @@ test "no other customer can tell what an order says" with scenarios {
       () => ann.post_call(Server.orders.place(seen, march(6), one)),
       () => ann.post_call(Server.orders.place(seen, march(6), other)),
     )
-    _ = place_order(bo, lemon, 6, "Bo")
+    _ = place_order(bo, cupcake, 6, "Bo")
   })
 }
 
+// These tests place many orders, so their cake takes hardly any time.
+const cupcake = Cake { name: "Cupcake", price: 3, work: 0.01, days_ahead: 14 }
+
 fn play_in_open_bakery(scene: fn()) {
   play(() => {
-    _ = open_bakery()
+    _ = open_bakery(cakes: [cupcake])
     scene()
   })
 }
@@ -74,7 +78,7 @@ fn set_up_users(name: Str) -> Customer {
   expect signed_out.post("/_calls/sign_out", "").status() == 204
   ((clerk, _), (leaver, leaver_id)) =
     (invited("clerk-{name}", :baker), invited("left-{name}", :baker))
-  _ = place_order(user, cream, 13, name)
+  _ = place_order(user, cupcake, 13, name)
   Customer {
     people: [user],
     staff: [copy admin, copy clerk],  // They may see every user's data.

@@ -32,3 +32,11 @@ pub fn put_in(edit db: State, id: Str, order: Order) {
   db.booked.put(order.baking_day, db.booked_on(order.baking_day) + order.hours_held())
   db.orders.insert(id, order)
 }
+
+// Removes an order from the book and gives back its hours, so that it can be put in again, changed.
+pub fn take_out(edit db: State, id: Str) -> Order {
+  order = db.orders.get(id) else panic("only an order that's in the book is taken out")
+  db.booked.put(order.baking_day, db.booked_on(order.baking_day) - order.hours_held())
+  db.orders.remove(id)
+  order
+}

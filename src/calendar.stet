@@ -3,15 +3,28 @@ import calls { Edit }
 import time { Date }
 import server/backend { Now, Staff, Tx }
 import ../share/hours { Hours }
-import ./days { Day, DayHours, Week, date_of }
+import ./access { Viewer }
+import ./days { Day, DayHours, Week, date_of, day_text }
+import ./order { Order }
+import ./refit { CannotMove, refit }
+import ./shown_order { ShownOrder }
 import ./state { State }
 
-pub data DayLoad { key date: Date, hours: Hours, usual_hours: Hours, own_hours: DayHours? }
+pub data DayLoad {
+  key date: Date,
+  hours: Hours,
+  booked: Hours,
+  cake_count: Int,
+  usual_hours: Hours,
+  own_hours: DayHours?,
+}
 
 pub fn DayLoad.new(db: State, day: Day) -> DayLoad {
   DayLoad {
     date: date_of(day),
     hours: db.hours_on(day),
+    booked: db.booked_on(day),
+    cake_count: db.orders.count_by(it => it.baking_day, day),
     usual_hours: db.usual_week.hours_on(day),
     own_hours: db.own_hours.get(day),
   }
@@ -28,9 +41,11 @@ export query month(_: Staff, db: State, now: Now, around: Date?) -> Month {
 }
 
 // allow(mass-assignment): a baker may set every field.
-export mutation set_usual_week(_: Staff, edit db: State, change: Edit<Week>) -> Week {
-  db.usual_week = change.over(db.usual_week)
-  db.usual_week
+export mutation set_usual_week(_: Staff, edit db: State, edit tx: Tx, change: Edit<Week>) -> Week {
+  week = change.over(db.usual_week)
+  db.usual_week = week
+  make_room(edit db, db.today(tx.now))
+  week
 }
 
 // With none, the date goes back to its weekday's usual hours.
@@ -41,10 +56,57 @@ export mutation set_own_hours(
   date: Date,
   change: Edit<DayHours?>,
 ) -> DayHours? {
-  day = date.day_number()
-  if day < db.today(tx.now) { fail calls.invalid("That day has passed.") }
+  (day, today) = (date.day_number(), db.today(tx.now))
+  if day < today { fail calls.invalid("That day has passed.") }
 
   own_hours = change.over(db.own_hours.get(day))
-  if own_hours is some(hours) { db.own_hours.put(day, hours) } else { db.own_hours.remove(day) }
+  put_own_hours(edit db, day, own_hours)
+  make_room(edit db, today)
   own_hours
+}
+
+fn put_own_hours(edit db: State, day: Day, own_hours: DayHours?) {
+  if own_hours is some(hours) { db.own_hours.put(day, hours) } else { db.own_hours.remove(day) }
+}
+
+fn make_room(edit db: State, today: Day) {
+  _ = refit(edit db, today) catch stuck { fail calls.invalid(why_stuck(stuck.order)) }
+}
+
+fn why_stuck(order: Order) -> Text {
+  cake: Text = "{order.cake.name} on {day_text(order.baking_day)}"
+  if order.status is not :booked { return "{cake} is already baked, so its hours have to stay." }
+  "{cake} would no longer fit, and no other day that keeps it fresh has room. Add hours to one, or cancel that order."
+}
+
+// ## Showing what new hours would do, before they're saved
+
+pub data Move { order: ShownOrder, to: Date }
+pub type Preview = moves(List<Move>) | stuck(ShownOrder)
+
+// allow(mass-assignment): nothing is saved.
+export query preview_usual_week(staff: Staff, db: State, now: Now, week: Week) -> Preview {
+  var trial = copy db
+  trial.usual_week = week
+  preview(db, trial, access.baker(staff), db.today(now))
+}
+
+export query preview_own_hours(
+  staff: Staff,
+  db: State,
+  now: Now,
+  date: Date,
+  hours: DayHours?,
+) -> Preview {
+  var trial = copy db
+  put_own_hours(edit trial, date.day_number(), hours)
+  preview(db, trial, access.baker(staff), db.today(now))
+}
+
+fn preview(db: State, take trial: State, viewer: Viewer, today: Day) -> Preview {
+  moved = refit(edit trial, today) catch stuck { return :stuck(ShownOrder(db, viewer, stuck.id)) }
+  :moves(moved.map(id => Move {
+    order: ShownOrder(db, viewer, id),
+    to: date_of(viewer.order(trial, id).baking_day),
+  }))
 }

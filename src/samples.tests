@@ -20,10 +20,10 @@ pub const usual_week = Week { wednesday: 2, thursday: 3, friday: 4, saturday: 6 
 // The 1st is a Monday, so the 6th is the first Saturday.
 pub fn march(day: Int) -> Date { Date.of(2027, 3, day) else panic("March has no such day") }
 
-// Puts both cakes on the menu, enters the usual week, and returns the baker.
-pub fn open_bakery() -> TestClient {
+// Puts the cakes on the menu, enters the usual week, and returns the baker.
+pub fn open_bakery(cakes: [Cake] = [lemon, cream]) -> TestClient {
   baker = signed_in("admin")
-  for cake in [lemon, cream] { _ = baker.send(Server.menu.add(cake)) }
+  for cake in cakes { _ = baker.send(Server.menu.add(cake)) }
   _ = baker.send(Server.calendar.set_usual_week(Edit.of(Week {}, usual_week)))
   baker
 }

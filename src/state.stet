@@ -22,10 +22,14 @@ pub type UserName = Text
 // A cake that isn't offered is hidden from customers, as when it's out of season.
 pub data MenuEntry { cake: Cake, is_offered: Bool = true }
 
-pub data OrderIndexes { customer: store.Index<Text> }
+pub data OrderIndexes { customer: store.Index<Text>, baking_day: store.Index<Day> }
 
 pub OrderIndexes is store.Indexes<Text, Order> {
-  fn add_keys(edit self, _id: Text, order: Order) { @customer.add(order.customer_id) }
+  fn add_keys(edit self, _id: Text, order: Order) {
+    @customer.add(order.customer_id)
+    if order.status is :canceled { return }
+    @baking_day.add(order.baking_day)
+  }
 }
 
 pub type State {

@@ -1,0 +1,112 @@
+import calls { Edit }
+import server/scenarios { TestClient }
+import ./account { joined }
+import ./cake { Cake }
+import ./calendar
+import ./days { Week }
+import ./main { play }
+import ./samples { cream, lemon, march, open_bakery, place_order, set_hours, shown, usual_week }
+
+fn baking_days(viewer: TestClient, ids: [Text]) -> List<Int> {
+  ids.map(id => Int(shown(viewer, id).baking_day.day))
+}
+
+test "cutting a day moves its later order, which stays put when the hours return" with scenarios {
+  play(() => {
+    (baker, ann) = (open_bakery(), joined("ann"))
+    ids = [lemon, lemon].map(cake => place_order(ann, cake, 6))
+    set_hours(baker, march(6), 5)
+    expect baking_days(ann, ids) == [6, 5]
+    set_hours(baker, march(6), none)
+    expect baking_days(ann, ids) == [6, 5]
+
+    // With Friday off, the latest day that has room is Saturday again.
+    set_hours(baker, march(5), 0)
+    expect baking_days(ann, ids) == [6, 6]
+  })
+}
+
+test "a cake that has to be made on the day keeps its place over one that can move" with scenarios {
+  play(() => {
+    (baker, ann) = (open_bakery(), joined("ann"))
+    ids = [lemon, cream].map(cake => place_order(ann, cake, 6))
+    set_hours(baker, march(6), 3)
+    expect baking_days(ann, ids) == [5, 6]
+  })
+}
+
+test "a shorter usual week moves cakes in every week" with scenarios {
+  play(() => {
+    (baker, ann) = (open_bakery(), joined("ann"))
+    ids = [6, 13].map(pickup => place_order(ann, lemon, pickup))
+    _ = baker.send(Server.calendar.set_usual_week(Edit.of(usual_week, Week {
+      ..usual_week,
+      saturday: 0,
+    })))
+
+    expect baking_days(ann, ids) == [5, 12]
+  })
+}
+
+test "if one cake has nowhere to go, no hours are cut and no cake moves" with scenarios {
+  play(() => {
+    (baker, ann) = (open_bakery(), joined("ann"))
+    ids = [lemon, lemon].map(cake => place_order(ann, cake, 7))
+    expect set_hours(baker, march(6), 0) fails e
+      and e.message.starts_with("Lemon on Saturday, March 6 would no longer fit")
+    expect baking_days(ann, ids) == [6, 6]
+    expect baker.send(Server.calendar.month(none)).days[5].hours == 6
+  })
+}
+
+type Small = Int where 0 <= it <= 4
+data Wish { work: Small, days_ahead: Small, pickup: Small }
+
+test "after any cut, every cake fits, and each that moved had to" (
+  wishes: List<Wish>,
+  cuts: List<(Small, Small)>,
+) {
+  var db = State {}
+  for day in 0..=8 { db.own_hours.put(day, 8) }
+  for i, wish in wishes[..min(wishes.size, 10)] {
+    (cake, pickup) = (
+      Cake { ..lemon, work: Hours.units(100 + wish.work * 100), days_ahead: wish.days_ahead },
+      wish.pickup + 4,
+    )
+    baking_day = schedule.baking_day(db, cake, pickup, 0) else continue
+    booking.put_in(edit db, "{i}", Order {
+      customer_id: "",
+      cake_id: "",
+      cake,
+      currency: "",
+      pickup,
+      baking_day,
+    })
+  }
+
+  before = copy db
+  for (day, hours) in cuts[..min(cuts.size, 2)] {
+    db.own_hours.put(day + 4, Hours.units(hours * 150))
+  }
+
+  moved = refit(edit db, 0) catch stuck {
+    expect before.booked_on(stuck.order.baking_day) > db.hours_on(stuck.order.baking_day)
+    return
+  }
+
+  for day in 0..=8 {
+    work = db.orders.all()
+      .values()
+      .filter(order => order.baking_day == day)
+      .sum(order => order.hours_held())
+    expect work == db.booked_on(day) and work <= db.hours_on(day)
+  }
+
+  for (id, was) in before.orders.all().to_list() {
+    order = db.orders.get(id) else panic("an order was lost")
+    expect moved.has(id) == (order.baking_day != was.baking_day)
+    if moved.has(id) {
+      expect db.has_no_later_day(order) and not db.has_room(was.baking_day, was.cake.work)
+    }
+  }
+}
