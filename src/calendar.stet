@@ -104,6 +104,7 @@ export query preview_own_hours(
 }
 
 fn preview(db: State, take trial: State, viewer: Viewer, today: Day) -> Preview {
+  // allow(lost-edit): this is a dry run.
   moved = refit(edit trial, today) catch stuck { return :stuck(ShownOrder(db, viewer, stuck.id)) }
   :moves(moved.map(id => Move {
     order: ShownOrder(db, viewer, id),

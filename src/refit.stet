@@ -8,16 +8,54 @@ import ./state { State }
 
 pub data CannotMove { id: Text, order: Order }
 
+// The order is as it was, or differs only in having the latest day that has room.
+spec fn is_kept_or_moved(before: State, after: State, id: Str, today: Day) -> Bool {
+  identical(after.orders.row(id), before.orders.row(id))
+    or (before.orders.row(id) is some(was)
+      and after.orders.row(id) is some(order)
+      and order.has_terms_of(was)
+      and order.status == was.status
+      and order.baking_day >= today
+      and every day: Day {
+        if order.baking_day < day <= order.pickup { not after.has_room(day, order.cake.work) }
+      })
+}
+
+spec fn only_adds_what_fits(before: State, after: State) -> Bool {
+  every day: Day {
+    after.booked_on(day) <= before.booked_on(day) or not after.is_overbooked(day)
+  }
+}
+
 // Returns the ids of the orders that it moved. If it fails, `db` is half changed and mustn't be
 // kept.
 pub fn refit(edit db: State, today: Day) -> List<Text> {
   ids = db.overbooked_days(today).flat_map(day => displaced_from(db, day))
 
   // They're all taken out first, since one may fit in the hours that another leaves behind.
-  var waiting = List<Order>()
-  for id in ids { waiting.push(booking.take_out(edit db, id)) }
-  for i, order in waiting { book_again(edit db, ids[i], order, today) }
+  var waiting = Map<Text, Order>()
+  for id in ids {
+    invariant only_adds_what_fits(old db, db)
+    invariant every key: Text {
+      if waiting.has(key) {
+        db.orders.row(key) is none and identical(waiting.get(key), (old db).orders.row(key))
+      } else {
+        identical(db.orders.row(key), (old db).orders.row(key))
+      }
+    }
 
+    waiting[id] = booking.take_out(edit db, id)
+  }
+
+  for id, order in waiting {
+    invariant only_adds_what_fits(old db, db)
+    invariant every key: Text { _rest.has(key) or is_kept_or_moved(old db, db, key, today) }
+
+    book_again(edit db, id, order, today)
+  }
+
+  // That enough cakes were chosen is checked here, and not proved.
+  if not db.overbooked_days(today).is_empty() { panic("too few cakes were displaced") }
   ids
 }
 

@@ -89,5 +89,9 @@ pub fn State.has_room(self, day: Day, work: Work) -> Bool {
 pub fn State.is_overbooked(self, day: Day) -> Bool { @booked_on(day) > @hours_on(day) }
 
 pub fn State.overbooked_days(self, today: Day) -> List<Day> {
+  claim every day: Day {
+    if day >= today and @is_overbooked(day) { result.has(day) }
+  }
+
   @booked.all().from(today).keys().filter(day => @is_overbooked(day))
 }
