@@ -5,7 +5,8 @@ import server/backend { Staff, Tx, User }
 import server/private_rows { Private }
 import ./bakery_details { NoticeDays }
 import ./cake { Cake }
-import ./order { Order }
+import ./days { Day }
+import ./order { Order, Status }
 import ./roles
 import ./state { State }
 import ./wording { Wording }
@@ -52,6 +53,38 @@ pub fn Viewer.order(self, db: State, id: Str) -> Order {
 
 pub fn Viewer.own_order_ids(self, db: State) -> List<Text> {
   db.orders.all_with_key(it => it.customer, @id).keys()
+}
+
+pub type OrderAction = reword | cancel | mark_ready | mark_picked_up | undo
+
+// Returns why the viewer can't do this to an order that they can see, or none if they can. The
+// screens ask this too, so they offer only what the server would allow.
+pub fn Viewer.refusal(self, order: Order, action: OrderAction, today: Day) -> Str? {
+  if order.status is :canceled { return "That order has been canceled." }
+  if @is_baker {
+    return baker_refusal(action, order.status, order.stays_fresh_from(today))
+  }
+
+  if action is not :reword | :cancel { return "Only the baker can do that." }
+  if order.is_unstarted(today) { return none }
+  "Your cake may already have been started. Ask the baker if you need a change."
+}
+
+// The first row that matches wins.
+table baker_refusal(action: OrderAction, status: Status, would_be_fresh: Bool) -> Str? {
+  :undo           | :booked    | _     => "That cake isn't marked ready."
+  :undo           | _          | _     => none
+  _               | :picked_up | _     => "That cake has already been picked up."
+  :mark_ready     | :ready     | _     => "That cake is already marked ready."
+  :mark_ready     | _          | false => "A cake that's made today wouldn't be fresh at that pickup."
+  :mark_picked_up | :booked    | _     => "Mark that cake ready first."
+  _               | _          | _     => none
+}
+
+pub fn Viewer.order_to_change(self, db: State, id: Str, action: OrderAction, today: Day) -> Order {
+  order = @order(db, id)
+  if @refusal(order, action, today) is some(reason) { fail calls.forbidden(reason) }
+  order
 }
 
 pub fn read_wording(reader: Viewer, stored: Private<Wording>) -> Wording? {

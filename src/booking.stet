@@ -1,7 +1,7 @@
 // Finds a place for an order, and keeps each day's booked hours in step with its orders.
 import ./cake { Cake }
 import ./days { Day }
-import ./order { Order }
+import ./order { Order, Status }
 import ./schedule
 import ./state { State }
 
@@ -39,4 +39,9 @@ pub fn take_out(edit db: State, id: Str) -> Order {
   db.booked.put(order.baking_day, db.booked_on(order.baking_day) - order.hours_held())
   db.orders.remove(id)
   order
+}
+
+pub fn set_status(edit db: State, id: Str, status: Status) {
+  order = take_out(edit db, id)
+  put_in(edit db, id, Order { ..order, status })
 }

@@ -1,14 +1,14 @@
 // Placing an order, and what its customer can do with it afterward.
-import calls { Seen }
+import calls { Edit, Seen }
 import time { Date }
-import server/backend { Tx, User }
+import server/backend { Now, Tx, User }
 import server/private_rows { Private }
-import ./access
+import ./access { OrderAction }
 import ./booking { OpenDays }
 import ./days { Day, day_text }
 import ./order { Order }
 import ./shop { Offer }
-import ./shown_order { ShownOrder }
+import ./shown_order { ListedOrder, ShownOrder }
 import ./state { State }
 import ./wording { Wording }
 
@@ -51,13 +51,37 @@ fn why_not(open_days: OpenDays, pickup: Day) -> Text {
   "There isn't enough baking time left for {day_text(pickup)}. Choose another date."
 }
 
+// The soonest pickup comes first.
 export query mine(user: User, db: State) -> List<ShownOrder> {
   viewer = access.viewer(user)
   viewer.own_order_ids(db).map(id => ShownOrder(db, viewer, id)).sorted_by(order => order.pickup)
 }
 
-pub data OrderPage { order: ShownOrder, directions: Text }
+pub data OrderPage { listed: ListedOrder, directions: Text }
 
-export query one(user: User, db: State, id: Text) -> OrderPage {
-  OrderPage { order: ShownOrder(db, access.viewer(user), id), directions: db.bakery.directions }
+export query one(user: User, db: State, now: Now, id: Text) -> OrderPage {
+  listed = ListedOrder(db, access.viewer(user), id, db.today(now))
+  OrderPage { listed, directions: db.bakery.directions }
+}
+
+// allow(mass-assignment): all of a wording is its customer's to write.
+export mutation reword(edit db: State, edit tx: Tx, id: Text, change: Edit<Wording>) -> Wording {
+  viewer = access.writer(tx)
+  order = viewer.order_to_change(db, id, :reword, db.today(tx.now))
+  wording = change.over(ShownOrder(db, viewer, id).wording)
+  db.wordings.put(id, Private(order.customer_id, wording))
+  wording
+}
+
+export mutation cancel(edit db: State, edit tx: Tx, seen: Seen<ShownOrder>) {
+  _ = order_to_decide(db, tx, seen, :cancel)
+  booking.set_status(edit db, seen.value.id, :canceled)
+}
+
+// Returns the order if the caller may do this to it, and it's still as they saw it.
+pub fn order_to_decide(db: State, tx: Tx, seen: Seen<ShownOrder>, action: OrderAction) -> Order {
+  (viewer, id) = (access.writer(tx), seen.value.id)
+  order = viewer.order_to_change(db, id, action, db.today(tx.now))
+  seen.check_unchanged(ShownOrder(db, viewer, id))
+  order
 }

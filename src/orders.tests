@@ -1,5 +1,5 @@
 // These scenes call the server directly, as anyone could.
-import calls { Edit }
+import calls { ExportCall }
 import tasks
 import server/scenarios { anonymous, kill, start, wait }
 import ./account { joined }
@@ -7,7 +7,7 @@ import ./bakery_details { Bakery }
 import ./cake { Cake }
 import ./main { play }
 import ./samples {
-  cream, lemon, march, offer_of, open_bakery, ordering, place_order, set_hours, shown,
+  cream, lemon, march, offer_of, open_bakery, ordering, place_order, seen_by, set_hours, shown,
 }
 import ./bakery
 import ./menu
@@ -124,5 +124,50 @@ test "an order is saved once, and keeps its hours, through crashes and a failing
     start([])
     expect same_call.send(call) == id and ann.send(Server.orders.mine()).size == 1
     expect ann.send(call) fails e and e.message.contains("enough baking time")
+  })
+}
+
+test "canceling gives the hours back, and only once" {
+  play(() => {
+    (_, ann, bo) = (open_bakery(), joined("ann"), joined("bo"))
+    canceling = Server.orders.cancel(seen_by(ann, place_order(ann, lemon, 4)))
+    ann.send(canceling)
+    _ = place_order(bo, lemon, 4)
+    expect ann.send(canceling) fails e and e.message == "That order has been canceled."
+    expect place_order(ann, lemon, 4) fails e and e.message.contains("enough baking time")
+  })
+}
+
+fn rewording(order: ShownOrder) -> ExportCall<Wording> {
+  Server.orders.reword(order.id, Edit.of(order.wording, Wording {
+    ..order.wording,
+    inscription: "Hooray",
+  }))
+}
+
+test "a stranger can't cancel or reword an order, even knowing all about it" {
+  play(() => {
+    (_, ann, bo) = (open_bakery(), joined("ann"), joined("bo"))
+    order = shown(ann, place_order(ann, lemon, 6))
+    expect bo.send(Server.orders.cancel(Seen.of(order))) fails e and e.kind is :not_found
+    expect bo.send(rewording(order)) fails e and e.kind is :not_found
+  })
+}
+
+test "once its baking day begins, only the baker can cancel or reword an order" {
+  play(() => {
+    (baker, ann) = (open_bakery(), joined("ann"))
+    order = shown(ann, place_order(ann, lemon, 7))
+    wait(24h * 4 + 14h)
+    expect ann.send(Server.orders.one(order.id)).listed.actions == [:reword, :cancel]
+    wait(1h)
+    expect ann.send(Server.orders.one(order.id)).listed.actions.is_empty()
+    expect ann.send(Server.orders.cancel(Seen.of(order))) fails e and e.message.contains("started")
+    expect ann.send(rewording(order)) fails e and e.message.contains("started")
+
+    _ = baker.send(rewording(order))
+    baker.send(Server.orders.cancel(seen_by(baker, order.id)))
+    changed = shown(ann, order.id)
+    expect changed.wording.inscription == "Hooray" and changed.status is :canceled
   })
 }

@@ -47,4 +47,8 @@ pub fn place_order(customer: TestClient, cake: Cake, pickup: Int, name: Str = "A
   customer.send(ordering(offer_of(customer, cake), march(pickup), name))
 }
 
-pub fn shown(viewer: TestClient, id: Str) -> ShownOrder { viewer.send(Server.orders.one(id)).order }
+pub fn shown(viewer: TestClient, id: Str) -> ShownOrder {
+  viewer.send(Server.orders.one(id)).listed.order
+}
+
+pub fn seen_by(viewer: TestClient, id: Str) -> Seen<ShownOrder> { Seen.of(shown(viewer, id)) }

@@ -2,13 +2,15 @@
 import calls
 import time { Date }
 import ../share/hours { Hours }
-import ./access { Viewer }
+import ./access { OrderAction, Viewer }
 import ./cake { Look, Money }
-import ./days { date_of }
+import ./days { Day, date_of }
 import ./order { Status }
 import ./state { State }
 import ./wording { Wording }
 
+// A screen may be out of date, so the page passes this back in place of an id, and the mutation
+// refuses if any of it has changed since.
 pub data ShownOrder {
   key id: Text,
   cake_name: Text,
@@ -37,5 +39,16 @@ pub fn ShownOrder.new(db: State, viewer: Viewer, id: Str) -> ShownOrder {
     baking_day: date_of(order.baking_day),
     status: order.status,
     wording: access.read_wording(viewer, stored) else fail calls.not_found(),
+  }
+}
+
+// An order, and what the viewer can do to it today.
+pub data ListedOrder { order: ShownOrder, actions: List<OrderAction> }
+
+pub fn ListedOrder.new(db: State, viewer: Viewer, id: Str, today: Day) -> ListedOrder {
+  saved = viewer.order(db, id)
+  ListedOrder {
+    order: ShownOrder(db, viewer, id),
+    actions: OrderAction.all.filter(action => viewer.refusal(saved, action, today) is none),
   }
 }
