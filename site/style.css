@@ -24,7 +24,14 @@ dialog.roomy { width: 38rem }
 .ticket { display: grid; grid-template-columns: 6.5rem 1fr auto; align-items: center; gap: 0.75rem 1rem; padding: 0.75rem 1rem 0.75rem 0.75rem; break-inside: avoid }
 .ticket-text { display: grid; gap: 0.2rem; min-width: 0; overflow-wrap: anywhere }
 
-@media (max-width: 40rem) {
+.ticket h3 a { color: inherit; text-decoration-color: var(--border) }
+.inscription { color: var(--primary-text); font: italic 1.15rem / 1.3 var(--font-heading) }
+
+/* A large picture of a cake, and what goes with it. */
+.beside-cake { display: grid; grid-template-columns: minmax(0, 5fr) minmax(0, 6fr); align-items: start; gap: 1.5rem 2.5rem }
+
+@media (max-width: 48rem) {
+  .beside-cake { grid-template-columns: minmax(0, 1fr) }
   .ticket { grid-template-columns: 5rem 1fr }
   .ticket > .row { grid-column: 1 / -1; justify-content: end }
 }

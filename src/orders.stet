@@ -73,6 +73,7 @@ export mutation reword(edit db: State, edit tx: Tx, id: Text, change: Edit<Wordi
   wording
 }
 
+// allow(mass-assignment): what was seen is only compared.
 export mutation cancel(edit db: State, edit tx: Tx, seen: Seen<ShownOrder>) {
   _ = order_to_decide(db, tx, seen, :cancel)
   booking.set_status(edit db, seen.value.id, :canceled)

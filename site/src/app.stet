@@ -5,6 +5,8 @@ import site
 import ./layout { Shell }
 import ./account_screen
 import ./menu_screen
+import ./my_orders_screen
+import ./order_screen
 import ./people_screen
 import ./reset_screens
 import ./settings_screen

@@ -1,6 +1,7 @@
 // What the screens share.
 import avatar { Avatar }
 import icons { Icon }
+import router
 import widgets/dialog
 import widgets/menus
 import widgets/toasts
@@ -35,6 +36,7 @@ pub view Shell(children: view()) in Layout {
   <div class="shell">
     <header>
       <a class="brand" href="/"><Icon name={icons.cake}/>{@bakery_name}</a>
+      if @me is not none { <CustomerLinks/> }
       <div class="row end">
         if @me is some(me) {
           <AccountMenu me={me}/>
@@ -45,6 +47,19 @@ pub view Shell(children: view()) in Layout {
     </header>
     children()
   </div>
+}
+
+view CustomerLinks() {
+  <nav>
+    <NavLink section="" label="Cakes"><Icon name={icons.store}/></NavLink>
+    <NavLink section="orders" label="My orders"><Icon name={icons.receipt_text}/></NavLink>
+  </nav>
+}
+
+view NavLink(section: Str, label: Str, children: view()) {
+  live is_current = (router.segments().first() else "") == section
+
+  <a href="/{section}" aria-current={if @is_current { "page" }}>children() {label}</a>
 }
 
 view AccountMenu(me: Me) {

@@ -1,0 +1,95 @@
+// One order, for its customer or for the baker.
+import calls
+import editing { Draft }
+import locale
+import widgets/dialog
+import ../../src/order { Status }
+import ../../src/orders
+import ../../src/shown_order { ListedOrder, ShownOrder }
+import ./cake_picture { CakePicture }
+import ./layout { FormButtons, Shell }
+import ./order_parts { ContactFields, InscriptionField, InscriptionText, StatusBadge }
+import ./words { long_date }
+
+view OrderScreen(id: Text) at "/orders/{id}" in Shell {
+  live page = await Server.orders.one(id)
+  live order = @page.listed.order
+
+  <title>"Order for {@order.cake_name}"</title>
+  <main class="flow">
+    <div class="beside-cake">
+      <CakePicture look={@order.look} inscription={@order.wording.inscription}/>
+      <div class="stack">
+        <hgroup>
+          <h1>{@order.cake_name}</h1>
+          <p role="status"><StatusBadge status={@order.status}/>" {progress_text(@order.status)}"</p>
+        </hgroup>
+        <Facts order={@order} directions={@page.directions}/>
+        <Changes listed={@page.listed}/>
+      </div>
+    </div>
+  </main>
+}
+
+table progress_text(status: Status) -> Str {
+  :booked    => "Baking time is set aside for this cake."
+  :ready     => "It's baked and waiting."
+  :picked_up => "It has gone to its party."
+  :canceled  => "This order isn't going ahead."
+}
+
+view Facts(order: ShownOrder, directions: Str) {
+  <dl class="card facts">
+    <dt>"Pickup"</dt><dd><strong>{long_date(order.pickup)}</strong></dd>
+    if not directions.is_blank() { <dt>"Where"</dt><dd>{directions}</dd> }
+    if order.status is :booked { <dt>"Baking day"</dt><dd>{long_date(order.baking_day)}</dd> }
+    <dt>"Inscription"</dt><dd><InscriptionText text={order.wording.inscription}/></dd>
+    <dt>"Name"</dt><dd>{order.wording.name}</dd>
+    if not order.wording.phone.is_blank() { <dt>"Phone"</dt><dd>{order.wording.phone}</dd> }
+    if not order.wording.note.is_blank() { <dt>"Note"</dt><dd>{order.wording.note}</dd> }
+    <dt>"Price"</dt><dd>{locale.money(order.price, order.currency)}</dd>
+  </dl>
+}
+
+view Changes(listed: ListedOrder) {
+  live decision = calls.deciding_on(listed.order)
+  var is_editing = false
+
+  action cancel() {
+    skip if running
+
+    detail = "Its baking time will go to whoever orders next."
+    if await dialog.confirm("Cancel this order?", detail, accept: "Yes, cancel it", decline: "Keep it", is_destructive: true) {
+      await Server.orders.cancel(@decision.seen)
+    }
+  }
+
+  <div class="row">
+    if listed.actions.has(:reword) { <button on.click={@is_editing = true}>"Edit the wording"</button> }
+    if listed.actions.has(:cancel) { <button class="ghost danger" on.click={cancel()}>"Cancel order"</button> }
+  </div>
+  if listed.order.status is :booked and listed.actions.is_empty() {
+    <p class="muted">"Its baking day has come, so ask the baker if you need a change."</p>
+  }
+  if @is_editing { <WordingDialog order={listed.order} on.close={@is_editing = false}/> }
+}
+
+view WordingDialog(order: ShownOrder, on.close) {
+  var draft = Draft.of(order.wording)
+
+  <dialog.Dialog aria-label="Wording" class="roomy" on.close={on.close()}>
+    <form
+      edits={edit @draft}
+      key={order.id}
+      on.submit={
+        await Server.orders.reword(order.id, form)
+        on.close()
+      }
+    >
+      <h2>"Wording"</h2>
+      <InscriptionField wording={edit @draft}/>
+      <ContactFields wording={edit @draft}/>
+      <FormButtons label="Save" on.cancel={on.close()}/>
+    </form>
+  </dialog.Dialog>
+}

@@ -1,0 +1,67 @@
+// A customer's list of orders, and the screen for one.
+import calls { Edit }
+import test_tabs { css }
+import server/scenarios { wait }
+import ../account { joined }
+import ../bakery
+import ../bakery_details { Bakery }
+import ../main { play }
+import ../orders
+import ../samples { cream, lemon, open_bakery, place_order, seen_by }
+
+with scenarios, test_tabs
+
+test "a customer's orders are listed by pickup, with the finished ones apart" {
+  play(() => {
+    (_, ann) = (open_bakery(), joined("ann"))
+    _ = place_order(joined("bo"), cream, 6, "Bo")
+    tab = ann.open_tab("/orders")
+    expect tab.is_visible("You have no cakes on the way.")
+
+    ids = [12, 4, 6].map(pickup => place_order(ann, lemon, pickup))
+    ann.send(Server.orders.cancel(seen_by(ann, ids[1])))
+    tab.reload()
+    expect tab.texts(css(".ticket .muted"))
+      == ["For Saturday, Mar 6", "For Friday, Mar 12", "For Thursday, Mar 4"]
+    expect tab.texts(css(".ticket .badge")) == ["Booked", "Booked", "Canceled"]
+  })
+}
+
+test "a customer reads their order, rewords it and cancels it" {
+  play(() => {
+    (baker, ann) = (open_bakery(), joined("ann"))
+    id = place_order(ann, lemon, 7)
+    moved_abroad = Bakery { directions: "12 Elm Street", currency: "EUR" }
+    _ = baker.send(Server.bakery.update(Edit.of(Bakery {}, moved_abroad)))
+    tab = ann.open_tab("/orders/{id}")
+    expect tab.texts(css("dd"))
+      == ["Sunday, Mar 7", "12 Elm Street", "Saturday, Mar 6", "“For Ann”", "Ann", "$30.00"]
+
+    tab.click("Edit the wording")
+    tab.type("Inscription", "x".repeat(51))
+    tab.click("Save")
+    expect tab.is_visible("A cake has room for 50 characters.")
+    tab.type("Inscription", "Happy 80th")
+    tab.click("Save")
+    expect tab.texts(css(".piping, .inscription")) == ["Happy 80th", "“Happy 80th”"]
+
+    tab.click("Cancel order")
+    tab.click("Keep it")
+    expect tab.texts(css(".badge")) == ["Booked"]
+    tab.click("Cancel order")
+    tab.click("Yes, cancel it")
+    expect tab.texts(css(".badge")) == ["Canceled"] and not tab.is_visible("Edit the wording")
+  })
+}
+
+test "on its baking day, an order has no buttons for its customer, and says why" {
+  play(() => {
+    (_, ann) = (open_bakery(), joined("ann"))
+    id = place_order(ann, cream, 3)
+    wait(48h)
+    tab = ann.open_tab("/orders/{id}")
+    expect tab.count(css("main button")) == 0
+    expect tab.is_visible("Its baking day has come, so ask the baker if you need a change.")
+    expect joined("bo").open_tab("/orders/{id}").is_visible("We can't find that order.")
+  })
+}
