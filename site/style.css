@@ -16,6 +16,7 @@ h3 { font-size: 1.2rem }
 .back { display: inline-flex; align-items: center; gap: 0.35rem; width: fit-content; text-decoration: none }
 
 dialog.roomy { width: 38rem }
+dialog.bare { width: 24rem; padding: 0; border: 0; background: none }
 .field-pair { display: grid; grid-template-columns: repeat(auto-fit, minmax(13rem, 1fr)); gap: 1rem }
 
 /* A ticket is a card with a cake's picture, some text, and then its buttons. */

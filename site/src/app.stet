@@ -4,6 +4,7 @@ import calls { CallError }
 import site
 import ./layout { Shell }
 import ./account_screen
+import ./cake_screen
 import ./menu_screen
 import ./my_orders_screen
 import ./order_screen
