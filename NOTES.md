@@ -45,3 +45,7 @@
 - If a cake's price or description changes while a customer is looking at it, they're shown the change before their order is taken.
 - When a day's hours are cut, cakes that are already baked keep theirs first, then the cakes that keep least long, then the earliest orders. The rest may move to any day from today on, and the baker sees the moves before she saves. No other arrangement is tried.
 - A day that has passed can't be given hours.
+- A cake can be marked ready before its baking day, if it would stay fresh. Its hours stay on the day that it was booked for.
+- A cake that isn't marked ready on its baking day, or isn't picked up on its date, stays on today's list. It takes none of today's hours.
+- Canceling gives a cake's hours back even if it had been baked.
+- Customers pay at pickup, and the app doesn't record that.

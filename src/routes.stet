@@ -5,6 +5,7 @@ import ./account
 import ./account_mail
 import ./bakery
 import ./calendar
+import ./kitchen
 import ./menu
 import ./orders
 import ./people
@@ -24,6 +25,7 @@ pub fn add(edit router: backend.Router) {
   account.add_routes(edit router)
   bakery.add_routes(edit router)
   calendar.add_routes(edit router)
+  kitchen.add_routes(edit router)
   menu.add_routes(edit router)
   orders.add_routes(edit router)
   people.add_routes(edit router)

@@ -22,13 +22,22 @@ pub type UserName = Text
 // A cake that isn't offered is hidden from customers, as when it's out of season.
 pub data MenuEntry { cake: Cake, is_offered: Bool = true }
 
-pub data OrderIndexes { customer: store.Index<Text>, baking_day: store.Index<Day> }
+// A canceled order is only in the first of these.
+pub data OrderIndexes {
+  customer: store.Index<Text>,
+  baking_day: store.Index<Day>,
+  pickup: store.Index<Day>,
+  next_step_due: store.Index<Day>,
+}
 
 pub OrderIndexes is store.Indexes<Text, Order> {
   fn add_keys(edit self, _id: Text, order: Order) {
     @customer.add(order.customer_id)
     if order.status is :canceled { return }
     @baking_day.add(order.baking_day)
+    @pickup.add(order.pickup)
+    if order.status is :booked { @next_step_due.add(order.baking_day) }
+    if order.status is :ready { @next_step_due.add(order.pickup) }
   }
 }
 

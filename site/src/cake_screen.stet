@@ -28,16 +28,26 @@ view CakeScreen(id: Text, edit pickup: Date? = none) at "/cakes/{id}" in Shell {
     <BackLink href="/">"All cakes"</BackLink>
     <OrderForm page={@page} me={@me} pickup={edit @pickup} on.sign_in={@is_signing_in = true}/>
     if @is_signing_in {
-      <dialog.Dialog aria-label="Welcome" class="bare" on.close={@is_signing_in = false}><SignInForm/></dialog.Dialog>
+      <dialog.Dialog aria-label="Welcome" class="bare" on.close={@is_signing_in = false}>
+        <SignInForm/>
+      </dialog.Dialog>
     }
   </main>
 }
 
 view OrderForm(page: CakePage, me: Me?, edit pickup: Date?, on.sign_in) {
   // A baker orders for other people, so her own name isn't filled in.
-  var draft = Draft<Wording>.blank().preset((edit new) => if me is some(member) and not member.is_baker { new.name.set(member.name) })
+  var draft = Draft<Wording>.blank()
+    .preset((edit new) => if me is some(member) and not member.is_baker {
+      new.name.set(member.name)
+    })
+
   live decision = calls.deciding_on(page.offer)
-  live chosen = if @pickup is some(date) and page.pickups.possible.has(date) { some(date) } else { none }
+  live chosen = if @pickup is some(date) and page.pickups.possible.has(date) {
+    some(date)
+  } else {
+    none
+  }
 
   <form
     class="beside-cake"
@@ -64,8 +74,12 @@ view OrderForm(page: CakePage, me: Me?, edit pickup: Date?, on.sign_in) {
       } else {
         <InscriptionField wording={edit @draft}/>
         <ContactFields wording={edit @draft}/>
-        <button class="primary">if @chosen is some(date) { "Order for {long_date(date)}" } else { "Order" }</button>
-        <small class="muted">"You pay at pickup, and can change the wording or cancel until its baking day."</small>
+        <button class="primary">
+          if @chosen is some(date) { "Order for {long_date(date)}" } else { "Order" }
+        </button>
+        <small class="muted">
+          "You pay at pickup, and can change the wording or cancel until its baking day."
+        </small>
       }
     </div>
   </form>

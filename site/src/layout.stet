@@ -59,7 +59,9 @@ view CustomerLinks() {
 view NavLink(section: Str, label: Str, children: view()) {
   live is_current = (router.segments().first() else "") == section
 
-  <a href="/{section}" aria-current={if @is_current { "page" }}>children() {label}</a>
+  <a href="/{section}" aria-current={if @is_current { "page" }}>
+    children() {label}
+  </a>
 }
 
 view AccountMenu(me: Me) {

@@ -10,14 +10,19 @@ pub view MonthGrid(month: Date, day: view(Date)) {
 
   <div class="month">
     for column in 0..7 key column {
-      <span class="weekday" aria-hidden="true">{locale.weekday_name((@first_weekday - 1 + column) % 7 + 1, short: true)}</span>
+      <span class="weekday" aria-hidden="true">
+        {locale.weekday_name((@first_weekday - 1 + column) % 7 + 1, short: true)}
+      </span>
     }
-    for blank in 0..(@first.weekday() - @first_weekday).floor_mod(7) key blank { <span class="blank"></span> }
+    for blank in 0..(@first.weekday() - @first_weekday).floor_mod(7) key blank {
+      <span class="blank"></span>
+    }
     for date in @first.through(month.with_day(31)) key date { day(date) }
   </div>
 }
 
-// `on.change` is given the first day of another month. Those outside `from` and `to` aren't offered.
+// `on.change` is given the first day of another month. Those outside `from` and `to` aren't
+// offered.
 pub view MonthSwitcher(month: Date, from: Date? = none, to: Date? = none, on.change: Date) {
   live is_first = from is some(date) and date >= month.with_day(1)
   live is_last = to is some(date) and date <= month.with_day(31)
@@ -27,8 +32,24 @@ pub view MonthSwitcher(month: Date, from: Date? = none, to: Date? = none, on.cha
   }
 
   <div class="switcher">
-    <button type="button" class="ghost icon" aria-label="Previous month" disabled={@is_first} on.click={step(-1)}><Icon name={icons.chevron_left}/></button>
+    <button
+      type="button"
+      class="ghost icon"
+      aria-label="Previous month"
+      disabled={@is_first}
+      on.click={step(-1)}
+    >
+      <Icon name={icons.chevron_left}/>
+    </button>
     <strong aria-live="polite">{locale.date(month, :month_and_year)}</strong>
-    <button type="button" class="ghost icon" aria-label="Next month" disabled={@is_last} on.click={step(1)}><Icon name={icons.chevron_right}/></button>
+    <button
+      type="button"
+      class="ghost icon"
+      aria-label="Next month"
+      disabled={@is_last}
+      on.click={step(1)}
+    >
+      <Icon name={icons.chevron_right}/>
+    </button>
   </div>
 }

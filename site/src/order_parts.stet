@@ -14,7 +14,12 @@ pub table status_text(status: Status) -> Str {
 }
 
 pub view StatusBadge(status: Status) {
-  <span class="badge" class.warning={status is :booked} class.success={status is :ready} class.danger={status is :canceled}>
+  <span
+    class="badge"
+    class.warning={status is :booked}
+    class.success={status is :ready}
+    class.danger={status is :canceled}
+  >
     {status_text(status)}
   </span>
 }
@@ -33,11 +38,20 @@ pub view OrderTicket(order: ShownOrder, details: view(), buttons: view()) {
 }
 
 pub view InscriptionText(text: Str) {
-  if text.is_blank() { <p class="muted">"No inscription"</p> } else { <p class="inscription">"“{text}”"</p> }
+  if text.is_blank() {
+    <p class="muted">"No inscription"</p>
+  } else {
+    <p class="inscription">"“{text}”"</p>
+  }
 }
 
 pub view InscriptionField(edit wording: Draft<Wording>) {
-  <Field label="Inscription" hint="Up to 50 characters, piped just as you type them. It can be blank." autocomplete="off" value={edit @wording.inscription}/>
+  <Field
+    label="Inscription"
+    hint="Up to 50 characters, piped just as you type them. It can be blank."
+    autocomplete="off"
+    value={edit @wording.inscription}
+  />
 }
 
 pub view ContactFields(edit wording: Draft<Wording>) {
@@ -45,5 +59,9 @@ pub view ContactFields(edit wording: Draft<Wording>) {
     <Field label="Name for pickup" autocomplete="name" value={edit @wording.name} required/>
     <Field label="Phone (optional)" type="tel" autocomplete="tel" value={edit @wording.phone}/>
   </div>
-  <div><label>"Note for the baker (optional)" <textarea rows="2" value={edit @wording.note}></textarea></label></div>
+  <div>
+    <label>
+      "Note for the baker (optional)" <textarea rows="2" value={edit @wording.note}></textarea>
+    </label>
+  </div>
 }

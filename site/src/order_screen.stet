@@ -22,7 +22,9 @@ view OrderScreen(id: Text) at "/orders/{id}" in Shell {
       <div class="stack">
         <hgroup>
           <h1>{@order.cake_name}</h1>
-          <p role="status"><StatusBadge status={@order.status}/>" {progress_text(@order.status)}"</p>
+          <p role="status">
+            <StatusBadge status={@order.status}/>" {progress_text(@order.status)}"
+          </p>
         </hgroup>
         <Facts order={@order} directions={@page.directions}/>
         <Changes listed={@page.listed}/>
@@ -42,7 +44,9 @@ view Facts(order: ShownOrder, directions: Str) {
   <dl class="card facts">
     <dt>"Pickup"</dt><dd><strong>{long_date(order.pickup)}</strong></dd>
     if not directions.is_blank() { <dt>"Where"</dt><dd>{directions}</dd> }
-    if order.status is :booked { <dt>"Baking day"</dt><dd>{long_date(order.baking_day)}</dd> }
+    if order.status is :booked {
+      <dt>"Baking day"</dt><dd>{long_date(order.baking_day)}</dd>
+    }
     <dt>"Inscription"</dt><dd><InscriptionText text={order.wording.inscription}/></dd>
     <dt>"Name"</dt><dd>{order.wording.name}</dd>
     if not order.wording.phone.is_blank() { <dt>"Phone"</dt><dd>{order.wording.phone}</dd> }
@@ -59,19 +63,31 @@ view Changes(listed: ListedOrder) {
     skip if running
 
     detail = "Its baking time will go to whoever orders next."
-    if await dialog.confirm("Cancel this order?", detail, accept: "Yes, cancel it", decline: "Keep it", is_destructive: true) {
+    if await dialog.confirm(
+      "Cancel this order?",
+      detail,
+      accept: "Yes, cancel it",
+      decline: "Keep it",
+      is_destructive: true,
+    ) {
       await Server.orders.cancel(@decision.seen)
     }
   }
 
   <div class="row">
-    if listed.actions.has(:reword) { <button on.click={@is_editing = true}>"Edit the wording"</button> }
-    if listed.actions.has(:cancel) { <button class="ghost danger" on.click={cancel()}>"Cancel order"</button> }
+    if listed.actions.has(:reword) {
+      <button on.click={@is_editing = true}>"Edit the wording"</button>
+    }
+    if listed.actions.has(:cancel) {
+      <button class="ghost danger" on.click={cancel()}>"Cancel order"</button>
+    }
   </div>
   if listed.order.status is :booked and listed.actions.is_empty() {
     <p class="muted">"Its baking day has come, so ask the baker if you need a change."</p>
   }
-  if @is_editing { <WordingDialog order={listed.order} on.close={@is_editing = false}/> }
+  if @is_editing {
+    <WordingDialog order={listed.order} on.close={@is_editing = false}/>
+  }
 }
 
 view WordingDialog(order: ShownOrder, on.close) {

@@ -9,7 +9,12 @@ pub view PickupPicker(pickups: Pickups, chosen: Date?, on.pick: Date) {
   live month = @browsed else chosen else pickups.possible.first() else pickups.today
 
   <div class="card stack picker">
-    <MonthSwitcher month={@month} from={pickups.today} to={pickups.last_open} on.change={@browsed = value}/>
+    <MonthSwitcher
+      month={@month}
+      from={pickups.today}
+      to={pickups.last_open}
+      on.change={@browsed = value}
+    />
     <MonthGrid month={@month}>
       view day(date) {
         <button

@@ -11,10 +11,14 @@ view ShopScreen() at "/" in Shell {
   <main class="flow">
     <hgroup class="welcome">
       <h1>"Baked at home, fresh for your day"</h1>
-      <p>"Choose a cake, pick a date, and tell us what to write on top. If a date is offered, there's time to bake it fresh."</p>
+      <p>
+        "Choose a cake, pick a date, and tell us what to write on top. If a date is offered, there's time to bake it fresh."
+      </p>
     </hgroup>
     if @cakes.is_empty() { <p class="empty">"There are no cakes on the menu yet."</p> }
-    <ul class="cakes">for cake in @cakes key cake.offer.id { <CakeCard cake={cake}/> }</ul>
+    <ul class="cakes">
+      for cake in @cakes key cake.offer.id { <CakeCard cake={cake}/> }
+    </ul>
   </main>
 }
 

@@ -8,4 +8,6 @@ pub fn freshness_text(days_ahead: Int) -> Text {
 }
 
 // Gives "Saturday, Mar 6".
-pub fn long_date(date: Date) -> Text { "{locale.date(date, :weekday)}, {locale.date(date, :month_and_day)}" }
+pub fn long_date(date: Date) -> Text {
+  "{locale.date(date, :weekday)}, {locale.date(date, :month_and_day)}"
+}

@@ -1,0 +1,104 @@
+import calls { Edit }
+import tasks
+import server/scenarios { wait }
+import ./account { joined }
+import ./main { play }
+import ./samples { lemon, march, open_bakery, place_order, seen_by, set_hours, shown }
+import ./wording { Wording }
+
+with scenarios
+
+test "a cake can't be marked ready until it would be fresh at pickup" {
+  play(() => {
+    baker = open_bakery()
+    id = place_order(baker, lemon, 4)
+    expect baker.send(Server.kitchen.mark_ready(seen_by(baker, id))) fails e
+      and e.message == "A cake that's made today wouldn't be fresh at that pickup."
+    wait(24h)
+    baker.send(Server.kitchen.mark_ready(seen_by(baker, id)))
+    expect shown(baker, id).status is :ready
+  })
+}
+
+test "an order moves one step at a time, forward or back" {
+  play(() => {
+    baker = open_bakery()
+    id = place_order(baker, lemon, 4)
+    wait(24h)
+    expect baker.send(Server.kitchen.mark_picked_up(seen_by(baker, id))) fails e
+      and e.message == "Mark that cake ready first."
+    baker.send(Server.kitchen.mark_ready(seen_by(baker, id)))
+    expect baker.send(Server.kitchen.mark_ready(seen_by(baker, id))) fails e
+      and e.message == "That cake is already marked ready."
+    baker.send(Server.kitchen.mark_picked_up(seen_by(baker, id)))
+    expect baker.send(Server.orders.cancel(seen_by(baker, id))) fails e
+      and e.message == "That cake has already been picked up."
+
+    undoing = Server.kitchen.undo(seen_by(baker, id))
+    baker.send(undoing)
+    expect baker.send(undoing) fails e and e.code == "changed_elsewhere"
+    expect shown(baker, id).status is :ready
+    baker.send(Server.kitchen.undo(seen_by(baker, id)))
+    expect baker.send(Server.kitchen.undo(seen_by(baker, id))) fails e
+      and e.message == "That cake isn't marked ready."
+  })
+}
+
+test "a customer can't mark their own cake, or read the list" {
+  play(() => {
+    (_, ann) = (open_bakery(), joined("ann"))
+    seen = seen_by(ann, place_order(ann, lemon, 4))
+    wait(24h)
+    for call in [
+      Server.kitchen.mark_ready(seen),
+      Server.kitchen.mark_picked_up(seen),
+      Server.kitchen.undo(seen),
+    ] {
+      expect ann.send(call) fails e and e.kind is :forbidden
+    }
+
+    expect ann.send(Server.kitchen.daily_list(none)) fails e and e.kind is :forbidden
+  })
+}
+
+test "a cake isn't marked ready if its inscription has changed since the baker read it" {
+  play(() => {
+    (baker, ann) = (open_bakery(), joined("ann"))
+    order = shown(baker, place_order(ann, lemon, 4))
+    wait(24h)
+    _ = ann.send(Server.orders.reword(order.id, Edit.of(order.wording, Wording {
+      name: "Ann",
+      inscription: "Oops",
+    })))
+
+    expect baker.send(Server.kitchen.mark_ready(Seen.of(order))) fails e
+      and e.code == "changed_elsewhere"
+  })
+}
+
+test "if a cake is canceled just as it's marked ready, only one of those happens" {
+  play(() => {
+    (baker, ann) = (open_bakery(), joined("ann"))
+    seen = seen_by(ann, place_order(ann, lemon, 4))
+    wait(24h)
+    requests = [
+      ann.new_call(Server.orders.cancel(seen)),
+      baker.new_call(Server.kitchen.mark_ready(seen)),
+    ]
+    statuses = simulate(only: [], () => tasks.map_index(2, i => requests[i].send().status()))
+    expect statuses.sorted() == [200, 403]
+    expect shown(ann, seen.value.id).status == if statuses[0] == 200 { :canceled } else { :ready }
+  })
+}
+
+test "a cake that's baked keeps its hours, and the others on its day move" {
+  play(() => {
+    baker = open_bakery()
+    (first, second) = (place_order(baker, lemon, 6), place_order(baker, lemon, 6))
+    wait(72h)
+    baker.send(Server.kitchen.mark_ready(seen_by(baker, second)))
+    expect set_hours(baker, march(6), 2) fails e and e.message.contains("already baked")
+    set_hours(baker, march(6), 3)
+    expect [first, second].map(id => shown(baker, id).baking_day) == [march(5), march(6)]
+  })
+}
