@@ -32,11 +32,19 @@ pub view Shell(children: view()) in Layout {
   // Keeps each screen up to date with other people's changes.
   task live { await Server.follow_changes() }
 
+  // Midnight changes what's shown though nothing is saved, and a kitchen's tablet stays on all night.
+  task follow_the_date {
+    loop {
+      await sleep(5m)
+      Server.refresh()
+    }
+  }
+
   <title>{@bakery_name}</title>
   <div class="shell">
     <header>
       <a class="brand" href="/"><Icon name={icons.cake}/>{@bakery_name}</a>
-      if @me is not none { <CustomerLinks/> }
+      if @me?.is_baker == true { <BakerLinks/> } else if @me is not none { <CustomerLinks/> }
       <div class="row end">
         if @me is some(me) {
           <AccountMenu me={me}/>
@@ -47,6 +55,14 @@ pub view Shell(children: view()) in Layout {
     </header>
     children()
   </div>
+}
+
+view BakerLinks() {
+  <nav>
+    <NavLink section="kitchen" label="Daily list"><Icon name={icons.chef_hat}/></NavLink>
+    <NavLink section="menu" label="Menu"><Icon name={icons.cake_slice}/></NavLink>
+    <NavLink section="" label="Shop"><Icon name={icons.store}/></NavLink>
+  </nav>
 }
 
 view CustomerLinks() {

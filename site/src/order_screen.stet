@@ -9,6 +9,7 @@ import ../../src/shown_order { ListedOrder, ShownOrder }
 import ./cake_picture { CakePicture }
 import ./layout { FormButtons, Shell }
 import ./order_parts { ContactFields, InscriptionField, InscriptionText, StatusBadge }
+import ./step_buttons { StepButtons }
 import ./words { long_date }
 
 view OrderScreen(id: Text) at "/orders/{id}" in Shell {
@@ -75,6 +76,7 @@ view Changes(listed: ListedOrder) {
   }
 
   <div class="row">
+    <StepButtons listed={listed}/>
     if listed.actions.has(:reword) {
       <button on.click={@is_editing = true}>"Edit the wording"</button>
     }

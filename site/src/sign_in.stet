@@ -11,7 +11,7 @@ view SignInScreen() at "/sign-in" in Doorway {
   task move_on {
     run while @me is not none
 
-    router.replace("/")
+    if @me?.is_baker == true { router.replace("/kitchen") } else { router.replace("/") }
   }
 
   <title>"Sign in"</title>
