@@ -5,6 +5,7 @@ import site
 import ./layout { Shell }
 import ./account_screen
 import ./cake_screen
+import ./calendar_screen
 import ./kitchen_screen
 import ./menu_screen
 import ./my_orders_screen

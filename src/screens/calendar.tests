@@ -1,0 +1,84 @@
+// The baker's month, and entering her hours.
+import test_tabs { BrowserTab, css }
+import server/scenarios { wait }
+import ../account { signed_in }
+import ../main { play }
+import ../orders
+import ../samples { cream, lemon, march, open_bakery, place_order, seen_by, set_hours }
+
+with scenarios, test_tabs
+
+fn first_week(tab: BrowserTab) -> Text { tab.texts(css(".load-text"))[..7].join(", ") }
+
+test "the baker enters her usual week, gives one day its own hours, and clears them" {
+  play(() => {
+    tab = signed_in("admin").open_tab("/calendar")
+    tab.click("Set your usual week")
+    for i, weekday in "Monday Tuesday Wednesday Thursday Friday Saturday Sunday".words().list() {
+      tab.type(weekday, "{i + 1}")
+    }
+
+    tab.click("Save")
+    expect first_week(tab) == "0/1 h, 0/2 h, 0/3 h, 0/4 h, 0/5 h, 0/6 h, 0/7 h"
+
+    tab.click("Tuesday, Mar 2: 0/2 h")
+    tab.type("Hours on this day", "25")
+    tab.click("Save")
+    expect tab.is_visible("Enter from 0 to 24 hours.")
+    tab.type("Hours on this day", "0")
+    tab.click("Save")
+    expect tab.texts(css(".own strong")) == ["2"]
+
+    tab.click("Tuesday, Mar 2: Off")
+    tab.type("Hours on this day", "")
+    tab.click("Save")
+    expect first_week(tab).starts_with("0/1 h, 0/2 h") and tab.count(css(".own")) == 0
+
+    tab.click("Next month")
+    expect first_week(tab).starts_with("0/4 h") and tab.count(css(".cell")) == 30
+  })
+}
+
+test "before she cuts a day, the baker sees which cake would move, or can't" {
+  play(() => {
+    baker = open_bakery()
+    _ = (place_order(baker, lemon, 6, "Ann"), place_order(baker, cream, 6, "Bo"))
+    baker.send(Server.orders.cancel(seen_by(baker, place_order(baker, cream, 6, "Cy"))))
+    tab = baker.open_tab("/calendar")
+    expect tab.texts(css(".count")) == ["2 cakes"]
+
+    tab.click("Set your usual week")
+    tab.type("Saturday", "0")
+    expect tab.texts(css(".consequences p"))
+      == ["Cream for Bo has no other day with room that keeps it fresh."]
+    tab.click("Save")
+    expect tab.has_text(css("body"), "Cream on Saturday, March 6 would no longer fit")
+    tab.click("Cancel")
+
+    tab.click("Saturday, Mar 6: 4.5/6 h")
+    tab.type("Hours on this day", "2")
+    expect tab.texts(css(".consequences p")) == ["Lemon for Ann will move to Friday, Mar 5."]
+    tab.click("Save")
+    expect first_week(tab) == "Off, Off, 0/2 h, 0/3 h, 3/4 h, 1.5/2 h, Off"
+  })
+}
+
+test "clearing a day's extra hours shows what would move too" {
+  play(() => {
+    baker = open_bakery()
+    set_hours(baker, march(7), 3)
+    _ = place_order(baker, lemon, 7)
+    tab = baker.open_tab("/calendar")
+    tab.click("Sunday, Mar 7: 3/3 h")
+    tab.type("Hours on this day", "")
+    expect tab.texts(css(".consequences p")) == ["Lemon for Ann will move to Saturday, Mar 6."]
+  })
+}
+
+test "days that have passed can't be opened" {
+  play(() => {
+    baker = open_bakery()
+    wait(48h)
+    expect baker.open_tab("/calendar").texts(css(".cell[disabled] strong")) == ["1", "2"]
+  })
+}
