@@ -4,13 +4,15 @@
 @palette { color: #a8325a; gray: warm }
 
 :root {
-  --radius: 0.75rem;
+  --radius: 0.6rem;
+  --font-size: 0.9375rem;
   --font-heading: "Iowan Old Style", "Palatino Linotype", Palatino, Georgia, serif;
   --background: light-dark(#fffaf4, #1b1615);
 }
 
 h1 { font-size: 2rem }
-h2 { font-size: 1.35rem }
+h2, h3 { font-family: var(--font-heading) }
+h2 { font-size: 1.4rem }
 h3 { font-size: 1.2rem }
 .brand { font-family: var(--font-heading); font-size: 1.2rem }
 .back { display: inline-flex; align-items: center; gap: 0.35rem; width: fit-content; text-decoration: none }
@@ -24,12 +26,12 @@ dialog.bare { width: 24rem; padding: 0; border: 0; background: none }
 .tickets:empty { display: none }
 .ticket { display: grid; grid-template-columns: 6.5rem 1fr auto; align-items: center; gap: 0.75rem 1rem; padding: 0.75rem 1rem 0.75rem 0.75rem; break-inside: avoid }
 .ticket-text { display: grid; gap: 0.2rem; min-width: 0; overflow-wrap: anywhere }
-
+.ticket-text > * { margin: 0 }
 .ticket h3 a { color: inherit; text-decoration-color: var(--border) }
 .inscription { color: var(--primary-text); font: italic 1.15rem / 1.3 var(--font-heading) }
 
 /* A large picture of a cake, and what goes with it. */
-.beside-cake { display: grid; grid-template-columns: minmax(0, 5fr) minmax(0, 6fr); align-items: start; gap: 1.5rem 2.5rem }
+.beside-cake { display: grid; max-width: none; grid-template-columns: minmax(0, 5fr) minmax(0, 6fr); align-items: start; gap: 1.5rem 2.5rem }
 
 @media (max-width: 48rem) {
   .beside-cake { grid-template-columns: minmax(0, 1fr) }

@@ -3,7 +3,7 @@
   position: relative;
   container-type: inline-size;
   border-radius: var(--radius);
-  background: color-mix(in oklab, var(--topping) 13%, var(--card));
+  background: color-mix(in oklab, var(--topping) 18%, var(--card));
 }
 
 svg { display: block; width: 100%; height: auto; padding: 5% }

@@ -6,5 +6,5 @@
 .full .fill { background: var(--primary) }
 
 @media (max-width: 48rem) {
-  .load-text { font-size: 0.68rem }
+  .load-text { font-size: 0.65rem; letter-spacing: -0.03em }
 }

@@ -18,7 +18,7 @@ view KitchenScreen(day: Date? = none) at "/kitchen" in Shell {
   <title>"Daily list"</title>
   <main class="flow">
     <header>
-      <hgroup><h1>{long_date(@date)}</h1><p>{summary(@list.to_bake)}</p></hgroup>
+      <hgroup><h1>{long_date(@date)}</h1><p>{summary(@list)}</p></hgroup>
       if @date != @list.today { <a class="button" href="/kitchen">"Back to today"</a> }
       <button class="ghost wide-only" on.click={Window.print()}><Icon name={icons.printer}/>"Print"</button>
     </header>
@@ -29,11 +29,10 @@ view KitchenScreen(day: Date? = none) at "/kitchen" in Shell {
   </main>
 }
 
-fn summary(to_bake: [ListedOrder]) -> Text {
-  if to_bake.is_empty() { return "Nothing to bake" }
+fn summary(list: DailyList) -> Text {
+  left = (list.left_over + list.to_bake).filter(listed => listed.order.status is :booked)
+  if left.is_empty() { return if list.to_bake.is_empty() { "Nothing to bake" } else { "Everything is baked" } }
 
-  left = to_bake.filter(listed => listed.order.status is :booked)
-  if left.is_empty() { return "Everything is baked" }
   "{left.size.with_noun("cake", "cakes")} still to bake, {hours_text(left.sum(listed => listed.order.work))} of work"
 }
 

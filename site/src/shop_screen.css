@@ -6,7 +6,7 @@
 
 li { position: relative; display: grid; grid-template-rows: auto auto 1fr auto; gap: 0.6rem; padding: 0.6rem 0.6rem 1rem; overflow-wrap: anywhere }
 li:hover { border-color: var(--primary) }
-li > p, .title { margin-inline: 0.5rem }
+li > p, .title { margin: 0 0.5rem }
 .title { display: flex; align-items: baseline; justify-content: space-between; gap: 1rem }
 .title strong { white-space: nowrap }
 

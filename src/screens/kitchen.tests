@@ -78,6 +78,7 @@ test "cakes that weren't baked or picked up on their day stay on today's list" {
     baker.send(Server.kitchen.mark_picked_up(seen_by(baker, gone)))
 
     tab = baker.open_tab("/kitchen")
+    expect heading(tab)[1] == "2 cakes still to bake, 3 h of work"
     expect tab.texts(css("#left-over .inscription")) == ["“For unbaked”", "“For forgotten”"]
     tab.click("A week later")
     expect tab.count(css("#left-over")) == 0
