@@ -80,3 +80,12 @@ test "nobody joins without the code that was mailed to their address" with scena
     expect anonymous().send(Server.account.sign_in("bo@example.com", "a-password")) fails _
   })
 }
+
+test "the first admin can give herself a name" with scenarios, test_tabs {
+  play(() => {
+    tab = signed_in("admin").open_tab("/account")
+    tab.type("Your name", "Rosa")
+    tab.click("Change name")
+    expect tab.is_visible("Rosa") and not tab.is_visible("Admin")
+  })
+}

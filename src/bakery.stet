@@ -3,9 +3,20 @@ import calls { Edit }
 import tzdata
 import server/backend { Staff }
 import ./bakery_details { Bakery }
+import ./days { Week }
 import ./state { State }
 
 export query details(_: Staff, db: State) -> Bakery { db.bakery }
+
+pub data Setup { has_details: Bool, has_cakes: Bool, has_hours: Bool }
+
+export query setup(_: Staff, db: State) -> Setup {
+  Setup {
+    has_details: not db.bakery.directions.is_blank(),
+    has_cakes: db.menu.size() > 0,
+    has_hours: db.usual_week != Week {} or db.own_hours.size() > 0,
+  }
+}
 
 export query time_zones(_: Staff) -> List<Text> { tzdata.names() }
 

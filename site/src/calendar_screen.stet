@@ -1,7 +1,5 @@
 // The baker's month, where she sees how full each day is and enters her hours.
-import locale
 import time { Date }
-import ../../share/hours { hours_text }
 import ../../src/calendar { DayLoad }
 import ./day_load { LoadBar, load_text }
 import ./hours_forms { DayDialog, UsualWeekDialog }
@@ -17,20 +15,29 @@ view CalendarScreen(edit month: Date? = none) at "/calendar" in Shell {
   <title>"Hours"</title>
   <main class="flow">
     <header>
-      <hgroup><h1>"Hours"</h1><p>"Each day has your usual week's hours. Choose a day to give it its own."</p></hgroup>
+      <hgroup>
+        <h1>"Hours"</h1>
+        <p>"Each day has your usual week's hours. Choose a day to give it its own."</p>
+      </hgroup>
       <button class="primary" on.click={@is_editing_week = true}>"Set your usual week"</button>
     </header>
     <div class="stack">
       <MonthSwitcher month={@shown.first} on.change={@month = value}/>
       <MonthGrid month={@shown.first}>
         view day(date) {
-          if @shown.days.get(date.day - 1) is some(load) { <DayCell load={load} today={@shown.today} on.open={@opened = date}/> }
+          if @shown.days.get(date.day - 1) is some(load) {
+            <DayCell load={load} today={@shown.today} on.open={@opened = date}/>
+          }
         }
       </MonthGrid>
       <small class="muted">"A day with a dashed edge has hours of its own."</small>
     </div>
-    if @is_editing_week { <UsualWeekDialog week={@shown.usual_week} on.close={@is_editing_week = false}/> }
-    if @shown.days.first_where(day => day.date == @opened) is some(load) { <DayDialog load={load} on.close={@opened = none}/> }
+    if @is_editing_week {
+      <UsualWeekDialog week={@shown.usual_week} on.close={@is_editing_week = false}/>
+    }
+    if @shown.days.first_where(day => day.date == @opened) is some(load) {
+      <DayDialog load={load} on.close={@opened = none}/>
+    }
   </main>
 }
 
@@ -46,7 +53,9 @@ view DayCell(load: DayLoad, today: Date, on.open) {
   >
     <span class="top">
       <strong>{load.date.day}</strong>
-      if load.cake_count > 0 { <span class="count wide-only">{load.cake_count.with_noun("cake", "cakes")}</span> }
+      if load.cake_count > 0 {
+        <span class="count wide-only">{load.cake_count.with_noun("cake", "cakes")}</span>
+      }
     </span>
     <LoadBar load={load}/>
   </button>

@@ -14,7 +14,9 @@ pub view LoadBar(load: DayLoad) {
   <span class="load">
     <span class="load-text">{load_text(load)}</span>
     <span class="track" class.off={load.hours == 0} class.full={load.booked >= load.hours}>
-      if load.hours > 0 { <span class="fill" style.width="{load.booked.units * 100 / load.hours.units}%"></span> }
+      if load.hours > 0 {
+        <span class="fill" style.width="{load.booked.units * 100 / load.hours.units}%"></span>
+      }
     </span>
   </span>
 }

@@ -21,7 +21,10 @@ pub view UsualWeekDialog(week: Week, on.close) {
         on.close()
       }
     >
-      <hgroup><h2>"Your usual week"</h2><p>"How many hours do you have for baking? Enter 0 for a day off."</p></hgroup>
+      <hgroup>
+        <h2>"Your usual week"</h2>
+        <p>"How many hours do you have for baking? Enter 0 for a day off."</p>
+      </hgroup>
       <div class="weekdays">
         <Field label="Monday" inputmode="decimal" value={edit @draft.monday} required/>
         <Field label="Tuesday" inputmode="decimal" value={edit @draft.tuesday} required/>
@@ -39,7 +42,12 @@ pub view UsualWeekDialog(week: Week, on.close) {
 
 pub view DayDialog(load: DayLoad, on.close) {
   var draft = Draft.of(load.own_hours)
-  live typed: DayHours? = if @draft.text().is_blank() { none } else { @draft.value() else load.own_hours }
+  live typed: DayHours? = if @draft.text().is_blank() {
+    none
+  } else {
+    @draft.value() else load.own_hours
+  }
+
   live preview = Server.calendar.preview_own_hours(load.date, @typed)
 
   <dialog.Dialog aria-label={long_date(load.date)} on.close={on.close()}>
@@ -53,9 +61,18 @@ pub view DayDialog(load: DayLoad, on.close) {
     >
       <hgroup>
         <h2>{long_date(load.date)}</h2>
-        <p>"{hours_text(load.booked)} booked. "<a href="/kitchen?day={load.date}">"Open its list"</a></p>
+        <p>
+          "{hours_text(load.booked)} booked. "<a href="/kitchen?day={load.date}">"Open its list"</a>
+        </p>
       </hgroup>
-      <Field label="Hours on this day" hint="Leave it blank for your usual {hours_text(load.usual_hours)}, or enter 0 for a day off." inputmode="decimal" placeholder={hours_number(load.usual_hours)} value={edit @draft} autofocus/>
+      <Field
+        label="Hours on this day"
+        hint="Leave it blank for your usual {hours_text(load.usual_hours)}, or enter 0 for a day off."
+        inputmode="decimal"
+        placeholder={hours_number(load.usual_hours)}
+        value={edit @draft}
+        autofocus
+      />
       <Consequences preview={@preview}/>
       <FormButtons label="Save" on.cancel={on.close()}/>
     </form>
@@ -66,12 +83,20 @@ view Consequences(preview: Preview?) {
   <div class="consequences" role="status">
     match preview else :moves([]) {
       :moves(moves) => for move in moves key move.order.id {
-        <p class="alert warning"><span><OrderLink order={move.order}/>" will move to {long_date(move.to)}."</span></p>
+        <p class="alert warning">
+          <span><OrderLink order={move.order}/>" will move to {long_date(move.to)}."</span>
+        </p>
       }
-      :stuck(order) => <p class="alert danger"><span>
-        <OrderLink order={order}/>
-        if order.status is :booked { " has no other day with room that keeps it fresh." } else { " is already baked, so its hours have to stay." }
-      </span></p>
+      :stuck(order) => <p class="alert danger">
+        <span>
+          <OrderLink order={order}/>
+          if order.status is :booked {
+            " has no other day with room that keeps it fresh."
+          } else {
+            " is already baked, so its hours have to stay."
+          }
+        </span>
+      </p>
     }
   </div>
 }

@@ -32,7 +32,8 @@ pub view Shell(children: view()) in Layout {
   // Keeps each screen up to date with other people's changes.
   task live { await Server.follow_changes() }
 
-  // Midnight changes what's shown though nothing is saved, and a kitchen's tablet stays on all night.
+  // Midnight changes what's shown though nothing is saved, and a kitchen's tablet stays on all
+  // night.
   task follow_the_date {
     loop {
       await sleep(5m)

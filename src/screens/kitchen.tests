@@ -2,7 +2,7 @@
 import calls { Seen }
 import test_tabs { BrowserTab, css, open_tab }
 import server/scenarios { becomes_true, wait }
-import ../account { joined, sign_in_by_form }
+import ../account { joined, sign_in_by_form, signed_in }
 import ../kitchen
 import ../main { play }
 import ../orders
@@ -56,9 +56,9 @@ test "the baker marks a cake ready, and its customer sees that at once" {
     kitchen.click("Mark ready: Lemon for Bo")
     kitchen.click("Mark picked up: Lemon for Ann")
     expect heading(kitchen)[1] == "Everything is baked"
-    expect kitchen.texts(css(".badge")) == ["Picked up", "Ready"]
+    expect kitchen.texts(css(".ticket .badge")) == ["Picked up", "Ready"]
     kitchen.click("Undo: Lemon for Ann")
-    expect kitchen.texts(css(".badge")) == ["Ready", "Ready"]
+    expect kitchen.texts(css(".ticket .badge")) == ["Ready", "Ready"]
   })
 }
 
@@ -93,5 +93,21 @@ test "a list that's left open moves on at midnight" {
     expect heading(tab)[0] == "Monday, Mar 1"
     wait(11m)
     expect heading(tab)[0] == "Tuesday, Mar 2"
+  })
+}
+
+test "a new baker is shown what's left to set up, until it's done" {
+  play(() => {
+    tab = signed_in("admin").open_tab("/kitchen")
+    expect tab.texts(css(".badge")) == ["To do", "To do", "To do"]
+    _ = open_bakery()
+    tab.reload()
+    expect tab.texts(css(".badge")) == ["To do", "Done", "Done"]
+
+    tab.click("Set your time zone, and say where to pick up")
+    tab.type("Where and when to pick up", "12 Elm Street")
+    tab.click("Save")
+    tab.click("Daily list")
+    expect not tab.is_visible("Get ready for your first order")
   })
 }
