@@ -8,6 +8,7 @@ pub type Status = booked | ready | picked_up | canceled
 // An order has its own copy of the cake, so a change to the menu doesn't change what was agreed.
 pub data Order {
   customer_id: Text,
+  placed_at: Moment,
   cake_id: Text,
   cake: Cake,
   currency: Text,
@@ -21,6 +22,7 @@ pub data Order {
 // Whether the two are the same in all but their baking day and their status.
 pub fn Order.has_terms_of(self, other: Order) -> Bool {
   @customer_id == other.customer_id
+    and @placed_at == other.placed_at
     and @cake_id == other.cake_id
     and @cake == other.cake
     and @currency == other.currency

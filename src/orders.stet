@@ -33,7 +33,16 @@ export mutation place(
     open_days.baking_day(db, cake, pickup) else fail calls.invalid(why_not(open_days, pickup))
 
   id = tx.new_id()
-  order = Order { customer_id: tx.user_id, cake_id, cake, currency, pickup, baking_day }
+  order = Order {
+    customer_id: tx.user_id,
+    placed_at: tx.now,
+    cake_id,
+    cake,
+    currency,
+    pickup,
+    baking_day,
+  }
+
   booking.put_in(edit db, id, order)
   db.wordings.insert(id, Private(tx.user_id, wording))
   id

@@ -76,6 +76,7 @@ test "after any cut, every cake fits, and each that moved had to" (
     baking_day = schedule.baking_day(db, cake, pickup, 0) else continue
     booking.put_in(edit db, "{i}", Order {
       customer_id: "",
+      placed_at: Moment.epoch(),
       cake_id: "",
       cake,
       currency: "",

@@ -4,6 +4,7 @@ import server/http
 import ./account
 import ./account_mail
 import ./bakery
+import ./book
 import ./calendar
 import ./kitchen
 import ./menu
@@ -24,6 +25,7 @@ pub fn config() -> http.Config {
 pub fn add(edit router: backend.Router) {
   account.add_routes(edit router)
   bakery.add_routes(edit router)
+  book.add_routes(edit router)
   calendar.add_routes(edit router)
   kitchen.add_routes(edit router)
   menu.add_routes(edit router)

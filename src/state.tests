@@ -16,6 +16,7 @@ fn sample_state() -> State {
 fn order_by(customer_id: Str, status: Status = :booked) -> Order {
   Order {
     customer_id,
+    placed_at: Moment.epoch(),
     cake_id: "lemon",
     cake: lemon,
     currency: "USD",

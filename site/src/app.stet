@@ -4,6 +4,7 @@ import calls { CallError }
 import site
 import ./layout { Shell }
 import ./account_screen
+import ./book_screen
 import ./cake_screen
 import ./calendar_screen
 import ./kitchen_screen

@@ -61,6 +61,7 @@ pub view Shell(children: view()) in Layout {
 view BakerLinks() {
   <nav>
     <NavLink section="kitchen" label="Daily list"><Icon name={icons.chef_hat}/></NavLink>
+    <NavLink section="book" label="Orders"><Icon name={icons.book_open}/></NavLink>
     <NavLink section="calendar" label="Hours"><Icon name={icons.calendar_days}/></NavLink>
     <NavLink section="menu" label="Menu"><Icon name={icons.cake_slice}/></NavLink>
     <NavLink section="" label="Shop"><Icon name={icons.store}/></NavLink>

@@ -3,6 +3,8 @@ import calls
 import editing { Draft }
 import locale
 import widgets/dialog
+import ../../src/account
+import ../../src/book
 import ../../src/order { Status }
 import ../../src/orders
 import ../../src/shown_order { ListedOrder, ShownOrder }
@@ -14,6 +16,7 @@ import ./words { long_date }
 
 view OrderScreen(id: Text) at "/orders/{id}" in Shell {
   live page = await Server.orders.one(id)
+  live me = await Server.account.me()
   live order = @page.listed.order
 
   <title>"Order for {@order.cake_name}"</title>
@@ -28,6 +31,7 @@ view OrderScreen(id: Text) at "/orders/{id}" in Shell {
           </p>
         </hgroup>
         <Facts order={@order} directions={@page.directions}/>
+        if @me?.is_baker == true { <OrderedBy order_id={id}/> }
         <Changes listed={@page.listed}/>
       </div>
     </div>
@@ -54,6 +58,14 @@ view Facts(order: ShownOrder, directions: Str) {
     if not order.wording.note.is_blank() { <dt>"Note"</dt><dd>{order.wording.note}</dd> }
     <dt>"Price"</dt><dd>{locale.money(order.price, order.currency)}</dd>
   </dl>
+}
+
+view OrderedBy(order_id: Str) {
+  live reply = Server.book.customer_email(order_id)
+
+  if @reply is some(some(email)) {
+    <p class="muted">"Ordered by "<a href="mailto:{email}">{email}</a></p>
+  }
 }
 
 view Changes(listed: ListedOrder) {
