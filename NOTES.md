@@ -49,3 +49,6 @@
 - A cake that isn't marked ready on its baking day, or isn't picked up on its date, stays on today's list. It takes none of today's hours.
 - Canceling gives a cake's hours back even if it had been baked.
 - Customers pay at pickup, and the app doesn't record that.
+- A customer is emailed when their order is booked, ready or canceled, unless it has moved on again by the time that's sent. An order that a baker placed sends no mail.
+- The pickup directions are shown on an order and in its mail, and not in the shop.
+- An inscription has up to 50 characters, and may be blank.

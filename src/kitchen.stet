@@ -6,6 +6,7 @@ import ./access
 import ./booking
 import ./calendar { DayLoad }
 import ./days { Day, date_of }
+import ./order_mail
 import ./orders { order_to_decide }
 import ./shown_order { ListedOrder, ShownOrder }
 import ./state { State }
@@ -54,6 +55,7 @@ fn week_around(day: Day, today: Day) -> List<Day> {
 export mutation mark_ready(_: Staff, edit db: State, edit tx: Tx, seen: Seen<ShownOrder>) {
   _ = order_to_decide(db, tx, seen, :mark_ready)
   booking.set_status(edit db, seen.value.id, :ready)
+  order_mail.queue(edit tx, seen.value.id, :ready)
 }
 
 // allow(mass-assignment): what was seen is only compared.

@@ -7,6 +7,7 @@ import ./access { OrderAction }
 import ./booking { OpenDays }
 import ./days { Day, day_text }
 import ./order { Order }
+import ./order_mail
 import ./shop { Offer }
 import ./shown_order { ListedOrder, ShownOrder }
 import ./state { State }
@@ -45,6 +46,7 @@ export mutation place(
 
   booking.put_in(edit db, id, order)
   db.wordings.insert(id, Private(tx.user_id, wording))
+  order_mail.queue(edit tx, id, :booked)
   id
 }
 
@@ -86,6 +88,7 @@ export mutation reword(edit db: State, edit tx: Tx, id: Text, change: Edit<Wordi
 export mutation cancel(edit db: State, edit tx: Tx, seen: Seen<ShownOrder>) {
   _ = order_to_decide(db, tx, seen, :cancel)
   booking.set_status(edit db, seen.value.id, :canceled)
+  order_mail.queue(edit tx, seen.value.id, :canceled)
 }
 
 // Returns the order if the caller may do this to it, and it's still as they saw it.

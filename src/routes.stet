@@ -8,6 +8,7 @@ import ./book
 import ./calendar
 import ./kitchen
 import ./menu
+import ./order_mail
 import ./orders
 import ./people
 import ./reset
@@ -36,6 +37,7 @@ pub fn add(edit router: backend.Router) {
   backend.add_sign_out(edit router, database)
   router.background(() => account_mail.send_codes(database))
   router.background(() => account_mail.send_links(database))
+  router.background(() => order_mail.send_updates())
 }
 
 // Says who sent each request.
