@@ -60,6 +60,16 @@ pub type OrderAction = reword | cancel | mark_ready | mark_picked_up | undo
 // Returns why the viewer can't do this to an order that they can see, or none if they can. The
 // screens ask this too, so they offer only what the server would allow.
 pub fn Viewer.refusal(self, order: Order, action: OrderAction, today: Day) -> Str? {
+  // These spell out what `is_unstarted` and `stays_fresh_from` mean, since the rules use those too.
+  claim if not @is_baker {
+    (result is none)
+      == (action is :reword | :cancel and order.status is :booked and today < order.baking_day)
+  }
+
+  claim if @is_baker and action is :mark_ready {
+    (result is none) == (order.status is :booked and today + order.cake.days_ahead >= order.pickup)
+  }
+
   if order.status is :canceled { return "That order has been canceled." }
   if @is_baker {
     return baker_refusal(action, order.status, order.stays_fresh_from(today))

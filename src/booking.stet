@@ -19,6 +19,10 @@ pub fn OpenDays.baking_day(self, db: State, cake: Cake, pickup: Day) -> Day? {
 }
 
 pub fn OpenDays.possible_pickups(self, db: State, cake: Cake) -> List<Day> {
+  claim every pickup: Day {
+    result.has(pickup) == (@baking_day(db, cake, pickup) is not none)
+  }
+
   var pickups = List<Day>()
   for pickup in @first..=@last {
     if @baking_day(db, cake, pickup) is not none { pickups.push(pickup) }
