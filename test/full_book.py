@@ -1,0 +1,83 @@
+#!/usr/bin/env python3
+"""Fills a year of the built server's hours from eight connections at once.
+
+Each day has room for 24 cakes and is asked for 26, so every day ends in a race for its last hour.
+That makes 8,760 orders, which is years of a home baker's trade, and her screens still have to work.
+"""
+import datetime
+import json
+import os
+import subprocess
+import time
+import urllib.error
+import urllib.request
+from concurrent.futures import ThreadPoolExecutor
+
+URL = os.environ["URL"]
+EMAIL, PASSWORD = "baker@example.com", "only-for-this-test"
+DAYS, ROOM, ASKED = 365, 24, 26
+
+browser = urllib.request.build_opener(urllib.request.ProxyHandler({}))
+headers = {"content-type": "application/json"}
+
+
+def call(export, **arguments):
+    request = urllib.request.Request(f"{URL}/_calls/{export}", json.dumps(arguments).encode(), headers)
+    with browser.open(request, timeout=60) as reply:
+        if cookies := reply.headers.get_all("set-cookie"):
+            headers["cookie"] = "; ".join(cookie.split(";")[0] for cookie in cookies)
+        return json.loads(reply.read() or "null")
+
+
+def wait_for_server():
+    for _ in range(300):
+        try:
+            return browser.open(f"{URL}/healthz").close()
+        except OSError:
+            time.sleep(0.1)
+    raise SystemExit("the server didn't start")
+
+
+def open_bakery():
+    call("account/sign_in", email=EMAIL, password=PASSWORD)
+    details = call("bakery/details")
+    call("bakery/update", change={"was": details, "now": {**details, "open_days": DAYS}})
+    week = call("calendar/month")["usual_week"]
+    call("calendar/set_usual_week", change={"was": week, "now": dict.fromkeys(week, ROOM)})
+    return call("menu/add", cake={"name": "Bun", "price": 5, "work": 1, "days_ahead": 0})
+
+
+def is_accepted(offer, pickup):
+    wording = {"name": "n" * 100, "inscription": "i" * 50, "phone": "5" * 30, "note": "x" * 500}
+    try:
+        call("orders/place", seen=offer, pickup_date=str(pickup), wording=wording)
+        return True
+    except urllib.error.HTTPError as refusal:
+        reason = refusal.read()
+        assert b"enough baking time" in reason, reason
+        return False
+
+
+def fill_the_book():
+    page = call("shop/one", id=open_bakery())
+    today = datetime.date.fromisoformat(page["pickups"]["today"])
+    dates = [today + datetime.timedelta(days) for days in range(1, DAYS + 1)]
+    with ThreadPoolExecutor(8) as pool:
+        for date in dates:
+            accepted = sum(pool.map(is_accepted, [page["offer"]] * ASKED, [date] * ASKED))
+            assert accepted == ROOM, f"{date} took {accepted} orders"
+
+    started = time.monotonic()
+    assert call("book/search", query={"search": "bun", "sort": "name"})["total"] == DAYS * ROOM
+    assert len(call("kitchen/daily_list", date=str(dates[0]))["to_bake"]) == ROOM
+    print(f"a search and a daily list took {time.monotonic() - started:.2f} s")
+
+
+settings = {**os.environ, "ADMIN_EMAIL": EMAIL, "ADMIN_PASSWORD": PASSWORD}
+server = subprocess.Popen([os.environ["PROGRAM"]], env=settings, stderr=subprocess.DEVNULL)
+try:
+    wait_for_server()
+    fill_the_book()
+finally:
+    server.terminate()
+    server.wait()
