@@ -17,6 +17,7 @@ h3 { font-size: 1.2rem }
 .brand { font-family: var(--font-heading); font-size: 1.2rem }
 .back { display: inline-flex; align-items: center; gap: 0.35rem; width: fit-content; text-decoration: none }
 
+.narrow > form { max-width: none }
 dialog.roomy { width: 38rem }
 dialog.bare { width: 24rem; padding: 0; border: 0; background: none }
 .field-pair { display: grid; grid-template-columns: repeat(auto-fit, minmax(13rem, 1fr)); gap: 1rem }

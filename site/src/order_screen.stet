@@ -41,7 +41,7 @@ view OrderScreen(id: Text) at "/orders/{id}" in Shell {
 table progress_text(status: Status) -> Str {
   :booked    => "Baking time is set aside for this cake."
   :ready     => "It's baked and waiting."
-  :picked_up => "It has gone to its party."
+  :picked_up => "We hope it was enjoyed."
   :canceled  => "This order isn't going ahead."
 }
 
