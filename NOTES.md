@@ -6,6 +6,7 @@
 2. **Should booked cakes move when hours come free?** A cake takes the latest day that has room when it's ordered. It stays there if a later day opens up, and isn't shuffled to make room for a new order, since the baker may have planned around it.
 3. **What if the baker cuts hours that are booked?** The cakes that no longer fit are booked again by the same rule. If any has nowhere to go, the cut is refused, and she's told which.
 4. **Should one customer's orders be limited?** Anyone with an email address can join and order any number of cakes, and pays at pickup. The baker can cancel their orders and disable their account.
+5. **Can a cake be picked up on a day with no baking hours?** It can, as the brief's rule allows. So if the baker goes away, the first days of her trip are still offered for cakes that keep.
 
 ## Rules that must always hold
 
@@ -39,7 +40,6 @@
 - "Today" is the date in the bakery's time zone, which is UTC until a baker sets it.
 - The baker enters her usual hours for each weekday, and can give any date hours of its own. A new bakery has no hours.
 - Hours have up to two decimals, such as 1.25.
-- A cake can be picked up on a day that has no baking hours.
 - Pickups are offered up to 90 days ahead, which the baker can change.
 - A baker can order for someone who phones, under their name. She needs no notice, so she can use today's hours.
 - If a cake's price or description changes while a customer is looking at it, they're shown the change before their order is taken.
