@@ -19,7 +19,7 @@ To check a change, run `stet prove --thorough` and `stet test --thorough --scrip
 
 These are proved for every change that the server can make, and are also checked before each is saved (src/rules.stet):
 
-- No order and no change of hours leaves a day with more work than hours, apart from days that have passed. A day's booked hours are the work of its cakes that aren't canceled.
+- No order and no change of hours leaves a day with more work than hours, apart from days that have passed. A day's booked hours are the sum of what its orders hold. That a canceled order holds none, and any other its cake's work, is only tested.
 - When a cake is booked or moved, its day hasn't passed, and no later day up to its pickup has room for it.
 - An order starts as the caller's own, for a cake that's offered, at the menu's price. It's never lost, and keeps its cake, price and pickup date.
 - A customer can only reword or cancel their own order, while it's booked and before its baking day.
@@ -30,7 +30,7 @@ These are proved of single functions:
 
 - The search for a baking day gives the latest one that has room, is fresh and isn't after pickup, and only gives up if there's none from the first allowed day on.
 - The list of possible pickups has just the open dates for which that search succeeds.
-- The only function that can read an order's inscription, name, phone and note gives them to its customer or a baker, and to nobody else.
+- The only function that can read an order's inscription, name, phone and note gives them only to a baker, or to the account that they're saved under. That this is still the customer's after a baker rewords it is only tested.
 
 Two things are checked on every call, and not proved. One is that a saved order's baking day is within its freshness limit. The other is that enough cakes were moved after a cut in hours, which the first rule above rests on. If either check failed, nothing would be saved.
 
