@@ -27,15 +27,12 @@ test "orders for a Saturday reach back a day at a time, until no fresh day has r
 
 test "of four customers who go for the last hours at once, exactly one gets them" {
   play(() => {
-    simulate(only: [], () => {
-      offer = offer_of(open_bakery(), lemon)
-      customers = ["ann", "bo", "cy", "di"].map(name => joined(name))
-      replies =
-        tasks.map_index(customers.size, i => customers[i].post_call(ordering(offer, march(4))))
-      expect replies.count(reply => reply.status() == 200) == 1
-      expect replies.count(reply => reply.contains("enough baking time")) == 3
-      expect customers.sum(customer => customer.send(Server.orders.mine()).size) == 1
-    })
+    call = ordering(offer_of(open_bakery(), lemon), march(4))
+    customers = ["ann", "bo", "cy", "di"].map(name => joined(name))
+    replies = simulate(only: [], () => tasks.map_index(4, i => customers[i].post_call(call)))
+    expect replies.count(reply => reply.status() == 200) == 1
+    expect replies.count(reply => reply.contains("enough baking time")) == 3
+    expect customers.sum(customer => customer.send(Server.orders.mine()).size) == 1
   })
 }
 
