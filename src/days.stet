@@ -27,6 +27,9 @@ pub data Week {
 pub Week is Json
 
 pub fn Week.hours_on(self, day: Day) -> DayHours {
+  spec by_weekday = [@monday, @tuesday, @wednesday, @thursday, @friday, @saturday, @sunday]
+  claim result == by_weekday[date_of(day).weekday() - 1]
+
   // Day 0 was a Thursday.
   match (day + 3).floor_mod(7) {
     0 => @monday

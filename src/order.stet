@@ -21,6 +21,12 @@ pub data Order {
 
 // Whether the two are the same in all but their baking day and their status.
 pub fn Order.has_terms_of(self, other: Order) -> Bool {
+  // These also cover a field that's added later.
+  claim if result { @cake == other.cake and @pickup == other.pickup }
+  claim if @cake == other.cake and @pickup == other.pickup {
+    result == (self == Order { ..other, baking_day: @baking_day, status: @status })
+  }
+
   @customer_id == other.customer_id
     and @placed_at == other.placed_at
     and @cake_id == other.cake_id
@@ -31,6 +37,10 @@ pub fn Order.has_terms_of(self, other: Order) -> Bool {
 
 // How much of its baking day the order takes up.
 pub fn Order.hours_held(self) -> Hours {
+  // The rules and the code both call this, so only these claims would notice a mistake in it.
+  claim (result == 0) == (@status is :canceled)
+  claim if @status is :booked | :ready | :picked_up { result == @cake.work }
+
   if @status is :canceled { 0 } else { @cake.work }
 }
 
@@ -45,4 +55,15 @@ pub table Status.can_become(self, next: Status) -> Bool {
   :ready     | :booked or :picked_up or :canceled => true
   :picked_up | :ready                             => true
   _          | _                                  => false
+}
+
+// Only the rules use that table, so no other proof would notice if it allowed too much.
+pub proof fn steps_are_single(status: Status, next: Status) {
+  claim if status is :canceled {
+    not status.can_become(next)
+  } else if next is :canceled {
+    status.can_become(next) == (status is not :picked_up)
+  } else {
+    status.can_become(next) == ((Int(next) - Int(status)).abs() == 1)
+  }
 }

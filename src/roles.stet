@@ -16,7 +16,14 @@ pub fn with_rank(rank: Int) -> Role {
 }
 
 // An admin is a baker too.
-pub fn is_baker(rank: Int) -> Bool { rank >= Role.baker.rank() }
+pub fn is_baker(rank: Int) -> Bool {
+  // The rules and the code both call this, so only this claim would notice a mistake in it.
+  claim every role: Role {
+    if rank == role.rank() { result == (role is :baker | :admin) }
+  }
+
+  rank >= Role.baker.rank()
+}
 
 pub fn check_at_least(rank: Int, least: Role) {
   if rank < least.rank() { fail calls.forbidden("You aren't allowed to do that.") }

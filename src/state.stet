@@ -78,8 +78,10 @@ fn day_in(time_zone: Str, now: Moment) -> Day {
   (tzdata.load(time_zone)?.to_local(now).date else time.date(now)).day_number()
 }
 
+// ## A day's hours
+// The rules and the code both call these, so only their own claims would notice a mistake in one.
+
 pub fn State.hours_on(self, day: Day) -> DayHours {
-  // The rules and the code both call this, so only this claim would notice a mistake in it.
   claim if @own_hours.get(day) is some(own) {
     result == own
   } else {
@@ -89,17 +91,27 @@ pub fn State.hours_on(self, day: Day) -> DayHours {
   @own_hours.get(day) else @usual_week.hours_on(day)
 }
 
-pub fn State.booked_on(self, day: Day) -> DayHours { @booked.get(day) else 0 }
+pub fn State.booked_on(self, day: Day) -> DayHours {
+  claim if @booked.get(day) is some(total) { result == total } else { result == 0 }
+
+  @booked.get(day) else 0
+}
 
 pub fn State.has_room(self, day: Day, work: Work) -> Bool {
+  claim result == (work.units <= @hours_on(day).units - @booked_on(day).units)
+
   @booked_on(day) + work <= @hours_on(day)
 }
 
-pub fn State.is_overbooked(self, day: Day) -> Bool { @booked_on(day) > @hours_on(day) }
+pub fn State.is_overbooked(self, day: Day) -> Bool {
+  claim result == (@hours_on(day).units - @booked_on(day).units < 0)
+
+  @booked_on(day) > @hours_on(day)
+}
 
 pub fn State.overbooked_days(self, today: Day) -> List<Day> {
   claim every day: Day {
-    if day >= today and @is_overbooked(day) { result.has(day) }
+    result.has(day) == (day >= today and @booked_on(day) > @hours_on(day))
   }
 
   @booked.all().from(today).keys().filter(day => @is_overbooked(day))
