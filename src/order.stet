@@ -16,16 +16,11 @@ pub data Order {
   baking_day: Day,
   status: Status = :booked,
 }
-  // No cake is baked after its pickup, or further ahead than it stays fresh.
-  where @pickup - @cake.days_ahead <= @baking_day <= @pickup
 
 // Whether the two are the same in all but their baking day and their status.
 pub fn Order.has_terms_of(self, other: Order) -> Bool {
-  // These also cover a field that's added later.
-  claim if result { @cake == other.cake and @pickup == other.pickup }
-  claim if @cake == other.cake and @pickup == other.pickup {
-    result == (self == Order { ..other, baking_day: @baking_day, status: @status })
-  }
+  // This also covers a field that's added later.
+  claim result == (self == Order { ..other, baking_day: @baking_day, status: @status })
 
   @customer_id == other.customer_id
     and @placed_at == other.placed_at

@@ -16,6 +16,7 @@ spec fn is_kept_or_moved(before: State, after: State, id: Str, today: Day) -> Bo
       and order.has_terms_of(was)
       and order.status == was.status
       and order.baking_day >= today
+      and 0 <= order.pickup - order.baking_day <= order.cake.days_ahead
       and every day: Day {
         if order.baking_day < day <= order.pickup { not after.has_room(day, order.cake.work) }
       })

@@ -77,7 +77,7 @@ pub State is saved_state.Stored {
     proved require capacity
   }
 
-  // A release also tests this on the rows that it starts with.
+  // A release also tests these on the rows that it starts with.
   fn invariants(before: State, after: State, edit checks: saved_state.Checks) {
     adds_up = after.orders.totals_match(
       before.orders,
@@ -89,6 +89,12 @@ pub State is saved_state.Stored {
     )
     totals = checks.keeps_rule("a day's booked hours are the work of its cakes", adds_up)
     proved require totals
+
+    freshness = checks.keeps_rule(
+      "a cake is baked by its pickup, and no earlier than it stays fresh",
+      are_fresh(before, after),
+    )
+    proved require freshness
   }
 }
 
@@ -138,6 +144,16 @@ fn move_by_steps(before: State, after: State, today: Day) -> Bool {
     if order.status is :booked and next is :ready { return order.stays_fresh_from(today) }
     next == order.status or order.status.can_become(next)
   })
+}
+
+// A `where` on Order would panic before this rule saw a bad one, and leave its proof saying
+// nothing.
+fn are_fresh(before: State, after: State) -> Bool {
+  after.orders.all_new_values(
+    before.orders,
+    order => (order.baking_day, order.pickup, order.cake.days_ahead),
+    ((baking_day, pickup, days_ahead)) => 0 <= pickup - baking_day <= days_ahead,
+  )
 }
 
 fn take_latest_days(before: State, after: State) -> Bool {

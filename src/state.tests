@@ -117,6 +117,12 @@ test "no cake is booked on a day that has passed" {
   expect broken_rule("bo", today: 8, db => force(edit db, "new", order_by("bo"))).contains("passed")
 }
 
+test "a cake is baked by its pickup, and no earlier than it stays fresh" {
+  pickup = each(6, 7, 9, 10)
+  rule = broken_rule("bo", db => force(edit db, "new", Order { ..order_by("bo"), pickup }))
+  expect if pickup is 7 | 9 { rule == "" } else { rule.contains("stays fresh") }
+}
+
 test "a cake takes the latest day that has room" {
   too_soon = Order { ..order_by("bo"), baking_day: 6 }
   expect broken_rule("bo", db => force(edit db, "new", too_soon)).contains("latest day")
