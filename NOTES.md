@@ -38,6 +38,7 @@
 ## Other rules that a user would notice
 
 - "Today" is the date in the bakery's time zone, which is UTC until a baker sets it.
+- A new time zone is refused while it would bring back a day that has more work than hours, as when she has since cut that weekday.
 - The baker enters her usual hours for each weekday, and can give any date hours of its own. A new bakery has no hours.
 - Hours have up to two decimals, such as 1.25.
 - Pickups are offered up to 90 days ahead, which the baker can change.

@@ -1,7 +1,10 @@
 import test_tabs { open_blank_tab, open_tab }
-import server/scenarios
+import server/scenarios { wait }
 import ./account { sign_in_by_form, signed_in }
+import ./bakery
+import ./calendar
 import ./main { play }
+import ./samples { lemon, open_bakery, place_order, usual_week }
 
 with scenarios
 
@@ -22,5 +25,23 @@ test "the baker names her bakery, and has to give a real time zone" with test_ta
     expect baker.send(Server.bakery.details())
       == Bakery { name: "Rosa's Cakes", time_zone: "America/New_York" }
     expect open_tab("/", browser: "visitor").is_visible("Rosa's Cakes")
+  })
+}
+
+test "a new time zone can't bring back a day that has more work than hours" {
+  play(() => {
+    baker = open_bakery()
+    _ = place_order(baker, lemon, 4)
+
+    // Early on Friday she gives up Thursdays, while in Honolulu it's still Thursday.
+    wait(24h * 3 + 16h)
+    shorter_week = Week { ..usual_week, thursday: 0 }
+    _ = baker.send(Server.calendar.set_usual_week(Edit.of(usual_week, shorter_week)))
+    moving = Server.bakery.update(Edit.of(Bakery {}, Bakery { time_zone: "Pacific/Honolulu" }))
+    expect baker.send(moving) fails e and e.message.contains("Thursday, March 4")
+    expect baker.send(Server.bakery.details()).time_zone == "UTC"
+
+    wait(9h)
+    expect baker.send(moving).time_zone == "Pacific/Honolulu"
   })
 }

@@ -42,9 +42,14 @@ fn word(edit db: State, id: Str, owner: Str, inscription: Str) {
 
 // Returns the rule that stops this edit, or "". The user "baker" is one, and the rest are
 // customers.
-fn broken_rule(user_id: Str, today: Day = 0, make_edit: fn(edit State)) -> Text {
+fn broken_rule(
+  user_id: Str,
+  today: Day = 0,
+  start: State? = none,
+  make_edit: fn(edit State),
+) -> Text {
   role = if user_id == "baker" { Role.baker } else { Role.customer }
-  before = sample_state()
+  before = copy start else sample_state()
   var after = copy before
   var tx = saved_state.fake_tx(user_id, Moment.epoch() + 24h * today, role.rank())
   make_edit(edit after)
@@ -139,6 +144,17 @@ test "no day is booked for more hours than it has" {
   expect rules.all(rule => rule.contains("more hours"))
   expect broken_rule("baker", db => db.own_hours.put(7, 3)) == ""
   expect broken_rule("baker", today: 8, db => { db.usual_week.thursday = 2 }) == ""
+}
+
+test "a new time zone doesn't bring back a day that has more work than hours" {
+  var start = sample_state()
+  start.usual_week.thursday = 2
+  today = each(8, 9)
+  rule = broken_rule("baker", today: today, start: start, db => {
+    db.bakery.time_zone = "Pacific/Honolulu"
+  })
+
+  expect if today == 8 { rule.contains("more hours") } else { rule == "" }
 }
 
 test "a day's booked hours are the work of its cakes" {
