@@ -8,13 +8,19 @@ import ./state { State }
 
 pub data CannotMove { id: Text, order: Order }
 
-// The order is as it was, or differs only in having the latest day that has room.
+spec fn is_on_overbooked_day(db: State, id: Str, today: Day) -> Bool {
+  db.orders.row(id) is some(order) and order.baking_day >= today and db.is_overbooked(order.baking_day)
+}
+
+// The order is as it was, or it has left an overbooked day, unbaked, for the latest that has room.
 spec fn is_kept_or_moved(before: State, after: State, id: Str, today: Day) -> Bool {
   identical(after.orders.row(id), before.orders.row(id))
     or (before.orders.row(id) is some(was)
       and after.orders.row(id) is some(order)
       and order.has_terms_of(was)
-      and order.status == was.status
+      and was.status is :booked
+      and order.status is :booked
+      and is_on_overbooked_day(before, id, today)
       and order.baking_day >= today
       and 0 <= order.pickup - order.baking_day <= order.cake.days_ahead
       and every day: Day {
@@ -39,7 +45,7 @@ pub fn refit(edit db: State, today: Day) -> List<Text> {
     invariant only_adds_what_fits(old db, db)
     invariant every key: Text {
       if waiting.has(key) {
-        db.orders.row(key) is none and identical(waiting.get(key), (old db).orders.row(key))
+        db.orders.row(key) is none and identical(waiting.get(key), (old db).orders.row(key)) and is_on_overbooked_day(old db, key, today)
       } else {
         identical(db.orders.row(key), (old db).orders.row(key))
       }
@@ -71,6 +77,8 @@ fn book_again(edit db: State, id: Str, order: Order, today: Day) {
 // hours first, then the ones that keep least long, which are hardest to move, and then the earliest
 // orders.
 fn displaced_from(db: State, day: Day) -> List<Text> {
+  claim every id in result { db.orders.row(id)?.baking_day == day }
+
   var orders = db.orders.all_with_key(it => it.baking_day, day).to_list()
   orders.sort_by(((_, order)) => (order.status is :booked, order.cake.days_ahead))
 

@@ -61,6 +61,12 @@ pub State is saved_state.Stored {
     )
     proved require steps
 
+    moves = tx.keeps_rule(
+      "a cake only moves before it's baked, when its day no longer has the hours",
+      move_only_when_cut(before, after, today),
+    )
+    proved require moves
+
     is_not_past =
       orders.all_new_values(before.orders, order => order.baking_day, day => day >= today)
     not_past = tx.keeps_rule("no cake is booked on a day that has passed", is_not_past)
@@ -143,6 +149,17 @@ fn move_by_steps(before: State, after: State, today: Day) -> Bool {
     (some(order), some(next)) = (old_order, new_order?.status) else return true
     if order.status is :booked and next is :ready { return order.stays_fresh_from(today) }
     next == order.status or order.status.can_become(next)
+  })
+}
+
+fn move_only_when_cut(before: State, after: State, today: Day) -> Bool {
+  after.orders.all_changes(before.orders, (_, old_order, new_order) => {
+    (some(was), some(order)) = (old_order, new_order) else return true
+    if order.baking_day == was.baking_day { return true }
+    was.status is :booked
+      and order.status is :booked
+      and was.baking_day >= today
+      and after.hours_on(was.baking_day) < before.booked_on(was.baking_day)
   })
 }
 

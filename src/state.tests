@@ -117,6 +117,26 @@ test "a status moves one step at a time, and no cake is ready too early" {
   expect broken_rule("baker", today: 7, db => force(edit db, "ann's", picked_up)).contains("step")
 }
 
+// Ann's cake moves to day 8, and the 3 hours that it had on day 7 are cut to these.
+fn rule_against_move(status: Status, hours_left: DayHours, today: Day) -> Text {
+  order = Order { ..order_by("ann", status), pickup: 8 }
+  var start = sample_state()
+  force(edit start, "ann's", order)
+  broken_rule("baker", today: today, start: start, db => {
+    db.own_hours.put(7, hours_left)
+    db.own_hours.put(8, 3)
+    force(edit db, "ann's", Order { ..order, baking_day: 8 })
+  })
+}
+
+test "a cake only moves before it's baked, when its day no longer has the hours" {
+  expect rule_against_move(:booked, hours_left: 2.99, today: 7) == ""
+  expect rule_against_move(:booked, hours_left: 3, today: 7).contains("only moves")
+  expect rule_against_move(:booked, hours_left: 0, today: 8).contains("only moves")
+  status = each(Status.ready, :picked_up, :canceled)
+  expect rule_against_move(status, hours_left: 0, today: 7).contains("only moves")
+}
+
 test "no cake is booked on a day that has passed" {
   expect broken_rule("bo", today: 7, db => force(edit db, "new", order_by("bo"))) == ""
   expect broken_rule("bo", today: 8, db => force(edit db, "new", order_by("bo"))).contains("passed")
