@@ -101,6 +101,12 @@ pub State is saved_state.Stored {
       are_fresh(before, after),
     )
     proved require freshness
+
+    wordings = checks.keeps_rule(
+      "each order has its wording, saved under its customer",
+      have_their_wordings(before, after),
+    )
+    proved require wordings
   }
 }
 
@@ -119,6 +125,7 @@ fn are_placed_properly(before: State, after: State, user_id: Str) -> Bool {
       and before.menu.get(order.cake_id) is some(entry)
       and entry.is_offered
       and entry.cake == order.cake
+      and order.currency == before.bakery.currency
   })
 }
 
@@ -135,6 +142,16 @@ fn only_words_own(before: State, after: State, user_id: Str, today: Day) -> Bool
     order = before.orders.get(id) else return true
     order.customer_id == user_id and order.is_unstarted(today)
   })
+}
+
+fn have_their_wordings(before: State, after: State) -> Bool {
+  after.orders.all_changes(before.orders, (id, old_order, order) => {
+    old_order?.customer_id == order?.customer_id
+      or after.wordings.get(id)?.owner == order?.customer_id
+  })
+    and after.wordings.all_changes(before.wordings, (id, _, wording) => {
+      wording?.owner == after.orders.get(id)?.customer_id
+    })
 }
 
 fn keep_their_terms(before: State, after: State) -> Bool {

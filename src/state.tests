@@ -9,7 +9,6 @@ fn sample_state() -> State {
   db.menu.put("lemon", MenuEntry { cake: lemon })
   db.menu.put("hidden", MenuEntry { cake: lemon, is_offered: false })
   force(edit db, "ann's", order_by("ann"))
-  word(edit db, "ann's", "ann", "Hello")
   db
 }
 
@@ -26,10 +25,12 @@ fn order_by(customer_id: Str, status: Status = :booked) -> Order {
   }
 }
 
-// Saves an order with no checks, but keeps the days' totals right.
+// Saves an order with no checks, but keeps the days' totals right, and gives a new one a wording.
 fn force(edit db: State, id: Str, order: Order) {
   if db.orders.get(id) is some(previous) {
     db.booked.put(previous.baking_day, db.booked_on(previous.baking_day) - previous.hours_held())
+  } else {
+    word(edit db, id, order.customer_id, "Hello")
   }
 
   db.booked.put(order.baking_day, db.booked_on(order.baking_day) + order.hours_held())
@@ -80,6 +81,7 @@ test "a new order is the caller's own, for a cake that's offered" {
     order_by("bo", :ready),
     Order { ..order_by("bo"), cake_id: "hidden" },
     Order { ..order_by("bo"), cake: Cake { ..lemon, price: 1 } },
+    Order { ..order_by("bo"), currency: "EUR" },
   )
   expect broken_rule("bo", db => force(edit db, "new", order)).contains("a new order")
 }
@@ -97,6 +99,23 @@ test "a customer can only reword their own order, before it's started" {
   expect broken_rule("ann", today: 7, db => word(edit db, "ann's", "ann", "Hi")).contains("reword")
   expect broken_rule("ann", db => word(edit db, "ann's", "bo", "Hi")).contains("reword")
   expect broken_rule("bo", db => word(edit db, "ann's", each("ann", "bo"), "Hi")).contains("reword")
+}
+
+test "each order has its wording, saved under its customer" {
+  rules = [
+    broken_rule("baker", db => db.wordings.remove("ann's")),
+    broken_rule("baker", db => word(edit db, "ann's", each("baker", "bo"), "Hi")),
+    broken_rule("bo", db => word(edit db, "no order's", "bo", "Hi")),
+    broken_rule("bo", db => {
+      force(edit db, "new", order_by("bo"))
+      db.wordings.remove("new")
+    }),
+    broken_rule("baker", db => {
+      force(edit db, "new", order_by("baker"))
+      word(edit db, "new", "bo", "Hi")
+    }),
+  ]
+  expect rules.all(rule => rule.contains("has its wording"))
 }
 
 test "an order is never lost, and keeps its cake, price and pickup date" {
