@@ -37,8 +37,9 @@ pub fn offered_cake(db: State, id: Str) -> Cake {
 }
 
 // A baker who takes an order by phone knows how much of today is left, so she needs no notice.
-pub fn notice_days(db: State, user: User?) -> NoticeDays {
-  if roles.is_baker(user?.role else 0) { 0 } else { db.bakery.notice_days }
+// A visitor has no rank, and is shown what a customer would be.
+pub fn notice_days(db: State, rank: Int?) -> NoticeDays {
+  if roles.is_baker(rank else 0) { 0 } else { db.bakery.notice_days }
 }
 
 // ## Orders

@@ -17,7 +17,6 @@ import ./wording { Wording }
 // last hours, the second finds them taken.
 // allow(mass-assignment): all of a wording is its customer's to write.
 export mutation place(
-  user: User,
   edit db: State,
   edit tx: Tx,
   seen: Seen<Offer>,
@@ -29,7 +28,7 @@ export mutation place(
   currency = db.bakery.currency
   seen.check_unchanged(Offer(cake_id, cake, currency))
 
-  open_days = OpenDays(db, tx.now, access.notice_days(db, user))
+  open_days = OpenDays(db, tx.now, access.notice_days(db, tx.role))
   baking_day =
     open_days.baking_day(db, cake, pickup) else fail calls.invalid(why_not(open_days, pickup))
 

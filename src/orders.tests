@@ -3,7 +3,7 @@ import calls { ExportCall }
 import tasks
 import server/scenarios { anonymous, kill, start, wait }
 import ./account { joined }
-import ./bakery_details { Bakery }
+import ./bakery_details { Bakery, Horizon, NoticeDays }
 import ./cake { Cake }
 import ./main { play }
 import ./samples {
@@ -76,6 +76,63 @@ test "a date that has passed, or is too far off, is refused" {
     for date in [march(4), Date { year: 0, month: 1, day: 1 }] {
       expect baker.send(ordering(offer, date)) fails e and e.message.contains("too late to order")
     }
+  })
+}
+
+test "several days' notice keeps a customer's cake off each of those days" {
+  // Thursday the 4th and Friday each have room for one lemon cake, and Saturday for two.
+  (notice_days, baking_days): (NoticeDays, List<Int>) =
+    each((3, [6, 6, 5, 4]), (4, [6, 6, 5]), (5, [6, 6]), (6, []))
+  play(() => {
+    (baker, ann) = (open_bakery(), joined("ann"))
+    _ = baker.send(Server.bakery.update(Edit.of(Bakery {}, Bakery { notice_days })))
+    for customer in [copy ann, anonymous()] {
+      expect customer.send(Server.shop.cakes())[0].earliest_pickup
+        == march(baking_days.last() else 11)
+    }
+
+    expect baker.send(Server.shop.cakes())[0].earliest_pickup == march(4)
+    for day in baking_days {
+      expect shown(ann, place_order(ann, lemon, 6)).baking_day == march(day)
+    }
+
+    expect place_order(ann, lemon, 6) fails e and e.kind is :invalid
+  })
+}
+
+test "orders are open for as many days as the baker says, and one more date opens each day" {
+  (open_days, last): (Horizon, Date) =
+    each((30, march(31)), (365, Date { year: 2028, month: 2, day: 29 }))
+  next = last.plus_days(1) else never
+  fruit = Cake { ..lemon, name: "Fruit", days_ahead: 7 }
+  play(() => {
+    (baker, ann) = (open_bakery(cakes: [fruit]), joined("ann"))
+    _ = baker.send(Server.bakery.update(Edit.of(Bakery {}, Bakery { open_days, notice_days: 3 })))
+    offer = offer_of(ann, fruit)
+    for buyer in [copy ann, baker] {
+      pickups = buyer.send(Server.shop.one(offer.id)).pickups
+      expect pickups.last_open == last and pickups.possible.last() == last
+      _ = buyer.send(ordering(offer, last))
+      expect buyer.send(ordering(offer, next)) fails e and e.message.contains("only open up to")
+    }
+
+    wait(24h)
+    _ = ann.send(ordering(offer, next))
+  })
+}
+
+test "new settings stop an order from an old screen, and leave earlier orders alone" {
+  play(() => {
+    (baker, ann) = (open_bakery(), joined("ann"))
+    in_dollars = offer_of(ann, lemon)
+    agreed = shown(ann, ann.send(ordering(in_dollars, Date { year: 2027, month: 5, day: 1 })))
+    _ = baker.send(
+      Server.bakery.update(Edit.of(Bakery {}, Bakery { currency: "EUR", open_days: 30 }))
+    )
+    expect ann.send(ordering(in_dollars, march(6))) fails e and e.code == "changed_elsewhere"
+    expect shown(ann, place_order(ann, lemon, 6)).currency == "EUR"
+    expect shown(ann, agreed.id) == agreed and agreed.currency == "USD"
+    ann.send(Server.orders.cancel(Seen.of(agreed)))
   })
 }
 

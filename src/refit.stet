@@ -9,7 +9,9 @@ import ./state { State }
 pub data CannotMove { id: Text, order: Order }
 
 spec fn is_on_overbooked_day(db: State, id: Str, today: Day) -> Bool {
-  db.orders.row(id) is some(order) and order.baking_day >= today and db.is_overbooked(order.baking_day)
+  db.orders.row(id) is some(order)
+    and order.baking_day >= today
+    and db.is_overbooked(order.baking_day)
 }
 
 // The order is as it was, or it has left an overbooked day, unbaked, for the latest that has room.
@@ -45,7 +47,9 @@ pub fn refit(edit db: State, today: Day) -> List<Text> {
     invariant only_adds_what_fits(old db, db)
     invariant every key: Text {
       if waiting.has(key) {
-        db.orders.row(key) is none and identical(waiting.get(key), (old db).orders.row(key)) and is_on_overbooked_day(old db, key, today)
+        db.orders.row(key) is none
+          and identical(waiting.get(key), (old db).orders.row(key))
+          and is_on_overbooked_day(old db, key, today)
       } else {
         identical(db.orders.row(key), (old db).orders.row(key))
       }

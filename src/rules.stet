@@ -72,6 +72,12 @@ pub State is saved_state.Stored {
     not_past = tx.keeps_rule("no cake is booked on a day that has passed", is_not_past)
     proved require not_past
 
+    dates = tx.keeps_rule(
+      "a new order is for an open date, and a customer's gives notice",
+      are_for_open_days(before, after, is_baker, today),
+    )
+    proved require dates
+
     latest =
       tx.keeps_rule("a cake takes the latest day that has room", take_latest_days(before, after))
     proved require latest
@@ -126,6 +132,14 @@ fn are_placed_properly(before: State, after: State, user_id: Str) -> Bool {
       and entry.is_offered
       and entry.cake == order.cake
       and order.currency == before.bakery.currency
+  })
+}
+
+fn are_for_open_days(before: State, after: State, is_baker: Bool, today: Day) -> Bool {
+  after.orders.all_changes(before.orders, (_, old_order, new_order) => {
+    (none, some(order)) = (old_order, new_order) else return true
+    order.pickup - today <= before.bakery.open_days
+      and (is_baker or order.baking_day - today >= before.bakery.notice_days)
   })
 }
 

@@ -28,7 +28,7 @@ export query bakery_name(_user: User?, db: State) -> Text by anyone { db.bakery.
 pub data ShopCake { offer: Offer, earliest_pickup: Date? }
 
 export query cakes(user: User?, db: State, now: Now) -> List<ShopCake> by anyone {
-  open_days = OpenDays(db, now, access.notice_days(db, user))
+  open_days = OpenDays(db, now, access.notice_days(db, user?.role))
   access.offered_cakes(db).map(((id, cake)) => ShopCake {
     offer: Offer(id, cake, db.bakery.currency),
     earliest_pickup: open_days.possible_pickups(db, cake).first().map(day => date_of(day)),
@@ -40,7 +40,7 @@ pub data CakePage { offer: Offer, pickups: Pickups }
 
 export query one(user: User?, db: State, now: Now, id: Text) -> CakePage by anyone {
   cake = access.offered_cake(db, id)
-  open_days = OpenDays(db, now, access.notice_days(db, user))
+  open_days = OpenDays(db, now, access.notice_days(db, user?.role))
   pickups = Pickups {
     today: date_of(db.today(now)),
     last_open: date_of(open_days.last),

@@ -86,6 +86,20 @@ test "a new order is the caller's own, for a cake that's offered" {
   expect broken_rule("bo", db => force(edit db, "new", order)).contains("a new order")
 }
 
+test "a customer's new order gives notice" {
+  var start = sample_state()
+  start.bakery.notice_days = 3
+  (user, today) = (each("bo", "baker"), each(4, 5))
+  rule = broken_rule(user, today: today, start: start, db => force(edit db, "new", order_by(user)))
+  expect if user == "bo" and today == 5 { rule.contains("notice") } else { rule == "" }
+}
+
+test "a new order is for an open date" {
+  (user, days_off) = (each("bo", "baker"), each(90, 91))
+  rule = broken_rule(user, today: 7 - days_off, db => force(edit db, "new", order_by(user)))
+  expect if days_off == 91 { rule.contains("open date") } else { rule == "" }
+}
+
 test "a customer can only cancel their own order, before it's started" {
   (canceled, moved) = (order_by("ann", :canceled), Order { ..order_by("ann"), baking_day: 6 })
   expect broken_rule("ann", today: 6, db => force(edit db, "ann's", canceled)) == ""
@@ -157,8 +171,11 @@ test "a cake only moves before it's baked, when its day no longer has the hours"
 }
 
 test "no cake is booked on a day that has passed" {
-  expect broken_rule("bo", today: 7, db => force(edit db, "new", order_by("bo"))) == ""
-  expect broken_rule("bo", today: 8, db => force(edit db, "new", order_by("bo"))).contains("passed")
+  var start = sample_state()
+  start.bakery.notice_days = 0
+  (user, today) = (each("bo", "baker"), each(7, 8))
+  rule = broken_rule(user, today: today, start: start, db => force(edit db, "new", order_by(user)))
+  expect if today == 8 { rule.contains("passed") } else { rule == "" }
 }
 
 test "a cake is baked by its pickup, and no earlier than it stays fresh" {
