@@ -5,13 +5,26 @@ import server/backend { Now, Tx, User }
 import server/private_rows { Private }
 import ./access { OrderAction }
 import ./booking { OpenDays }
+import ./cake { Cake }
 import ./days { Day, day_text }
 import ./order { Order }
 import ./order_mail
+import ./roles
+import ./schedule
 import ./shop { Offer }
 import ./shown_order { ListedOrder, ShownOrder }
 import ./state { State }
 import ./wording { Wording }
+
+// The pickup date is open, and some day suits the cake after the notice that the caller has to
+// give.
+spec fn fits(db: State, tx: Tx, cake: Cake, pickup: Day) -> Bool {
+  today = db.today(tx.now)
+  notice_days = if roles.is_baker(tx.role) { 0 } else { db.bakery.notice_days }
+  pickup - today <= db.bakery.open_days and any day: Day {
+    day - today >= notice_days and schedule.suits(db, cake, pickup, day)
+  }
+}
 
 // Returns the new order's id. Changes are made one at a time, so of two customers who go for the
 // last hours, the second finds them taken.
@@ -23,6 +36,22 @@ export mutation place(
   pickup_date: Date,
   wording: Wording,
 ) -> Text {
+  // The rules would let this refuse everyone, or save another order than the one that was asked
+  // for.
+  claim succeeds
+    == ((old db).menu.row(seen.value.id) is some(entry)
+      and entry.is_offered
+      and seen.value == Offer(seen.value.id, entry.cake, (old db).bakery.currency)
+      and fits(old db, old tx, entry.cake, pickup_date.day_number()))
+  claim if succeeds {
+    db.orders.row(result) is some(saved)
+      and saved.cake_id == seen.value.id
+      and saved.cake.price == seen.value.price
+      and saved.currency == seen.value.currency
+      and saved.pickup == pickup_date.day_number()
+      and identical(db.wordings.row(result), some(Private(saved.customer_id, wording)))
+  }
+
   (cake_id, pickup) = (seen.value.id, pickup_date.day_number())
   cake = access.offered_cake(db, cake_id)
   currency = db.bakery.currency

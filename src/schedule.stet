@@ -5,7 +5,7 @@ import ./state { State }
 
 // The brief's words: the day has enough free hours, is within the cake's freshness limit, and is no
 // later than pickup.
-spec fn suits(db: State, cake: Cake, pickup: Day, day: Day) -> Bool {
+pub spec fn suits(db: State, cake: Cake, pickup: Day, day: Day) -> Bool {
   db.booked_on(day) + cake.work <= db.hours_on(day)
     and pickup - day <= cake.days_ahead
     and day <= pickup
