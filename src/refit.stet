@@ -1,49 +1,27 @@
 // When the baker cuts her hours, the cakes that no longer fit are booked again on other days.
+part refit_proofs
+
 import ../share/hours { Hours }
 import ./booking
 import ./days { Day }
 import ./order { Order }
 import ./schedule
-import ./state { State }
+import ./state { State, work_on }
 
 pub data CannotMove { id: Text, order: Order }
-
-spec fn is_on_overbooked_day(db: State, id: Str, today: Day) -> Bool {
-  db.orders.row(id) is some(order)
-    and order.baking_day >= today
-    and db.is_overbooked(order.baking_day)
-}
-
-// The order is as it was, or it has left an overbooked day, unbaked, for the latest that has room.
-spec fn is_kept_or_moved(before: State, after: State, id: Str, today: Day) -> Bool {
-  identical(after.orders.row(id), before.orders.row(id))
-    or (before.orders.row(id) is some(was)
-      and after.orders.row(id) is some(order)
-      and order.has_terms_of(was)
-      and was.status is :booked
-      and order.status is :booked
-      and is_on_overbooked_day(before, id, today)
-      and order.baking_day >= today
-      and 0 <= order.pickup - order.baking_day <= order.cake.days_ahead
-      and every day: Day {
-        if order.baking_day < day <= order.pickup { not after.has_room(day, order.cake.work) }
-      })
-}
-
-spec fn only_adds_what_fits(before: State, after: State) -> Bool {
-  every day: Day {
-    after.booked_on(day) <= before.booked_on(day) or not after.is_overbooked(day)
-  }
-}
 
 // Returns the ids of the orders that it moved. If it fails, `db` is half changed and mustn't be
 // kept.
 pub fn refit(edit db: State, today: Day) -> List<Text> {
-  ids = db.overbooked_days(today).flat_map(day => displaced_from(db, day))
+  ids = all_displaced(db, today)
 
   // They're all taken out first, since one may fit in the hours that another leaves behind.
   var waiting = Map<Text, Order>()
-  for id in ids {
+  for at, id in ids {
+    invariant every day: Day {
+      db.booked_on(day).units == (old db).booked_on(day).units - work_of(ids[..at], old db, day)
+    }
+
     invariant only_adds_what_fits(old db, db)
     invariant every key: Text {
       if waiting.has(key) {
@@ -59,15 +37,28 @@ pub fn refit(edit db: State, today: Day) -> List<Text> {
   }
 
   for id, order in waiting {
+    invariant if (old db).totals_are_right() {
+      every day: Day { day < today or not db.is_overbooked(day) }
+    }
+
     invariant only_adds_what_fits(old db, db)
     invariant every key: Text { _rest.has(key) or is_kept_or_moved(old db, db, key, today) }
 
     book_again(edit db, id, order, today)
   }
 
-  // That enough cakes were chosen is checked here, and not proved.
-  if not db.overbooked_days(today).is_empty() { panic("too few cakes were displaced") }
+  if not db.overbooked_days(today).is_empty() {
+    too_few_moved(proof_only((old db).totals_are_right()))
+  }
+
   ids
+}
+
+// The proof shows that this is only reached from wrong totals, which no change can save.
+fn too_few_moved(totals_were_right: ProofOnly<Bool>) -> never {
+  proved require not totals_were_right
+
+  panic("too few cakes were displaced")
 }
 
 fn book_again(edit db: State, id: Str, order: Order, today: Day) {
@@ -77,17 +68,46 @@ fn book_again(edit db: State, id: Str, order: Order, today: Day) {
   booking.put_in(edit db, id, Order { ..order, baking_day })
 }
 
+fn all_displaced(db: State, today: Day) -> List<Text> {
+  claim every id in result { is_on_overbooked_day(db, id, today) }
+  claim every day: Day {
+    if day >= today and db.totals_are_right() { fits_without(result, db, day) }
+  }
+
+  days = db.overbooked_days(today)
+  var ids = List<Text>()
+  for at, day in days {
+    invariant every id in ids { is_on_overbooked_day(db, id, today) }
+    invariant every done in days[..at] {
+      if db.totals_are_right() { fits_without(ids, db, done) }
+    }
+
+    ids.append(displaced_from(db, day))
+  }
+
+  ids
+}
+
 // Returns the orders that don't fit in the day's hours. Cakes that are already baked get those
 // hours first, then the ones that keep least long, which are hardest to move, and then the earliest
 // orders.
 fn displaced_from(db: State, day: Day) -> List<Text> {
   claim every id in result { db.orders.row(id)?.baking_day == day }
+  claim if db.totals_are_right() { fits_without(result, db, day) }
 
   var orders = db.orders.all_with_key(it => it.baking_day, day).to_list()
+  spec listed = orders.map(row => row.0)
+  proof covers_the_work(listed, db.orders.contents().keys(), db, day)
+  proof total_is_work_of_all(db, day)
+  prove work_of(listed, db, day) == orders.sum(row => work_on(row.1, day))
   orders.sort_by(((_, order)) => (order.status is :booked, order.cake.days_ahead))
 
   var free: Hours = db.hours_on(day), displaced = List<Text>()
-  for (id, order) in orders {
+  for at, (id, order) in orders {
+    invariant free >= 0
+    invariant db.hours_on(day).units - free.units + work_of(displaced, db, day)
+      == orders[..at].sum(row => work_on(row.1, day))
+
     if order.cake.work <= free { free -= order.cake.work } else { displaced.push(id) }
   }
 

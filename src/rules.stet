@@ -87,6 +87,11 @@ pub State is saved_state.Stored {
       fits_the_hours(before, after, tx.now),
     )
     proved require capacity
+
+    // This says of the whole book what the first invariant checks. refit.stet's proof rests on it.
+    if not tx.skips_proof {
+      proved require if before.totals_are_right() { after.totals_are_right() }
+    }
   }
 
   // A release also tests these on the rows that it starts with.
@@ -115,6 +120,19 @@ pub State is saved_state.Stored {
     proved require wordings
   }
 }
+
+// In hundredths of an hour.
+pub spec fn work_on(order: Order, day: Day) -> Int {
+  if order.baking_day == day and order.status is not :canceled { order.cake.work.units } else { 0 }
+}
+
+pub spec fn State.totals_are_right(self) -> Bool {
+  every day: Day {
+    @booked_on(day).units == @orders.sum(order => work_on(order, day))
+  }
+}
+
+pub proof fn totals_start_right() { claim State {}.totals_are_right() }
 
 fn has_same_setup(before: State, after: State) -> Bool {
   after.bakery == before.bakery
