@@ -6,7 +6,7 @@ import ../share/hours { Hours }
 import ./access { Viewer }
 import ./days { Day, DayHours, Week, date_of, day_text }
 import ./order { Order }
-import ./refit { CannotMove, refit }
+import ./refit { CannotMove, Refitted, dry_run, refit }
 import ./shown_order { ShownOrder }
 import ./state { State }
 
@@ -65,7 +65,7 @@ export mutation set_own_hours(
   own_hours
 }
 
-fn put_own_hours(edit db: State, day: Day, own_hours: DayHours?) {
+pub fn put_own_hours(edit db: State, day: Day, own_hours: DayHours?) {
   if own_hours is some(hours) { db.own_hours.put(day, hours) } else { db.own_hours.remove(day) }
 }
 
@@ -99,15 +99,45 @@ export query preview_own_hours(
   hours: DayHours?,
 ) -> Preview {
   var trial = copy db
+
+  // allow(lost-edit): this is a dry run.
   put_own_hours(edit trial, date.day_number(), hours)
   preview(db, trial, access.baker(staff), db.today(now))
 }
 
-fn preview(db: State, take trial: State, viewer: Viewer, today: Day) -> Preview {
-  // allow(lost-edit): this is a dry run.
-  moved = refit(edit trial, today) catch stuck { return :stuck(ShownOrder(db, viewer, stuck.id)) }
-  :moves(moved.map(id => Move {
-    order: ShownOrder(db, viewer, id),
-    to: date_of(viewer.order(trial, id).baking_day),
-  }))
+fn preview(db: State, trial: State, viewer: Viewer, today: Day) -> Preview {
+  after = dry_run(trial, today) catch stuck { return :stuck(ShownOrder(db, viewer, stuck.id)) }
+  show_moves(db, after, viewer)
+}
+
+fn show_moves(before: State, after: Refitted, viewer: Viewer) -> Preview {
+  claim if succeeds and after.lists_all_changes(before) {
+    result.has_just_the_moves(before, after.db)
+  }
+
+  var moves = List<Move>()
+  for at, id in after.moved {
+    invariant moves.size == at and every i in 0..at { moves[i].order.id == after.moved[i] }
+    invariant every move in moves { move.is_made_in(after.db) }
+
+    to = date_of(viewer.order(after.db, id).baking_day)
+    moves.push(Move { order: ShownOrder(before, viewer, id), to })
+  }
+
+  :moves(moves)
+}
+
+spec fn Move.is_made_in(self, db: State) -> Bool {
+  db.orders.row(@order.id) is some(saved) and date_of(saved.baking_day) == @to
+}
+
+// Each cake that's shown is on the day that's shown, and no other has changed.
+pub spec fn Preview.has_just_the_moves(self, before: State, after: State) -> Bool {
+  opaque
+
+  :moves(moves) = self else return false
+  (every move in moves { move.is_made_in(after) }) and every id: Text {
+    identical(after.orders.row(id), before.orders.row(id))
+      or any move in moves { move.order.id == id }
+  }
 }

@@ -1,9 +1,12 @@
 // Proves that what a screen promises is what its mutation then does, if nothing changes in between.
 // Nothing calls this code. `stet prove` shows that each function returns true for any arguments.
-import calls { Seen }
+import calls { Edit, Seen }
 import time { Date }
-import server/backend { Tx, User }
+import server/backend { Staff, Tx, User }
+import ./calendar
+import ./days { DayHours, Week }
 import ./orders
+import ./refit
 import ./shop
 import ./state { State }
 import ./wording { Wording }
@@ -30,4 +33,52 @@ pub fn date_is_offered_exactly_when_accepted(
   }
 
   is_offered
+}
+
+// New hours are refused exactly when their preview shows a cake that's stuck, and otherwise make
+// just the moves that it shows. These two say nothing if the preview itself is refused.
+pub fn usual_week_is_saved_as_shown(
+  staff: Staff,
+  edit db: State,
+  edit tx: Tx,
+  week: Week,
+) -> ProofOnly<Bool> {
+  claim if succeeds { result }
+
+  preview = calendar.preview_usual_week(staff, db, tx.now, week)
+  change = Edit.of(db.usual_week, week)
+  _ = calendar.set_usual_week(staff, edit db, edit tx, change) catch _ {
+    return proof_only(preview is :stuck(_))
+  }
+
+  proof_only(preview.has_just_the_moves(old db, db))
+}
+
+pub fn own_hours_are_saved_as_shown(
+  staff: Staff,
+  edit db: State,
+  edit tx: Tx,
+  date: Date,
+  hours: DayHours?,
+) -> ProofOnly<Bool> {
+  claim if succeeds { result }
+
+  day = date.day_number()
+  if day < db.today(tx.now) { return proof_only(true) }
+  preview = calendar.preview_own_hours(staff, db, tx.now, date, hours)
+  change = Edit.of(db.own_hours.get(day), hours)
+
+  // The proof shows that the preview and the save each agree with this.
+  var trial = copy db
+  calendar.put_own_hours(edit trial, day, hours)
+  expected = some(refit.dry_run(trial, db.today(tx.now))) catch _ { none }
+  prove if expected is some(after) { preview.has_just_the_moves(db, after.db) } else { preview is :stuck(_) }
+
+  _ = calendar.set_own_hours(staff, edit db, edit tx, date, change) catch _ {
+    prove expected is none by { cases hours is none }
+    return proof_only(preview is :stuck(_))
+  }
+
+  prove expected is some(after) and identical(after.db, db)
+  proof_only(preview.has_just_the_moves(old db, db))
 }

@@ -25,7 +25,8 @@ pub fn refit(edit db: State, today: Day) -> List<Text> {
     invariant only_adds_what_fits(old db, db)
     invariant every key: Text {
       if waiting.has(key) {
-        db.orders.row(key) is none
+        ids.has(key)
+          and db.orders.row(key) is none
           and identical(waiting.get(key), (old db).orders.row(key))
           and is_on_overbooked_day(old db, key, today)
       } else {
@@ -43,6 +44,9 @@ pub fn refit(edit db: State, today: Day) -> List<Text> {
 
     invariant only_adds_what_fits(old db, db)
     invariant every key: Text { _rest.has(key) or is_kept_or_moved(old db, db, key, today) }
+    invariant every key: Text {
+      ids.has(key) or identical(db.orders.row(key), (old db).orders.row(key))
+    }
 
     book_again(edit db, id, order, today)
   }
@@ -52,6 +56,23 @@ pub fn refit(edit db: State, today: Day) -> List<Text> {
   }
 
   ids
+}
+
+pub data Refitted { db: State, moved: List<Text> }
+
+pub spec fn Refitted.lists_all_changes(self, before: State) -> Bool {
+  every id: Text {
+    @moved.has(id) or identical(@db.orders.row(id), before.orders.row(id))
+  }
+}
+
+// Returns what `refit` would do.
+pub fn dry_run(db: State, today: Day) -> Refitted {
+  claim if succeeds { result.lists_all_changes(db) }
+
+  var trial = copy db
+  moved = refit(edit trial, today)
+  Refitted { db: trial, moved }
 }
 
 // The proof shows that this is only reached from wrong totals, which no change can save.

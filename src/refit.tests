@@ -1,14 +1,12 @@
 import calls { Edit }
-import server/scenarios { TestClient }
+import server/scenarios
 import ./account { joined }
 import ./cake { Cake }
 import ./calendar
 import ./days { Week }
 import ./main { play }
-import ./samples { cream, lemon, march, open_bakery, place_order, set_hours, shown, usual_week }
-
-fn baking_days(viewer: TestClient, ids: [Text]) -> List<Int> {
-  ids.map(id => Int(shown(viewer, id).baking_day.day))
+import ./samples {
+  baking_days, cream, lemon, march, open_bakery, place_order, set_hours, usual_week,
 }
 
 test "cutting a day moves its later order, which stays put when the hours return" with scenarios {

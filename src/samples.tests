@@ -52,3 +52,8 @@ pub fn shown(viewer: TestClient, id: Str) -> ShownOrder {
 }
 
 pub fn seen_by(viewer: TestClient, id: Str) -> Seen<ShownOrder> { Seen.of(shown(viewer, id)) }
+
+// Returns the day of the month on which each is baked.
+pub fn baking_days(viewer: TestClient, ids: [Text]) -> List<Int> {
+  ids.map(id => Int(shown(viewer, id).baking_day.day))
+}
