@@ -1,14 +1,16 @@
-import calls { Seen }
+import calls { Edit, Seen }
 import server/access_test { Customer }
-import server/scenarios { anonymous }
+import server/scenarios { anonymous, checkpoint }
 import server/two_worlds
-import ./account { joined, signed_in }
+import ./account { joined, mailed_code, signed_in }
 import ./cake { Cake }
 import ./main { play }
 import ./people { invited }
 import ./samples { march, offer_of, open_bakery, place_order }
 import ./wording { Wording }
+import ./menu
 import ./orders
+import ./reset
 
 // This fails if a user can see or change what's another's, or use what's only for staff. It finds
 // each export by itself. The list has what the app is meant to share.
@@ -35,6 +37,12 @@ test "only a baker can tell what a customer's email address is" with scenarios {
       () => admin.post_call(Server.people.invite("Ann", "ann@example.com", :customer)),
       () => admin.post_call(Server.people.invite("Ann", "amy@example.com", :customer)),
     )
+
+    // The test can't make this call up by itself.
+    cake_id = admin.send(Server.menu.add(cupcake))
+    repricing = Server.menu.update(cake_id, Edit.of(cupcake, Cake { ..cupcake, price: 0 }))
+    expect bo.post_call(repricing).status() == 403
+    expect anonymous().post_call(repricing).status() == 401
   })
 }
 
@@ -52,6 +60,13 @@ test "no other customer can tell what an order says" with scenarios {
       () => ann.post_call(Server.orders.place(seen, march(6), other)),
     )
     _ = place_order(bo, cupcake, 6, "Bo")
+
+    // The test can't make up a mailed code. This is Cy's, since using Bo's would sign him out.
+    for i, outsider in [copy bo, anonymous()] {
+      since = checkpoint()
+      signed_in("admin").send(Server.people.invite("Cy", "cy{i}@example.com", :customer))
+      outsider.send(Server.reset.set_password(mailed_code("cy{i}", since), "a-password"))
+    }
   })
 }
 
