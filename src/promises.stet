@@ -72,7 +72,11 @@ pub fn own_hours_are_saved_as_shown(
   var trial = copy db
   calendar.put_own_hours(edit trial, day, hours)
   expected = some(refit.dry_run(trial, db.today(tx.now))) catch _ { none }
-  prove if expected is some(after) { preview.has_just_the_moves(db, after.db) } else { preview is :stuck(_) }
+  prove if expected is some(after) {
+    preview.has_just_the_moves(db, after.db)
+  } else {
+    preview is :stuck(_)
+  }
 
   _ = calendar.set_own_hours(staff, edit db, edit tx, date, change) catch _ {
     prove expected is none by { cases hours is none }
