@@ -1,0 +1,225 @@
+// Plays some weeks at the bakery on the real server, and on a plain model of NOTES.md's rules, and
+// compares the two after each step. The model shares no logic with the server, and keeps no totals.
+import calls { Edit }
+import random
+import time { Date }
+import server/scenarios { TestClient, anonymous, wait }
+import ../share/hours { Hours }
+import ./account { joined }
+import ./bakery
+import ./bakery_details { Bakery }
+import ./cake { Cake }
+import ./calendar { Preview }
+import ./days { DayHours, Week }
+import ./kitchen
+import ./main { play }
+import ./order { Status }
+import ./orders
+import ./samples { cream, lemon, march, offer_of, open_bakery, ordering, seen_by, usual_week }
+import ./shop
+
+// ## The model
+// Its days count from Monday, March 1.
+
+data Job { id: Text, is_anns: Bool, cake: Cake, pickup: Int, day: Int, status: Status = :booked }
+
+data Model {
+  today: Int = 0,
+  settings: Bakery = Bakery {},
+  week: Week = usual_week,
+  own_hours: Map<Int, DayHours> = Map(),
+  jobs: List<Job> = [],  // The earliest order is first.
+}
+
+fn Model.hours(self, day: Int) -> Hours {
+  Week { monday, tuesday, wednesday, thursday, friday, saturday, sunday } = @week
+  @own_hours.get(day) else [monday, tuesday, wednesday, thursday, friday, saturday, sunday][day % 7]
+}
+
+fn Model.has_room(self, beside: [Job], cake: Cake, day: Int) -> Bool {
+  others = beside.filter(job => job.day == day and job.status is not :canceled)
+  others.sum(job => Hours(job.cake.work)) + cake.work <= @hours(day)
+}
+
+fn Model.latest_day(self, beside: [Job], cake: Cake, pickup: Int, notice: Int) -> Int? {
+  var latest: Int? = none
+  for day in @today + notice..=pickup {
+    if day + cake.days_ahead >= pickup and @has_room(beside, cake, day) { latest = day }
+  }
+
+  latest
+}
+
+fn Model.day_for_order(self, cake: Cake, pickup: Int, is_customer: Bool) -> Int? {
+  if pickup > @today + @settings.open_days { return none }
+  @latest_day(@jobs, cake, pickup, if is_customer { @settings.notice_days } else { 0 })
+}
+
+// Moves the cakes that no longer fit, or returns none if one can't be moved.
+fn Model.rebooked(self) -> List<Job>? {
+  var placed = List<Job>(), displaced = List<Job>()
+  for job in @jobs.sorted_by(it => (it.day, it.status is :booked, it.cake.days_ahead)) {
+    stays = job.day < @today or job.status is :canceled or @has_room(placed, job.cake, job.day)
+    if stays { placed.push(job) } else { displaced.push(job) }
+  }
+
+  for job in displaced {
+    if job.status is not :booked { return none }
+    day = try @latest_day(placed, job.cake, job.pickup, notice: 0)
+    placed.push(Job { ..job, day })
+  }
+
+  @jobs.filter_map(job => copy placed.first_where(it => it.id == job.id))
+}
+
+type Button = cancel_as_ann | cancel | ready | picked_up | undo
+
+// Returns none if the press is refused.
+fn Model.status_after(self, job: Job, button: Button) -> Status? {
+  match (button, job.status) {
+    (:cancel_as_ann, :booked) if job.is_anns and @today < job.day => :canceled
+    (:cancel, :booked | :ready) => :canceled
+    (:ready, :booked) if @today + job.cake.days_ahead >= job.pickup => :ready
+    (:picked_up, :ready) => :picked_up
+    (:undo, :picked_up) => :ready
+    (:undo, :ready) => :booked
+    else => none
+  }
+}
+
+// ## Taking each step on both
+
+const cakes = [lemon, cream, Cake { name: "Fruit", price: 40, work: 1.25, days_ahead: 5 }]
+
+fn date(day: Int) -> Date { march(1).plus_days(day) else never }
+
+type Trial { baker: TestClient, ann: TestClient, model: Model = Model {} }
+
+fn Trial.order(edit self, cake: Cake, pickup: Int, is_anns: Bool) {
+  buyer = if is_anns { copy @ann } else { copy @baker }
+  offer = offer_of(buyer, cake)
+  possible = List
+    .filled_by(150, day => day)
+    .filter(day => @model.day_for_order(cake, day, is_anns) is not none)
+  expect buyer.send(Server.shop.one(offer.id)).pickups.possible == possible.map(date)
+  if is_anns {
+    expect anonymous().send(Server.shop.one(offer.id)).pickups.possible == possible.map(date)
+  }
+
+  if @model.day_for_order(cake, pickup, is_anns) is some(day) {
+    id = buyer.send(ordering(offer, date(pickup)))
+    @model.jobs.push(Job { id, is_anns, cake, pickup, day })
+  } else {
+    expect buyer.send(ordering(offer, date(pickup))) fails e and e.kind is :invalid
+  }
+}
+
+fn Trial.press(edit self, at: Int, button: Button) {
+  job = copy @model.jobs[at]
+  seen = seen_by(@baker, job.id)
+  reply = match button {
+    :cancel_as_ann => @ann.post_call(Server.orders.cancel(seen))
+    :cancel => @baker.post_call(Server.orders.cancel(seen))
+    :ready => @baker.post_call(Server.kitchen.mark_ready(seen))
+    :picked_up => @baker.post_call(Server.kitchen.mark_picked_up(seen))
+    :undo => @baker.post_call(Server.kitchen.undo(seen))
+  }
+
+  if @model.status_after(job, button) is some(status) {
+    expect reply.status() == 200
+    @model.jobs[at].status = status
+  } else {
+    expect reply.status() == if button is :cancel_as_ann and not job.is_anns { 404 } else { 403 }
+  }
+}
+
+fn Trial.set_week(edit self, week: Week) {
+  preview = @baker.send(Server.calendar.preview_usual_week(week))
+  reply = @baker.post_call(Server.calendar.set_usual_week(Edit.of(@model.week, week)))
+  @follow_new_hours(Model { ..@model, week }, preview, reply.status())
+}
+
+fn Trial.set_hours(edit self, day: Int, hours: DayHours?) {
+  preview = @baker.send(Server.calendar.preview_own_hours(date(day), hours))
+  change = Edit.of(@model.own_hours.get(day), hours)
+  reply = @baker.post_call(Server.calendar.set_own_hours(date(day), change))
+
+  var wanted = copy @model
+  if hours is some(own) {
+    wanted.own_hours[day] = own
+  } else {
+    _ = wanted.own_hours.swap_remove(day)
+  }
+
+  @follow_new_hours(wanted, preview, reply.status())
+}
+
+fn Trial.follow_new_hours(edit self, wanted: Model, preview: Preview, status: Int) {
+  jobs = wanted.rebooked() else {
+    expect status == 400 and preview is :stuck(_)
+    return
+  }
+
+  moved = jobs.filter(job => not @model.jobs.has(job)).map(job => (job.id, date(job.day)))
+  expect status == 200
+  expect preview is :moves(moves)
+    and moves.map(move => (move.order.id, move.to)).sorted() == moved.sorted()
+  @model = Model { ..wanted, jobs }
+}
+
+fn Trial.set_settings(edit self, settings: Bakery) {
+  @model.settings = @baker.send(Server.bakery.update(Edit.of(@model.settings, settings)))
+  expect @model.settings == settings
+}
+
+fn Trial.next_day(edit self) {
+  wait(24h)
+  @model.today += 1
+}
+
+fn Trial.compare_orders(self) {
+  for (buyer, is_anns) in [(copy @ann, true), (copy @baker, false)] {
+    jobs = @model.jobs.filter(job => job.is_anns == is_anns).sorted_by(job => job.pickup)
+    expect buyer.send(Server.orders.mine()).map(it => (it.id, it.pickup, it.baking_day, it.status))
+      == jobs.map(job => (job.id, date(job.pickup), date(job.day), job.status))
+  }
+}
+
+fn some_hours(edit dice: random.Rng) -> DayHours {
+  Hours.units([0, 275, 300, 425, 600, 600][dice.below(6)])
+}
+
+// The steps come from a seed, since a generated list is seldom long enough to fill a week.
+test "the server agrees with a plain model of the order book" (seed: u64) with scenarios {
+  set_time_limit(5m)
+  play(() => {
+    var trial = Trial { baker: open_bakery(cakes: cakes), ann: joined("ann") }
+    var dice = random.new(seed)
+    for _ in 0..80 {
+      (today, job_count) = (trial.model.today, trial.model.jobs.size)
+      match dice.below(20) {
+        0 => trial.next_day()
+        1 => trial.set_settings(Bakery {
+          notice_days: dice.below(4),
+          open_days: 30 + dice.below(2),
+        })
+        2 => trial.set_hours(today + dice.below(6), none)
+        3..=4 => trial.set_hours(today + dice.below(6), some_hours(edit dice))
+        5..=6 => trial.set_week(Week {
+          monday: some_hours(edit dice),
+          tuesday: some_hours(edit dice),
+          wednesday: some_hours(edit dice),
+          thursday: some_hours(edit dice),
+          friday: some_hours(edit dice),
+          saturday: some_hours(edit dice),
+          sunday: some_hours(edit dice),
+        })
+        7..=11 if job_count > 0 => trial.press(dice.below(job_count), Button.all[dice.below(5)])
+        12 => trial.order(cakes[dice.below(3)], today + 30 + dice.below(3), dice.below(2) == 0)
+        else => trial.order(cakes[dice.below(3)], today - 1 + dice.below(7), dice.below(2) == 0)
+      }
+
+      trial.compare_orders()
+    }
+  })
+}
