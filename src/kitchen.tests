@@ -92,11 +92,16 @@ test "if a cake is canceled just as it's marked ready, only one of those happens
 }
 
 test "a cake that's baked keeps its hours, and the others on its day move" {
+  is_picked_up = each(false, true)
   play(() => {
     baker = open_bakery()
     (first, second) = (place_order(baker, lemon, 6), place_order(baker, lemon, 6))
     wait(72h)
     baker.send(Server.kitchen.mark_ready(seen_by(baker, second)))
+    if is_picked_up {
+      baker.send(Server.kitchen.mark_picked_up(seen_by(baker, second)))
+    }
+
     expect set_hours(baker, march(6), 2) fails e and e.message.contains("already baked")
     set_hours(baker, march(6), 3)
     expect [first, second].map(id => shown(baker, id).baking_day) == [march(5), march(6)]
