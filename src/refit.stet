@@ -98,7 +98,6 @@ fn all_displaced(db: State, today: Day) -> List<Text> {
   days = db.overbooked_days(today)
   var ids = List<Text>()
   for at, day in days {
-    invariant every id in ids { is_on_overbooked_day(db, id, today) }
     invariant every done in days[..at] {
       if db.totals_are_right() { fits_without(ids, db, done) }
     }

@@ -60,7 +60,6 @@ proof fn covers_the_work(listed: [Text], ids: [Text], db: State, day: Day) {
   decreases ids.size
 
   if ids.size > 0 {
-    distinct_without(ids, 0, id => id)
     if listed.find(ids[0]) is some(at) {
       covers_the_work(listed.without(at), ids.without(0), db, day)
     } else {
