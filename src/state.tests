@@ -216,3 +216,17 @@ test "a new time zone doesn't bring back a day that has more work than hours" {
 test "a day's booked hours are the work of its cakes" {
   expect broken_rule("baker", db => db.booked.put(7, each(0, 4))).contains("work of its cakes")
 }
+
+// The rules and the code both take today's date from this, and it has no claim.
+test "a day ends at midnight in the bakery's time zone, in winter and in summer" {
+  (time_zone, midnight, next_date) = each(
+    ("UTC", "2027-03-02T00:00:00Z", "2027-03-02"),
+    ("America/New_York", "2027-03-14T05:00:00Z", "2027-03-14"),
+    ("America/New_York", "2027-03-15T04:00:00Z", "2027-03-15"),
+    ("Asia/Kolkata", "2027-12-31T18:30:00Z", "2028-01-01"),
+  )
+  db = State { bakery: Bakery { time_zone } }
+  now = time.parse(midnight) else never
+  next_day = time.Date.parse(next_date)?.day_number() else never
+  expect db.today(now) == next_day and db.today(now - 1ms) == next_day - 1
+}
