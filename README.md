@@ -19,27 +19,40 @@ To check a change, run `stet prove --thorough` and `stet test --thorough --scrip
 
 These are proved for every change that the server can make, and are also checked before each is saved (src/rules.stet):
 
-- No order and no change of hours leaves a day with more work than hours, apart from days that have passed. A day's booked hours are the sum of what its orders hold. That a canceled order holds none, and any other its cake's work, is only tested.
+- Every cake's baking day is within its freshness limit, and no later than its pickup.
 - When a cake is booked or moved, its day hasn't passed, and no later day up to its pickup has room for it.
-- An order starts as the caller's own, for a cake that's offered, at the menu's price. It's never lost, and keeps its cake, price and pickup date.
+- No order, change of hours or change of time zone leaves a day with more work than hours, apart from days that have passed. A day's booked hours are the work of its cakes that aren't canceled.
+- A cake only moves while it's booked, and never when it's ready, picked up or canceled. The day that it leaves hasn't passed, and no longer has the hours for the work that it was given.
+- An order starts as the caller's own, for a cake that's offered, at the menu's price and in the bakery's currency. Its pickup isn't after the last open date, and a customer's is first booked after the days of notice.
+- An order is never lost, and keeps its cake, price, currency and pickup date. It always has a wording, saved under its customer.
 - A customer can only reword or cancel their own order, while it's booked and before its baking day.
 - Only a baker changes the menu, the hours or the settings.
-- No cake is marked ready on a day that would leave it stale at pickup.
+- A status moves one step at a time. A canceled order stays canceled, and one that's picked up isn't canceled. No booked cake is marked ready on a day that would leave it stale at pickup.
 
-These are proved of single functions:
+These are proved of particular calls:
 
-- The search for a baking day gives the latest one that has room, is fresh and isn't after pickup, and only gives up if there's none from the first allowed day on.
-- The list of possible pickups has just the open dates for which that search succeeds.
-- The only function that can read an order's inscription, name, phone and note gives them only to a baker, or to the account that they're saved under. That this is still the customer's after a baker rewords it is only tested.
+- An order is accepted exactly when its cake is still offered as it was shown, its date is open, and its work fits a fresh day after the notice. It's saved with the cake, price, date and wording that were sent (src/orders.stet).
+- A cake's calendar offers a date exactly when an order for it would be accepted, for a visitor, a customer or a baker (src/promises.stet).
+- New hours for the usual week, or for a date that hasn't passed, make just the moves that their preview shows, and are refused exactly when it shows a cake that's stuck (src/promises.stet).
+- Enough cakes are taken off a day whose hours are cut (src/refit.stet).
+- The only function that can read an order's inscription, name, phone and note gives them only to a baker, or to that order's customer (src/access.stet). When a customer opens, rewords or cancels any order, neither the reply nor a refusal depends on what someone else's says (src/privacy.stet).
 
-Two things are checked on every call, and not proved. One is that a saved order's baking day is within its freshness limit. The other is that enough cakes were moved after a cut in hours, which the first rule above rests on. If either check failed, nothing would be saved.
+Where the proofs stop:
+
+- They take today's date as given, and trust Stet's libraries for storing rows and for who is signed in.
+- They're about calls that finish. One that panics saves nothing, but it isn't proved that none does.
+- A calendar or a preview holds only while the book and the date stay the same. If an order comes in just before new hours are saved, cakes may move in a way that wasn't shown.
+- They don't cover rows that another release saved. The server checks their totals, freshness and wordings when it starts. That enough cakes move rests on those totals.
+
+That only a baker can set someone else's name is checked on every change, and isn't proved.
 
 ## What's only tested
 
-- That an order which fits is accepted, and that exactly one is when several race for the last hours.
-- Working out today's date, a date's usual hours, the days of notice, the last open date, and whether someone is a baker.
-- Which cakes move when hours are cut, and which steps an order's status may take.
-- That no reply gives one customer's details to another, and that only bakers can read the bakers' screens.
+- Working out today's date in the bakery's time zone.
+- Which cakes move when hours are cut, that each had to, and that a cut is only refused when one has nowhere to go.
+- That a change which is allowed is accepted and does what was asked, other than placing an order. src/model.tests compares random runs of orders, cuts and status changes with a plain model of the rules.
+- Races: for the last hours, between an order and a cut, and between canceling and marking ready.
+- That no other reply gives one customer's details to another, and that only bakers can read the bakers' screens.
 - Lost replies, screens that are out of date, crashes, restarts and email.
 - Everything that the page shows (src/screens/), and a book of 8,760 orders on the built server (test/full_book.py).
 
