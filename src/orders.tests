@@ -1,16 +1,18 @@
 // These scenes call the server directly, as anyone could.
 import calls { ExportCall }
 import tasks
-import server/scenarios { anonymous, kill, start, wait }
+import server/scenarios { anonymous, checkpoint, kill, start, wait }
 import ./account { joined }
 import ./bakery_details { Bakery, Horizon, NoticeDays }
 import ./cake { Cake }
 import ./main { play }
+import ./people { invited }
 import ./samples {
   cream, lemon, march, offer_of, open_bakery, ordering, place_order, seen_by, set_hours, shown,
 }
 import ./bakery
 import ./menu
+import ./book
 
 with scenarios
 
@@ -205,6 +207,28 @@ test "a stranger can't cancel or reword an order, even knowing all about it" {
     order = shown(ann, place_order(ann, lemon, 6))
     expect bo.send(Server.orders.cancel(Seen.of(order))) fails e and e.kind is :not_found
     expect bo.send(rewording(order)) fails e and e.kind is :not_found
+  })
+}
+
+test "a baker who is demoted keeps her own order, but not one that she took by phone" {
+  play(() => {
+    (admin, (bea, bea_id)) = (open_bakery(), invited("bea"))
+    own = place_order(bea, lemon, 6, "Bea")
+    admin.send(Server.people.set_role(bea_id, :baker))
+    phoned = shown(bea, place_order(bea, lemon, 6, "Ann"))
+    admin.send(Server.people.set_role(bea_id, :customer))
+
+    expect bea.send(Server.orders.mine()).map(order => order.id) == [own]
+    expect shown(bea, phoned.id) fails e and e.kind is :not_found
+    expect bea.send(rewording(phoned)) fails e and e.kind is :not_found
+    expect bea.send(Server.orders.cancel(Seen.of(phoned))) fails e and e.kind is :not_found
+    expect admin.send(Server.book.customer_email(phoned.id)) == "bea@example.com"
+
+    wait(1m)
+    since = checkpoint()
+    admin.send(Server.orders.cancel(Seen.of(phoned)))
+    wait(1m)
+    expect since.outgoing_calls("MAIL bea@example.com").is_empty()
   })
 }
 
