@@ -1,12 +1,12 @@
 import calls { Edit, Seen }
 import server/access_test { Customer }
-import server/scenarios { anonymous, checkpoint }
+import server/scenarios { TestClient, anonymous, checkpoint }
 import server/two_worlds
 import ./account { joined, mailed_code, signed_in }
 import ./cake { Cake }
 import ./main { play }
 import ./people { invited }
-import ./samples { march, offer_of, open_bakery, place_order }
+import ./samples { march, offer_of, open_bakery, place_order, shown }
 import ./wording { Wording }
 import ./menu
 import ./orders
@@ -60,14 +60,37 @@ test "no other customer can tell what an order says" with scenarios {
       () => ann.post_call(Server.orders.place(seen, march(6), other)),
     )
     _ = place_order(bo, cupcake, 6, "Bo")
-
-    // The test can't make up a mailed code. This is Cy's, since using Bo's would sign him out.
-    for i, outsider in [copy bo, anonymous()] {
-      since = checkpoint()
-      signed_in("admin").send(Server.people.invite("Cy", "cy{i}@example.com", :customer))
-      outsider.send(Server.reset.set_password(mailed_code("cy{i}", since), "a-password"))
-    }
+    set_passwords([copy bo, anonymous()])
   })
+}
+
+test "a baker who is demoted can't tell what an order that she took says now" with scenarios {
+  set_time_limit(5m)
+  two_worlds.run(play_in_open_bakery, worlds => {
+    (admin, (bea, bea_id)) = (signed_in("admin"), invited("bea", :baker))
+    order = shown(bea, place_order(bea, cupcake, 6))
+    admin.send(Server.people.set_role(bea_id, :customer))
+    one = Edit.of(order.wording, Wording { name: "Ann", phone: "555 0100", note: "No nuts" })
+    other = Edit.of(order.wording, Wording { inscription: "It's a boy", name: "Annie" })
+    _ = worlds.secretly_either(
+      owner: admin,
+      outsiders: [copy bea],
+      () => admin.post_call(Server.orders.reword(order.id, one)),
+      () => admin.post_call(Server.orders.reword(order.id, other)),
+    )
+    _ = place_order(bea, cupcake, 6, "Bea")
+    set_passwords([copy bea])
+  })
+}
+
+// two_worlds can't make up a mailed code. These are Cy's, since an outsider's own would sign them
+// out.
+fn set_passwords(outsiders: [TestClient]) {
+  for i, outsider in outsiders {
+    since = checkpoint()
+    signed_in("admin").send(Server.people.invite("Cy", "cy{i}@example.com", :customer))
+    outsider.send(Server.reset.set_password(mailed_code("cy{i}", since), "a-password"))
+  }
 }
 
 // These tests place many orders, so their cake takes hardly any time.
