@@ -17,7 +17,7 @@
 - A **customer** can also order. They see their own orders, and can reword or cancel one until its baking day begins or it's marked ready.
 - A **baker** sees every order, and can reword, cancel and mark them. Only a baker changes the menu, the hours and the bakery's details. She can invite and disable customers.
 - An **admin** is a baker who also gives out roles.
-- Nobody orders from someone else's account.
+- Nobody orders from someone else's account. An order that a baker takes is in nobody's, so she loses it along with her role.
 - No customer can find out what another's cake says, or their name, phone number or note.
 
 ### Booking
@@ -44,7 +44,7 @@
 - The baker enters her usual hours for each weekday, and can give any date hours of its own. A new bakery has no hours.
 - Hours have up to two decimals, such as 1.25.
 - Pickups are offered up to 90 days ahead, which the baker can change.
-- A baker can order for someone who phones, under their name. She needs no notice, so she can use today's hours.
+- A baker can order for someone who phones, under their name. She needs no notice, so she can use today's hours. One that was saved without `taken_by` stays in her account, so to shut her out of those, disable it.
 - If a cake's price or description changes while a customer is looking at it, they're shown the change before their order is taken.
 - When a day's hours are cut, cakes that are already baked keep theirs first, then the cakes that keep least long, then the earliest orders. The rest may move to any day from today on, and the baker sees the moves before she saves. No other arrangement is tried.
 - A day that has passed can't be given hours.
@@ -52,6 +52,6 @@
 - A cake that isn't marked ready on its baking day, or isn't picked up on its date, stays on today's list. It takes none of today's hours.
 - Canceling gives a cake's hours back even if it had been baked.
 - Customers pay at pickup, and the app doesn't record that.
-- A customer is emailed when their order is booked, ready or canceled, unless it has moved on again by the time that's sent. An order that a baker placed sends no mail.
+- A customer is emailed when their order is booked, ready or canceled, unless it has moved on again by the time that's sent. An order that a baker took sends no mail, and nor does one whose customer is now a baker.
 - The pickup directions are shown on an order and in its mail, and not in the shop.
 - An inscription has up to 50 characters, and may be blank.

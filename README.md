@@ -23,7 +23,7 @@ These are proved for every change that the server can make, and are also checked
 - When a cake is booked or moved, its day hasn't passed, and no later day up to its pickup has room for it.
 - No order, change of hours or change of time zone leaves a day with more work than hours, apart from days that have passed. A day's booked hours are the work of its cakes that aren't canceled.
 - A cake only moves while it's booked, and never when it's ready, picked up or canceled. The day that it leaves hasn't passed, and no longer has the hours for the work that it was given.
-- An order starts as the caller's own, for a cake that's offered, at the menu's price and in the bakery's currency. Its pickup isn't after the last open date, and a customer's is first booked after the days of notice.
+- A customer's order starts as their own, and one that a baker takes is saved under "phone" and not under her. It's for a cake that's offered, at the menu's price and in the bakery's currency. Its pickup isn't after the last open date, and a customer's is first booked after the days of notice.
 - An order is never lost, and keeps its cake, price, currency and pickup date. It always has a wording, saved under its customer.
 - A customer can only reword or cancel their own order, while it's booked and before its baking day.
 - Only a baker changes the menu, the hours or the settings.

@@ -6,7 +6,7 @@ import server/private_rows { Private }
 import ./bakery_details { NoticeDays }
 import ./cake { Cake }
 import ./days { Day }
-import ./order { Order, Status }
+import ./order { Order, Status, phone_customer }
 import ./roles
 import ./state { State }
 import ./wording { Wording }
@@ -43,6 +43,11 @@ pub fn notice_days(db: State, rank: Int?) -> NoticeDays {
 }
 
 // ## Orders
+
+// Returns a new order's `customer_id` and `taken_by`. A baker orders for someone who phones.
+pub fn Viewer.new_order_parties(self) -> (Text, Text?) {
+  if @is_baker { (phone_customer, @id) } else { (@id, none) }
+}
 
 // Someone else's order gets the same answer as one that doesn't exist.
 pub fn Viewer.order(self, db: State, id: Str) -> Order {

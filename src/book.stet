@@ -46,5 +46,5 @@ fn sort(edit entries: List<BookEntry>, by: data_table.Sort) {
 // The name on an order is whatever was typed, so this is how the baker finds whose account it is.
 export query customer_email(staff: Staff, order_id: Text) -> Text? {
   order = access.baker(staff).order(database.state(), order_id)
-  database.members().get(order.customer_id)?.name
+  database.members().get(order.taken_by else order.customer_id)?.name
 }

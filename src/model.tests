@@ -3,11 +3,13 @@
 import calls { Edit }
 import random
 import time { Date }
+import extra/data_table { Query }
 import server/scenarios { TestClient, anonymous, wait }
 import ../share/hours { Hours }
 import ./account { joined }
 import ./bakery
 import ./bakery_details { Bakery }
+import ./book
 import ./cake { Cake }
 import ./calendar { Preview }
 import ./days { DayHours, Week }
@@ -178,9 +180,13 @@ fn Trial.next_day(edit self) {
 }
 
 fn Trial.compare_orders(self) {
-  for (buyer, is_anns) in [(copy @ann, true), (copy @baker, false)] {
-    jobs = @model.jobs.filter(job => job.is_anns == is_anns).sorted_by(job => job.pickup)
-    expect buyer.send(Server.orders.mine()).map(it => (it.id, it.pickup, it.baking_day, it.status))
+  all_jobs = @model.jobs.sorted_by(job => job.pickup)
+  whole_book = @baker.send(Server.book.search(Query { sort: "pickup", page_size: 100 }))
+  for (listed, jobs) in [
+    (whole_book.rows.map(row => row.order), copy all_jobs),
+    (@ann.send(Server.orders.mine()), all_jobs.filter(job => job.is_anns)),
+  ] {
+    expect listed.map(it => (it.id, it.pickup, it.baking_day, it.status))
       == jobs.map(job => (job.id, date(job.pickup), date(job.day), job.status))
   }
 }

@@ -5,9 +5,14 @@ import ./days { Day }
 
 pub type Status = booked | ready | picked_up | canceled
 
+// The customer of an order that a baker takes by phone. It's no account's id, so only bakers can
+// see such an order, whoever they are at the time.
+pub const phone_customer = "phone"
+
 // An order has its own copy of the cake, so a change to the menu doesn't change what was agreed.
 pub data Order {
   customer_id: Text,
+  taken_by: Text? = none,  // The id of the baker who took it by phone.
   placed_at: Moment,
   cake_id: Text,
   cake: Cake,
@@ -23,6 +28,7 @@ pub fn Order.has_terms_of(self, other: Order) -> Bool {
   claim result == (self == Order { ..other, baking_day: @baking_day, status: @status })
 
   @customer_id == other.customer_id
+    and @taken_by == other.taken_by
     and @placed_at == other.placed_at
     and @cake_id == other.cake_id
     and @cake == other.cake

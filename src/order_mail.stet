@@ -33,10 +33,10 @@ pub fn send_updates() {
 }
 
 fn send(update: Update) {
-  order = database.state().orders.get(update.order_id) else return
-  customer = database.members().get(order.customer_id) else return
+  order = database.state().orders.get(update.order_id) else panic("an order is never lost")
+  customer = database.members().get(order.customer_id) else return  // It was taken by phone.
 
-  // Old news isn't sent, and a baker isn't told about the orders that she took by phone.
+  // Old news isn't sent, and a baker already has it on her list.
   if order.status != update.status or roles.is_baker(customer.role) { return }
 
   (mailer, bakery) = (mail_settings.mailer(), copy database.state().bakery)

@@ -62,8 +62,10 @@ export mutation place(
     open_days.baking_day(db, cake, pickup) else fail calls.invalid(why_not(open_days, pickup))
 
   id = tx.new_id()
+  (customer_id, taken_by) = access.writer(tx).new_order_parties()
   order = Order {
-    customer_id: tx.user_id,
+    customer_id,
+    taken_by,
     placed_at: tx.now,
     cake_id,
     cake,
@@ -73,7 +75,7 @@ export mutation place(
   }
 
   booking.put_in(edit db, id, order)
-  db.wordings.insert(id, Private(tx.user_id, wording))
+  db.wordings.insert(id, Private(order.customer_id, wording))
   order_mail.queue(edit tx, id, :booked)
   id
 }

@@ -32,8 +32,8 @@ pub State is saved_state.Stored {
     proved require setup
 
     placing = tx.keeps_rule(
-      "a new order is the caller's own, for a cake that's offered",
-      are_placed_properly(before, after, tx.user_id),
+      "a new order is the customer's own or a baker's by phone, for a cake that's offered",
+      are_placed_properly(before, after, tx.user_id, is_baker),
     )
     proved require placing
 
@@ -141,10 +141,16 @@ fn has_same_setup(before: State, after: State) -> Bool {
     and after.own_hours.all_changes(before.own_hours, (_, _, _) => false)
 }
 
-fn are_placed_properly(before: State, after: State, user_id: Str) -> Bool {
+fn are_placed_properly(before: State, after: State, user_id: Str, is_baker: Bool) -> Bool {
   after.orders.all_changes(before.orders, (_, old_order, new_order) => {
     (none, some(order)) = (old_order, new_order) else return true
-    order.customer_id == user_id
+    has_right_parties = if is_baker {
+      order.customer_id == phone_customer and order.taken_by == user_id
+    } else {
+      order.customer_id == user_id and order.taken_by is none
+    }
+
+    has_right_parties
       and order.status is :booked
       and before.menu.get(order.cake_id) is some(entry)
       and entry.is_offered

@@ -11,7 +11,7 @@ import server/store
 import ./bakery_details { Bakery }
 import ./cake { Cake, Work }
 import ./days { Day, DayHours, Week }
-import ./order { Order }
+import ./order { Order, phone_customer }
 import ./roles { Role }
 import ./wording { Wording }
 

@@ -12,9 +12,10 @@ fn sample_state() -> State {
   db
 }
 
-fn order_by(customer_id: Str, status: Status = :booked) -> Order {
+fn order_by(user_id: Str, status: Status = :booked) -> Order {
   Order {
-    customer_id,
+    customer_id: if user_id == "baker" { phone_customer } else { user_id },
+    taken_by: if user_id == "baker" { user_id } else { none },
     placed_at: Moment.epoch(),
     cake_id: "lemon",
     cake: lemon,
@@ -74,10 +75,21 @@ test "only a baker changes the settings, the menu or the hours" {
   expect rules.all(rule => rule.is_empty() == (user == "baker"))
 }
 
-test "a new order is the caller's own, for a cake that's offered" {
+test "a baker's order is in nobody's account, and says who took it" {
+  expect broken_rule("baker", db => force(edit db, "new", order_by("baker"))) == ""
+  order = each(
+    Order { ..order_by("baker"), customer_id: "baker" },
+    Order { ..order_by("baker"), customer_id: "ann" },
+    Order { ..order_by("baker"), taken_by: none },
+  )
+  expect broken_rule("baker", db => force(edit db, "new", order)).contains("a new order")
+}
+
+test "a customer's new order is their own, for a cake that's offered" {
   expect broken_rule("bo", db => force(edit db, "new", order_by("bo"))) == ""
   order = each(
     order_by("ann"),
+    Order { ..order_by("baker"), taken_by: "bo" },
     order_by("bo", :ready),
     Order { ..order_by("bo"), cake_id: "hidden" },
     Order { ..order_by("bo"), cake: Cake { ..lemon, price: 1 } },
