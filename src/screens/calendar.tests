@@ -4,7 +4,7 @@ import server/scenarios { wait }
 import ../account { signed_in }
 import ../main { play }
 import ../orders
-import ../samples { cream, lemon, march, open_bakery, place_order, seen_by, set_hours }
+import ../samples { baking_days, cream, lemon, march, open_bakery, place_order, seen_by, set_hours }
 
 with scenarios, test_tabs
 
@@ -72,6 +72,28 @@ test "clearing a day's extra hours shows what would move too" {
     tab.click("Sunday, Mar 7: 3/3 h")
     tab.type("Hours on this day", "")
     expect tab.texts(css(".consequences p")) == ["Lemon for Ann will move to Saturday, Mar 6."]
+  })
+}
+
+test "hours that would move a cake aren't saved until she has been shown that move" {
+  (button, field) =
+    each(("Set your usual week", "Saturday"), ("Saturday, Mar 6: 0/6 h", "Hours on this day"))
+  play(() => {
+    baker = open_bakery()
+    tab = baker.open_tab("/calendar")
+    tab.click(button)
+    tab.type(field, "0")
+
+    // An order overtakes her save.
+    tab.set_network(:late_request(1s))
+    tab.click("Save")
+    id = place_order(baker, lemon, 6)
+    wait(5s)
+    expect baking_days(baker, [id]) == [6]
+    expect tab.texts(css(".consequences p")) == ["Lemon for Ann will move to Friday, Mar 5."]
+
+    tab.click("Save")
+    expect baking_days(baker, [id]) == [5]
   })
 }
 
