@@ -86,3 +86,34 @@ pub fn own_hours_are_saved_as_shown(
   prove expected is some(after) and identical(after.db, db)
   proof_only(preview.has_just_the_moves(old db, db))
 }
+
+// Whatever has happened since the preview, no cake makes a move that it didn't show.
+pub fn usual_week_moves_nothing_unseen(
+  staff: Staff,
+  earlier: State,
+  edit db: State,
+  edit tx: Tx,
+  week: Week,
+) -> ProofOnly<Bool> {
+  claim if succeeds { result }
+
+  preview = calendar.preview_usual_week(staff, earlier, tx.now, week)
+  _ = calendar.set_usual_week(staff, edit db, edit tx, Edit.of(earlier.usual_week, week))
+  proof_only(preview.has_just_the_moves(old db, db))
+}
+
+pub fn own_hours_move_nothing_unseen(
+  staff: Staff,
+  earlier: State,
+  edit db: State,
+  edit tx: Tx,
+  date: Date,
+  hours: DayHours?,
+) -> ProofOnly<Bool> {
+  claim if succeeds { result }
+
+  preview = calendar.preview_own_hours(staff, earlier, tx.now, date, hours)
+  change = Edit.of(earlier.own_hours.get(date.day_number()), hours)
+  _ = calendar.set_own_hours(staff, edit db, edit tx, date, change)
+  proof_only(preview.has_just_the_moves(old db, db))
+}
