@@ -7,7 +7,6 @@
 3. **What if the baker cuts hours that are booked?** The cakes that no longer fit are booked again by the same rule. If any has nowhere to go, the cut is refused, and she's told which.
 4. **Should one customer's orders be limited?** Anyone with an email address can join and order any number of cakes, and pays at pickup. The baker can cancel their orders and disable their account.
 5. **Can a cake be picked up on a day with no baking hours?** It can, as the brief's rule allows. So if the baker goes away, the first days of her trip are still offered for cakes that keep.
-6. **Should new hours be refused if the book has changed since their preview?** They aren't. An order that comes in just before she saves is moved by the same rule, though she may not have seen that move.
 
 ## Rules that must always hold
 
@@ -28,6 +27,7 @@
 - A pickup date is offered exactly when an order for it would be accepted.
 - No cake is booked on a day that has passed. A new order is for an open date, and a customer's gives the bakery its notice.
 - A cake's baking day only changes while it's booked, and only when that day no longer has the hours for its work.
+- New hours move no cake unless the baker was shown that move. If the moves have changed, she's asked to look and save again.
 - A day's booked hours are the work of its cakes that aren't canceled, so canceling gives the hours back.
 - An order is never lost, and nor is its wording. Its cake, its price, its currency and its pickup date stay as they were when it was placed.
 - Nobody's order is placed twice because a reply was lost.

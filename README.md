@@ -33,7 +33,7 @@ These are proved of particular calls:
 
 - An order is accepted exactly when its cake is still offered as it was shown, its date is open, and its work fits a fresh day after the notice. It's saved with the cake, price, date and wording that were sent (src/orders.stet).
 - A cake's calendar offers a date exactly when an order for it would be accepted, for a visitor, a customer or a baker (src/promises.stet).
-- New hours for the usual week, or for a date that hasn't passed, make just the moves that their preview shows, and are refused exactly when it shows a cake that's stuck (src/promises.stet).
+- New hours make just the moves in the preview that's sent with them, however old that is. If it's up to date, hours for the usual week, or for a date that hasn't passed, are refused exactly when it shows a cake that's stuck (src/promises.stet). That the page sends the preview that it showed is only tested.
 - Enough cakes are taken off a day whose hours are cut (src/refit.stet).
 - The only function that can read an order's inscription, name, phone and note gives them only to a baker, or to that order's customer (src/access.stet). When a customer opens, rewords or cancels any order, neither the reply nor a refusal depends on what someone else's says (src/privacy.stet).
 
@@ -41,7 +41,7 @@ Where the proofs stop:
 
 - They take today's date as given, and trust Stet's libraries for storing rows and for who is signed in.
 - They're about calls that finish. One that panics saves nothing, but it isn't proved that none does.
-- A calendar or a preview holds only while the book and the date stay the same. If an order comes in just before new hours are saved, cakes may move in a way that wasn't shown.
+- A calendar or a preview holds only while the book and the date stay the same. After that, the order or the hours may be refused.
 - They don't cover rows that another release saved. The server checks their totals, freshness and wordings when it starts. That enough cakes move rests on those totals.
 
 That only a baker can set someone else's name is checked on every change, and isn't proved.

@@ -4,9 +4,13 @@ import server/scenarios { TestClient, anonymous, checkpoint }
 import server/two_worlds
 import ./account { joined, mailed_code, signed_in }
 import ./cake { Cake }
+import ./calendar
+import ./days { Week }
 import ./main { play }
 import ./people { invited }
-import ./samples { march, offer_of, open_bakery, place_order, shown }
+import ./samples {
+  march, no_moves_seen, offer_of, open_bakery, place_order, set_hours, set_week, shown, usual_week,
+}
 import ./wording { Wording }
 import ./menu
 import ./orders
@@ -38,11 +42,13 @@ test "only a baker can tell what a customer's email address is" with scenarios {
       () => admin.post_call(Server.people.invite("Ann", "amy@example.com", :customer)),
     )
 
-    // The test can't make this call up by itself.
+    // The test can't make these calls up by itself.
     cake_id = admin.send(Server.menu.add(cupcake))
     repricing = Server.menu.update(cake_id, Edit.of(cupcake, Cake { ..cupcake, price: 0 }))
     expect bo.post_call(repricing).status() == 403
     expect anonymous().post_call(repricing).status() == 401
+    expect statuses_of_new_hours(bo) == [403, 403]
+    expect statuses_of_new_hours(anonymous()) == [401, 401]
   })
 }
 
@@ -80,7 +86,14 @@ test "a baker who is demoted can't tell what an order that she took says now" wi
     )
     _ = place_order(bea, cupcake, 6, "Bea")
     set_passwords([copy bea])
+    expect statuses_of_new_hours(bea) == [403, 403]
   })
+}
+
+fn statuses_of_new_hours(outsider: TestClient) -> List<Int> {
+  week = Server.calendar.set_usual_week(no_moves_seen(), Edit.of(usual_week, Week {}))
+  day = Server.calendar.set_own_hours(no_moves_seen(), march(6), Edit.of(none, some(0)))
+  [outsider.post_call(week).status(), outsider.post_call(day).status()]
 }
 
 // two_worlds can't make up a mailed code. These are Cy's, since an outsider's own would sign them
@@ -117,6 +130,8 @@ fn set_up_users(name: Str) -> Customer {
   ((clerk, _), (leaver, leaver_id)) =
     (invited("clerk-{name}", :baker), invited("left-{name}", :baker))
   _ = place_order(user, cupcake, 13, name)
+  set_week(admin, usual_week)
+  set_hours(admin, march(2), 1)
   Customer {
     people: [user],
     staff: [copy admin, copy clerk],  // They may see every user's data.

@@ -2,9 +2,8 @@ import test_tabs { open_blank_tab, open_tab }
 import server/scenarios { wait }
 import ./account { sign_in_by_form, signed_in }
 import ./bakery
-import ./calendar
 import ./main { play }
-import ./samples { lemon, open_bakery, place_order, usual_week }
+import ./samples { lemon, open_bakery, place_order, set_week, usual_week }
 
 with scenarios
 
@@ -35,8 +34,7 @@ test "a new time zone can't bring back a day that has more work than hours" {
 
     // Early on Friday she gives up Thursdays, while in Honolulu it's still Thursday.
     wait(24h * 3 + 16h)
-    shorter_week = Week { ..usual_week, thursday: 0 }
-    _ = baker.send(Server.calendar.set_usual_week(Edit.of(usual_week, shorter_week)))
+    set_week(baker, Week { ..usual_week, thursday: 0 })
     moving = Server.bakery.update(Edit.of(Bakery {}, Bakery { time_zone: "Pacific/Honolulu" }))
     expect baker.send(moving) fails e and e.message.contains("Thursday, March 4")
     expect baker.send(Server.bakery.details()).time_zone == "UTC"

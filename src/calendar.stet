@@ -1,12 +1,11 @@
 // The baker's hours: her usual week, and the dates that differ from it.
-import calls { Edit }
+import calls { Edit, Seen }
 import time { Date }
 import server/backend { Now, Staff, Tx }
 import ../share/hours { Hours }
 import ./access { Viewer }
 import ./days { Day, DayHours, Week, date_of, day_text }
-import ./order { Order }
-import ./refit { CannotMove, Refitted, dry_run, refit }
+import ./refit { Refitted, dry_run, refit }
 import ./shown_order { ShownOrder }
 import ./state { State }
 
@@ -40,19 +39,27 @@ export query month(_: Staff, db: State, now: Now, around: Date?) -> Month {
   Month { today, first: shown.first_day(), days, usual_week: db.usual_week }
 }
 
-// allow(mass-assignment): a baker may set every field.
-export mutation set_usual_week(_: Staff, edit db: State, edit tx: Tx, change: Edit<Week>) -> Week {
+// allow(mass-assignment): a baker may set all of the week, and what was seen is only compared.
+export mutation set_usual_week(
+  staff: Staff,
+  edit db: State,
+  edit tx: Tx,
+  seen: Seen<Preview>,
+  change: Edit<Week>,
+) -> Week {
   week = change.over(db.usual_week)
   db.usual_week = week
-  make_room(edit db, db.today(tx.now))
+  make_room(edit db, seen, access.baker(staff), db.today(tx.now))
   week
 }
 
 // With none, the date goes back to its weekday's usual hours.
+// allow(mass-assignment): what was seen is only compared.
 export mutation set_own_hours(
-  _: Staff,
+  staff: Staff,
   edit db: State,
   edit tx: Tx,
+  seen: Seen<Preview>,
   date: Date,
   change: Edit<DayHours?>,
 ) -> DayHours? {
@@ -61,20 +68,29 @@ export mutation set_own_hours(
 
   own_hours = change.over(db.own_hours.get(day))
   put_own_hours(edit db, day, own_hours)
-  make_room(edit db, today)
+  make_room(edit db, seen, access.baker(staff), today)
   own_hours
 }
 
-pub fn put_own_hours(edit db: State, day: Day, own_hours: DayHours?) {
+fn put_own_hours(edit db: State, day: Day, own_hours: DayHours?) {
   if own_hours is some(hours) { db.own_hours.put(day, hours) } else { db.own_hours.remove(day) }
 }
 
-fn make_room(edit db: State, today: Day) {
-  _ = refit(edit db, today) catch stuck { fail calls.invalid(why_stuck(stuck.order)) }
+// Moves the cakes that no longer fit, and fails unless those are the moves that the baker saw.
+fn make_room(edit db: State, seen: Seen<Preview>, viewer: Viewer, today: Day) {
+  claim if succeeds { seen.value.has_just_the_moves(old db, db) }
+
+  current = preview(db, viewer, today)
+  if current is :stuck(order) { fail calls.invalid(why_stuck(order)) }
+  seen.check_unchanged(current, message: "Check which cakes would move, and save again.")
+  _ = refit(edit db, today) catch _ {
+    prove false  // The claims say nothing about a panic, so this shows that there is none.
+    panic("the preview found a day for every cake")
+  }
 }
 
-fn why_stuck(order: Order) -> Text {
-  cake: Text = "{order.cake.name} on {day_text(order.baking_day)}"
+fn why_stuck(order: ShownOrder) -> Text {
+  cake: Text = "{order.cake_name} on {day_text(order.baking_day.day_number())}"
   if order.status is not :booked { return "{cake} is already baked, so its hours have to stay." }
   "{cake} would no longer fit, and no other day that keeps it fresh has room. Add hours to one, or cancel that order."
 }
@@ -88,7 +104,7 @@ pub type Preview = moves(List<Move>) | stuck(ShownOrder)
 export query preview_usual_week(staff: Staff, db: State, now: Now, week: Week) -> Preview {
   var trial = copy db
   trial.usual_week = week
-  preview(db, trial, access.baker(staff), db.today(now))
+  preview(trial, access.baker(staff), db.today(now))
 }
 
 export query preview_own_hours(
@@ -102,12 +118,13 @@ export query preview_own_hours(
 
   // allow(lost-edit): this is a dry run.
   put_own_hours(edit trial, date.day_number(), hours)
-  preview(db, trial, access.baker(staff), db.today(now))
+  preview(trial, access.baker(staff), db.today(now))
 }
 
-fn preview(db: State, trial: State, viewer: Viewer, today: Day) -> Preview {
-  after = dry_run(trial, today) catch stuck { return :stuck(ShownOrder(db, viewer, stuck.id)) }
-  show_moves(db, after, viewer)
+// `trial` has the new hours, and its cakes haven't moved yet.
+fn preview(trial: State, viewer: Viewer, today: Day) -> Preview {
+  after = dry_run(trial, today) catch stuck { return :stuck(ShownOrder(trial, viewer, stuck.id)) }
+  show_moves(trial, after, viewer)
 }
 
 fn show_moves(before: State, after: Refitted, viewer: Viewer) -> Preview {

@@ -6,8 +6,8 @@ import ./bakery_details { Bakery }
 import ./cake { Cake }
 import ./main { play }
 import ./samples {
-  baking_days, cream, lemon, march, offer_of, open_bakery, ordering, place_order, set_hours,
-  usual_week,
+  baking_days, cream, lemon, march, no_moves_seen, offer_of, open_bakery, ordering, place_order,
+  set_hours, set_week, usual_week,
 }
 
 with scenarios
@@ -46,8 +46,9 @@ test "a screen that's behind doesn't overwrite a day's hours" {
   play(() => {
     baker = open_bakery()
     set_hours(baker, march(2), 5)
-    expect baker.send(Server.calendar.set_own_hours(march(2), Edit.of(none, some(8)))) fails e
-      and e.code == "changed_elsewhere"
+    expect baker.send(
+      Server.calendar.set_own_hours(no_moves_seen(), march(2), Edit.of(none, some(8)))
+    ) fails e and e.code == "changed_elsewhere"
   })
 }
 
@@ -67,7 +68,7 @@ test "a new usual week makes the moves that were shown, in every week, and showi
     expect moves_in(baker.send(Server.calendar.preview_usual_week(week)))
       == [(ids[0], 5), (ids[1], 4), (ids[2], 12)]
     expect baking_days(baker, ids) == [6, 6, 13, 20]
-    _ = baker.send(Server.calendar.set_usual_week(Edit.of(usual_week, week)))
+    set_week(baker, week)
     expect baking_days(baker, ids) == [5, 4, 12, 20]
   })
 }
@@ -81,7 +82,7 @@ test "a cake can move into the hours that another leaves behind, as was shown" {
     week = Week { ..usual_week, friday: 1, saturday: 0 }
     expect moves_in(baker.send(Server.calendar.preview_usual_week(week)))
       == [(ids[0], 4), (ids[1], 5)]
-    _ = baker.send(Server.calendar.set_usual_week(Edit.of(usual_week, week)))
+    set_week(baker, week)
     expect baking_days(baker, ids) == [4, 5]
   })
 }
@@ -91,7 +92,9 @@ test "if a day is taken off just as a cake is ordered for it, only one of those 
     (baker, ann) = (open_bakery(), joined("ann"))
     requests = [
       ann.new_call(ordering(offer_of(ann, cream), march(6))),
-      baker.new_call(Server.calendar.set_own_hours(march(6), Edit.of(none, some(0)))),
+      baker.new_call(
+        Server.calendar.set_own_hours(no_moves_seen(), march(6), Edit.of(none, some(0)))
+      ),
     ]
     statuses = simulate(only: [], () => tasks.map_index(2, i => requests[i].send().status()))
     expect statuses.sorted() == [200, 400]

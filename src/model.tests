@@ -1,6 +1,6 @@
 // Plays some weeks at the bakery on the real server, and on a plain model of NOTES.md's rules, and
 // compares the two after each step. The model shares no logic with the server, and keeps no totals.
-import calls { Edit }
+import calls { Edit, Seen }
 import random
 import time { Date }
 import extra/data_table { Query }
@@ -137,14 +137,15 @@ fn Trial.press(edit self, at: Int, button: Button) {
 
 fn Trial.set_week(edit self, week: Week) {
   preview = @baker.send(Server.calendar.preview_usual_week(week))
-  reply = @baker.post_call(Server.calendar.set_usual_week(Edit.of(@model.week, week)))
+  reply =
+    @baker.post_call(Server.calendar.set_usual_week(Seen.of(preview), Edit.of(@model.week, week)))
   @follow_new_hours(Model { ..@model, week }, preview, reply.status())
 }
 
 fn Trial.set_hours(edit self, day: Int, hours: DayHours?) {
   preview = @baker.send(Server.calendar.preview_own_hours(date(day), hours))
   change = Edit.of(@model.own_hours.get(day), hours)
-  reply = @baker.post_call(Server.calendar.set_own_hours(date(day), change))
+  reply = @baker.post_call(Server.calendar.set_own_hours(Seen.of(preview), date(day), change))
 
   var wanted = copy @model
   if hours is some(own) {

@@ -1,12 +1,11 @@
-// Proves that what a screen promises is what its mutation then does, if nothing changes in between.
+// Proves that what a screen promises is what its mutation then does.
 // Nothing calls this code. `stet prove` shows that each function returns true for any arguments.
 import calls { Edit, Seen }
 import time { Date }
 import server/backend { Staff, Tx, User }
-import ./calendar
+import ./calendar { Preview }
 import ./days { DayHours, Week }
 import ./orders
-import ./refit
 import ./shop
 import ./state { State }
 import ./wording { Wording }
@@ -47,7 +46,7 @@ pub fn usual_week_is_saved_as_shown(
 
   preview = calendar.preview_usual_week(staff, db, tx.now, week)
   change = Edit.of(db.usual_week, week)
-  _ = calendar.set_usual_week(staff, edit db, edit tx, change) catch _ {
+  _ = calendar.set_usual_week(staff, edit db, edit tx, Seen.of(preview), change) catch _ {
     return proof_only(preview is :stuck(_))
   }
 
@@ -67,53 +66,37 @@ pub fn own_hours_are_saved_as_shown(
   if day < db.today(tx.now) { return proof_only(true) }
   preview = calendar.preview_own_hours(staff, db, tx.now, date, hours)
   change = Edit.of(db.own_hours.get(day), hours)
-
-  // The proof shows that the preview and the save each agree with this.
-  var trial = copy db
-  calendar.put_own_hours(edit trial, day, hours)
-  expected = some(refit.dry_run(trial, db.today(tx.now))) catch _ { none }
-  prove if expected is some(after) {
-    preview.has_just_the_moves(db, after.db)
-  } else {
-    preview is :stuck(_)
-  }
-
-  _ = calendar.set_own_hours(staff, edit db, edit tx, date, change) catch _ {
-    prove expected is none by { cases hours is none }
+  _ = calendar.set_own_hours(staff, edit db, edit tx, Seen.of(preview), date, change) catch _ {
     return proof_only(preview is :stuck(_))
   }
 
-  prove expected is some(after) and identical(after.db, db)
   proof_only(preview.has_just_the_moves(old db, db))
 }
 
-// Whatever has happened since the preview, no cake makes a move that it didn't show.
+// However old the preview that's sent with new hours, they make no move that it didn't show.
 pub fn usual_week_moves_nothing_unseen(
   staff: Staff,
-  earlier: State,
   edit db: State,
   edit tx: Tx,
-  week: Week,
+  seen: Seen<Preview>,
+  change: Edit<Week>,
 ) -> ProofOnly<Bool> {
   claim if succeeds { result }
 
-  preview = calendar.preview_usual_week(staff, earlier, tx.now, week)
-  _ = calendar.set_usual_week(staff, edit db, edit tx, Edit.of(earlier.usual_week, week))
-  proof_only(preview.has_just_the_moves(old db, db))
+  _ = calendar.set_usual_week(staff, edit db, edit tx, seen, change)
+  proof_only(seen.value.has_just_the_moves(old db, db))
 }
 
 pub fn own_hours_move_nothing_unseen(
   staff: Staff,
-  earlier: State,
   edit db: State,
   edit tx: Tx,
+  seen: Seen<Preview>,
   date: Date,
-  hours: DayHours?,
+  change: Edit<DayHours?>,
 ) -> ProofOnly<Bool> {
   claim if succeeds { result }
 
-  preview = calendar.preview_own_hours(staff, earlier, tx.now, date, hours)
-  change = Edit.of(earlier.own_hours.get(date.day_number()), hours)
-  _ = calendar.set_own_hours(staff, edit db, edit tx, date, change)
-  proof_only(preview.has_just_the_moves(old db, db))
+  _ = calendar.set_own_hours(staff, edit db, edit tx, seen, date, change)
+  proof_only(seen.value.has_just_the_moves(old db, db))
 }

@@ -1,13 +1,12 @@
-import calls { Edit }
 import server/scenarios
 import ./account { joined }
 import ./cake { Cake }
-import ./calendar
 import ./days { Week }
 import ./main { play }
 import ./samples {
-  baking_days, cream, lemon, march, open_bakery, place_order, set_hours, usual_week,
+  baking_days, cream, lemon, march, open_bakery, place_order, set_hours, set_week, usual_week,
 }
+import ./calendar
 
 test "cutting a day moves its later order, which stays put when the hours return" with scenarios {
   play(() => {
@@ -37,11 +36,7 @@ test "a shorter usual week moves cakes in every week" with scenarios {
   play(() => {
     (baker, ann) = (open_bakery(), joined("ann"))
     ids = [6, 13].map(pickup => place_order(ann, lemon, pickup))
-    _ = baker.send(Server.calendar.set_usual_week(Edit.of(usual_week, Week {
-      ..usual_week,
-      saturday: 0,
-    })))
-
+    set_week(baker, Week { ..usual_week, saturday: 0 })
     expect baking_days(ann, ids) == [5, 12]
   })
 }

@@ -4,7 +4,7 @@ import time { Date }
 import server/scenarios { TestClient }
 import ./account { signed_in }
 import ./cake { Cake }
-import ./calendar
+import ./calendar { Preview }
 import ./days { DayHours, Week }
 import ./menu
 import ./orders
@@ -24,13 +24,22 @@ pub fn march(day: Int) -> Date { Date.of(2027, 3, day) else panic("March has no 
 pub fn open_bakery(cakes: [Cake] = [lemon, cream]) -> TestClient {
   baker = signed_in("admin")
   for cake in cakes { _ = baker.send(Server.menu.add(cake)) }
-  _ = baker.send(Server.calendar.set_usual_week(Edit.of(Week {}, usual_week)))
+  set_week(baker, usual_week)
   baker
+}
+
+pub fn no_moves_seen() -> Seen<Preview> { Seen.of(Preview.moves([])) }
+
+pub fn set_week(baker: TestClient, week: Week) {
+  was = baker.send(Server.calendar.month(none)).usual_week
+  seen = Seen.of(baker.send(Server.calendar.preview_usual_week(week)))
+  _ = baker.send(Server.calendar.set_usual_week(seen, Edit.of(was, week)))
 }
 
 pub fn set_hours(baker: TestClient, date: Date, hours: DayHours?) {
   was = baker.send(Server.calendar.month(date)).days[date.day - 1].own_hours
-  _ = baker.send(Server.calendar.set_own_hours(date, Edit.of(was, hours)))
+  seen = Seen.of(baker.send(Server.calendar.preview_own_hours(date, hours)))
+  _ = baker.send(Server.calendar.set_own_hours(seen, date, Edit.of(was, hours)))
 }
 
 pub fn offer_of(customer: TestClient, cake: Cake) -> Offer {

@@ -43,7 +43,9 @@ def open_bakery():
     details = call("bakery/details")
     call("bakery/update", change={"was": details, "now": {**details, "open_days": DAYS}})
     week = call("calendar/month")["usual_week"]
-    call("calendar/set_usual_week", change={"was": week, "now": dict.fromkeys(week, ROOM)})
+    full_week = dict.fromkeys(week, ROOM)
+    seen = call("calendar/preview_usual_week", week=full_week)
+    call("calendar/set_usual_week", seen=seen, change={"was": week, "now": full_week})
     return call("menu/add", cake={"name": "Bun", "price": 5, "work": 1, "days_ahead": 0})
 
 

@@ -1,4 +1,5 @@
 // The dialogs in which the baker enters her hours. Each shows which cakes would move as she types.
+import calls
 import editing { Draft }
 import widgets/dialog
 import ../../share/hours { hours_number, hours_text }
@@ -8,16 +9,21 @@ import ../../src/shown_order { ShownOrder }
 import ./layout { Field, FormButtons }
 import ./words { long_date }
 
+// This is what she sees until a preview comes.
+const no_moves = Preview.moves([])
+
 pub view UsualWeekDialog(week: Week, on.close) {
   var draft = Draft.of(week)
   live preview = Server.calendar.preview_usual_week(@draft.value() else week)
+  live shown = @preview else no_moves
+  live decision = calls.deciding_on(@shown)
 
   <dialog.Dialog aria-label="Your usual week" class="roomy" on.close={on.close()}>
     <form
       edits={edit @draft}
       key={1}
       on.submit={
-        await Server.calendar.set_usual_week(form)
+        await Server.calendar.set_usual_week(@decision.seen, form)
         on.close()
       }
     >
@@ -34,7 +40,7 @@ pub view UsualWeekDialog(week: Week, on.close) {
         <Field label="Saturday" inputmode="decimal" value={edit @draft.saturday} required/>
         <Field label="Sunday" inputmode="decimal" value={edit @draft.sunday} required/>
       </div>
-      <Consequences preview={@preview}/>
+      <Consequences preview={@shown}/>
       <FormButtons label="Save" on.cancel={on.close()}/>
     </form>
   </dialog.Dialog>
@@ -49,13 +55,15 @@ pub view DayDialog(load: DayLoad, on.close) {
   }
 
   live preview = Server.calendar.preview_own_hours(load.date, @typed)
+  live shown = @preview else no_moves
+  live decision = calls.deciding_on(@shown)
 
   <dialog.Dialog aria-label={long_date(load.date)} on.close={on.close()}>
     <form
       edits={edit @draft}
       key={load.date}
       on.submit={
-        await Server.calendar.set_own_hours(load.date, form)
+        await Server.calendar.set_own_hours(@decision.seen, load.date, form)
         on.close()
       }
     >
@@ -73,15 +81,15 @@ pub view DayDialog(load: DayLoad, on.close) {
         value={edit @draft}
         autofocus
       />
-      <Consequences preview={@preview}/>
+      <Consequences preview={@shown}/>
       <FormButtons label="Save" on.cancel={on.close()}/>
     </form>
   </dialog.Dialog>
 }
 
-view Consequences(preview: Preview?) {
+view Consequences(preview: Preview) {
   <div class="consequences" role="status">
-    match preview else :moves([]) {
+    match preview {
       :moves(moves) => for move in moves key move.order.id {
         <p class="alert warning">
           <span><OrderLink order={move.order}/>" will move to {long_date(move.to)}."</span>

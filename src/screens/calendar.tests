@@ -91,7 +91,41 @@ test "hours that would move a cake aren't saved until she has been shown that mo
     wait(5s)
     expect baking_days(baker, [id]) == [6]
     expect tab.texts(css(".consequences p")) == ["Lemon for Ann will move to Friday, Mar 5."]
+    expect tab.has_text(css("body"), "Check which cakes would move, and save again.")
 
+    tab.click("Save")
+    expect baking_days(baker, [id]) == [5]
+  })
+}
+
+test "a move that appears while she has the dialog open stops her next save" {
+  play(() => {
+    baker = open_bakery()
+    tab = baker.open_tab("/calendar")
+    tab.click("Saturday, Mar 6: 0/6 h")
+    tab.type("Hours on this day", "0")
+    id = place_order(baker, lemon, 6)
+    wait(5s)
+    tab.click("Save")
+    expect baking_days(baker, [id]) == [6]
+    tab.click("Save")
+    expect baking_days(baker, [id]) == [5]
+  })
+}
+
+test "a save that doesn't wait for its preview moves no cake" {
+  play(() => {
+    baker = open_bakery()
+    id = place_order(baker, lemon, 6)
+    tab = baker.open_tab("/calendar")
+    tab.click("Saturday, Mar 6: 3/6 h")
+    tab.set_network(:late_reply(1s), only: "calendar/preview_own_hours")
+    tab.type("Hours on this day", "0")
+    expect tab.count(css(".consequences p")) == 0
+    tab.click("Save")
+    wait(5s)
+    expect baking_days(baker, [id]) == [6]
+    expect tab.has_text(css("body"), "This form hasn't finished loading.")
     tab.click("Save")
     expect baking_days(baker, [id]) == [5]
   })
