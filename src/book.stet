@@ -2,15 +2,18 @@
 import text_search
 import extra/data_table { Query, ServerPage }
 import server/backend { Staff }
-import ./access
+import ./access { Viewer }
 import ./shown_order { ShownOrder }
 import ./state { database, State }
 
 pub data BookEntry { order: ShownOrder, placed_at: Moment }
 
 export query search(staff: Staff, db: State, query: Query) -> ServerPage<BookEntry> {
-  (viewer, words, statuses) =
-    (access.baker(staff), query.search_words(), query.filter_values("status"))
+  find_page(db, access.baker(staff), query)
+}
+
+fn find_page(db: State, viewer: Viewer, query: Query) -> ServerPage<BookEntry> {
+  (words, statuses) = (query.search_words(), query.filter_values("status"))
   var found = db.orders.all().keys().map(id => BookEntry {
     order: ShownOrder(db, viewer, id),
     placed_at: viewer.order(db, id).placed_at,
