@@ -38,3 +38,11 @@ test "the book still opens after a flood of canceled orders" {
   page = search_flooded_book(Query {})
   expect page.total == 1000 and page.rows[0].order.id == "999"
 }
+
+test "no sort, search or page of a flooded book needs more than 256 bytes for each order" {
+  field = each("name", "cake", "pickup", "price", "status", "placed_at")
+  (sign, first_id) = each(("", "975"), ("-", "024"))
+  (search, filter) = each(("", ""), ("eve lemon", "status:canceled"))
+  page = search_flooded_book(Query { search, filter, sort: "{sign}{field}", page: each(40, 41) })
+  expect page.total == 1000 and page.rows.size == 25 and page.rows[0].order.id == first_id
+}
