@@ -8,21 +8,32 @@ import ./state { database, State }
 
 pub data BookEntry { order: ShownOrder, placed_at: Moment }
 
+fn BookEntry.new(db: State, viewer: Viewer, id: Str) -> BookEntry {
+  BookEntry { order: ShownOrder(db, viewer, id), placed_at: viewer.order(db, id).placed_at }
+}
+
 export query search(staff: Staff, db: State, query: Query) -> ServerPage<BookEntry> {
   find_page(db, access.baker(staff), query)
 }
 
+// Orders are never deleted, so this holds only an id and a key for each that isn't on the page.
 fn find_page(db: State, viewer: Viewer, query: Query) -> ServerPage<BookEntry> {
   (words, statuses) = (query.search_words(), query.filter_values("status"))
-  var found = db.orders.all().keys().map(id => BookEntry {
-    order: ShownOrder(db, viewer, id),
-    placed_at: viewer.order(db, id).placed_at,
-  })
+  sort = query.order("-placed_at")
+  var found = List<(SortKey, Text)>()
+  for row in db.orders.all() {
+    if not statuses.is_empty() and not statuses.has(row.value().status.name) { continue }
+    entry = BookEntry(db, viewer, row.key())
+    if words.all(word => mentions(entry.order, word)) {
+      found.push((entry.sort_key(sort.field), entry.order.id))
+    }
+  }
 
-  found.retain(entry => statuses.is_empty() or statuses.has(entry.order.status.name))
-  found.retain(entry => words.all(word => mentions(entry.order, word)))
-  sort(edit found, query.order("-placed_at"))
-  query.page_of(found)
+  found.sort()
+  if sort.is_descending { found.reverse() }
+  page = query.page_of(found)
+  rows = page.rows.map(((_, id)) => BookEntry(db, viewer, id))
+  ServerPage { rows, total: page.total, query: page.query }
 }
 
 fn mentions(order: ShownOrder, word: Str) -> Bool {
@@ -33,17 +44,18 @@ fn mentions(order: ShownOrder, word: Str) -> Bool {
   )
 }
 
-fn sort(edit entries: List<BookEntry>, by: data_table.Sort) {
-  match by.field {
-    "name" => entries.sort_by(entry => text_search.fold(entry.order.wording.name))
-    "cake" => entries.sort_by(entry => text_search.fold(entry.order.cake_name))
-    "pickup" => entries.sort_by(entry => entry.order.pickup)
-    "price" => entries.sort_by(entry => entry.order.price)
-    "status" => entries.sort_by(entry => Int(entry.order.status))
-    else => entries.sort_by(entry => entry.placed_at)
-  }
+// A column sorts by a number or by a text, and leaves the other blank.
+type SortKey = (Int, Text)
 
-  if by.is_descending { entries.reverse() }
+fn BookEntry.sort_key(self, field: Str) -> SortKey {
+  match field {
+    "name" => (0, text_search.fold(@order.wording.name))
+    "cake" => (0, text_search.fold(@order.cake_name))
+    "pickup" => (@order.pickup.day_number(), "")
+    "price" => (@order.price.units, "")
+    "status" => (Int(@order.status), "")
+    else => (@placed_at.ms(), "")
+  }
 }
 
 // The name on an order is whatever was typed, so this is how the baker finds whose account it is.
