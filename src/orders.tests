@@ -194,6 +194,28 @@ test "canceling gives the hours back, and only once" {
   })
 }
 
+test "a customer can place 100 orders in 24 hours, and canceling them allows no more" {
+  bun = Cake { name: "Bun", price: 1, work: 0.01, days_ahead: 0 }
+  play(() => {
+    (baker, ann) = (open_bakery(cakes: [bun]), joined("ann"))
+    call = ordering(offer_of(ann, bun), march(6))
+    _ = ann.send(call)
+    wait(2h)
+    for _ in 1..100 { ann.send(Server.orders.cancel(seen_by(ann, ann.send(call)))) }
+    wait(21h + 50m)
+    expect ann.send(call) fails e and e.message.contains("100 orders in 24 hours")
+
+    // That holds up nobody else, and a baker has no limit.
+    _ = joined("bo").send(call)
+    for _ in 0..101 { _ = baker.send(call) }
+
+    // By now only her first order is a day old.
+    wait(10m)
+    _ = ann.send(call)
+    expect ann.send(call) fails e and e.message.contains("100 orders in 24 hours")
+  })
+}
+
 fn rewording(order: ShownOrder) -> ExportCall<Wording> {
   Server.orders.reword(order.id, Edit.of(order.wording, Wording {
     ..order.wording,
