@@ -37,6 +37,12 @@ pub State is saved_state.Stored {
     )
     proved require placing
 
+    limit = tx.keeps_rule(
+      "a customer who is at the daily limit places no order",
+      is_baker or keeps_to_order_limit(before, after, tx.user_id, tx.now),
+    )
+    proved require limit
+
     canceling = tx.keeps_rule(
       "a customer can only cancel their own order, before it's started",
       is_baker or only_cancels_own(before, after, tx.user_id, today),
@@ -156,6 +162,14 @@ fn are_placed_properly(before: State, after: State, user_id: Str, is_baker: Bool
       and entry.is_offered
       and entry.cake == order.cake
       and order.currency == before.bakery.currency
+  })
+}
+
+// An order only counts toward the limit if it has the right time.
+fn keeps_to_order_limit(before: State, after: State, user_id: Str, now: Moment) -> Bool {
+  after.orders.all_changes(before.orders, (_, old_order, new_order) => {
+    (none, some(order)) = (old_order, new_order) else return true
+    order.placed_at == now and not before.is_at_order_limit(user_id, now)
   })
 }
 

@@ -78,6 +78,14 @@ fn day_in(time_zone: Str, now: Moment) -> Day {
   (tzdata.load(time_zone)?.to_local(now).date else time.date(now)).day_number()
 }
 
+// Canceled orders are kept and take no hours, so without this one account could fill the server.
+pub const daily_order_limit = 100
+
+pub fn State.is_at_order_limit(self, customer_id: Str, now: Moment) -> Bool {
+  newest = @orders.all_with_key(it => it.customer, customer_id).reversed().limit(daily_order_limit)
+  newest.values().count(order => now - order.placed_at < 24h) == daily_order_limit
+}
+
 // ## A day's hours
 // The rules and the code both call these, so only their own claims would notice a mistake in one.
 

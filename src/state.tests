@@ -26,6 +26,10 @@ fn order_by(user_id: Str, status: Status = :booked) -> Order {
   }
 }
 
+fn placed_on(day: Day, user_id: Str) -> Order {
+  Order { ..order_by(user_id), placed_at: Moment.epoch() + 24h * day }
+}
+
 // Saves an order with no checks, but keeps the days' totals right, and gives a new one a wording.
 fn force(edit db: State, id: Str, order: Order) {
   if db.orders.get(id) is some(previous) {
@@ -98,17 +102,34 @@ test "a customer's new order is their own, for a cake that's offered" {
   expect broken_rule("bo", db => force(edit db, "new", order)).contains("a new order")
 }
 
+test "a customer who is at the daily limit places no order" {
+  var start = sample_state()
+  (user, count) = (each("bo", "baker"), each(99, 100))
+  for i in 0..count { force(edit start, "{i}", order_by(user, :canceled)) }
+  rule = broken_rule(user, start: start, db => force(edit db, "new", order_by(user)))
+  expect if user == "bo" and count == 100 { rule.contains("daily limit") } else { rule == "" }
+
+  backdated = Order { ..order_by("bo"), placed_at: Moment.epoch() - 24h }
+  expect broken_rule("bo", db => force(edit db, "new", backdated)).contains("daily limit")
+}
+
 test "a customer's new order gives notice" {
   var start = sample_state()
   start.bakery.notice_days = 3
   (user, today) = (each("bo", "baker"), each(4, 5))
-  rule = broken_rule(user, today: today, start: start, db => force(edit db, "new", order_by(user)))
+  rule = broken_rule(
+    user,
+    today: today,
+    start: start,
+    db => force(edit db, "new", placed_on(today, user)),
+  )
   expect if user == "bo" and today == 5 { rule.contains("notice") } else { rule == "" }
 }
 
 test "a new order is for an open date" {
   (user, days_off) = (each("bo", "baker"), each(90, 91))
-  rule = broken_rule(user, today: 7 - days_off, db => force(edit db, "new", order_by(user)))
+  today = 7 - days_off
+  rule = broken_rule(user, today: today, db => force(edit db, "new", placed_on(today, user)))
   expect if days_off == 91 { rule.contains("open date") } else { rule == "" }
 }
 
@@ -186,7 +207,12 @@ test "no cake is booked on a day that has passed" {
   var start = sample_state()
   start.bakery.notice_days = 0
   (user, today) = (each("bo", "baker"), each(7, 8))
-  rule = broken_rule(user, today: today, start: start, db => force(edit db, "new", order_by(user)))
+  rule = broken_rule(
+    user,
+    today: today,
+    start: start,
+    db => force(edit db, "new", placed_on(today, user)),
+  )
   expect if today == 8 { rule.contains("passed") } else { rule == "" }
 }
 
