@@ -5,7 +5,7 @@
 1. **May a cake that's ordered today be baked today?** The brief doesn't rule it out, but at 11 at night a day's hours would still look free. So the bakery has a setting for the notice that it needs. It starts at one day, and 0 lets customers use today.
 2. **Should booked cakes move when hours come free?** A cake takes the latest day that has room when it's ordered. It stays there if a later day opens up, and isn't shuffled to make room for a new order, since the baker may have planned around it.
 3. **What if the baker cuts hours that are booked?** The cakes that no longer fit are booked again by the same rule. If any has nowhere to go, the cut is refused, and she's told which.
-4. **Should one customer's orders be limited?** Anyone with an email address can join and order any number of cakes, and pays at pickup. The baker can cancel their orders and disable their account.
+4. **Should one customer's orders be limited further?** Anyone with an email address can join and place 100 orders in 24 hours, and pays at pickup. That stops one account from filling the server, but it can still take months of hours, and each new account gets another 100. The baker has to cancel those one at a time. A deposit, a limit on open orders or joining by invitation would stop that.
 5. **Can a cake be picked up on a day with no baking hours?** It can, as the brief's rule allows. So if the baker goes away, the first days of her trip are still offered for cakes that keep.
 
 ## Rules that must always hold
@@ -24,7 +24,8 @@
 - No cake is baked after its pickup, or further ahead than it stays fresh.
 - Each cake takes the latest such day that has enough free hours. Its work is never split over two days.
 - No day is booked for more hours than the baker has. If two customers go for the last hours at once, only one order is accepted.
-- A pickup date is offered exactly when an order for it would be accepted.
+- A pickup date is offered exactly when an order for it would be accepted, unless the customer is at their limit.
+- A customer places at most 100 orders in 24 hours, counting canceled ones. A baker has no limit.
 - No cake is booked on a day that has passed. A new order is for an open date, and a customer's gives the bakery its notice.
 - A cake's baking day only changes while it's booked, and only when that day no longer has the hours for its work.
 - New hours move no cake unless the baker was shown that move. If the moves have changed, she's asked to look and save again.

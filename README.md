@@ -24,6 +24,7 @@ These are proved for every change that the server can make, and are also checked
 - No order, change of hours or change of time zone leaves a day with more work than hours, apart from days that have passed. A day's booked hours are the work of its cakes that aren't canceled.
 - A cake only moves while it's booked, and never when it's ready, picked up or canceled. The day that it leaves hasn't passed, and no longer has the hours for the work that it was given.
 - A customer's order starts as their own, and one that a baker takes is saved under "phone" and not under her. It's for a cake that's offered, at the menu's price and in the bakery's currency. Its pickup isn't after the last open date, and a customer's is first booked after the days of notice.
+- A customer who is found to be at their daily limit places no order. Counting their orders is only tested.
 - An order is never lost, and keeps its cake, price, currency and pickup date. It always has a wording, saved under its customer.
 - A customer can only reword or cancel their own order, while it's booked and before its baking day.
 - Only a baker changes the menu, the hours or the settings.
@@ -31,8 +32,8 @@ These are proved for every change that the server can make, and are also checked
 
 These are proved of particular calls:
 
-- An order is accepted exactly when its cake is still offered as it was shown, its date is open, and its work fits a fresh day after the notice. It's saved with the cake, price, date and wording that were sent (src/orders.stet).
-- A cake's calendar offers a date exactly when an order for it would be accepted, for a visitor, a customer or a baker (src/promises.stet).
+- An order is accepted exactly when its cake is still offered as it was shown, its date is open, the customer isn't at their daily limit, and its work fits a fresh day after the notice. It's saved with the cake, price, date and wording that were sent (src/orders.stet).
+- A cake's calendar offers a date exactly when an order for it would be accepted, for a visitor, a baker or a customer who isn't at their limit (src/promises.stet).
 - New hours make just the moves in the preview that's sent with them, however old that is. If it's up to date, hours for the usual week, or for a date that hasn't passed, are refused exactly when it shows a cake that's stuck (src/promises.stet). That the page sends the preview that it showed is only tested.
 - Enough cakes are taken off a day whose hours are cut (src/refit.stet).
 - The only function that can read an order's inscription, name, phone and note gives them only to a baker, or to that order's customer (src/access.stet). When a customer opens, rewords or cancels any order, neither the reply nor a refusal depends on what someone else's says (src/privacy.stet).

@@ -8,7 +8,7 @@ import ./cake { Cake }
 import ./days { Day }
 import ./order { Order, Status, phone_customer }
 import ./roles
-import ./state { State }
+import ./state { State, daily_order_limit }
 import ./wording { Wording }
 
 // Who is asking. Only this module can make one, so an export can't ask as someone else.
@@ -47,6 +47,13 @@ pub fn notice_days(db: State, rank: Int?) -> NoticeDays {
 // Returns a new order's `customer_id` and `taken_by`. A baker orders for someone who phones.
 pub fn Viewer.new_order_parties(self) -> (Text, Text?) {
   if @is_baker { (phone_customer, @id) } else { (@id, none) }
+}
+
+pub fn Viewer.check_order_limit(self, db: State, now: Moment) {
+  if @is_baker or not db.is_at_order_limit(@id, now) { return }
+  fail calls.forbidden(
+    "You've placed {daily_order_limit} orders in 24 hours. Ask the baker if you need more."
+  )
 }
 
 // Someone else's order gets the same answer as one that doesn't exist.

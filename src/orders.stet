@@ -42,6 +42,7 @@ export mutation place(
     == ((old db).menu.row(seen.value.id) is some(entry)
       and entry.is_offered
       and seen.value == Offer(seen.value.id, entry.cake, (old db).bakery.currency)
+      and (roles.is_baker(tx.role) or not (old db).is_at_order_limit(tx.user_id, tx.now))
       and fits(old db, old tx, entry.cake, pickup_date.day_number()))
   claim if succeeds {
     db.orders.row(result) is some(saved)
@@ -51,6 +52,9 @@ export mutation place(
       and saved.pickup == pickup_date.day_number()
       and identical(db.wordings.row(result), some(Private(saved.customer_id, wording)))
   }
+
+  viewer = access.writer(tx)
+  viewer.check_order_limit(db, tx.now)
 
   (cake_id, pickup) = (seen.value.id, pickup_date.day_number())
   cake = access.offered_cake(db, cake_id)
@@ -62,7 +66,7 @@ export mutation place(
     open_days.baking_day(db, cake, pickup) else fail calls.invalid(why_not(open_days, pickup))
 
   id = tx.new_id()
-  (customer_id, taken_by) = access.writer(tx).new_order_parties()
+  (customer_id, taken_by) = viewer.new_order_parties()
   order = Order {
     customer_id,
     taken_by,

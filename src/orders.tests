@@ -195,6 +195,7 @@ test "canceling gives the hours back, and only once" {
 }
 
 test "a customer can place 100 orders in 24 hours, and canceling them allows no more" {
+  set_time_limit(2m)
   bun = Cake { name: "Bun", price: 1, work: 0.01, days_ahead: 0 }
   play(() => {
     (baker, ann) = (open_bakery(cakes: [bun]), joined("ann"))

@@ -6,6 +6,7 @@ import server/backend { Staff, Tx, User }
 import ./calendar { Preview }
 import ./days { DayHours, Week }
 import ./orders
+import ./roles
 import ./shop
 import ./state { State }
 import ./wording { Wording }
@@ -22,6 +23,7 @@ pub fn date_is_offered_exactly_when_accepted(
   claim result
 
   if (user?.role else 0) != tx.role { return true }
+  if not roles.is_baker(tx.role) and db.is_at_order_limit(tx.user_id, tx.now) { return true }
   page = shop.one(user, db, tx.now, cake_id) catch _ {
     return db.menu.get(cake_id)?.is_offered != true
   }
