@@ -42,6 +42,18 @@ test "a day lists what to bake and who is coming, without canceled orders" {
   })
 }
 
+test "a name that runs right to left doesn't turn around the phone number after it" {
+  // The last two have control characters that can be pasted in.
+  name = each("שרה כהן", "Eve\u{202e}", "Eve\u{2069}\u{202e}")
+  play(() => {
+    baker = open_bakery()
+    wording = Wording { name, phone: "555 0100" }
+    _ = baker.send(Server.orders.place(Seen.of(offer_of(baker, cream)), march(6), wording))
+    boxes = baker.open_tab("/kitchen?day=2027-03-06").bounding_boxes(css("#to-bake .muted > *"))
+    expect boxes is [who, phone] and who.x + who.width < phone.x < who.x + who.width + 20.0
+  })
+}
+
 test "the baker marks a cake ready, and its customer sees that at once" {
   play(() => {
     (baker, ann) = (open_bakery(), joined("ann"))
