@@ -55,4 +55,4 @@
 - Customers pay at pickup, and the app doesn't record that.
 - A customer is emailed when their order is booked, ready or canceled, unless it has moved on again by the time that's sent. An order that a baker took sends no mail, and nor does one whose customer is now a baker.
 - The pickup directions are shown on an order and in its mail, and not in the shop.
-- An inscription has up to 50 characters, and may be blank.
+- An inscription has up to 50 characters, and may be blank. It runs in its own script's direction, as do names and notes.

@@ -17,6 +17,9 @@ h3 { font-size: 1.2rem }
 .brand { font-family: var(--font-heading); font-size: 1.2rem }
 .back { display: inline-flex; align-items: center; gap: 0.35rem; width: fit-content; text-decoration: none }
 
+/* What a customer typed. In a box of its own, not even a control character can reorder its neighbors. */
+bdi { display: inline-block; max-width: 100%; text-decoration: inherit }
+
 .narrow > form { max-width: none }
 dialog.roomy { width: 38rem }
 dialog.bare { width: 24rem; padding: 0; border: 0; background: none }
@@ -29,7 +32,7 @@ dialog.bare { width: 24rem; padding: 0; border: 0; background: none }
 .ticket-text { display: grid; gap: 0.2rem; min-width: 0; overflow-wrap: anywhere }
 .ticket-text > * { margin: 0 }
 .ticket h3 a { color: inherit; text-decoration-color: var(--border) }
-.inscription { color: var(--primary-text); font: italic 1.15rem / 1.3 var(--font-heading) }
+.inscription { width: fit-content; color: var(--primary-text); font: italic 1.15rem / 1.3 var(--font-heading) }
 
 /* A large picture of a cake, and what goes with it. */
 .beside-cake { display: grid; max-width: none; grid-template-columns: minmax(0, 5fr) minmax(0, 6fr); align-items: start; gap: 1.5rem 2.5rem }

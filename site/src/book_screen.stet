@@ -91,7 +91,8 @@ view BookScreen(
     <DataTable table={@table} label="Orders" empty="Nobody has ordered yet.">
       view cell(row, field) {
         match field {
-          "name" => <a class="row-link" href="/orders/{row.id}">{row.name}</a>
+          "name" => <a class="row-link" href="/orders/{row.id}"><bdi>{row.name}</bdi></a>
+          "inscription" => <bdi>{row.inscription}</bdi>
           "status" => <StatusBadge status={row.status}/>
           else => "{@table.cell_text(row, field)}"
         }

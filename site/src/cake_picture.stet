@@ -30,6 +30,6 @@ pub view CakePicture(look: Look, inscription: Str = "") {
         <circle class="topping" cx={x} cy={y - 6.0} r="6"/>
       }
     </svg>
-    <span class="piping" class.long={inscription.char_count() > 24}>{inscription}</span>
+    <span class="piping" dir="auto" class.long={inscription.char_count() > 24}>{inscription}</span>
   </div>
 }

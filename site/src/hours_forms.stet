@@ -110,5 +110,5 @@ view Consequences(preview: Preview) {
 }
 
 view OrderLink(order: ShownOrder) {
-  <a href="/orders/{order.id}">"{order.cake_name} for {order.wording.name}"</a>
+  <a href="/orders/{order.id}">"{order.cake_name} for "<bdi>{order.wording.name}</bdi></a>
 }

@@ -105,11 +105,11 @@ view KitchenTicket(listed: ListedOrder) {
   <OrderTicket order={@order}>
     view details() {
       <p class="muted">
-        {@order.wording.name}
-        if not @order.wording.phone.is_blank() { ", {@order.wording.phone}" }
+        <bdi>{@order.wording.name}</bdi>
+        if not @order.wording.phone.is_blank() { ", "<bdi>{@order.wording.phone}</bdi> }
         " · Pickup {long_date(@order.pickup)} · {hours_text(@order.work)}"
       </p>
-      if not @order.wording.note.is_blank() { <p class="note">{@order.wording.note}</p> }
+      if not @order.wording.note.is_blank() { <p class="note" dir="auto">{@order.wording.note}</p> }
     }
     view buttons() {
       if @order.status is not :booked or not listed.actions.has(:mark_ready) {

@@ -41,7 +41,7 @@ pub view InscriptionText(text: Str) {
   if text.is_blank() {
     <p class="muted">"No inscription"</p>
   } else {
-    <p class="inscription">"“{text}”"</p>
+    <p class="inscription" dir="auto">"“{text}”"</p>
   }
 }
 
@@ -50,6 +50,7 @@ pub view InscriptionField(edit wording: Draft<Wording>) {
     label="Inscription"
     hint="Up to 50 characters, piped just as you type them. It can be blank."
     autocomplete="off"
+    dir="auto"
     value={edit @wording.inscription}
   />
 }
@@ -61,7 +62,8 @@ pub view ContactFields(edit wording: Draft<Wording>) {
   </div>
   <div>
     <label>
-      "Note for the baker (optional)" <textarea rows="2" value={edit @wording.note}></textarea>
+      "Note for the baker (optional)"
+      <textarea rows="2" dir="auto" value={edit @wording.note}></textarea>
     </label>
   </div>
 }

@@ -53,9 +53,11 @@ view Facts(order: ShownOrder, directions: Str) {
       <dt>"Baking day"</dt><dd>{long_date(order.baking_day)}</dd>
     }
     <dt>"Inscription"</dt><dd><InscriptionText text={order.wording.inscription}/></dd>
-    <dt>"Name"</dt><dd>{order.wording.name}</dd>
-    if not order.wording.phone.is_blank() { <dt>"Phone"</dt><dd>{order.wording.phone}</dd> }
-    if not order.wording.note.is_blank() { <dt>"Note"</dt><dd>{order.wording.note}</dd> }
+    <dt>"Name"</dt><dd><bdi>{order.wording.name}</bdi></dd>
+    if not order.wording.phone.is_blank() {
+      <dt>"Phone"</dt><dd><bdi>{order.wording.phone}</bdi></dd>
+    }
+    if not order.wording.note.is_blank() { <dt>"Note"</dt><dd><bdi>{order.wording.note}</bdi></dd> }
     <dt>"Price"</dt><dd>{locale.money(order.price, order.currency)}</dd>
   </dl>
 }
