@@ -4,9 +4,13 @@
 
 1. **May a cake that's ordered today be baked today?** The brief doesn't rule it out, but at 11 at night a day's hours would still look free. So the bakery has a setting for the notice that it needs. It starts at one day, and 0 lets customers use today.
 2. **Should booked cakes move when hours come free?** A cake takes the latest day that has room when it's ordered. It stays there if a later day opens up, and isn't shuffled to make room for a new order, since the baker may have planned around it.
-3. **What if the baker cuts hours that are booked?** The cakes that no longer fit are booked again by the same rule. If any has nowhere to go, the cut is refused, and she's told which.
+3. **What if the baker cuts hours that are booked?** The cakes that no longer fit are booked again by the same rule. If any has nowhere to go, the cut is refused, and she's told which. That can happen when another cake could have moved: of two on a Saturday, for pickup on Saturday and on Monday, the later order is the one to go, though only Saturday's could be made on Friday. The app could try other arrangements, or let her move a cake herself.
 4. **Should one customer's orders be limited further?** Anyone with an email address can join and place 100 orders in 24 hours, and pays at pickup. That stops one account from filling the server, but it can still take months of hours, and each new account gets another 100. The baker has to cancel those one at a time. A deposit, a limit on open orders or joining by invitation would stop that.
-5. **Can a cake be picked up on a day with no baking hours?** It can, as the brief's rule allows. So if the baker goes away, the first days of her trip are still offered for cakes that keep.
+5. **Can a cake be picked up on a day with no baking hours?** It can, as the brief's rule allows. So if the baker goes away, the first days of her trip are still offered for cakes that keep. She'd need a way to close a date to pickups.
+6. **Should a cake's hours follow the day on which it's really baked?** They stay where they were booked. So she can't take Saturday off after baking its cake on Thursday. And today can be given more work than it has hours, since a cake that's early or late takes none of them, and canceling a baked one frees hours that she has spent. Marking a cake ready could move its hours to that day.
+7. **Should a cut in hours respect the notice, and tell the customer?** It does neither. At 11 on Friday night, it can move Saturday's cake to Friday, once she has seen that. Its customer then can't reword or cancel it, and gets no mail.
+8. **Should "ready" be corrected?** If a baker undoes it, the customer isn't told, and is mailed again when it's next marked. If she rewords a ready cake, it stays ready, though its icing has the old words. An undo could send a mail, and new words could ask for an undo first.
+9. **Who may know where the baker lives?** The pickup directions go to anyone who orders, and a canceled or old order goes on showing the current ones. They could be shown only while a cake is ready.
 
 ## Rules that must always hold
 

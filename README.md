@@ -40,6 +40,7 @@ These are proved of particular calls:
 
 Where the proofs stop:
 
+- A day's work is what was booked on it, and not what's really baked on it early or late.
 - They take today's date as given, and trust Stet's libraries for storing rows and for who is signed in.
 - They're about calls that finish. One that panics saves nothing, but it isn't proved that none does.
 - A calendar or a preview holds only while the book and the date stay the same. After that, the order or the hours may be refused.
@@ -50,12 +51,12 @@ That only a baker can set someone else's name is checked on every change, and is
 ## What's only tested
 
 - Working out today's date in the bakery's time zone.
-- Which cakes move when hours are cut, that each had to, and that a cut is only refused when one has nowhere to go.
+- Which cakes move when hours are cut, that each had to, and that a cut is only refused when one of those has nowhere to go. Moving others instead isn't tried.
 - That a change which is allowed is accepted and does what was asked, other than placing an order. src/model.tests compares random runs of orders, cuts and status changes with a plain model of the rules.
 - Races: for the last hours, between an order and a cut, and between canceling and marking ready.
-- That no other reply gives one customer's details to another, and that only bakers can read the bakers' screens.
+- That no other reply gives one customer's details to another, or to a demoted baker, and that only bakers can read the bakers' screens.
 - Lost replies, screens that are out of date, crashes, restarts and email.
-- Everything that the page shows (src/screens/), and a book of 8,760 orders on the built server (test/full_book.py).
+- Everything that the page shows (src/screens/), the memory that a search needs (src/book.tests), and a book of 8,760 orders on the built server (test/full_book.py).
 
 ## Finding your way
 

@@ -39,7 +39,7 @@ test "the book still opens after a flood of canceled orders" {
   expect page.total == 1000 and page.rows[0].order.id == "999"
 }
 
-test "no sort, search or page of a flooded book needs more than 256 bytes for each order" {
+test "no sort, search or page of a flooded book holds all of its notes at once" {
   field = each("name", "cake", "pickup", "price", "status", "placed_at")
   (sign, first_id) = each(("", "975"), ("-", "024"))
   (search, filter) = each(("", ""), ("eve lemon", "status:canceled"))
