@@ -5,6 +5,7 @@ import server/backend { Now, Staff, Tx }
 import ../share/hours { Hours }
 import ./access { Viewer }
 import ./days { Day, DayHours, Week, date_of, day_text }
+import ./order { Order }
 import ./refit { Refitted, dry_run, refit }
 import ./shown_order { ShownOrder }
 import ./state { State }
@@ -78,19 +79,14 @@ fn put_own_hours(edit db: State, day: Day, own_hours: DayHours?) {
 
 // Moves the cakes that no longer fit, and fails unless those are the moves that the baker saw.
 fn make_room(edit db: State, seen: Seen<Preview>, viewer: Viewer, today: Day) {
-  claim if succeeds { seen.value.has_just_the_moves(old db, db) }
-
-  current = preview(db, viewer, today)
-  if current is :stuck(order) { fail calls.invalid(why_stuck(order)) }
-  seen.check_unchanged(current, message: "Check which cakes would move, and save again.")
-  _ = refit(edit db, today) catch _ {
-    prove false  // The claims say nothing about a panic, so this shows that there is none.
-    panic("the preview found a day for every cake")
-  }
+  before = copy db
+  moved = refit(edit db, today) catch stuck { fail calls.invalid(why_stuck(stuck.order)) }
+  made = show_moves(before, Refitted { db: copy db, moved }, viewer)
+  seen.check_unchanged(made, message: "Check which cakes would move, and save again.")
 }
 
-fn why_stuck(order: ShownOrder) -> Text {
-  cake: Text = "{order.cake_name} on {day_text(order.baking_day.day_number())}"
+fn why_stuck(order: Order) -> Text {
+  cake: Text = "{order.cake.name} on {day_text(order.baking_day)}"
   if order.status is not :booked { return "{cake} is already baked, so its hours have to stay." }
   "{cake} would no longer fit, and no other day that keeps it fresh has room. Add hours to one, or cancel that order."
 }
