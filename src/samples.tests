@@ -1,8 +1,10 @@
 // What the tests share. A scene starts on Monday, March 1, 2027, just after 09:00 UTC.
 import calls { Edit, ExportCall, Seen }
 import time { Date }
-import server/scenarios { TestClient }
-import ./account { signed_in }
+import server/scenarios { TestClient, wait }
+import ./account { joined, signed_in }
+import ./bakery
+import ./bakery_details { Bakery }
 import ./cake { Cake }
 import ./calendar { Preview }
 import ./days { DayHours, Week }
@@ -26,6 +28,22 @@ pub fn open_bakery(cakes: [Cake] = [lemon, cream]) -> TestClient {
   for cake in cakes { _ = baker.send(Server.menu.add(cake)) }
   set_week(baker, usual_week)
   baker
+}
+
+// The bakery is at 12 Elm Street, and Ann has been told that her Lemon is booked for Saturday the
+// 6th. Returns the baker, Ann and the order's id.
+pub fn with_anns_order() -> (TestClient, TestClient, Text) {
+  (baker, ann) = (open_bakery(), joined("ann"))
+  set_directions(baker, "12 Elm Street")
+  wording = Wording { inscription: "Happy 40th", name: "Ann" }
+  id = ann.send(Server.orders.place(Seen.of(offer_of(ann, lemon)), march(6), wording))
+  wait(1m)
+  (baker, ann, id)
+}
+
+pub fn set_directions(baker: TestClient, directions: Str) {
+  was = baker.send(Server.bakery.details())
+  _ = baker.send(Server.bakery.update(Edit.of(was, Bakery { ..was, directions })))
 }
 
 pub fn no_moves_seen() -> Seen<Preview> { Seen.of(Preview.moves([])) }
