@@ -92,3 +92,26 @@ test "a mail has the true subject, a link that opens its order, and the directio
     }
   })
 }
+
+test "undoing ready is mailed, and undoing picked up isn't" {
+  play(() => {
+    since = checkpoint()
+    (baker, _, id) = with_anns_order()
+    wait(72h)
+    for button in [Button.ready, :undo, :ready, :picked_up, :undo] { press(baker, id, button) }
+    expect subjects_to("ann", since) == [
+      "Your cake is booked",
+      "Your cake is ready",
+      "Your cake isn't ready yet",
+      "Your cake is ready",
+    ]
+    expect order_mails("ann", since)[2].body.lines() == [
+      "Your Lemon for Saturday, March 6 isn't ready yet.",
+      "",
+      "https://app.example/orders/{id}",
+      "",
+      "Cake Order Calendar",
+      "12 Elm Street",
+    ]
+  })
+}
