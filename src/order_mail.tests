@@ -1,12 +1,13 @@
+import random
 import test_tabs { css }
 import server/scenarios {
-  Checkpoint, OutgoingCall, TestClient, checkpoint, kill, set_peer, start, wait,
+  Checkpoint, OutgoingCall, PeerResponse, TestClient, checkpoint, kill, set_peer, start, wait,
 }
 import ./account { joined }
 import ./kitchen
 import ./main { play }
 import ./orders
-import ./samples { lemon, open_bakery, place_order, seen_by, with_anns_order }
+import ./samples { lemon, open_bakery, place_order, seen_by, shown, with_anns_order }
 
 with scenarios
 
@@ -27,8 +28,7 @@ fn subjects_to(name: Str, since: Checkpoint) -> List<Text> {
 
 type Button = ready | picked_up | undo | cancel
 
-// Presses it, and leaves time for any mail to go.
-fn press(baker: TestClient, id: Str, button: Button) {
+fn send_press(baker: TestClient, id: Str, button: Button) {
   seen = seen_by(baker, id)
   match button {
     :ready => baker.send(Server.kitchen.mark_ready(seen))
@@ -36,7 +36,11 @@ fn press(baker: TestClient, id: Str, button: Button) {
     :undo => baker.send(Server.kitchen.undo(seen))
     :cancel => baker.send(Server.orders.cancel(seen))
   }
+}
 
+// Leaves time for any mail to go.
+fn press(baker: TestClient, id: Str, button: Button) {
+  send_press(baker, id, button)
   wait(1m)
 }
 
@@ -113,5 +117,76 @@ test "undoing ready is mailed, and undoing picked up isn't" {
       "Cake Order Calendar",
       "12 Elm Street",
     ]
+  })
+}
+
+// A ready cake is taken back or handed over, and any other is marked ready.
+fn next_button(status: Status, edit dice: random.Rng) -> Button {
+  match status {
+    :booked => :ready
+    :ready if dice.below(5) == 0 => :picked_up
+    else => :undo
+  }
+}
+
+const relay_states: List<PeerResponse> = [:ok, :ok, :down, :drop, :slow(5s), :status(550)]
+
+// The steps come from a seed, since a generated list is seldom long enough for mails to overlap.
+test "an unbaked cake's last mail never says that it's ready" (seed: u64) {
+  set_time_limit(5m)
+  play(() => {
+    since = checkpoint()
+    (baker, _, id) = with_anns_order()
+    wait(72h)
+    var dice = random.new(seed)
+    for _ in 0..12 {
+      match dice.below(10) {
+        0..=2 => set_peer("smtp", relay_states[dice.below(relay_states.size)], optional: true)
+        3 => start([])
+        else => send_press(baker, id, next_button(shown(baker, id).status, edit dice))
+      }
+
+      wait([0s, 1s, 20s][dice.below(3)])
+    }
+
+    while shown(baker, id).status is not :booked { send_press(baker, id, :undo) }
+    wait(if dice.below(4) == 0 { 96h } else { 1m })
+    set_peer("smtp", :ok, optional: true)
+    wait(20m)
+    expect subjects_to("ann", since).last() != "Your cake is ready"
+  })
+}
+
+test "the mail that takes back ready outlasts a long outage, and a relay that refuses it" {
+  fault = each(PeerResponse.down, :status(550))
+  play(() => {
+    (baker, _, id) = with_anns_order()
+    wait(72h)
+    press(baker, id, :ready)
+    since = checkpoint()
+    set_peer("smtp", fault)
+    press(baker, id, :undo)
+    kill()
+    start([])
+    wait(96h)
+    set_peer("smtp", :ok)
+    wait(20m)
+    expect subjects_to("ann", since) == ["Your cake isn't ready yet"]
+  })
+}
+
+// The fake lists a mail as it comes, but a real relay may only pass one on as it confirms it.
+test "an order's mail isn't sent while the relay is still taking its last one" {
+  play(() => {
+    (baker, _, id) = with_anns_order()
+    wait(72h)
+    since = checkpoint()
+    set_peer("smtp", :slow(20s))
+    send_press(baker, id, :ready)
+    wait(1s)
+    set_peer("smtp", :ok)
+    press(baker, id, :undo)
+    expect subjects_to("ann", since) == ["Your cake is ready", "Your cake isn't ready yet"]
+    expect order_mails("ann", since) is [ready, undone] and undone.at - ready.at >= 20_000
   })
 }
