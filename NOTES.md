@@ -3,7 +3,7 @@
 ## Open questions for the owner
 
 7. **Should a cut in hours respect the notice, and tell the customer?** It does neither. At 11 on Friday night, it can move Saturday's cake to Friday, once she has seen that. Its customer then can't reword or cancel it, and gets no mail.
-8. **Should "ready" be corrected?** If a baker undoes it, the customer isn't told, and is mailed again when it's next marked. If she rewords a ready cake, it stays ready, though its icing has the old words. An undo could send a mail, and new words could ask for an undo first.
+8. **Should a ready cake be reworded?** If the baker does, it stays ready, though its icing has the old words. New words could ask for an undo first.
 9. **Who may know where the baker lives?** The pickup directions go to anyone who orders, and a canceled or old order goes on showing the current ones. They could be shown only while a cake is ready.
 
 ## Rules that must always hold
@@ -35,6 +35,7 @@
 
 - An order goes from booked to ready to picked up, and a baker can take back one step at a time. A canceled order stays canceled, and one that's picked up can't be canceled.
 - No cake is marked ready so early that it would be stale at pickup.
+- Once waiting mail has gone out, a customer's last mail about a cake that's still to be baked never says that it's ready.
 
 ## Other rules that a user would notice
 
@@ -56,5 +57,7 @@
 - Canceling gives a cake's hours back even if it had been baked.
 - Customers pay at pickup, and the app doesn't record that.
 - A customer is emailed when their order is booked, ready or canceled, unless it has moved on again by the time that's sent. An order that a baker took sends no mail, and nor does one whose customer is now a baker.
+- Undoing "ready" mails the customer that the cake isn't ready yet, unless the order isn't booked by the time that's sent. Undoing "picked up" sends nothing.
+- A mail is given up if the relay refuses it, or after three days of failing. "Isn't ready yet" is never given up.
 - The pickup directions are shown on an order and in its mail, and not in the shop.
 - An inscription has up to 50 characters, and may be blank. It runs in its own script's direction, as do names and notes.

@@ -67,9 +67,10 @@ export mutation mark_picked_up(_: Staff, edit db: State, edit tx: Tx, seen: Seen
 // allow(mass-assignment): what was seen is only compared.
 export mutation undo(_: Staff, edit db: State, edit tx: Tx, seen: Seen<ShownOrder>) {
   order = order_to_decide(db, tx, seen, :undo)
-  booking.set_status(
-    edit db,
-    seen.value.id,
-    if order.status is :picked_up { :ready } else { :booked },
-  )
+  if order.status is :picked_up {
+    booking.set_status(edit db, seen.value.id, :ready)
+  } else {
+    booking.set_status(edit db, seen.value.id, :booked)
+    order_mail.queue_correction(edit tx, seen.value.id, :not_ready)
+  }
 }

@@ -1,5 +1,5 @@
-// Tells a customer when their order is booked, ready or canceled. The inscription is left out,
-// since it may be a surprise for someone who shares their inbox.
+// Tells a customer when their order is booked, ready or canceled, and corrects that if it changes.
+// The inscription is left out, since it may be a surprise for someone who shares their inbox.
 import error
 import json { Json }
 import smtp
@@ -12,7 +12,11 @@ import ./order { Order, Status }
 import ./roles
 import ./state { database }
 
-data Update { order_id: Text, status: Status }
+// News of an order that's booked, which replaces something that its customer was told.
+pub type Correction = not_ready
+pub Correction is Json
+
+data Update { order_id: Text, status: Status, correction: Correction? = none }
 Update is Json { is_saved = true }
 
 data Updates {}
@@ -27,9 +31,24 @@ pub fn queue(edit tx: Tx, order_id: Str, status: Status) {
   Updates {}.add(edit tx, order_id, Update { order_id, status })
 }
 
+pub fn queue_correction(edit tx: Tx, order_id: Str, correction: Correction) {
+  Updates {}.add(edit tx, order_id, Update { order_id, status: :booked, correction })
+}
+
 // Runs until the server stops.
 pub fn send_updates() {
-  Updates {}.run_calls(database, :one_peer, job => send(job.value))
+  // A job's owner is its order. If two of its mails went at once, the older could arrive last.
+  options = jobs.Options { max_concurrent_per_owner: 1 }
+  Updates {}.run_calls(database, :one_peer, job => try_job(job), options: options)
+}
+
+// The queue gives up on a mail after three days, or as soon as the relay refuses it. That mustn't
+// leave "ready" as the last word, so its correction is tried for as long as the order is booked.
+fn try_job(job: jobs.Job<Update>) {
+  send(job.value) catch failure {
+    if job.value.correction is not some(:not_ready) { fail failure }
+    fail if job.is_last_try { jobs.again_in(10m) } else { error.other("{failure}") }
+  }
 }
 
 fn send(update: Update) {
@@ -46,13 +65,24 @@ fn send(update: Update) {
   message = smtp.Mail {
     sender: smtp.Mailbox { name: "", address: mailer.sender },
     to: [smtp.Mailbox { name: "", address }],
-    subject: "Your cake is {order.status.name}",
-    text: "{headline(order)}\n\n{link}\n\n{bakery.name}\n{bakery.directions}\n",
+    subject: subject(update),
+    text: "{opening(update, order)}\n\n{link}\n\n{bakery.name}\n{bakery.directions}\n",
   }
 
   with mail.Transport = mailer.relay { jobs.require_sent(mail.try_send("", message)) }
 }
 
-fn headline(order: Order) -> Text {
-  "Your {order.cake.name} for {day_text(order.pickup)} is {order.status.name}."
+fn subject(update: Update) -> Text {
+  match update.correction {
+    none => "Your cake is {update.status.name}"
+    some(:not_ready) => "Your cake isn't ready yet"
+  }
+}
+
+fn opening(update: Update, order: Order) -> Text {
+  cake: Text = "Your {order.cake.name} for {day_text(order.pickup)}"
+  match update.correction {
+    none => "{cake} is {update.status.name}."
+    some(:not_ready) => "{cake} isn't ready yet."
+  }
 }

@@ -190,3 +190,22 @@ test "an order's mail isn't sent while the relay is still taking its last one" {
     expect order_mails("ann", since) is [ready, undone] and undone.at - ready.at >= 20_000
   })
 }
+
+test "the mail that takes back ready is dropped if the order is canceled before it goes" {
+  play(() => {
+    (baker, _, id) = with_anns_order()
+    wait(72h)
+    press(baker, id, :ready)
+    since = checkpoint()
+    set_peer("smtp", :down)
+    for button in [Button.undo, :cancel] { press(baker, id, button) }
+    set_peer("smtp", :ok)
+    wait(20m)
+    expect subjects_to("ann", since) == ["Your cake is canceled"]
+  })
+}
+
+test "a mail that was queued before there were corrections can still be read" {
+  update = json.decode_saved<Update>(`{"order_id":"a1","status":"ready"}`)
+  expect update == Update { order_id: "a1", status: :ready, correction: none }
+}
