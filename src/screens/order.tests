@@ -7,7 +7,8 @@ import ../bakery
 import ../bakery_details { Bakery }
 import ../main { play }
 import ../orders
-import ../samples { cream, lemon, open_bakery, place_order, seen_by }
+import ../samples { cream, lemon, open_bakery, place_order, seen_by, shown, with_anns_order }
+import ../wording { Wording }
 
 with scenarios, test_tabs
 
@@ -63,5 +64,32 @@ test "on its baking day, an order has no buttons for its customer, and says why"
     expect tab.count(css("main button")) == 0
     expect tab.is_visible("Its baking day has come, so ask the baker if you need a change.")
     expect joined("bo").open_tab("/orders/{id}").is_visible("We can't find that order.")
+  })
+}
+
+test "a ready cake's inscription is refused, even from a form that was opened before" {
+  play(() => {
+    (baker, _, id) = with_anns_order()
+    wait(72h)
+    tab = baker.open_tab("/orders/{id}")
+    tab.click("Edit the wording")
+    baker.open_tab("/orders/{id}").click("Mark ready: Lemon for Ann")
+    tab.type("Inscription", "Happy 50th")
+    tab.type("Phone (optional)", "555 0100")
+    tab.click("Save")
+    expect tab.is_visible("That cake is marked ready. Undo that first to change its inscription.")
+    expect shown(baker, id).wording == Wording { inscription: "Happy 40th", name: "Ann" }
+
+    tab.type("Inscription", "Happy 40th")
+    tab.click("Save")
+    expect tab.texts(css(".badge")) == ["Ready"]
+    expect shown(baker, id).wording
+      == Wording { inscription: "Happy 40th", name: "Ann", phone: "555 0100" }
+
+    tab.click("Undo: Lemon for Ann")
+    tab.click("Edit the wording")
+    tab.type("Inscription", "Happy 50th")
+    tab.click("Save")
+    expect tab.texts(css(".badge, .inscription")) == ["Booked", "“Happy 50th”"]
   })
 }
