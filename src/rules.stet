@@ -55,6 +55,12 @@ pub State is saved_state.Stored {
     )
     proved require rewording
 
+    icing = tx.keeps_rule(
+      "an inscription only changes while its cake is booked",
+      only_inscribes_booked(before, after, access.writer(tx)),
+    )
+    proved require icing
+
     terms = tx.keeps_rule(
       "an order is never lost, and keeps its cake, price and pickup date",
       keep_their_terms(before, after),
@@ -193,6 +199,19 @@ fn only_words_own(before: State, after: State, user_id: Str, today: Day) -> Bool
     if wording?.owner != user_id { return false }
     order = before.orders.get(id) else return true
     order.customer_id == user_id and order.is_unstarted(today)
+  })
+}
+
+// This sees only what the writer may read, and counts a wording that they can't as changed.
+fn only_inscribes_booked(before: State, after: State, writer: access.Viewer) -> Bool {
+  after.wordings.all_changes(before.wordings, (id, old_wording, new_wording) => {
+    (some(was), some(wording)) = (old_wording, new_wording) else return true
+    if before.orders.get(id)?.status == :booked and after.orders.get(id)?.status == :booked {
+      return true
+    }
+
+    iced = access.read_wording(writer, was) else return false
+    access.read_wording(writer, wording)?.inscription == iced.inscription
   })
 }
 

@@ -8,6 +8,7 @@ import server/members
 import server/private_rows { Private }
 import server/saved_state
 import server/store
+import ./access
 import ./bakery_details { Bakery }
 import ./cake { Cake, Work }
 import ./days { Day, DayHours, Week }

@@ -148,6 +148,30 @@ test "a customer can only reword their own order, before it's started" {
   expect broken_rule("bo", db => word(edit db, "ann's", each("ann", "bo"), "Hi")).contains("reword")
 }
 
+test "an inscription only changes while its cake is booked" {
+  var start = sample_state()
+  (status, inscription) = (each(Status.booked, :ready, :picked_up), each("Hello", "Hi"))
+  force(edit start, "ann's", order_by("ann", status))
+  rule = broken_rule("baker", start: start, db => {
+    db.wordings.put("ann's", Private("ann", Wording { inscription, name: "Annie" }))
+  })
+
+  expect if status is :booked or inscription == "Hello" {
+    rule == ""
+  } else {
+    rule.contains("inscription")
+  }
+}
+
+test "an inscription doesn't change as its cake is marked ready" {
+  rule = broken_rule("baker", today: 7, db => {
+    word(edit db, "ann's", "ann", "Hi")
+    force(edit db, "ann's", order_by("ann", :ready))
+  })
+
+  expect rule.contains("inscription")
+}
+
 test "each order has its wording, saved under its customer" {
   rules = [
     broken_rule("baker", db => db.wordings.remove("ann's")),
