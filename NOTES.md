@@ -3,7 +3,6 @@
 ## Open questions for the owner
 
 7. **Should a cut in hours respect the notice, and tell the customer?** It does neither. At 11 on Friday night, it can move Saturday's cake to Friday, once she has seen that. Its customer then can't reword or cancel it, and gets no mail.
-8. **Should a ready cake be reworded?** If the baker does, it stays ready, though its icing has the old words. New words could ask for an undo first.
 9. **Who may know where the baker lives?** The pickup directions go to anyone who orders, and a canceled or old order goes on showing the current ones. They could be shown only while a cake is ready.
 
 ## Rules that must always hold
@@ -35,6 +34,7 @@
 
 - An order goes from booked to ready to picked up, and a baker can take back one step at a time. A canceled order stays canceled, and one that's picked up can't be canceled.
 - No cake is marked ready so early that it would be stale at pickup.
+- A cake's inscription never changes while it's marked ready.
 - Once waiting mail has gone out, a customer's last mail about a cake that's still to be baked never says that it's ready.
 
 ## Other rules that a user would notice
@@ -54,6 +54,7 @@
 - A day that has passed can't be given hours.
 - A cake can be marked ready before its baking day, if it would stay fresh. Its hours stay on the day that it was booked for, so she can't then take that day off.
 - A cake that isn't marked ready on its baking day, or isn't picked up on its date, stays on today's list. It takes none of today's hours.
+- A save that would change a ready cake's inscription is refused whole, and the baker is told to undo "ready" first. She can still change its name, phone and note.
 - Canceling gives a cake's hours back even if it had been baked.
 - Customers pay at pickup, and the app doesn't record that.
 - A customer is emailed when their order is booked, ready or canceled, unless it has moved on again by the time that's sent. An order that a baker took sends no mail, and nor does one whose customer is now a baker.

@@ -27,6 +27,7 @@ These are proved for every change that the server can make, and are also checked
 - A customer who is found to be at their daily limit places no order. Counting their orders is only tested.
 - An order is never lost, and keeps its cake, price, currency and pickup date. It always has a wording, saved under its customer.
 - A customer can only reword or cancel their own order, while it's booked and before its baking day.
+- An inscription only changes while its cake is booked, so never while it's marked ready.
 - Only a baker changes the menu, the hours or the settings.
 - A status moves one step at a time. A canceled order stays canceled, and one that's picked up isn't canceled. No booked cake is marked ready on a day that would leave it stale at pickup.
 

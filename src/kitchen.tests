@@ -3,7 +3,9 @@ import tasks
 import server/scenarios { wait }
 import ./account { joined }
 import ./main { play }
-import ./samples { lemon, march, open_bakery, place_order, seen_by, set_hours, shown }
+import ./samples {
+  lemon, march, open_bakery, place_order, seen_by, set_hours, shown, with_anns_order,
+}
 import ./wording { Wording }
 
 with scenarios
@@ -88,6 +90,24 @@ test "if a cake is canceled just as it's marked ready, only one of those happens
     statuses = simulate(only: [], () => tasks.map_index(2, i => requests[i].send().status()))
     expect statuses.sorted() == [200, 403]
     expect shown(ann, seen.value.id).status == if statuses[0] == 200 { :canceled } else { :ready }
+  })
+}
+
+test "if an inscription is changed just as its cake is marked ready, only one of those happens" {
+  play(() => {
+    (baker, _, id) = with_anns_order()
+    wait(72h)
+    order = shown(baker, id)
+    change = Edit.of(order.wording, Wording { ..order.wording, inscription: "Happy 50th" })
+    requests = [
+      baker.new_call(Server.orders.reword(id, change)),
+      baker.new_call(Server.kitchen.mark_ready(Seen.of(order))),
+    ]
+    statuses = simulate(only: [], () => tasks.map_index(2, i => requests[i].send().status()))
+    expect statuses is [200, 400] | [403, 200]
+    saved = shown(baker, id)
+    expect (saved.status, saved.wording.inscription)
+      == if statuses[0] == 200 { (:booked, "Happy 50th") } else { (:ready, "Happy 40th") }
   })
 }
 

@@ -113,7 +113,12 @@ export query one(user: User, db: State, now: Now, id: Text) -> OrderPage {
 export mutation reword(edit db: State, edit tx: Tx, id: Text, change: Edit<Wording>) -> Wording {
   viewer = access.writer(tx)
   order = viewer.order_to_change(db, id, :reword, db.today(tx.now))
-  wording = change.over(ShownOrder(db, viewer, id).wording)
+  saved = ShownOrder(db, viewer, id).wording
+  wording = change.over(saved)
+  if order.status is :ready and wording.inscription != saved.inscription {
+    fail calls.forbidden("That cake is marked ready. Undo that first to change its inscription.")
+  }
+
   db.wordings.put(id, Private(order.customer_id, wording))
   wording
 }
