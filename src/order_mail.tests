@@ -1,13 +1,19 @@
+import calls { Edit }
 import random
 import test_tabs { css }
 import server/scenarios {
   Checkpoint, OutgoingCall, PeerResponse, TestClient, checkpoint, kill, set_peer, start, wait,
 }
 import ./account { joined }
+import ./calendar
+import ./days { Week }
 import ./kitchen
 import ./main { play }
 import ./orders
-import ./samples { lemon, open_bakery, place_order, seen_by, shown, with_anns_order }
+import ./samples {
+  baking_days, lemon, march, no_moves_seen, open_bakery, place_order, seen_by, set_hours, set_week,
+  shown, usual_week, with_anns_order,
+}
 
 with scenarios
 
@@ -208,4 +214,72 @@ test "the mail that takes back ready is dropped if the order is canceled before 
 test "a mail that was queued before there were corrections can still be read" {
   update = json.decode_saved<Update>(`{"order_id":"a1","status":"ready"}`)
   expect update == Update { order_id: "a1", status: :ready, correction: none }
+}
+
+test "saved hours that move a cake mail its customer, and their preview doesn't" {
+  is_every_week = each(false, true)
+  play(() => {
+    (baker, _, id) = with_anns_order()
+    phoned = place_order(baker, lemon, 6, "Cy")
+    (since, week) = (checkpoint(), Week { ..usual_week, saturday: 0 })
+    _ = baker.send(Server.calendar.preview_own_hours(march(6), 0))
+    _ = baker.send(Server.calendar.preview_usual_week(week))
+    wait(1m)
+    expect since.outgoing_calls("MAIL").is_empty()
+
+    if is_every_week { set_week(baker, week) } else { set_hours(baker, march(6), 0) }
+    wait(1m)
+    expect baking_days(baker, [id, phoned]) == [5, 4]
+    expect since.outgoing_calls("MAIL").size == 1
+    expect subjects_to("ann", since) == ["Your cake has a new baking day"]
+    expect order_mails("ann", since)[0].body.lines() == [
+      "Your Lemon for Saturday, March 6 will now be baked on Friday, March 5.",
+      "You can change the wording or cancel until that day begins.",
+      "",
+      "https://app.example/orders/{id}",
+      "",
+      "Cake Order Calendar",
+      "12 Elm Street",
+    ]
+  })
+}
+
+const too_late = "Its baking day has come, so ask the baker if you need a change."
+
+test "a move to today says that it's too late for changes, and a refused save mails nobody" {
+  play(() => {
+    (baker, _, _) = with_anns_order()
+    id = place_order(joined("bo"), lemon, 6, "Bo")
+    wait(110h)  // until 23:00 on Friday
+    since = checkpoint()
+    expect set_hours(baker, march(6), 0) fails e and e.message.contains("no longer fit")
+    expect baker.send(
+      Server.calendar.set_own_hours(no_moves_seen(), march(6), Edit.of(none, some(3)))
+    ) fails e and e.code == "changed_elsewhere"
+    wait(1m)
+    expect since.outgoing_calls("MAIL").is_empty()
+
+    set_hours(baker, march(6), 3)
+    wait(1m)
+    expect baking_days(baker, [id]) == [5]
+    expect since.outgoing_calls("MAIL").size == 1
+    expect order_mails("bo", since)[0].body.lines()[..2]
+      == ["Your Lemon for Saturday, March 6 will now be baked on Friday, March 5.", too_late]
+  })
+}
+
+test "of two moves that wait out a broken relay and a restart, only the latest is mailed" {
+  play(() => {
+    (baker, _, _) = with_anns_order()
+    since = checkpoint()
+    set_peer("smtp", :down)
+    for day in [6, 5] { set_hours(baker, march(day), 0) }
+    wait(1m)
+    kill()
+    start([])
+    set_peer("smtp", :ok)
+    wait(20m)
+    expect mail_to("ann", since)
+      == ["Your Lemon for Saturday, March 6 will now be baked on Thursday, March 4."]
+  })
 }
