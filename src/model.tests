@@ -4,7 +4,7 @@ import calls { Edit, Seen }
 import random
 import time { Date }
 import extra/data_table { Query }
-import server/scenarios { TestClient, anonymous, wait }
+import server/scenarios { Checkpoint, TestClient, anonymous, checkpoint, wait }
 import ../share/hours { Hours }
 import ./account { joined }
 import ./bakery
@@ -12,7 +12,7 @@ import ./bakery_details { Bakery }
 import ./book
 import ./cake { Cake }
 import ./calendar { Preview }
-import ./days { DayHours, Week }
+import ./days { DayHours, Week, day_text }
 import ./kitchen
 import ./main { play }
 import ./order { Status }
@@ -88,6 +88,33 @@ fn Model.status_after(self, job: Job, button: Button) -> Status? {
     else => none
   }
 }
+
+// Returns the subject and the opening lines of the mail that any change to a job calls for.
+fn Model.news(self, was: Job?, job: Job) -> (Text, Text)? {
+  cake: Text = "Your {job.cake.name} for {day_name(job.pickup)}"
+  if was is some(earlier) and earlier.day != job.day {
+    advice = if @today < job.day {
+      "You can change the wording or cancel until that day begins."
+    } else {
+      "Its baking day has come, so ask the baker if you need a change."
+    }
+
+    opening: Text = "{cake} will now be baked on {day_name(job.day)}.\n{advice}"
+    return ("Your cake has a new baking day", opening)
+  }
+
+  state = match (was?.status, job.status) {
+    (none, _) => "is booked"
+    (some(:booked), :ready) => "is ready"
+    (some(:ready), :booked) => "isn't ready yet"
+    (some(:booked | :ready), :canceled) => "is canceled"
+    else => return none
+  }
+
+  ("Your cake {state}", "{cake} {state}.")
+}
+
+fn day_name(day: Int) -> Text { day_text(date(day).day_number()) }
 
 // ## Taking each step on both
 
@@ -192,6 +219,19 @@ fn Trial.compare_orders(self) {
   }
 }
 
+// Only Ann is mailed, since the other orders were taken by phone.
+fn Trial.compare_mail(self, earlier_jobs: [Job], since: Checkpoint) {
+  wait(5s)
+  due = @model.jobs.filter(job => job.is_anns).filter_map(job => {
+    @model.news(copy earlier_jobs.first_where(it => it.id == job.id), job)
+  })
+
+  sent = since.outgoing_calls("MAIL ann@example.com")
+    .map(mail => { (mail.header("subject"), Text(mail.body.cut_text("\n\n").0)) })
+
+  expect sent.sorted() == due.sorted() and since.outgoing_calls("MAIL").size == due.size
+}
+
 fn some_hours(edit dice: random.Rng) -> DayHours {
   Hours.units([0, 275, 300, 425, 600, 600][dice.below(6)])
 }
@@ -204,6 +244,7 @@ test "the server agrees with a plain model of the order book" (seed: u64) with s
     var dice = random.new(seed)
     for _ in 0..80 {
       (today, job_count) = (trial.model.today, trial.model.jobs.size)
+      (earlier_jobs, since) = (copy trial.model.jobs, checkpoint())
       match dice.below(20) {
         0 => trial.next_day()
         1 => trial.set_settings(Bakery {
@@ -227,6 +268,7 @@ test "the server agrees with a plain model of the order book" (seed: u64) with s
       }
 
       trial.compare_orders()
+      trial.compare_mail(earlier_jobs, since)
     }
   })
 }
