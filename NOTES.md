@@ -2,7 +2,6 @@
 
 ## Open questions for the owner
 
-7. **Should a cut in hours respect the notice, and tell the customer?** It does neither. At 11 on Friday night, it can move Saturday's cake to Friday, once she has seen that. Its customer then can't reword or cancel it, and gets no mail.
 9. **Who may know where the baker lives?** The pickup directions go to anyone who orders, and a canceled or old order goes on showing the current ones. They could be shown only while a cake is ready.
 
 ## Rules that must always hold
@@ -50,15 +49,17 @@
 - A baker can order for someone who phones, under their name. She needs no notice, so she can use today's hours. One that was saved without `taken_by` stays in her account, so to shut her out of those, disable it.
 - If a cake's price or description changes while a customer is looking at it, they're shown the change before their order is taken.
 - A cake stays on its day when a later one opens up, and isn't moved to make room for a new order.
-- When a day's hours are cut, cakes that are already baked keep theirs first, then the cakes that keep least long, then the earliest orders. The rest may move to any day from today on, and the baker sees the moves before she saves. If one has nowhere to go, the cut is refused and she's told which, even if moving another cake would have done.
+- When a day's hours are cut, cakes that are already baked keep theirs first, then the cakes that keep least long, then the earliest orders. The rest may move to any day from today on, whatever the notice, and the baker sees the moves before she saves. If one has nowhere to go, the cut is refused and she's told which, even if moving another cake would have done.
 - A day that has passed can't be given hours.
 - A cake can be marked ready before its baking day, if it would stay fresh. Its hours stay on the day that it was booked for, so she can't then take that day off.
 - A cake that isn't marked ready on its baking day, or isn't picked up on its date, stays on today's list. It takes none of today's hours.
 - A save that would change a ready cake's inscription is refused whole, and the baker is told to undo "ready" first. She can still change its name, phone and note.
 - Canceling gives a cake's hours back even if it had been baked.
 - Customers pay at pickup, and the app doesn't record that.
-- A customer is emailed when their order is booked, ready or canceled, unless it has moved on again by the time that's sent. An order that a baker took sends no mail, and nor does one whose customer is now a baker.
+- A customer is emailed when their order is booked, ready or canceled, unless it has moved on again by the time that's sent.
 - Undoing "ready" mails the customer that the cake isn't ready yet, unless the order isn't booked by the time that's sent. Undoing "picked up" sends nothing.
+- When saved hours move a cake, its customer is mailed the new baking day, and whether there's still time to reword or cancel, as of when that's sent. It's dropped if by then the order isn't booked, or the cake isn't on that day.
+- An order that a baker took sends no mail, and nor does one whose customer is now a baker.
 - A mail is given up if the relay refuses it, or after three days of failing. "Isn't ready yet" is never given up.
 - The pickup directions are shown on an order and in its mail, and not in the shop.
 - An inscription has up to 50 characters, and may be blank. It runs in its own script's direction, as do names and notes.

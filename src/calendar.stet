@@ -6,6 +6,7 @@ import ../share/hours { Hours }
 import ./access { Viewer }
 import ./days { Day, DayHours, Week, date_of, day_text }
 import ./order { Order }
+import ./order_mail
 import ./refit { Refitted, dry_run, refit }
 import ./shown_order { ShownOrder }
 import ./state { State }
@@ -50,7 +51,7 @@ export mutation set_usual_week(
 ) -> Week {
   week = change.over(db.usual_week)
   db.usual_week = week
-  make_room(edit db, seen, access.baker(staff), db.today(tx.now))
+  make_room(edit db, edit tx, seen, access.baker(staff), db.today(tx.now))
   week
 }
 
@@ -69,7 +70,7 @@ export mutation set_own_hours(
 
   own_hours = change.over(db.own_hours.get(day))
   put_own_hours(edit db, day, own_hours)
-  make_room(edit db, seen, access.baker(staff), today)
+  make_room(edit db, edit tx, seen, access.baker(staff), today)
   own_hours
 }
 
@@ -77,12 +78,17 @@ fn put_own_hours(edit db: State, day: Day, own_hours: DayHours?) {
   if own_hours is some(hours) { db.own_hours.put(day, hours) } else { db.own_hours.remove(day) }
 }
 
-// Moves the cakes that no longer fit, and fails unless those are the moves that the baker saw.
-fn make_room(edit db: State, seen: Seen<Preview>, viewer: Viewer, today: Day) {
+// Moves the cakes that no longer fit, and tells their customers. Fails unless those are the moves
+// that the baker saw.
+fn make_room(edit db: State, edit tx: Tx, seen: Seen<Preview>, viewer: Viewer, today: Day) {
   before = copy db
   moved = refit(edit db, today) catch stuck { fail calls.invalid(why_stuck(stuck.order)) }
   made = show_moves(before, Refitted { db: copy db, moved }, viewer)
   seen.check_unchanged(made, message: "Check which cakes would move, and save again.")
+  for id in moved {
+    order = db.orders.get(id) else panic("an order is never lost")
+    order_mail.queue_correction(edit tx, id, :moved_to(order.baking_day))
+  }
 }
 
 fn why_stuck(order: Order) -> Text {

@@ -6,14 +6,14 @@ import smtp
 import server/backend { Tx }
 import server/jobs
 import server/mail
-import ./days { day_text }
+import ./days { Day, day_text }
 import ./mail_settings
 import ./order { Order, Status }
 import ./roles
 import ./state { database }
 
 // News of an order that's booked, which replaces something that its customer was told.
-pub type Correction = not_ready
+pub type Correction = not_ready | moved_to(Day)
 pub Correction is Json
 
 data Update { order_id: Text, status: Status, correction: Correction? = none }
@@ -57,8 +57,10 @@ fn send(update: Update) {
 
   // Old news isn't sent, and a baker already has it on her list.
   if order.status != update.status or roles.is_baker(customer.role) { return }
+  if update.correction is some(:moved_to(day)) and day != order.baking_day { return }
 
   (mailer, bakery) = (mail_settings.mailer(), copy database.state().bakery)
+  today = database.state().today(Clock.now())
   address = smtp.Address.parse_international(customer.name)
     else fail jobs.give_up(error.other("bad address"))
   link: Href = "{mail_settings.site_url()}/orders/{update.order_id}"
@@ -66,7 +68,7 @@ fn send(update: Update) {
     sender: smtp.Mailbox { name: "", address: mailer.sender },
     to: [smtp.Mailbox { name: "", address }],
     subject: subject(update),
-    text: "{opening(update, order)}\n\n{link}\n\n{bakery.name}\n{bakery.directions}\n",
+    text: "{opening(update, order, today)}\n\n{link}\n\n{bakery.name}\n{bakery.directions}\n",
   }
 
   with mail.Transport = mailer.relay { jobs.require_sent(mail.try_send("", message)) }
@@ -76,13 +78,23 @@ fn subject(update: Update) -> Text {
   match update.correction {
     none => "Your cake is {update.status.name}"
     some(:not_ready) => "Your cake isn't ready yet"
+    some(:moved_to(_)) => "Your cake has a new baking day"
   }
 }
 
-fn opening(update: Update, order: Order) -> Text {
+fn opening(update: Update, order: Order, today: Day) -> Text {
   cake: Text = "Your {order.cake.name} for {day_text(order.pickup)}"
   match update.correction {
     none => "{cake} is {update.status.name}."
     some(:not_ready) => "{cake} isn't ready yet."
+    some(:moved_to(day)) => "{cake} will now be baked on {day_text(day)}.\n{advice(order, today)}"
+  }
+}
+
+fn advice(order: Order, today: Day) -> Str {
+  if order.is_unstarted(today) {
+    "You can change the wording or cancel until that day begins."
+  } else {
+    "Its baking day has come, so ask the baker if you need a change."
   }
 }

@@ -5,6 +5,8 @@ import server/scenarios {
   Checkpoint, OutgoingCall, PeerResponse, TestClient, checkpoint, kill, set_peer, start, wait,
 }
 import ./account { joined }
+import ./bakery
+import ./bakery_details { Bakery }
 import ./calendar
 import ./days { Week }
 import ./kitchen
@@ -281,5 +283,37 @@ test "of two moves that wait out a broken relay and a restart, only the latest i
     wait(20m)
     expect mail_to("ann", since)
       == ["Your Lemon for Saturday, March 6 will now be baked on Thursday, March 4."]
+  })
+}
+
+test "a move's mail goes by the bakery's date when it's sent, and not when the cake moved" {
+  (time_zone, has_come) = each(("UTC", false), ("Asia/Tokyo", true))
+  play(() => {
+    (baker, _, _) = with_anns_order()
+    was = baker.send(Server.bakery.details())
+    _ = baker.send(Server.bakery.update(Edit.of(was, Bakery { ..was, time_zone })))
+    wait(77h)  // until 14:00 on Thursday in UTC, which is 23:00 in Tokyo
+    since = checkpoint()
+    set_peer("smtp", :down)
+    set_hours(baker, march(6), 0)
+    wait(1h)
+    set_peer("smtp", :ok)
+    wait(20m)
+    expect order_mails("ann", since).map(sent => sent.body.contains(too_late)) == [has_come]
+  })
+}
+
+test "a move's mail is dropped if the order isn't booked when it would go" {
+  (button, subject) = each((Button.ready, "Your cake is ready"), (:cancel, "Your cake is canceled"))
+  play(() => {
+    (baker, _, id) = with_anns_order()
+    wait(72h)
+    since = checkpoint()
+    set_peer("smtp", :down)
+    set_hours(baker, march(6), 0)
+    press(baker, id, button)
+    set_peer("smtp", :ok)
+    wait(20m)
+    expect subjects_to("ann", since) == [subject]
   })
 }
