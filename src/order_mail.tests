@@ -87,7 +87,7 @@ test "mail waits out a broken relay and a restart, and then only the latest news
   })
 }
 
-test "a mail has the true subject, a link that opens its order, and the directions" with test_tabs {
+test "a mail has the true subject, a link that opens its order, and any directions due" with test_tabs {
   play(() => {
     since = checkpoint()
     (baker, ann, id) = with_anns_order()
@@ -97,7 +97,7 @@ test "a mail has the true subject, a link that opens its order, and the directio
       == ["Your cake is booked", "Your cake is ready", "Your cake is canceled"]
 
     mails = order_mails("ann", since)
-    expect mails[..2].all(sent => sent.body.contains("12 Elm Street"))
+    expect mails.map(sent => sent.body.contains("12 Elm Street")) == [true, true, false]
     for sent in mails {
       path = sent.body.lines()[2].strip_prefix("https://app.example") else panic("it has no link")
       expect ann.open_tab(path).texts(css("h1, .inscription")) == ["Lemon", "“Happy 40th”"]
@@ -210,6 +210,7 @@ test "the mail that takes back ready is dropped if the order is canceled before 
     set_peer("smtp", :ok)
     wait(20m)
     expect subjects_to("ann", since) == ["Your cake is canceled"]
+    expect not order_mails("ann", since)[0].contains("12 Elm Street")
   })
 }
 

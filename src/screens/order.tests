@@ -1,13 +1,16 @@
 // A customer's list of orders, and the screen for one.
 import calls { Edit }
 import test_tabs { css }
-import server/scenarios { wait }
+import server/scenarios { TestClient, wait }
 import ../account { joined }
 import ../bakery
 import ../bakery_details { Bakery }
+import ../kitchen
 import ../main { play }
 import ../orders
-import ../samples { cream, lemon, open_bakery, place_order, seen_by, shown, with_anns_order }
+import ../samples {
+  cream, lemon, open_bakery, place_order, seen_by, set_directions, shown, with_anns_order,
+}
 import ../wording { Wording }
 
 with scenarios, test_tabs
@@ -91,5 +94,35 @@ test "a ready cake's inscription is refused, even from a form that was opened be
     tab.type("Inscription", "Happy 50th")
     tab.click("Save")
     expect tab.texts(css(".badge, .inscription")) == ["Booked", "“Happy 50th”"]
+  })
+}
+
+// Whether the order's screen has the bakery's new address, and whether the server's reply does.
+fn gets_new_address(viewer: TestClient, id: Str) -> [Bool; 2] {
+  [
+    viewer.open_tab("/orders/{id}").screen().contains("7 Oak Lane"),
+    viewer.post_call(Server.orders.one(id)).contains("7 Oak Lane"),
+  ]
+}
+
+test "a customer gets the directions only for an order that's booked or ready" {
+  play(() => {
+    (baker, ann, first) = with_anns_order()
+    second = place_order(ann, lemon, 6)
+    ann.send(Server.orders.cancel(seen_by(ann, second)))
+    set_directions(baker, "7 Oak Lane")
+    expect gets_new_address(ann, first) == [true, true]
+    expect gets_new_address(ann, second) == [false, false]
+    expect gets_new_address(baker, first) == [true, true]
+    expect gets_new_address(baker, second) == [true, true]
+
+    wait(120h)
+    baker.send(Server.kitchen.mark_ready(seen_by(baker, first)))
+    expect gets_new_address(ann, first) == [true, true]
+    baker.send(Server.kitchen.mark_picked_up(seen_by(baker, first)))
+    expect gets_new_address(ann, first) == [false, false]
+    expect gets_new_address(baker, first) == [true, true]
+    baker.send(Server.kitchen.undo(seen_by(baker, first)))
+    expect gets_new_address(ann, first) == [true, true]
   })
 }
