@@ -3,13 +3,17 @@ import server/access_test { Customer }
 import server/scenarios { TestClient, anonymous, checkpoint }
 import server/two_worlds
 import ./account { joined, mailed_code, signed_in }
+import ./bakery
+import ./bakery_details { Bakery }
 import ./cake { Cake }
 import ./calendar
 import ./days { Week }
+import ./kitchen
 import ./main { play }
 import ./people { invited }
 import ./samples {
-  march, no_moves_seen, offer_of, open_bakery, place_order, set_hours, set_week, shown, usual_week,
+  march, no_moves_seen, offer_of, open_bakery, place_order, seen_by, set_hours, set_week, shown,
+  usual_week,
 }
 import ./wording { Wording }
 import ./menu
@@ -87,6 +91,27 @@ test "a baker who is demoted can't tell what an order that she took says now" wi
     _ = place_order(bea, cupcake, 6, "Bea")
     set_passwords([copy bea])
     expect statuses_of_new_hours(bea) == [403, 403]
+  })
+}
+
+test "someone with no booked or ready order can't tell what the directions are" with scenarios {
+  set_time_limit(5m)
+  two_worlds.run(play_in_open_bakery, worlds => {
+    (admin, ann, bo) = (signed_in("admin"), joined("ann"), joined("bo"))
+    (canceled, collected) = (place_order(ann, cupcake, 6), place_order(ann, cupcake, 6))
+    ann.send(Server.orders.cancel(seen_by(ann, canceled)))
+    admin.send(Server.kitchen.mark_ready(seen_by(admin, collected)))
+    admin.send(Server.kitchen.mark_picked_up(seen_by(admin, collected)))
+    _ = place_order(admin, cupcake, 6)
+    one = Edit.of(Bakery {}, Bakery { directions: "12 Elm Street" })
+    other = Edit.of(Bakery {}, Bakery { directions: "7 Oak Lane" })
+    _ = worlds.secretly_either(
+      owner: admin,
+      outsiders: [copy ann, copy bo, anonymous()],
+      () => admin.post_call(Server.bakery.update(one)),
+      () => admin.post_call(Server.bakery.update(other)),
+    )
+    set_passwords([copy ann, copy bo, anonymous()])
   })
 }
 

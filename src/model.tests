@@ -120,6 +120,8 @@ fn day_name(day: Int) -> Text { day_text(date(day).day_number()) }
 
 const cakes = [lemon, cream, Cake { name: "Fruit", price: 40, work: 1.25, days_ahead: 5 }]
 
+const directions = "12 Elm Street"
+
 fn date(day: Int) -> Date { march(1).plus_days(day) else never }
 
 type Trial { baker: TestClient, ann: TestClient, model: Model = Model {} }
@@ -230,6 +232,9 @@ fn Trial.compare_mail(self, earlier_jobs: [Job], since: Checkpoint) {
     .map(mail => { (mail.header("subject"), Text(mail.body.cut_text("\n\n").0)) })
 
   expect sent.sorted() == due.sorted() and since.outgoing_calls("MAIL").size == due.size
+  for mail in since.outgoing_calls("MAIL") {
+    expect mail.body.contains(directions) == (mail.header("subject") != "Your cake is canceled")
+  }
 }
 
 fn some_hours(edit dice: random.Rng) -> DayHours {
@@ -241,6 +246,7 @@ test "the server agrees with a plain model of the order book" (seed: u64) with s
   set_time_limit(5m)
   play(() => {
     var trial = Trial { baker: open_bakery(cakes: cakes), ann: joined("ann") }
+    trial.set_settings(Bakery { directions })
     var dice = random.new(seed)
     for _ in 0..80 {
       (today, job_count) = (trial.model.today, trial.model.jobs.size)
@@ -248,6 +254,7 @@ test "the server agrees with a plain model of the order book" (seed: u64) with s
       match dice.below(20) {
         0 => trial.next_day()
         1 => trial.set_settings(Bakery {
+          directions,
           notice_days: dice.below(4),
           open_days: 30 + dice.below(2),
         })

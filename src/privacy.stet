@@ -1,9 +1,11 @@
 // Proves that what's written on someone else's order makes no difference to the reply, when a
 // customer opens, rewords or cancels any order. access.tests tests that of every other call.
+// It proves the same of the directions, when they open any order that isn't booked or ready.
 // Nothing calls this code. `stet prove` shows that each function returns true for any arguments.
 import calls { Edit, Seen }
 import server/backend { Now, Tx, User }
 import server/private_rows { Private }
+import ./bakery_details { Directions }
 import ./orders
 import ./roles { Role }
 import ./shown_order { ShownOrder }
@@ -77,5 +79,26 @@ pub fn canceling_tells_nothing(
 
   // allow(lost-edit): only the reply is compared.
   there = outcome(() => orders.cancel(edit other, edit other_tx, seen))
+  proof_only(identical(here, there))
+}
+
+// The directions may be the baker's home address.
+pub fn a_past_order_tells_no_directions(
+  user: User,
+  db: State,
+  now: Now,
+  directions: Directions,
+  id: Text,
+) -> ProofOnly<Bool> fails nothing {
+  claim result
+
+  is_awaited = db.orders.get(id) is some(order)
+    and order.customer_id == user.id
+    and order.status is :booked | :ready
+  if is_awaited or user.role != Role.customer.rank() { return proof_only(true) }
+  var other = copy db
+  other.bakery.directions = directions
+  here = outcome(() => orders.one(user, db, now, id))
+  there = outcome(() => orders.one(user, other, now, id))
   proof_only(identical(here, there))
 }
