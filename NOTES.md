@@ -2,7 +2,7 @@
 
 ## Open questions for the owner
 
-9. **Who may know where the baker lives?** The pickup directions go to anyone who orders, and a canceled or old order goes on showing the current ones. They could be shown only while a cake is ready.
+There are none.
 
 ## Rules that must always hold
 
@@ -14,6 +14,7 @@
 - An **admin** is a baker who also gives out roles.
 - Nobody orders from someone else's account. An order that a baker takes is in nobody's, so she loses it along with her role.
 - No customer can find out what another's cake says, or their name, phone number or note.
+- A customer with no booked or ready order can't get the pickup directions.
 
 ### Booking
 
@@ -61,5 +62,5 @@
 - When saved hours move a cake, its customer is mailed the new baking day, and whether there's still time to reword or cancel, as of when that's sent. It's dropped if by then the order isn't booked, or the cake isn't on that day.
 - An order that a baker took sends no mail, and nor does one whose customer is now a baker.
 - A mail is given up if the relay refuses it, or after three days of failing. "Isn't ready yet" is never given up.
-- The pickup directions are shown on an order and in its mail, and not in the shop.
+- A customer gets the pickup directions only for an order that's booked or ready, on its screen and in its mail. A baker sees them on every order. They aren't in the shop.
 - An inscription has up to 50 characters, and may be blank. It runs in its own script's direction, as do names and notes.

@@ -2,10 +2,10 @@
 
 A home baker's order book. It offers a pickup date only when the cake's work fits into a day on which it would stay fresh.
 
-- **Customers** choose a cake, pick one of its possible dates, and see their inscription on it as they type. They can follow, reword or cancel an order, and are emailed when it's ready.
+- **Customers** choose a cake, pick one of its possible dates, and see their inscription on it as they type. They can follow, reword or cancel an order, and are emailed when it's ready, when that's undone, and when its baking day moves.
 - **The baker** lists her cakes, enters her hours, and works from a daily list. If she cuts a day's hours, she's shown which cakes would move.
 
-[NOTES.md](NOTES.md) has the rules, and the open questions.
+[NOTES.md](NOTES.md) has the rules.
 
 ## Starting it
 
@@ -38,6 +38,7 @@ These are proved of particular calls:
 - New hours make just the moves in the preview that's sent with them, however old that is. If it's up to date, hours for the usual week, or for a date that hasn't passed, are refused exactly when it shows a cake that's stuck (src/promises.stet). That the page sends the preview that it showed is only tested.
 - Enough cakes are taken off a day whose hours are cut (src/refit.stet).
 - The only function that can read an order's inscription, name, phone and note gives them only to a baker, or to that order's customer (src/access.stet). When a customer opens, rewords or cancels any order, neither the reply nor a refusal depends on what someone else's says (src/privacy.stet).
+- When a customer opens any order but one of their own that's booked or ready, neither the reply nor a refusal depends on the pickup directions (src/privacy.stet).
 
 Where the proofs stop:
 
@@ -53,10 +54,12 @@ That only a baker can set someone else's name is checked on every change, and is
 
 - Working out today's date in the bakery's time zone.
 - Which cakes move when hours are cut, that each had to, and that a cut is only refused when one of those has nowhere to go. Moving others instead isn't tried.
-- That a change which is allowed is accepted and does what was asked, other than placing an order. src/model.tests compares random runs of orders, cuts and status changes with a plain model of the rules.
-- Races: for the last hours, between an order and a cut, and between canceling and marking ready.
+- That a change which is allowed is accepted and does what was asked, other than placing an order. src/model.tests compares random runs of orders, cuts and status changes, and the mail that they send, with a plain model of the rules.
+- Races: for the last hours, between an order and a cut, and between marking a cake ready and canceling or rewording it.
 - That no other reply gives one customer's details to another, or to a demoted baker, and that only bakers can read the bakers' screens.
-- Lost replies, screens that are out of date, crashes, restarts and email.
+- That no other reply, and no mail, gives the directions to a customer with no booked or ready order, and that they're given when they're due.
+- Email: who gets which, its subject, words and link, and that an unbaked cake's last mail never says that it's ready. An order's mails go to the relay one at a time, but nothing here controls the order in which it delivers them.
+- Lost replies, screens that are out of date, crashes and restarts.
 - Everything that the page shows (src/screens/), the memory that a search needs (src/book.tests), and a book of 8,760 orders on the built server (test/full_book.py).
 
 ## Finding your way

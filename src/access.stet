@@ -68,6 +68,16 @@ pub fn Viewer.own_order_ids(self, db: State) -> List<Text> {
   db.orders.all_with_key(it => it.customer, @id).keys()
 }
 
+// A baker sees the pickup directions on every order.
+pub fn Viewer.directions(self, db: State, order: Order) -> Text {
+  if @is_baker { db.bakery.directions } else { customer_directions(db, order) }
+}
+
+// They may be the baker's home address, so they're blank unless there's a cake to pick up.
+pub fn customer_directions(db: State, order: Order) -> Text {
+  if order.status is :booked | :ready { db.bakery.directions } else { "" }
+}
+
 pub type OrderAction = reword | cancel | mark_ready | mark_picked_up | undo
 
 // Returns why the viewer can't do this to an order that they can see, or none if they can. The

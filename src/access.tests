@@ -112,6 +112,13 @@ test "someone with no booked or ready order can't tell what the directions are" 
       () => admin.post_call(Server.bakery.update(other)),
     )
     set_passwords([copy ann, copy bo, anonymous()])
+
+    // The test can't make these calls up by itself.
+    undoing = Server.kitchen.undo(seen_by(ann, collected))
+    for (outsider, status) in [(copy ann, 403), (copy bo, 403), (anonymous(), 401)] {
+      expect outsider.post_call(undoing).status() == status
+      expect statuses_of_new_hours(outsider) == [status, status]
+    }
   })
 }
 

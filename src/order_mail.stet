@@ -6,6 +6,7 @@ import smtp
 import server/backend { Tx }
 import server/jobs
 import server/mail
+import ./access
 import ./days { Day, day_text }
 import ./mail_settings
 import ./order { Order, Status }
@@ -60,6 +61,7 @@ fn send(update: Update) {
   if update.correction is some(:moved_to(day)) and day != order.baking_day { return }
 
   (mailer, bakery) = (mail_settings.mailer(), copy database.state().bakery)
+  directions = access.customer_directions(database.state(), order)
   today = database.state().today(Clock.now())
   address = smtp.Address.parse_international(customer.name)
     else fail jobs.give_up(error.other("bad address"))
@@ -68,7 +70,7 @@ fn send(update: Update) {
     sender: smtp.Mailbox { name: "", address: mailer.sender },
     to: [smtp.Mailbox { name: "", address }],
     subject: subject(update),
-    text: "{opening(update, order, today)}\n\n{link}\n\n{bakery.name}\n{bakery.directions}\n",
+    text: "{opening(update, order, today)}\n\n{link}\n\n{bakery.name}\n{directions}\n",
   }
 
   with mail.Transport = mailer.relay { jobs.require_sent(mail.try_send("", message)) }

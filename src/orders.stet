@@ -105,8 +105,9 @@ export query mine(user: User, db: State) -> List<ShownOrder> {
 pub data OrderPage { listed: ListedOrder, directions: Text }
 
 export query one(user: User, db: State, now: Now, id: Text) -> OrderPage {
-  listed = ListedOrder(db, access.viewer(user), id, db.today(now))
-  OrderPage { listed, directions: db.bakery.directions }
+  viewer = access.viewer(user)
+  listed = ListedOrder(db, viewer, id, db.today(now))
+  OrderPage { listed, directions: viewer.directions(db, viewer.order(db, id)) }
 }
 
 // allow(mass-assignment): all of a wording is its customer's to write.

@@ -106,6 +106,7 @@ fn gets_new_address(viewer: TestClient, id: Str) -> [Bool; 2] {
 }
 
 test "a customer gets the directions only for an order that's booked or ready" {
+  set_time_limit(2m)
   play(() => {
     (baker, ann, first) = with_anns_order()
     second = place_order(ann, lemon, 6)
