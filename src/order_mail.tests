@@ -87,7 +87,8 @@ test "mail waits out a broken relay and a restart, and then only the latest news
   })
 }
 
-test "a mail has the true subject, a link that opens its order, and any directions due" with test_tabs {
+test "a mail has the true subject, a link that opens its order, and any directions due"
+    with test_tabs {
   play(() => {
     since = checkpoint()
     (baker, ann, id) = with_anns_order()

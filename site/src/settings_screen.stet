@@ -33,7 +33,9 @@ view SettingsScreen() at "/settings" in Shell {
             rows="3"
             value={edit @draft.directions}
           ></textarea>
-          <small>"Customers see this while their cake is booked or ready. Say how they can reach you, too."</small>
+          <small>
+            "Customers see this while their cake is booked or ready. Say how they can reach you, too."
+          </small>
         </label>
       </div>
       <div class="field-pair">

@@ -99,14 +99,13 @@ test "a ready cake's inscription is refused, even from a form that was opened be
 
 // Whether the order's screen has the bakery's new address, and whether the server's reply does.
 fn gets_new_address(viewer: TestClient, id: Str) -> [Bool; 2] {
-  [
-    viewer.open_tab("/orders/{id}").screen().contains("7 Oak Lane"),
-    viewer.post_call(Server.orders.one(id)).contains("7 Oak Lane"),
-  ]
+  tab = viewer.open_tab("/orders/{id}")
+  is_shown = tab.screen().contains("7 Oak Lane")
+  tab.close()  // An open tab would follow the server through the days that a test waits.
+  [is_shown, viewer.post_call(Server.orders.one(id)).contains("7 Oak Lane")]
 }
 
 test "a customer gets the directions only for an order that's booked or ready" {
-  set_time_limit(2m)
   play(() => {
     (baker, ann, first) = with_anns_order()
     second = place_order(ann, lemon, 6)
