@@ -10,11 +10,12 @@ There are none.
 
 - A **visitor** sees the menu, and the dates on which each cake could be picked up.
 - A **customer** can also order. They see their own orders, and can reword or cancel one until its baking day begins or it's marked ready.
-- A **baker** sees every order, and can reword, cancel and mark them. Only a baker changes the menu, the hours and the bakery's details. She can invite and disable customers.
+- A **baker** sees every order, and can reword, cancel and mark them. Only a baker changes the menu, the hours and the bakery's details, or keeps a cake on its day. She can invite and disable customers.
 - An **admin** is a baker who also gives out roles.
 - Nobody orders from someone else's account. An order that a baker takes is in nobody's, so she loses it along with her role.
 - No customer can find out what another's cake says, or their name, phone number or note.
 - A customer with no booked or ready order can't get the pickup directions.
+- Only a baker is told that a cake is kept, or has moved to make room. Neither the page nor a reply tells a customer that their order would move a cake, or did.
 
 ### Booking
 
@@ -24,7 +25,10 @@ There are none.
 - A pickup date is offered exactly when an order for it would be accepted, unless the customer is at their limit.
 - A customer places at most 100 orders in 24 hours, counting canceled ones. A baker has no limit.
 - No cake is booked on a day that has passed. A new order is for an open date, and a customer's gives the bakery its notice.
-- A cake's baking day only changes while it's booked, and only when that day no longer has the hours for its work.
+- A cake's baking day only changes while it's booked, and only when that day no longer has the hours for its work, or to make room for a new order.
+- A kept cake never moves.
+- A cake moves for another order at most once, and its customer then has at least all of tomorrow to reword or cancel.
+- An order moves one cake at most, and none if it's refused, fits without that, or "Move a cake to make room for a new order" is off. A customer's order changes nothing else about anyone else's.
 - New hours move no cake unless the baker was shown that move. If the moves have changed, she's asked to look and save again.
 - A day's booked hours are the work of its cakes that aren't canceled, so canceling gives the hours back.
 - An order is never lost, and nor is its wording. Its cake, its price, its currency and its pickup date stay as they were when it was placed.
@@ -49,8 +53,13 @@ There are none.
 - Anyone with an email address can join and order, with no deposit and no limit on open orders.
 - A baker can order for someone who phones, under their name. She needs no notice, so she can use today's hours. One that was saved without `taken_by` stays in her account, so to shut her out of those, disable it.
 - If a cake's price or description changes while a customer is looking at it, they're shown the change before their order is taken.
-- A cake stays on its day when a later one opens up, and isn't moved to make room for a new order.
-- When a day's hours are cut, cakes that are already baked keep theirs first, then the cakes that keep least long, then the earliest orders. The rest may move to any day from today on, whatever the notice, and the baker sees the moves before she saves. If one has nowhere to go, the cut is refused and she's told which, even if moving another cake would have done.
+- A cake stays on its day when a later one opens up, even if the order that it made room for is canceled.
+- "Move a cake to make room for a new order" starts off, and changing it moves nothing. While it's on, an order that doesn't fit, by phone or not, takes the latest of its days on which moving one cake leaves it enough hours. That needs no preview.
+- A cake can make room if it's booked, isn't kept, and hasn't made room before. A move by new hours doesn't count. It goes to the latest other day, earlier or later, that keeps it fresh and has the free hours as things stand. Neither day may be today, tomorrow, or sooner than a customer's notice allows, even for a phone order.
+- If several cakes would do, the one that keeps longest moves, and of those the latest order. It may be the same customer's.
+- A baker can keep a booked cake on its day, and let it move again, whatever that setting. Neither sends mail. Both are refused if the order isn't as she saw it, as when it's now on another day. Keeping lasts through "ready" and an undo.
+- While a cake is booked, the daily list and its order's screen tell a baker "Kept on this day", "Moved to make room" or both. A marked card on another day's list, as under Pickups, also gives its baking day. Orders from before there were marks have neither.
+- When a day's hours are cut, cakes that are already baked keep theirs first, then the kept ones, then the cakes that keep least long, then the earliest orders. The rest may move to any day from today on, whatever the notice, and the baker sees the moves before she saves. If one is kept or has nowhere to go, the cut is refused and she's told which, even if moving another cake would have done.
 - A day that has passed can't be given hours.
 - A cake can be marked ready before its baking day, if it would stay fresh. Its hours stay on the day that it was booked for, so she can't then take that day off.
 - A cake that isn't marked ready on its baking day, or isn't picked up on its date, stays on today's list. It takes none of today's hours.
@@ -59,7 +68,7 @@ There are none.
 - Customers pay at pickup, and the app doesn't record that.
 - A customer is emailed when their order is booked, ready or canceled, unless it has moved on again by the time that's sent.
 - Undoing "ready" mails the customer that the cake isn't ready yet, unless the order isn't booked by the time that's sent. Undoing "picked up" sends nothing.
-- When saved hours move a cake, its customer is mailed the new baking day, and whether there's still time to reword or cancel, as of when that's sent. It's dropped if by then the order isn't booked, or the cake isn't on that day.
+- When saved hours or a new order move a cake, its customer is mailed the new baking day, and whether there's still time to reword or cancel, as of when that's sent. It's dropped if by then the order isn't booked, or the cake isn't on that day.
 - An order that a baker took sends no mail, and nor does one whose customer is now a baker.
 - A mail is given up if the relay refuses it, or after three days of failing. "Isn't ready yet" is never given up.
 - A customer gets the pickup directions only for an order that's booked or ready, on its screen and in its mail. A baker sees them on every order. They aren't in the shop.
