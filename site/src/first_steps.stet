@@ -4,7 +4,7 @@ import ../../src/bakery { Setup }
 pub view FirstSteps(setup: Setup) {
   if not (setup.has_details and setup.has_cakes and setup.has_hours) {
     <div class="card stack">
-      <h2>"Get ready for your first order"</h2>
+      <h2>"Finish setting up"</h2>
       <ul class="list">
         <Step is_done={setup.has_details}>
           <a href="/settings">"Set your time zone, and say where to pick up"</a>

@@ -17,6 +17,7 @@
 .day[aria-current] { box-shadow: 0 0 0 1px var(--primary) }
 
 .stack { --gap: 0.6rem; margin-top: 2rem }
+time { white-space: nowrap }
 .note { width: fit-content; padding: 0.15rem 0.6rem; border-radius: 0.4rem; background: light-dark(#fdf0c8, #463a17); white-space: pre-line }
 
 /* On a phone the days need the whole width, so the arrows go under them. */

@@ -107,7 +107,7 @@ view KitchenTicket(listed: ListedOrder) {
       <p class="muted">
         <bdi>{@order.wording.name}</bdi>
         if not @order.wording.phone.is_blank() { ", "<bdi>{@order.wording.phone}</bdi> }
-        " · Pickup {long_date(@order.pickup)} · {hours_text(@order.work)}"
+        " · Pickup "<time>{long_date(@order.pickup)}</time>" · {hours_text(@order.work)}"
       </p>
       if not @order.wording.note.is_blank() { <p class="note" dir="auto">{@order.wording.note}</p> }
     }

@@ -3,6 +3,7 @@ import calls { Seen }
 import test_tabs { BrowserTab, css, open_tab }
 import server/scenarios { becomes_true, wait }
 import ../account { joined, sign_in_by_form, signed_in }
+import ../cake { Cake }
 import ../kitchen
 import ../main { play }
 import ../orders
@@ -49,8 +50,19 @@ test "a name that runs right to left doesn't turn around the phone number after 
     baker = open_bakery()
     wording = Wording { name, phone: "555 0100" }
     _ = baker.send(Server.orders.place(Seen.of(offer_of(baker, cream)), march(6), wording))
-    boxes = baker.open_tab("/kitchen?day=2027-03-06").bounding_boxes(css("#to-bake .muted > *"))
+    boxes = baker.open_tab("/kitchen?day=2027-03-06").bounding_boxes(css("#to-bake .muted > bdi"))
     expect boxes is [who, phone] and who.x + who.width < phone.x < who.x + who.width + 20.0
+  })
+}
+
+test "on a phone, a card's date stays on one line, wherever the name before it ends" {
+  play(() => {
+    baker = open_bakery(cakes: [Cake { ..cream, work: 0.25 }])
+    for length in 1..=16 { _ = place_order(baker, cream, 6, "n".repeat(length)) }
+    tab = baker.open_tab("/kitchen?day=2027-03-06")
+    tab.resize(390, 800)
+    dates = tab.bounding_boxes(css("#to-bake time"))
+    expect dates.size == 16 and dates.all(date => date.height < 25.0)
   })
 }
 
@@ -115,11 +127,12 @@ test "a new baker is shown what's left to set up, until it's done" {
     _ = open_bakery()
     tab.reload()
     expect tab.texts(css(".badge")) == ["To do", "Done", "Done"]
+    expect tab.is_visible("Finish setting up")
 
     tab.click("Set your time zone, and say where to pick up")
     tab.type("Where and when to pick up", "12 Elm Street")
     tab.click("Save")
     tab.click("Daily list")
-    expect not tab.is_visible("Get ready for your first order")
+    expect not tab.is_visible("Finish setting up")
   })
 }
