@@ -78,7 +78,7 @@ pub fn customer_directions(db: State, order: Order) -> Text {
   if order.status is :booked | :ready { db.bakery.directions } else { "" }
 }
 
-pub type OrderAction = reword | cancel | mark_ready | mark_picked_up | undo
+pub type OrderAction = reword | cancel | mark_ready | mark_picked_up | undo | keep | let_move
 
 // Returns why the viewer can't do this to an order that they can see, or none if they can. The
 // screens ask this too, so they offer only what the server would allow.
@@ -95,7 +95,7 @@ pub fn Viewer.refusal(self, order: Order, action: OrderAction, today: Day) -> St
 
   if order.status is :canceled { return "That order has been canceled." }
   if @is_baker {
-    return baker_refusal(action, order.status, order.stays_fresh_from(today))
+    return baker_refusal(action, order.status, order.stays_fresh_from(today), order.is_kept)
   }
 
   if action is not :reword | :cancel { return "Only the baker can do that." }
@@ -104,14 +104,21 @@ pub fn Viewer.refusal(self, order: Order, action: OrderAction, today: Day) -> St
 }
 
 // The first row that matches wins.
-table baker_refusal(action: OrderAction, status: Status, would_be_fresh: Bool) -> Str? {
-  :undo           | :booked    | _     => "That cake isn't marked ready."
-  :undo           | _          | _     => none
-  _               | :picked_up | _     => "That cake has already been picked up."
-  :mark_ready     | :ready     | _     => "That cake is already marked ready."
-  :mark_ready     | _          | false => "A cake that's made today wouldn't be fresh at that pickup."
-  :mark_picked_up | :booked    | _     => "Mark that cake ready first."
-  _               | _          | _     => none
+table baker_refusal(
+  action: OrderAction,
+  status: Status,
+  would_be_fresh: Bool,
+  is_kept: Bool,
+) -> Str? {
+  :undo                             | :booked    | _     | _     => "That cake isn't marked ready."
+  :undo                             | _          | _     | _     => none
+  _                                 | :picked_up | _     | _     => "That cake has already been picked up."
+  :mark_ready or :keep or :let_move | :ready     | _     | _     => "That cake is already marked ready."
+  :mark_ready                       | _          | false | _     => "A cake that's made today wouldn't be fresh at that pickup."
+  :mark_picked_up                   | :booked    | _     | _     => "Mark that cake ready first."
+  :keep                             | _          | _     | true  => "That cake is already kept on its day."
+  :let_move                         | _          | _     | false => "That cake isn't kept on its day."
+  _                                 | _          | _     | _     => none
 }
 
 pub fn Viewer.order_to_change(self, db: State, id: Str, action: OrderAction, today: Day) -> Order {

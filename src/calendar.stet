@@ -91,16 +91,19 @@ fn make_room(edit db: State, edit tx: Tx, seen: Seen<Preview>, viewer: Viewer, t
   }
 }
 
+fn cake_on_its_day(order: Order) -> Text { "{order.cake.name} on {day_text(order.baking_day)}" }
+
 fn why_stuck(order: Order) -> Text {
-  cake: Text = "{order.cake.name} on {day_text(order.baking_day)}"
+  cake = cake_on_its_day(order)
   if order.status is not :booked { return "{cake} is already baked, so its hours have to stay." }
+  if order.is_kept { return "{cake} is kept on that day. Let it move first." }
   "{cake} would no longer fit, and no other day that keeps it fresh has room. Add hours to one, or cancel that order."
 }
 
 // ## Showing what new hours would do, before they're saved
 
 pub data Move { order: ShownOrder, to: Date }
-pub type Preview = moves(List<Move>) | stuck(ShownOrder)
+pub type Preview = moves(List<Move>) | stuck(ShownOrder) | kept(order_id: Text, cake: Text)
 
 // allow(mass-assignment): nothing is saved.
 export query preview_usual_week(staff: Staff, db: State, now: Now, week: Week) -> Preview {
@@ -125,7 +128,14 @@ export query preview_own_hours(
 
 // `trial` has the new hours, and its cakes haven't moved yet.
 fn preview(trial: State, viewer: Viewer, today: Day) -> Preview {
-  after = dry_run(trial, today) catch stuck { return :stuck(ShownOrder(trial, viewer, stuck.id)) }
+  after = dry_run(trial, today) catch stuck {
+    if stuck.order.status is :booked and stuck.order.is_kept {
+      return :kept(stuck.id, cake_on_its_day(stuck.order))
+    }
+
+    return :stuck(ShownOrder(trial, viewer, stuck.id))
+  }
+
   show_moves(trial, after, viewer)
 }
 

@@ -6,6 +6,7 @@ import ./access
 import ./booking
 import ./calendar { DayLoad }
 import ./days { Day, date_of }
+import ./order { Order }
 import ./order_mail
 import ./orders { order_to_decide }
 import ./shown_order { ListedOrder, ShownOrder }
@@ -73,4 +74,16 @@ export mutation undo(_: Staff, edit db: State, edit tx: Tx, seen: Seen<ShownOrde
     booking.set_status(edit db, seen.value.id, :booked)
     order_mail.queue_correction(edit tx, seen.value.id, :not_ready)
   }
+}
+
+// allow(mass-assignment): what was seen is only compared.
+export mutation keep(_: Staff, edit db: State, edit tx: Tx, seen: Seen<ShownOrder>) {
+  order = order_to_decide(db, tx, seen, :keep)
+  db.orders.put(seen.value.id, Order { ..order, is_kept: true })
+}
+
+// allow(mass-assignment): what was seen is only compared.
+export mutation let_move(_: Staff, edit db: State, edit tx: Tx, seen: Seen<ShownOrder>) {
+  order = order_to_decide(db, tx, seen, :let_move)
+  db.orders.put(seen.value.id, Order { ..order, is_kept: false })
 }

@@ -1,10 +1,11 @@
 import calls { Edit }
 import tasks
-import server/scenarios { wait }
+import server/scenarios { checkpoint, wait }
 import ./account { joined }
 import ./main { play }
 import ./samples {
-  lemon, march, open_bakery, place_order, seen_by, set_hours, shown, with_anns_order,
+  FullSaturday, full_saturday, keep_cake, lemon, march, open_bakery, place_order, seen_by,
+  set_hours, shown, with_anns_order,
 }
 import ./wording { Wording }
 
@@ -125,5 +126,34 @@ test "a cake that's baked keeps its hours, and the others on its day move" {
     expect set_hours(baker, march(6), 2) fails e and e.message.contains("already baked")
     set_hours(baker, march(6), 3)
     expect [first, second].map(id => shown(baker, id).baking_day) == [march(5), march(6)]
+  })
+}
+
+test "only a baker keeps a cake or lets it move, only while it's booked, and nobody is mailed" {
+  play(() => {
+    FullSaturday { baker, bo, bos, .. } = full_saturday()
+    (since, seen) = (checkpoint(), seen_by(bo, bos))
+    (keeping, letting) = (Server.kitchen.keep(seen), Server.kitchen.let_move(seen))
+    expect bo.send(keeping) fails e and e.kind is :forbidden
+    expect baker.send(letting) fails e and e.message == "That cake isn't kept on its day."
+    baker.send(keeping)
+    expect baker.send(keeping) fails e and e.message == "That cake is already kept on its day."
+    expect bo.send(letting) fails e and e.kind is :forbidden
+    baker.send(letting)
+    wait(72h)
+    expect since.outgoing_calls("MAIL").is_empty()
+
+    baker.send(Server.kitchen.mark_ready(seen))
+    expect keep_cake(baker, bos) fails e and e.message == "That cake is already marked ready."
+  })
+}
+
+test "a cake isn't kept if new hours have moved it since the baker saw it" {
+  play(() => {
+    FullSaturday { baker, bos, .. } = full_saturday()
+    on_saturday = seen_by(baker, bos)
+    set_hours(baker, march(6), 3)
+    expect baker.send(Server.kitchen.keep(on_saturday)) fails e and e.code == "changed_elsewhere"
+    keep_cake(baker, bos)
   })
 }

@@ -20,12 +20,14 @@ pub data Order {
   pickup: Day,
   baking_day: Day,
   status: Status = :booked,
+  is_kept: Bool = false,  // The baker has kept it on its baking day.
 }
 
-// Whether the two are the same in all but their baking day and their status.
+// Whether the two are the same in all but their baking day, their status and their marks.
 pub fn Order.has_terms_of(self, other: Order) -> Bool {
   // This also covers a field that's added later.
-  claim result == (self == Order { ..other, baking_day: @baking_day, status: @status })
+  claim result
+    == (self == Order { ..other, baking_day: @baking_day, status: @status, is_kept: @is_kept })
 
   @customer_id == other.customer_id
     and @taken_by == other.taken_by

@@ -83,7 +83,7 @@ fn too_few_moved(totals_were_right: ProofOnly<Bool>) -> never {
 }
 
 fn book_again(edit db: State, id: Str, order: Order, today: Day) {
-  if order.status is not :booked { fail CannotMove { id, order } }
+  if order.status is not :booked or order.is_kept { fail CannotMove { id, order } }
   baking_day = schedule.baking_day(db, order.cake, order.pickup, today)
     else fail CannotMove { id, order }
   booking.put_in(edit db, id, Order { ..order, baking_day })
@@ -109,8 +109,8 @@ fn all_displaced(db: State, today: Day) -> List<Text> {
 }
 
 // Returns the orders that don't fit in the day's hours. Cakes that are already baked get those
-// hours first, then the ones that keep least long, which are hardest to move, and then the earliest
-// orders.
+// hours first, then those that the baker has kept there, then the ones that keep least long, which
+// are hardest to move, and then the earliest orders.
 fn displaced_from(db: State, day: Day) -> List<Text> {
   claim every id in result { db.orders.row(id)?.baking_day == day }
   claim if db.totals_are_right() { fits_without(result, db, day) }
@@ -120,7 +120,10 @@ fn displaced_from(db: State, day: Day) -> List<Text> {
   proof covers_the_work(listed, db.orders.contents().keys(), db, day)
   proof total_is_work_of_all(db, day)
   prove work_of(listed, db, day) == orders.sum(row => work_on(row.1, day))
-  orders.sort_by(((_, order)) => (order.status is :booked, order.cake.days_ahead))
+  orders.sort_by(((_, order)) => {
+    is_unbaked = order.status is :booked
+    (is_unbaked, is_unbaked and not order.is_kept, order.cake.days_ahead)
+  })
 
   var free: Hours = db.hours_on(day), displaced = List<Text>()
   for at, (id, order) in orders {

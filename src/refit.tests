@@ -1,12 +1,14 @@
-import server/scenarios
+import server/scenarios { wait }
 import ./account { joined }
 import ./cake { Cake }
 import ./days { Week }
 import ./main { play }
 import ./samples {
-  baking_days, cream, lemon, march, open_bakery, place_order, set_hours, set_week, usual_week,
+  FullSaturday, baking_days, cream, full_saturday, keep_cake, lemon, march, open_bakery,
+  place_order, seen_by, set_hours, set_week, usual_week,
 }
 import ./calendar
+import ./kitchen
 
 test "cutting a day moves its later order, which stays put when the hours return" with scenarios {
   play(() => {
@@ -49,6 +51,45 @@ test "if one cake has nowhere to go, no hours are cut and no cake moves" with sc
       and e.message.starts_with("Lemon on Saturday, March 6 would no longer fit")
     expect baking_days(ann, ids) == [6, 6]
     expect baker.send(Server.calendar.month(none)).days[5].hours == 6
+  })
+}
+
+const is_kept_on_saturday = "Lemon on Saturday, March 6 is kept on that day. Let it move first."
+
+test "a kept cake gets its hours first, and stops a cut even after ready is undone" with scenarios {
+  play(() => {
+    FullSaturday { baker, anns, bos, .. } = full_saturday()
+    keep_cake(baker, bos)
+    set_hours(baker, march(6), 3)
+    expect baking_days(baker, [anns, bos]) == [5, 6]
+    expect set_hours(baker, march(6), 0) fails e and e.message == is_kept_on_saturday
+    expect baking_days(baker, [anns, bos]) == [5, 6]
+    expect baker.send(Server.calendar.month(none)).days[5].hours == 3
+
+    wait(72h)
+    baker.send(Server.kitchen.mark_ready(seen_by(baker, bos)))
+    expect baker.send(Server.calendar.preview_own_hours(march(6), 0)) is :stuck(_)
+    expect set_hours(baker, march(6), 0) fails e and e.message.contains("already baked")
+    baker.send(Server.kitchen.undo(seen_by(baker, bos)))
+    expect set_hours(baker, march(6), 0) fails e and e.message == is_kept_on_saturday
+
+    baker.send(Server.kitchen.let_move(seen_by(baker, bos)))
+    set_hours(baker, march(6), 0)
+    expect baking_days(baker, [anns, bos]) == [5, 4]
+  })
+}
+
+test "a kept cake comes after a baked one, and before one that keeps less long" with scenarios {
+  play(() => {
+    baker = open_bakery()
+    ids = [cream, lemon].map(cake => place_order(baker, cake, 6))
+    keep_cake(baker, ids[1])
+    week = Week { ..usual_week, saturday: 3 }
+    expect set_week(baker, week) fails e and e.message.starts_with("Cream on Saturday, March 6")
+
+    wait(120h)
+    baker.send(Server.kitchen.mark_ready(seen_by(baker, ids[0])))
+    expect set_week(baker, week) fails e and e.message == is_kept_on_saturday
   })
 }
 

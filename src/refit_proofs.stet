@@ -12,9 +12,9 @@ spec fn is_kept_or_moved(before: State, after: State, id: Str, today: Day) -> Bo
   identical(after.orders.row(id), before.orders.row(id))
     or (before.orders.row(id) is some(was)
       and after.orders.row(id) is some(order)
-      and order.has_terms_of(was)
+      and order == Order { ..was, baking_day: order.baking_day }
       and was.status is :booked
-      and order.status is :booked
+      and not was.is_kept
       and is_on_overbooked_day(before, id, today)
       and order.baking_day >= today
       and 0 <= order.pickup - order.baking_day <= order.cake.days_ahead

@@ -79,6 +79,15 @@ pub State is saved_state.Stored {
     )
     proved require moves
 
+    keeping = tx.keeps_rule(
+      "only a baker keeps a cake or lets it move, while it's booked",
+      are_kept_by_baker(before, after, is_baker),
+    )
+    proved require keeping
+
+    staying = tx.keeps_rule("a kept cake never moves", kept_cakes_stay(before, after))
+    proved require staying
+
     is_not_past =
       orders.all_new_values(before.orders, order => order.baking_day, day => day >= today)
     not_past = tx.keeps_rule("no cake is booked on a day that has passed", is_not_past)
@@ -248,6 +257,21 @@ fn move_only_when_cut(before: State, after: State, today: Day) -> Bool {
       and order.status is :booked
       and was.baking_day >= today
       and after.hours_on(was.baking_day) < before.booked_on(was.baking_day)
+  })
+}
+
+fn are_kept_by_baker(before: State, after: State, is_baker: Bool) -> Bool {
+  after.orders.all_changes(before.orders, (_, old_order, new_order) => {
+    order = new_order else return true
+    was = old_order else return not order.is_kept
+    order.is_kept == was.is_kept or (is_baker and was.status is :booked and order.status is :booked)
+  })
+}
+
+fn kept_cakes_stay(before: State, after: State) -> Bool {
+  after.orders.all_changes(before.orders, (_, old_order, new_order) => {
+    (some(was), some(order)) = (old_order, new_order) else return true
+    order.baking_day == was.baking_day or not (was.is_kept or order.is_kept)
   })
 }
 

@@ -8,6 +8,7 @@ import ./bakery_details { Bakery }
 import ./cake { Cake }
 import ./calendar { Preview }
 import ./days { DayHours, Week }
+import ./kitchen
 import ./menu
 import ./orders
 import ./shop { Offer }
@@ -84,3 +85,15 @@ pub fn seen_by(viewer: TestClient, id: Str) -> Seen<ShownOrder> { Seen.of(shown(
 pub fn baking_days(viewer: TestClient, ids: [Text]) -> List<Int> {
   ids.map(id => Int(shown(viewer, id).baking_day.day))
 }
+
+// Ann and then Bo have each ordered a Lemon for Saturday the 6th, which fills that day.
+pub data FullSaturday { baker: TestClient, ann: TestClient, bo: TestClient, anns: Text, bos: Text }
+
+pub fn full_saturday(cakes: [Cake] = [lemon, cream]) -> FullSaturday {
+  (baker, ann, bo) = (open_bakery(cakes: cakes), joined("ann"), joined("bo"))
+  (anns, bos) = (place_order(ann, lemon, 6), place_order(bo, lemon, 6, "Bo"))
+  wait(1m)
+  FullSaturday { baker, ann, bo, anns, bos }
+}
+
+pub fn keep_cake(baker: TestClient, id: Str) { baker.send(Server.kitchen.keep(seen_by(baker, id))) }

@@ -227,6 +227,31 @@ test "a cake only moves before it's baked, when its day no longer has the hours"
   expect rule_against_move(status, hours_left: 0, today: 7).contains("only moves")
 }
 
+test "only a baker keeps a cake or lets it move, while it's booked" {
+  (status, was_kept) = (each(Status.booked, :ready), each(false, true))
+  order = Order { ..order_by("ann", status), is_kept: was_kept }
+  var start = sample_state()
+  force(edit start, "ann's", order)
+  changed = Order { ..order, is_kept: not was_kept }
+  rule = broken_rule("baker", start: start, db => force(edit db, "ann's", changed))
+  expect if status is :booked { rule == "" } else { rule.contains("keeps a cake") }
+
+  kept_at_once = Order { ..order_by("bo"), is_kept: true }
+  expect broken_rule("bo", db => force(edit db, "new", kept_at_once)).contains("keeps a cake")
+}
+
+test "a kept cake never moves" {
+  (was_kept, is_kept) = each((true, true), (true, false), (false, true))
+  var start = sample_state()
+  force(edit start, "ann's", Order { ..order_by("ann"), is_kept: was_kept })
+  rule = broken_rule("baker", start: start, db => {
+    db.own_hours.put(7, 0)
+    force(edit db, "ann's", Order { ..order_by("ann"), baking_day: 6, is_kept })
+  })
+
+  expect rule.contains("never moves")
+}
+
 test "no cake is booked on a day that has passed" {
   var start = sample_state()
   start.bakery.notice_days = 0

@@ -105,6 +105,11 @@ view Consequences(preview: Preview) {
           }
         </span>
       </p>
+      :kept(order_id, cake) => <p class="alert danger">
+        <span>
+          <a href="/orders/{order_id}">{cake}</a>" is kept on that day. Let it move first."
+        </span>
+      </p>
     }
   </div>
 }

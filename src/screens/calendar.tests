@@ -4,7 +4,10 @@ import server/scenarios { wait }
 import ../account { signed_in }
 import ../main { play }
 import ../orders
-import ../samples { baking_days, cream, lemon, march, open_bakery, place_order, seen_by, set_hours }
+import ../samples {
+  FullSaturday, baking_days, cream, full_saturday, keep_cake, lemon, march, open_bakery,
+  place_order, seen_by, set_hours,
+}
 
 with scenarios, test_tabs
 
@@ -60,6 +63,25 @@ test "before she cuts a day, the baker sees which cake would move, or can't" {
     expect tab.texts(css(".consequences p")) == ["Lemon for Ann will move to Friday, Mar 5."]
     tab.click("Save")
     expect first_week(tab) == "Off, Off, 0/2 h, 0/3 h, 3/4 h, 1.5/2 h, Off"
+  })
+}
+
+test "the preview and the save both say that a cake is kept, and the preview leads to it" {
+  play(() => {
+    FullSaturday { baker, bos, .. } = full_saturday()
+    keep_cake(baker, bos)
+    set_hours(baker, march(6), 3)
+    tab = baker.open_tab("/calendar")
+    tab.click("Saturday, Mar 6: 3/3 h")
+    tab.type("Hours on this day", "0")
+    refusal = "Lemon on Saturday, March 6 is kept on that day. Let it move first."
+    expect tab.texts(css(".consequences p")) == [refusal]
+    tab.click("Save")
+    expect tab.texts(css("dialog"))[0].split_text(refusal).list().size == 3
+    expect first_week(tab) == "Off, Off, 0/2 h, 0/3 h, 3/4 h, 3/3 h, Off"
+
+    tab.click("Lemon on Saturday, March 6")
+    expect tab.address() == "/orders/{bos}"
   })
 }
 
