@@ -78,6 +78,16 @@ pub fn customer_directions(db: State, order: Order) -> Text {
   if order.status is :booked | :ready { db.bakery.directions } else { "" }
 }
 
+pub type Mark = kept
+
+// These are the baker's own plans, so a customer gets none.
+pub fn Viewer.marks(self, order: Order) -> List<Mark> {
+  if not @is_baker or order.status is not :booked { return [] }
+  var marks = List<Mark>()
+  if order.is_kept { marks.push(:kept) }
+  marks
+}
+
 pub type OrderAction = reword | cancel | mark_ready | mark_picked_up | undo | keep | let_move
 
 // Returns why the viewer can't do this to an order that they can see, or none if they can. The

@@ -122,6 +122,23 @@ test "someone with no booked or ready order can't tell what the directions are" 
   })
 }
 
+test "no customer can tell that a cake is kept, even their own" with scenarios {
+  set_time_limit(5m)
+  two_worlds.run(play_in_open_bakery, worlds => {
+    (admin, ann) = (signed_in("admin"), joined("ann"))
+    (anns, phoned) = (place_order(ann, cupcake, 6), place_order(admin, cupcake, 6))
+    (one, other) = (seen_by(admin, anns), seen_by(admin, phoned))
+    _ = worlds.secretly_either(
+      owner: admin,
+      outsiders: [copy ann],
+      () => admin.post_call(Server.kitchen.keep(one)),
+      () => admin.post_call(Server.kitchen.keep(other)),
+    )
+    set_passwords([copy ann])
+    expect statuses_of_new_hours(ann) == [403, 403]
+  })
+}
+
 fn statuses_of_new_hours(outsider: TestClient) -> List<Int> {
   week = Server.calendar.set_usual_week(no_moves_seen(), Edit.of(usual_week, Week {}))
   day = Server.calendar.set_own_hours(no_moves_seen(), march(6), Edit.of(none, some(0)))

@@ -2,7 +2,7 @@
 import calls
 import time { Date }
 import ../share/hours { Hours }
-import ./access { OrderAction, Viewer }
+import ./access { Mark, OrderAction, Viewer }
 import ./cake { Look, Money }
 import ./days { Day, date_of }
 import ./order { Status }
@@ -42,13 +42,14 @@ pub fn ShownOrder.new(db: State, viewer: Viewer, id: Str) -> ShownOrder {
   }
 }
 
-// An order, and what the viewer can do to it today.
-pub data ListedOrder { order: ShownOrder, actions: List<OrderAction> }
+// An order, what the viewer can do to it today, and the marks that they may see.
+pub data ListedOrder { order: ShownOrder, actions: List<OrderAction>, marks: List<Mark> }
 
 pub fn ListedOrder.new(db: State, viewer: Viewer, id: Str, today: Day) -> ListedOrder {
   saved = viewer.order(db, id)
   ListedOrder {
     order: ShownOrder(db, viewer, id),
     actions: OrderAction.all.filter(action => viewer.refusal(saved, action, today) is none),
+    marks: viewer.marks(saved),
   }
 }

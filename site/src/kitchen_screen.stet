@@ -8,7 +8,7 @@ import ../../src/shown_order { ListedOrder }
 import ./day_load { LoadBar, load_text }
 import ./first_steps { FirstSteps }
 import ./layout { Shell }
-import ./order_parts { OrderTicket, StatusBadge }
+import ./order_parts { MarkBadges, OrderTicket, StatusBadge }
 import ./step_buttons { StepButtons }
 import ./words { long_date }
 import ../../src/bakery
@@ -30,17 +30,19 @@ view KitchenScreen(day: Date? = none) at "/kitchen" in Shell {
     <FirstSteps setup={@setup}/>
     <WeekStrip list={@list}/>
     if not @list.left_over.is_empty() {
-      <Tickets id="left-over" title="Left from earlier days" orders={@list.left_over}/>
+      <Tickets id="left-over" title="Left from earlier days" date={@date} orders={@list.left_over}/>
     }
     <Tickets
       id="to-bake"
       title="To bake"
+      date={@date}
       orders={@list.to_bake}
       empty="No cakes are booked on this day."
     />
     <Tickets
       id="pickups"
       title="Pickups"
+      date={@date}
       orders={@list.pickups}
       empty="Nobody is coming for a cake."
     />
@@ -89,17 +91,17 @@ view WeekStrip(list: DailyList) {
   </div>
 }
 
-view Tickets(title: Str, orders: [ListedOrder], empty: Str = "", ...div) {
+view Tickets(title: Str, date: Date, orders: [ListedOrder], empty: Str = "", ...div) {
   <div class="stack" ...>
     <h2>{title}</h2>
     if orders.is_empty() { <p class="muted">{empty}</p> }
     <ul class="tickets">
-      for listed in orders key listed.order.id { <KitchenTicket listed={listed}/> }
+      for listed in orders key listed.order.id { <KitchenTicket listed={listed} date={date}/> }
     </ul>
   </div>
 }
 
-view KitchenTicket(listed: ListedOrder) {
+view KitchenTicket(listed: ListedOrder, date: Date) {
   live order = listed.order
 
   <OrderTicket order={@order}>
@@ -109,6 +111,13 @@ view KitchenTicket(listed: ListedOrder) {
         if not @order.wording.phone.is_blank() { ", "<bdi>{@order.wording.phone}</bdi> }
         " · Pickup "<time>{long_date(@order.pickup)}</time>" · {hours_text(@order.work)}"
       </p>
+      if not listed.marks.is_empty() {
+        <p class="muted marks">
+          // On another day's list, "Kept on this day" would seem to mean that one.
+          if @order.baking_day != date { "Baking day "<time>{long_date(@order.baking_day)}</time> }
+          <MarkBadges marks={listed.marks}/>
+        </p>
+      }
       if not @order.wording.note.is_blank() { <p class="note" dir="auto">{@order.wording.note}</p> }
     }
     view buttons() {

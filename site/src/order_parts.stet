@@ -1,5 +1,6 @@
 // The pieces of an order that several screens draw.
 import editing { Draft }
+import ../../src/access { Mark }
 import ../../src/order { Status }
 import ../../src/shown_order { ShownOrder }
 import ../../src/wording { Wording }
@@ -22,6 +23,14 @@ pub view StatusBadge(status: Status) {
   >
     {status_text(status)}
   </span>
+}
+
+table mark_text(mark: Mark) -> Str {
+  :kept => "Kept on this day"
+}
+
+pub view MarkBadges(marks: [Mark]) {
+  for mark in marks { " "<span class="badge mark">{mark_text(mark)}</span> }
 }
 
 // `details` goes under the inscription, and `buttons` at the end.

@@ -3,14 +3,16 @@ import calls
 import editing { Draft }
 import locale
 import widgets/dialog
+import ../../src/access { Mark }
 import ../../src/account
 import ../../src/book
+import ../../src/kitchen
 import ../../src/order { Status }
 import ../../src/orders
 import ../../src/shown_order { ListedOrder, ShownOrder }
 import ./cake_picture { CakePicture }
 import ./layout { FormButtons, Shell }
-import ./order_parts { ContactFields, InscriptionField, InscriptionText, StatusBadge }
+import ./order_parts { ContactFields, InscriptionField, InscriptionText, MarkBadges, StatusBadge }
 import ./step_buttons { StepButtons }
 import ./words { long_date }
 
@@ -30,7 +32,7 @@ view OrderScreen(id: Text) at "/orders/{id}" in Shell {
             <StatusBadge status={@order.status}/>" {progress_text(@order.status)}"
           </p>
         </hgroup>
-        <Facts order={@order} directions={@page.directions}/>
+        <Facts order={@order} marks={@page.listed.marks} directions={@page.directions}/>
         if @me?.is_baker == true { <OrderedBy order_id={id}/> }
         <Changes listed={@page.listed}/>
       </div>
@@ -45,12 +47,12 @@ table progress_text(status: Status) -> Str {
   :canceled  => "This order isn't going ahead."
 }
 
-view Facts(order: ShownOrder, directions: Str) {
+view Facts(order: ShownOrder, marks: [Mark], directions: Str) {
   <dl class="card facts">
     <dt>"Pickup"</dt><dd><strong>{long_date(order.pickup)}</strong></dd>
     if not directions.is_blank() { <dt>"Where"</dt><dd>{directions}</dd> }
     if order.status is :booked {
-      <dt>"Baking day"</dt><dd>{long_date(order.baking_day)}</dd>
+      <dt>"Baking day"</dt><dd>{long_date(order.baking_day)}<MarkBadges marks={marks}/></dd>
     }
     <dt>"Inscription"</dt><dd><InscriptionText text={order.wording.inscription}/></dd>
     <dt>"Name"</dt><dd><bdi>{order.wording.name}</bdi></dd>
@@ -93,6 +95,12 @@ view Changes(listed: ListedOrder) {
     <StepButtons listed={listed}/>
     if listed.actions.has(:reword) {
       <button on.click={@is_editing = true}>"Edit the wording"</button>
+    }
+    if listed.actions.has(:keep) {
+      <button on.click={await Server.kitchen.keep(@decision.seen)}>"Keep on this day"</button>
+    }
+    if listed.actions.has(:let_move) {
+      <button on.click={await Server.kitchen.let_move(@decision.seen)}>"Let it move"</button>
     }
     if listed.actions.has(:cancel) {
       <button class="ghost danger" on.click={cancel()}>"Cancel order"</button>
