@@ -20,6 +20,7 @@ pub data Bakery {
   currency: Currency = "USD",
   notice_days: NoticeDays = 1,  // From a customer's order to the first day that it may be baked.
   open_days: Horizon = 90,      // From today to the last pickup date that's offered.
+  moves_cakes: Bool = false,    // Whether an order that doesn't fit may move a cake to make room.
 }
 
 pub Bakery is Json

@@ -2,33 +2,50 @@
 import ./cake { Cake }
 import ./days { Day }
 import ./order { Order, Status }
+import ./room { Move, Opening }
 import ./schedule
 import ./state { State }
 
 // The days that a new order may use, for its baking and for its pickup.
-pub data OpenDays { first: Day, last: Day }
+pub data OpenDays { today: Day, first: Day, last: Day }
 
 pub fn OpenDays.new(db: State, now: Moment, notice_days: Int) -> OpenDays {
   today = db.today(now)
-  OpenDays { first: today + notice_days, last: today + db.bakery.open_days }
+  OpenDays { today, first: today + notice_days, last: today + db.bakery.open_days }
 }
 
-// The calendar that a customer sees and the order that they place both ask this, so they agree.
-pub fn OpenDays.baking_day(self, db: State, cake: Cake, pickup: Day) -> Day? {
-  if pickup > @last { none } else { schedule.baking_day(db, cake, pickup, @first) }
+// The day for a new order, and the move that has to come first if it doesn't fit as things stand.
+pub data Place { baking_day: Day, move: Move? = none }
+
+pub fn OpenDays.place_for(self, db: State, cake: Cake, pickup: Day) -> Place? {
+  if pickup > @last { return none }
+  if schedule.baking_day(db, cake, pickup, @first) is some(baking_day) {
+    return Place { baking_day }
+  }
+
+  move = try room.find_move(db, cake, pickup, @today)
+  Place { baking_day: move.from, move }
 }
 
-pub fn OpenDays.possible_pickups(self, db: State, cake: Cake) -> List<Day> {
+pub fn OpenDays.openings(self, db: State) -> List<Opening> { room.openings(db, @today, @last) }
+
+// promises.stet proves that these are the dates for which an order finds a place.
+pub fn OpenDays.possible_pickups(self, db: State, cake: Cake, openings: [Opening]) -> List<Day> {
   claim every pickup: Day {
-    result.has(pickup) == (@baking_day(db, cake, pickup) is not none)
+    result.has(pickup) == (@first <= pickup <= @last and @is_possible(db, cake, pickup, openings))
   }
 
   var pickups = List<Day>()
   for pickup in @first..=@last {
-    if @baking_day(db, cake, pickup) is not none { pickups.push(pickup) }
+    if @is_possible(db, cake, pickup, openings) { pickups.push(pickup) }
   }
 
   pickups
+}
+
+fn OpenDays.is_possible(self, db: State, cake: Cake, pickup: Day, openings: [Opening]) -> Bool {
+  schedule.baking_day(db, cake, pickup, @first) is not none
+    or openings.any(opening => opening.suits(cake, pickup))
 }
 
 // Saves an order that isn't in the book, and takes its hours from its baking day.
@@ -48,4 +65,9 @@ pub fn take_out(edit db: State, id: Str) -> Order {
 pub fn set_status(edit db: State, id: Str, status: Status) {
   order = take_out(edit db, id)
   put_in(edit db, id, Order { ..order, status })
+}
+
+pub fn move_aside(edit db: State, move: Move) {
+  order = take_out(edit db, move.id)
+  put_in(edit db, move.id, Order { ..order, baking_day: move.to, has_made_room: true })
 }

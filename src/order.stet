@@ -20,14 +20,21 @@ pub data Order {
   pickup: Day,
   baking_day: Day,
   status: Status = :booked,
-  is_kept: Bool = false,  // The baker has kept it on its baking day.
+  is_kept: Bool = false,        // The baker has kept it on its baking day.
+  has_made_room: Bool = false,  // It has moved for another order, which it may only do once.
 }
 
 // Whether the two are the same in all but their baking day, their status and their marks.
 pub fn Order.has_terms_of(self, other: Order) -> Bool {
   // This also covers a field that's added later.
   claim result
-    == (self == Order { ..other, baking_day: @baking_day, status: @status, is_kept: @is_kept })
+    == (self == Order {
+      ..other,
+      baking_day: @baking_day,
+      status: @status,
+      is_kept: @is_kept,
+      has_made_room: @has_made_room,
+    })
 
   @customer_id == other.customer_id
     and @taken_by == other.taken_by

@@ -4,7 +4,7 @@ import time { Date }
 import server/backend { Now, Tx, User }
 import server/private_rows { Private }
 import ./access { OrderAction }
-import ./booking { OpenDays }
+import ./booking { OpenDays, Place }
 import ./cake { Cake }
 import ./days { Day, day_text }
 import ./order { Order }
@@ -62,8 +62,8 @@ export mutation place(
   seen.check_unchanged(Offer(cake_id, cake, currency))
 
   open_days = OpenDays(db, tx.now, access.notice_days(db, tx.role))
-  baking_day =
-    open_days.baking_day(db, cake, pickup) else fail calls.invalid(why_not(open_days, pickup))
+  Place { baking_day, move } =
+    open_days.place_for(db, cake, pickup) else fail calls.invalid(why_not(open_days, pickup))
 
   id = tx.new_id()
   (customer_id, taken_by) = viewer.new_order_parties()
@@ -76,6 +76,11 @@ export mutation place(
     currency,
     pickup,
     baking_day,
+  }
+
+  if move is some(aside) {
+    booking.move_aside(edit db, aside)
+    order_mail.queue_correction(edit tx, aside.id, :moved_to(aside.to))
   }
 
   booking.put_in(edit db, id, order)

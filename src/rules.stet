@@ -44,7 +44,7 @@ pub State is saved_state.Stored {
     proved require limit
 
     canceling = tx.keeps_rule(
-      "a customer can only cancel their own order, before it's started",
+      "a customer can only cancel their own order, before it's started, or move one to make room",
       is_baker or only_cancels_own(before, after, tx.user_id, today),
     )
     proved require canceling
@@ -74,10 +74,26 @@ pub State is saved_state.Stored {
     proved require steps
 
     moves = tx.keeps_rule(
-      "a cake only moves before it's baked, when its day no longer has the hours",
-      move_only_when_cut(before, after, today),
+      "a cake only moves before it's baked, when its day no longer has the hours or to make room",
+      move_only_with_reason(before, after, today),
     )
     proved require moves
+
+    once = tx.keeps_rule(
+      "a cake makes room at most once, with notice, and only if the baker allows that",
+      make_room_once(before, after, today),
+    )
+    proved require once
+
+    need = tx.keeps_rule(
+      "a cake only makes room by itself, for a new order that fits no other way",
+      make_needed_room(
+        before,
+        after,
+        if is_baker { today } else { today + before.bakery.notice_days },
+      ),
+    )
+    proved require need
 
     keeping = tx.keeps_rule(
       "only a baker keeps a cake or lets it move, while it's booked",
@@ -199,7 +215,12 @@ fn are_for_open_days(before: State, after: State, is_baker: Bool, today: Day) ->
 fn only_cancels_own(before: State, after: State, user_id: Str, today: Day) -> Bool {
   after.orders.all_changes(before.orders, (_, old_order, new_order) => {
     order = old_order else return true
-    order.customer_id == user_id and order.is_unstarted(today) and new_order?.status == :canceled
+    changed = new_order else return false
+    if changed.has_made_room and not order.has_made_room {
+      return changed == Order { ..order, baking_day: changed.baking_day, has_made_room: true }
+    }
+
+    order.customer_id == user_id and order.is_unstarted(today) and changed.status is :canceled
   })
 }
 
@@ -249,14 +270,45 @@ fn move_by_steps(before: State, after: State, today: Day) -> Bool {
   })
 }
 
-fn move_only_when_cut(before: State, after: State, today: Day) -> Bool {
+fn move_only_with_reason(before: State, after: State, today: Day) -> Bool {
   after.orders.all_changes(before.orders, (_, old_order, new_order) => {
     (some(was), some(order)) = (old_order, new_order) else return true
     if order.baking_day == was.baking_day { return true }
+    is_cut = after.hours_on(was.baking_day) < before.booked_on(was.baking_day)
     was.status is :booked
       and order.status is :booked
       and was.baking_day >= today
-      and after.hours_on(was.baking_day) < before.booked_on(was.baking_day)
+      and (is_cut or (order.has_made_room and not was.has_made_room))
+  })
+}
+
+// The mark is only set by such a move, and is never taken off.
+fn make_room_once(before: State, after: State, today: Day) -> Bool {
+  after.orders.all_changes(before.orders, (_, old_order, new_order) => {
+    order = new_order else return true
+    was = old_order else return not order.has_made_room
+    if order.has_made_room == was.has_made_room { return true }
+    days_off = min(was.baking_day, order.baking_day) - today
+    order.has_made_room
+      and order.baking_day != was.baking_day
+      and before.bakery.moves_cakes
+      and days_off >= 2
+      and days_off >= before.bakery.notice_days
+  })
+}
+
+// The only other order that changes is a new one, which takes the day that the cake has left.
+fn make_needed_room(before: State, after: State, earliest: Int) -> Bool {
+  after.orders.all_changes(before.orders, (moved_id, old_order, new_order) => {
+    was = old_order else return true
+    if new_order?.has_made_room == was.has_made_room { return true }
+    after.orders.size() == before.orders.size() + 1
+      and after.orders.all_changes(before.orders, (id, old_other, other) => {
+        if id == moved_id { return true }
+        (none, some(placed)) = (old_other, other) else return false
+        placed.baking_day == was.baking_day
+          and schedule.baking_day(before, placed.cake, placed.pickup, earliest) is none
+      })
   })
 }
 

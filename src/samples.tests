@@ -4,7 +4,7 @@ import time { Date }
 import server/scenarios { TestClient, wait }
 import ./account { joined, signed_in }
 import ./bakery
-import ./bakery_details { Bakery }
+import ./bakery_details { Bakery, NoticeDays }
 import ./cake { Cake }
 import ./calendar { Preview }
 import ./days { DayHours, Week }
@@ -97,3 +97,8 @@ pub fn full_saturday(cakes: [Cake] = [lemon, cream]) -> FullSaturday {
 }
 
 pub fn keep_cake(baker: TestClient, id: Str) { baker.send(Server.kitchen.keep(seen_by(baker, id))) }
+
+pub fn set_moving(baker: TestClient, moves_cakes: Bool, notice_days: NoticeDays = 1) {
+  was = baker.send(Server.bakery.details())
+  _ = baker.send(Server.bakery.update(Edit.of(was, Bakery { ..was, moves_cakes, notice_days })))
+}

@@ -29,9 +29,12 @@ pub data ShopCake { offer: Offer, earliest_pickup: Date? }
 
 export query cakes(user: User?, db: State, now: Now) -> List<ShopCake> by anyone {
   open_days = OpenDays(db, now, access.notice_days(db, user?.role))
+  openings = open_days.openings(db)
   access.offered_cakes(db).map(((id, cake)) => ShopCake {
     offer: Offer(id, cake, db.bakery.currency),
-    earliest_pickup: open_days.possible_pickups(db, cake).first().map(day => date_of(day)),
+    earliest_pickup: open_days.possible_pickups(db, cake, openings)
+      .first()
+      .map(day => date_of(day)),
   })
 }
 
@@ -44,7 +47,7 @@ export query one(user: User?, db: State, now: Now, id: Text) -> CakePage by anyo
   pickups = Pickups {
     today: date_of(db.today(now)),
     last_open: date_of(open_days.last),
-    possible: open_days.possible_pickups(db, cake).map(date_of),
+    possible: open_days.possible_pickups(db, cake, open_days.openings(db)).map(date_of),
   }
 
   CakePage { offer: Offer(id, cake, db.bakery.currency), pickups }

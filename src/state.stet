@@ -14,6 +14,7 @@ import ./cake { Cake, Work }
 import ./days { Day, DayHours, Week }
 import ./order { Order, phone_customer }
 import ./roles { Role }
+import ./schedule
 import ./wording { Wording }
 
 // A form shows the message that follows each `where`.

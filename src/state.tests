@@ -1,5 +1,6 @@
 // These tests break each rule on purpose. The mutations never do, so nothing else would notice if
 // one were weakened or removed.
+import ./bakery_details { NoticeDays }
 import ./order { Status }
 import ./samples { lemon }
 
@@ -250,6 +251,88 @@ test "a kept cake never moves" {
   })
 
   expect rule.contains("never moves")
+}
+
+// Ann's cake and one like it fill day 7, which Bo needs for a cake that's made on the day.
+const torte = Cake { ..lemon, days_ahead: 0 }
+
+fn full_day() -> State {
+  var db = sample_state()
+  db.bakery.moves_cakes = true
+  db.menu.put("torte", MenuEntry { cake: torte })
+  force(edit db, "cy's", order_by("cy"))
+  db
+}
+
+fn moved_aside(user_id: Str) -> Order {
+  Order { ..order_by(user_id), baking_day: 6, has_made_room: true }
+}
+
+// Saves Bo's new order, and makes this of Ann's.
+fn rule_against_room(
+  anns: Order = moved_aside("ann"),
+  start: State? = none,
+  today: Day = 0,
+) -> Text {
+  broken_rule("bo", today: today, start: copy start else full_day(), db => {
+    force(edit db, "ann's", anns)
+    force(edit db, "new", Order { ..placed_on(today, "bo"), cake_id: "torte", cake: torte })
+  })
+}
+
+test "a customer's order may move someone else's cake, and change nothing else about it" {
+  expect rule_against_room() == ""
+  changed = each(
+    Order { ..moved_aside("ann"), status: :canceled },
+    Order { ..moved_aside("ann"), is_kept: true },
+    Order { ..moved_aside("ann"), has_made_room: false },
+  )
+  expect rule_against_room(anns: changed).contains("can only cancel")
+}
+
+test "a cake only makes room if the baker allows that, and with notice" {
+  (moves_cakes, notice_days, today, is_allowed): (Bool, NoticeDays, Day, Bool) = each(
+    (false, 1, 0, false),
+    (true, 0, 4, true),
+    (true, 0, 5, false),
+    (true, 6, 0, true),
+    (true, 7, 0, false),
+  )
+  var start = full_day()
+  start.bakery = Bakery { moves_cakes, notice_days }
+  rule = rule_against_room(start: start, today: today)
+  expect if is_allowed { rule == "" } else { rule.contains("with notice") }
+}
+
+test "a cake makes room at most once, and only such a move marks it" {
+  marked = Order { ..order_by("ann"), has_made_room: true }
+  var start = full_day()
+  force(edit start, "ann's", marked)
+  expect broken_rule("baker", start: copy start, db => force(edit db, "ann's", moved_aside("ann")))
+    .contains("only moves")
+
+  rules = [
+    broken_rule("baker", start: start, db => force(edit db, "ann's", order_by("ann"))),
+    broken_rule("baker", start: full_day(), db => force(edit db, "ann's", marked)),
+    broken_rule("ann", db => force(edit db, "new", marked)),
+  ]
+  expect rules.all(rule => rule.contains("at most once"))
+}
+
+test "a cake only makes room by itself, for a new order that fits no other way" {
+  needy = Order { ..order_by("bo"), cake_id: "torte", cake: torte }
+  (new_orders, movers): (List<Order>, List<Text>) = each(
+    ([], ["ann"]),
+    ([order_by("bo")], ["ann"]),  // This one would have fitted on day 6.
+    ([Order { ..needy, pickup: 8, baking_day: 8 }], ["ann"]),
+    ([needy], ["ann", "cy"]),
+  )
+  rule = broken_rule("bo", start: full_day(), db => {
+    for name in movers { force(edit db, "{name}'s", moved_aside(name)) }
+    for order in new_orders { force(edit db, "new", order) }
+  })
+
+  expect rule.contains("by itself")
 }
 
 test "no cake is booked on a day that has passed" {

@@ -63,6 +63,10 @@ view SettingsScreen() at "/settings" in Shell {
           required
         />
       </div>
+      <label>
+        <input type="checkbox" checked={edit @draft.moves_cakes}/>
+        "Move a cake to make room for a new order"
+      </label>
       <footer><button class="primary">"Save"</button></footer>
     </form>
   </main>
