@@ -23,7 +23,16 @@ import ./shop
 // ## The model
 // Its days count from Monday, March 1.
 
-data Job { id: Text, is_anns: Bool, cake: Cake, pickup: Int, day: Int, status: Status = :booked }
+data Job {
+  id: Text,
+  is_anns: Bool,
+  cake: Cake,
+  pickup: Int,
+  day: Int,
+  status: Status = :booked,
+  is_kept: Bool = false,
+  has_made_room: Bool = false,
+}
 
 data Model {
   today: Int = 0,
@@ -52,22 +61,57 @@ fn Model.latest_day(self, beside: [Job], cake: Cake, pickup: Int, notice: Int) -
   latest
 }
 
-fn Model.day_for_order(self, cake: Cake, pickup: Int, is_customer: Bool) -> Int? {
-  if pickup > @today + @settings.open_days { return none }
-  @latest_day(@jobs, cake, pickup, if is_customer { @settings.notice_days } else { 0 })
+fn Model.is_too_soon_for_move(self, day: Int) -> Bool {
+  day <= @today + 1 or day < @today + @settings.notice_days
 }
 
-// Moves the cakes that no longer fit, or returns none if one can't be moved.
-fn Model.rebooked(self) -> List<Job>? {
+// Returns the job as it would be after making room, or none if it may not.
+fn Model.moved_aside(self, job: Job) -> Job? {
+  if job.status is not :booked or job.is_kept or job.has_made_room { return none }
+  fresh_days = List.filled_by(job.cake.days_ahead + 1, early => job.pickup - early)
+  day = try fresh_days
+    .filter(it => it != job.day and it >= 0 and @has_room(@jobs, job.cake, it))
+    .max()
+  if @is_too_soon_for_move(job.day) or @is_too_soon_for_move(day) { return none }
+  Job { ..job, day, has_made_room: true }
+}
+
+// Returns a new order's day and what becomes of the other jobs, or none if it's refused.
+fn Model.plan_for_order(self, cake: Cake, pickup: Int, is_customer: Bool) -> (Int, List<Job>)? {
+  if pickup > @today + @settings.open_days { return none }
+  notice = if is_customer { @settings.notice_days } else { 0 }
+  if @latest_day(@jobs, cake, pickup, notice) is some(day) { return (day, @jobs) }
+  if not @settings.moves_cakes { return none }
+
+  for day in reverse max(@today + notice, pickup - cake.days_ahead)..=pickup {
+    for job in reverse @jobs.filter(it => it.day == day).sorted_by(it => it.cake.days_ahead) {
+      moved = @moved_aside(job) else continue
+      jobs = @jobs.map(it => if it.id == job.id { copy moved } else { copy it })
+      if @has_room(jobs, cake, day) { return (day, jobs) }
+    }
+  }
+
+  none
+}
+
+// Baked cakes get a day's hours first, and then kept ones.
+fn Job.rank(self) -> Int {
+  if @status is not :booked { 0 } else if @is_kept { 1 } else { 2 }
+}
+
+type Stuck { job: Job }
+
+// Moves the cakes that no longer fit, or fails if one can't be moved.
+fn Model.rebooked(self) -> List<Job> {
   var placed = List<Job>(), displaced = List<Job>()
-  for job in @jobs.sorted_by(it => (it.day, it.status is :booked, it.cake.days_ahead)) {
+  for job in @jobs.sorted_by(it => (it.day, it.rank(), it.cake.days_ahead)) {
     stays = job.day < @today or job.status is :canceled or @has_room(placed, job.cake, job.day)
     if stays { placed.push(job) } else { displaced.push(job) }
   }
 
   for job in displaced {
-    if job.status is not :booked { return none }
-    day = try @latest_day(placed, job.cake, job.pickup, notice: 0)
+    if job.status is not :booked or job.is_kept { fail Stuck { job } }
+    day = @latest_day(placed, job.cake, job.pickup, notice: 0) else fail Stuck { job }
     placed.push(Job { ..job, day })
   }
 
@@ -131,15 +175,17 @@ fn Trial.order(edit self, cake: Cake, pickup: Int, is_anns: Bool) {
   offer = offer_of(buyer, cake)
   possible = List
     .filled_by(150, day => day)
-    .filter(day => @model.day_for_order(cake, day, is_anns) is not none)
+    .filter(day => @model.plan_for_order(cake, day, is_anns) is not none)
   expect buyer.send(Server.shop.one(offer.id)).pickups.possible == possible.map(date)
+  listed = buyer.send(Server.shop.cakes()).filter(it => it.offer == offer)
+  expect listed.map(it => it.earliest_pickup) == [possible.first().map(day => date(day))]
   if is_anns {
     expect anonymous().send(Server.shop.one(offer.id)).pickups.possible == possible.map(date)
   }
 
-  if @model.day_for_order(cake, pickup, is_anns) is some(day) {
+  if @model.plan_for_order(cake, pickup, is_anns) is some((day, others)) {
     id = buyer.send(ordering(offer, date(pickup)))
-    @model.jobs.push(Job { id, is_anns, cake, pickup, day })
+    @model.jobs = others + [Job { id, is_anns, cake, pickup, day }]
   } else {
     expect buyer.send(ordering(offer, date(pickup))) fails e and e.kind is :invalid
   }
@@ -162,6 +208,15 @@ fn Trial.press(edit self, at: Int, button: Button) {
   } else {
     expect reply.status() == if button is :cancel_as_ann and not job.is_anns { 404 } else { 403 }
   }
+}
+
+fn Trial.set_kept(edit self, at: Int, is_kept: Bool) {
+  job = copy @model.jobs[at]
+  seen = seen_by(@baker, job.id)
+  call = if is_kept { Server.kitchen.keep(seen) } else { Server.kitchen.let_move(seen) }
+  is_allowed = job.status is :booked and job.is_kept != is_kept
+  expect @baker.post_call(call).status() == if is_allowed { 200 } else { 403 }
+  if is_allowed { @model.jobs[at].is_kept = is_kept }
 }
 
 fn Trial.set_week(edit self, week: Week) {
@@ -187,8 +242,14 @@ fn Trial.set_hours(edit self, day: Int, hours: DayHours?) {
 }
 
 fn Trial.follow_new_hours(edit self, wanted: Model, preview: Preview, status: Int) {
-  jobs = wanted.rebooked() else {
-    expect status == 400 and preview is :stuck(_)
+  jobs = wanted.rebooked() catch stuck {
+    expect status == 400
+      and if stuck.job.rank() == 1 {
+        preview is :kept(id, _) and id == stuck.job.id
+      } else {
+        preview is :stuck(order) and order.id == stuck.job.id
+      }
+
     return
   }
 
@@ -221,6 +282,19 @@ fn Trial.compare_orders(self) {
   }
 }
 
+// Looks at just the jobs that have changed, since each takes a call.
+fn Trial.compare_marks(self, earlier_jobs: [Job]) {
+  for job in @model.jobs {
+    if earlier_jobs.has(job) { continue }
+    marks = @baker.send(Server.orders.one(job.id)).listed.marks
+    expect marks.has(:kept) == (job.status is :booked and job.is_kept)
+    expect marks.has(:made_room) == (job.status is :booked and job.has_made_room)
+    if job.is_anns {
+      expect @ann.send(Server.orders.one(job.id)).listed.marks.is_empty()
+    }
+  }
+}
+
 // Only Ann is mailed, since the other orders were taken by phone.
 fn Trial.compare_mail(self, earlier_jobs: [Job], since: Checkpoint) {
   wait(5s)
@@ -241,41 +315,62 @@ fn some_hours(edit dice: random.Rng) -> DayHours {
   Hours.units([0, 275, 300, 425, 600, 600][dice.below(6)])
 }
 
+fn Trial.take_any_step(edit self, edit dice: random.Rng) {
+  (today, job_count) = (@model.today, @model.jobs.size)
+  match dice.below(22) {
+    0 => @next_day()
+    1 => @set_settings(Bakery {
+      directions,
+      notice_days: dice.below(4),
+      open_days: 30 + dice.below(2),
+      moves_cakes: dice.below(2) == 0,
+    })
+    2 => @set_hours(today + dice.below(6), none)
+    3..=4 => @set_hours(today + dice.below(6), some_hours(edit dice))
+    5..=6 => @set_week(Week {
+      monday: some_hours(edit dice),
+      tuesday: some_hours(edit dice),
+      wednesday: some_hours(edit dice),
+      thursday: some_hours(edit dice),
+      friday: some_hours(edit dice),
+      saturday: some_hours(edit dice),
+      sunday: some_hours(edit dice),
+    })
+    7..=11 if job_count > 0 => @press(dice.below(job_count), Button.all[dice.below(5)])
+    12 => @order(cakes[dice.below(3)], today + 30 + dice.below(3), dice.below(2) == 0)
+    20..=21 if job_count > 0 => @set_kept(dice.below(job_count), dice.below(3) > 0)
+    else => @order(cakes[dice.below(3)], today - 1 + dice.below(7), dice.below(2) == 0)
+  }
+}
+
+// Starts with these settings, and compares the server with the model after each step.
+fn run_trial(seed: u64, settings: Bakery, take_step: fn(edit Trial, edit random.Rng)) {
+  play(() => {
+    var trial = Trial { baker: open_bakery(cakes: cakes), ann: joined("ann") }
+    trial.set_settings(settings)
+    var dice = random.new(seed)
+    for _ in 0..88 {
+      (earlier_jobs, since) = (copy trial.model.jobs, checkpoint())
+      take_step(edit trial, edit dice)
+      trial.compare_orders()
+      trial.compare_marks(earlier_jobs)
+      trial.compare_mail(earlier_jobs, since)
+    }
+  })
+}
+
 // The steps come from a seed, since a generated list is seldom long enough to fill a week.
 test "the server agrees with a plain model of the order book" (seed: u64) with scenarios {
   set_time_limit(5m)
-  play(() => {
-    var trial = Trial { baker: open_bakery(cakes: cakes), ann: joined("ann") }
-    trial.set_settings(Bakery { directions })
-    var dice = random.new(seed)
-    for _ in 0..80 {
-      (today, job_count) = (trial.model.today, trial.model.jobs.size)
-      (earlier_jobs, since) = (copy trial.model.jobs, checkpoint())
-      match dice.below(20) {
-        0 => trial.next_day()
-        1 => trial.set_settings(Bakery {
-          directions,
-          notice_days: dice.below(4),
-          open_days: 30 + dice.below(2),
-        })
-        2 => trial.set_hours(today + dice.below(6), none)
-        3..=4 => trial.set_hours(today + dice.below(6), some_hours(edit dice))
-        5..=6 => trial.set_week(Week {
-          monday: some_hours(edit dice),
-          tuesday: some_hours(edit dice),
-          wednesday: some_hours(edit dice),
-          thursday: some_hours(edit dice),
-          friday: some_hours(edit dice),
-          saturday: some_hours(edit dice),
-          sunday: some_hours(edit dice),
-        })
-        7..=11 if job_count > 0 => trial.press(dice.below(job_count), Button.all[dice.below(5)])
-        12 => trial.order(cakes[dice.below(3)], today + 30 + dice.below(3), dice.below(2) == 0)
-        else => trial.order(cakes[dice.below(3)], today - 1 + dice.below(7), dice.below(2) == 0)
-      }
+  run_trial(seed, Bakery { directions }, (trial, dice) => trial.take_any_step(edit dice))
+}
 
-      trial.compare_orders()
-      trial.compare_mail(earlier_jobs, since)
-    }
+// Cakes seldom have to make room in that test, so here half of the steps are orders for a weekend.
+test "the server agrees with the model on which cake makes room" (seed: u64) with scenarios {
+  set_time_limit(5m)
+  run_trial(seed, Bakery { directions, moves_cakes: true }, (trial, dice) => {
+    if dice.below(2) == 0 { return trial.take_any_step(edit dice) }
+    saturday = 5 + 7 * dice.below(3)
+    trial.order(cakes[dice.below(3)], saturday - [1, 0, 0, -1][dice.below(4)], dice.below(2) == 0)
   })
 }
