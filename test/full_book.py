@@ -3,6 +3,7 @@
 
 Each day has room for 24 cakes and is asked for 26, so every day ends in a race for its last hour.
 That makes 8,760 orders, which is years of a home baker's trade, and her screens still have to work.
+The cakes keep for 90 days, so the search for one that could make room is as long as it can be.
 """
 import datetime
 import json
@@ -46,7 +47,13 @@ def open_bakery():
     full_week = dict.fromkeys(week, ROOM)
     seen = call("calendar/preview_usual_week", week=full_week)
     call("calendar/set_usual_week", seen=seen, change={"was": week, "now": full_week})
-    return call("menu/add", cake={"name": "Bun", "price": 5, "work": 1, "days_ahead": 0})
+    today = call("calendar/month")["today"]
+    call("calendar/set_own_hours", seen=seen, date=today, change={"was": None, "now": 0})
+    return add_cake("Bun", days_ahead=90)
+
+
+def add_cake(name, days_ahead):
+    return call("menu/add", cake={"name": name, "price": 5, "work": 1, "days_ahead": days_ahead})
 
 
 def is_accepted(offer, pickup):
@@ -73,13 +80,44 @@ def fill_the_book():
     assert call("book/search", query={"search": "bun", "sort": "name"})["total"] == DAYS * ROOM
     assert len(call("kitchen/daily_list", date=str(dates[0]))["to_bake"]) == ROOM
     print(f"a search and a daily list took {time.monotonic() - started:.2f} s")
+    return page["offer"], dates
+
+
+def quickly(what, action):
+    started = time.monotonic()
+    result = action()
+    seconds = time.monotonic() - started
+    print(f"{what} took {seconds:.3f} s")
+    assert seconds < 3, f"{what} is too slow"
+    return result
+
+
+def make_room(bun, dates):
+    details = call("bakery/details")
+    call("bakery/update", change={"was": details, "now": {**details, "moves_cakes": True}})
+    cream = add_cake("Cream", days_ahead=0)
+    for number in range(20):
+        add_cake(f"Fruit {number}", days_ahead=90)
+
+    shop = quickly("the shop", lambda: call("shop/cakes"))
+    assert len(shop) == 22 and not any(cake.get("earliest_pickup") for cake in shop)
+    assert not quickly("a refused order", lambda: is_accepted(bun, dates[-1]))
+
+    # One free hour can take a Bun from any of the next 90 days, but only once.
+    freed = call("kitchen/daily_list", date=str(dates[200]))["to_bake"][0]["order"]
+    call("orders/cancel", seen=freed)
+    page = quickly("a calendar", lambda: call("shop/one", id=cream))
+    assert page["pickups"]["possible"] == [str(date) for date in dates[200:291]]
+    assert not is_accepted(page["offer"], dates[291])
+    assert quickly("an order that moves a cake", lambda: is_accepted(page["offer"], dates[290]))
+    assert call("shop/one", id=cream)["pickups"]["possible"] == []
 
 
 settings = {**os.environ, "ADMIN_EMAIL": EMAIL, "ADMIN_PASSWORD": PASSWORD}
 server = subprocess.Popen([os.environ["PROGRAM"]], env=settings, stderr=subprocess.DEVNULL)
 try:
     wait_for_server()
-    fill_the_book()
+    make_room(*fill_the_book())
 finally:
     server.terminate()
     server.wait()
