@@ -198,6 +198,16 @@ test "an order takes the latest day on which one move is enough, and never makes
   })
 }
 
+test "where a move on either of two days would do, the order takes the later" {
+  sponge = Cake { ..tart, name: "Sponge", work: 3 }
+  play(() => {
+    FullSaturday { baker, bos, .. } = full_saturday(cakes: [lemon, sponge])
+    set_moving(baker, true)
+    ids = [bos, place_order(baker, lemon, 6, "Di"), place_order(baker, sponge, 6, "Cy")]
+    expect baking_days(baker, ids) == [4, 5, 6]
+  })
+}
+
 test "a refused order moves nothing, and of two that need the same move, one gets it" {
   play(() => {
     FullSaturday { baker, anns, bos, .. } = afresh()
