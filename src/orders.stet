@@ -10,6 +10,7 @@ import ./days { Day, day_text }
 import ./order { Order }
 import ./order_mail
 import ./roles
+import ./room
 import ./schedule
 import ./shop { Offer }
 import ./shown_order { ListedOrder, ShownOrder }
@@ -17,13 +18,14 @@ import ./state { State }
 import ./wording { Wording }
 
 // The pickup date is open, and some day suits the cake after the notice that the caller has to
-// give.
+// give, or would once another cake had moved.
 spec fn fits(db: State, tx: Tx, cake: Cake, pickup: Day) -> Bool {
   today = db.today(tx.now)
   notice_days = if roles.is_baker(tx.role) { 0 } else { db.bakery.notice_days }
-  pickup - today <= db.bakery.open_days and any day: Day {
-    day - today >= notice_days and schedule.suits(db, cake, pickup, day)
-  }
+  pickup - today <= db.bakery.open_days
+    and (room.can_make_room(db, cake, pickup, today) or any day: Day {
+      day - today >= notice_days and schedule.suits(db, cake, pickup, day)
+    })
 }
 
 // Returns the new order's id. Changes are made one at a time, so of two customers who go for the

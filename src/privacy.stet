@@ -1,11 +1,13 @@
 // Proves that what's written on someone else's order makes no difference to the reply, when a
 // customer opens, rewords or cancels any order. access.tests tests that of every other call.
-// It proves the same of the directions, when they open any order that isn't booked or ready.
+// It proves the same of the directions, when they open any order that isn't booked or ready, and
+// of an order's marks, when they open it.
 // Nothing calls this code. `stet prove` shows that each function returns true for any arguments.
 import calls { Edit, Seen }
 import server/backend { Now, Tx, User }
 import server/private_rows { Private }
 import ./bakery_details { Directions }
+import ./order { Order }
 import ./orders
 import ./roles { Role }
 import ./shown_order { ShownOrder }
@@ -98,6 +100,27 @@ pub fn a_past_order_tells_no_directions(
   if is_awaited or user.role != Role.customer.rank() { return proof_only(true) }
   var other = copy db
   other.bakery.directions = directions
+  here = outcome(() => orders.one(user, db, now, id))
+  there = outcome(() => orders.one(user, other, now, id))
+  proof_only(identical(here, there))
+}
+
+pub fn an_order_tells_no_marks(
+  user: User,
+  db: State,
+  now: Now,
+  is_kept: Bool,
+  has_made_room: Bool,
+  id: Text,
+) -> ProofOnly<Bool> fails nothing {
+  claim result
+
+  order = db.orders.get(id) else return proof_only(true)
+  if user.role != Role.customer.rank() { return proof_only(true) }
+  var other = copy db
+
+  // allow(lost-edit): only the reply is compared.
+  other.orders.put(id, Order { ..order, is_kept, has_made_room })
   here = outcome(() => orders.one(user, db, now, id))
   there = outcome(() => orders.one(user, other, now, id))
   proof_only(identical(here, there))
