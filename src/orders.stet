@@ -55,6 +55,16 @@ export mutation place(
       and identical(db.wordings.row(result), some(Private(saved.customer_id, wording)))
   }
 
+  // Nor do the rules say which cake makes room.
+  claim if succeeds {
+    every id: Text {
+      id == result
+        or identical(db.orders.row(id), (old db).orders.row(id))
+        or (db.orders.row(result) is some(saved)
+          and room.is_first_choice(old db, id, saved.cake, saved.pickup, (old db).today(tx.now)))
+    }
+  }
+
   viewer = access.writer(tx)
   viewer.check_order_limit(db, tx.now)
 

@@ -35,6 +35,20 @@ pub spec fn can_make_room(db: State, cake: Cake, pickup: Day, today: Day) -> Boo
   }
 }
 
+// Of the orders that would do, this is on the latest day, then keeps longest, and then is the
+// latest.
+pub spec fn is_first_choice(db: State, id: Str, cake: Cake, pickup: Day, today: Day) -> Bool {
+  db.orders.row(id) is some(chosen)
+    and would_make_room(db, chosen, cake, pickup, today)
+    and every other_id: Text {
+      if db.orders.row(other_id) is some(other)
+          and would_make_room(db, other, cake, pickup, today) {
+        (other.baking_day, other.cake.days_ahead, other_id[..])
+          <= (chosen.baking_day, chosen.cake.days_ahead, id)
+      }
+    }
+}
+
 // In hundredths of an hour.
 spec fn hours_without(db: State, order: Order) -> Int {
   db.hours_on(order.baking_day).units - db.booked_on(order.baking_day).units + order.cake.work.units
@@ -56,17 +70,9 @@ pub spec fn Move.is_right(self, db: State, today: Day) -> Bool {
 // Returns the move that makes room for the cake on the latest day that any does. Of several, that's
 // of the cake that keeps longest, and then of the latest order.
 pub fn find_move(db: State, cake: Cake, pickup: Day, today: Day) -> Move? {
+  claim (result is not none) == can_make_room(db, cake, pickup, today)
   claim if result is some(move) {
-    move.is_right(db, today)
-      and cake.work <= move.leaves
-      and 0 <= pickup - move.from <= cake.days_ahead
-  }
-
-  claim every id: Text {
-    if db.orders.row(id) is some(order) and would_make_room(db, order, cake, pickup, today) {
-      result is some(move)
-        and (order.baking_day, order.cake.days_ahead, id) <= (move.from, move.days_ahead, move.id)
-    }
+    move.is_right(db, today) and is_first_choice(db, move.id, cake, pickup, today)
   }
 
   if not db.bakery.moves_cakes { return none }
