@@ -212,6 +212,7 @@ fn are_for_open_days(before: State, after: State, is_baker: Bool, today: Day) ->
   })
 }
 
+// `make_room_once` and `make_needed_room` say when a cake may be moved for their order.
 fn only_cancels_own(before: State, after: State, user_id: Str, today: Day) -> Bool {
   after.orders.all_changes(before.orders, (_, old_order, new_order) => {
     order = old_order else return true
