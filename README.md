@@ -3,7 +3,7 @@
 A home baker's order book. It offers a pickup date only when the cake's work fits into a day on which it would stay fresh.
 
 - **Customers** choose a cake, pick one of its possible dates, and see their inscription on it as they type. They can follow, reword or cancel an order, and are emailed when it's ready, when that's undone, and when its baking day moves.
-- **The baker** lists her cakes, enters her hours, and works from a daily list. If she cuts a day's hours, she's shown which cakes would move.
+- **The baker** lists her cakes, enters her hours, and works from a daily list. If she cuts a day's hours, she's shown which cakes would move. She can let a new order move one booked cake out of its way, and can keep any booked cake on its day.
 
 [NOTES.md](NOTES.md) has the rules.
 
@@ -22,23 +22,28 @@ These are proved for every change that the server can make, and are also checked
 - Every cake's baking day is within its freshness limit, and no later than its pickup.
 - When a cake is booked or moved, its day hasn't passed, and no later day up to its pickup has room for it.
 - No order, change of hours or change of time zone leaves a day with more work than hours, apart from days that have passed. A day's booked hours are the work of its cakes that aren't canceled.
-- A cake only moves while it's booked, and never when it's ready, picked up or canceled. The day that it leaves hasn't passed, and no longer has the hours for the work that it was given.
+- A cake only moves while it's booked, and never when it's ready, picked up or canceled. The day that it leaves hasn't passed. Either that day no longer has the hours for the work that it was given, or the cake is making room for a new order.
+- A cake makes room at most once, and only while the setting is on. Neither its old day nor its new one is today, tomorrow, or sooner than a customer's notice allows.
+- A cake only makes room for a new order that takes its old day and fitted on no day as things stood. No other order changes with those two.
+- A kept cake never moves. Only a baker keeps one or lets it move, and only while it's booked, so marking it ready and undoing that leave it kept.
 - A customer's order starts as their own, and one that a baker takes is saved under "phone" and not under her. It's for a cake that's offered, at the menu's price and in the bakery's currency. Its pickup isn't after the last open date, and a customer's is first booked after the days of notice.
 - A customer who is found to be at their daily limit places no order. Counting their orders is only tested.
 - An order is never lost, and keeps its cake, price, currency and pickup date. It always has a wording, saved under its customer.
-- A customer can only reword or cancel their own order, while it's booked and before its baking day.
+- A customer can only reword or cancel their own order, while it's booked and before its baking day. All that they can change about anyone else's is to have its cake make room.
 - An inscription only changes while its cake is booked, so never while it's marked ready.
 - Only a baker changes the menu, the hours or the settings.
 - A status moves one step at a time. A canceled order stays canceled, and one that's picked up isn't canceled. No booked cake is marked ready on a day that would leave it stale at pickup.
 
 These are proved of particular calls:
 
-- An order is accepted exactly when its cake is still offered as it was shown, its date is open, the customer isn't at their daily limit, and its work fits a fresh day after the notice. It's saved with the cake, price, date and wording that were sent (src/orders.stet).
+- An order is accepted exactly when its cake is still offered as it was shown, its date is open, the customer isn't at their daily limit, and its work fits a fresh day after the notice, or would once a cake that may make room had moved. It's saved with the cake, price, date and wording that were sent (src/orders.stet).
+- The cake that makes room is on the latest day where one move is enough. Of several there, it's the one that keeps longest, and then the one with the last id (src/orders.stet). That ids are in the order of placing is left to Stet's library, and tested.
 - A cake's calendar offers a date exactly when an order for it would be accepted, for a visitor, a baker or a customer who isn't at their limit (src/promises.stet).
-- New hours make just the moves in the preview that's sent with them, however old that is. If it's up to date, hours for the usual week, or for a date that hasn't passed, are refused exactly when it shows a cake that's stuck (src/promises.stet). That the page sends the preview that it showed is only tested.
+- New hours make just the moves in the preview that's sent with them, however old that is. If it's up to date, hours for the usual week, or for a date that hasn't passed, are refused exactly when it shows a cake that's stuck or kept (src/promises.stet). That the page sends the preview that it showed is only tested.
 - Enough cakes are taken off a day whose hours are cut (src/refit.stet).
 - The only function that can read an order's inscription, name, phone and note gives them only to a baker, or to that order's customer (src/access.stet). When a customer opens, rewords or cancels any order, neither the reply nor a refusal depends on what someone else's says (src/privacy.stet).
 - When a customer opens any order but one of their own that's booked or ready, neither the reply nor a refusal depends on the pickup directions (src/privacy.stet).
+- When a customer opens an order, the reply doesn't depend on whether it's kept or has made room (src/privacy.stet).
 
 Where the proofs stop:
 
@@ -53,18 +58,20 @@ That only a baker can set someone else's name is checked on every change, and is
 ## What's only tested
 
 - Working out today's date in the bakery's time zone.
-- Which cakes move when hours are cut, that each had to, and that a cut is only refused when one of those has nowhere to go. Moving others instead isn't tried.
-- That a change which is allowed is accepted and does what was asked, other than placing an order. src/model.tests compares random runs of orders, cuts and status changes, and the mail that they send, with a plain model of the rules.
-- Races: for the last hours, between an order and a cut, and between marking a cake ready and canceling or rewording it.
+- Which cakes move when hours are cut, that each had to, and that a cut is only refused when one of those is baked, is kept or has nowhere to go. Moving others instead isn't tried.
+- That a change which is allowed is accepted and does what was asked, other than placing an order. src/model.tests compares random runs of orders, cuts, keeping and status changes, and the mail that they send, with a plain model of the rules.
+- The earliest date that the shop shows for each cake.
+- That a baker is given the right marks, that no other reply tells a customer that a cake is kept, and that ordering doesn't tell them of a move.
+- Races: for the last hours, for the same move, between an order and a cut, between an order and keeping a cake, and between marking a cake ready and canceling or rewording it.
 - That no other reply gives one customer's details to another, or to a demoted baker, and that only bakers can read the bakers' screens.
 - That no other reply, and no mail, gives the directions to a customer with no booked or ready order, and that they're given when they're due.
 - Email: who gets which, its subject, words and link, and that an unbaked cake's last mail never says that it's ready. An order's mails go to the relay one at a time, but nothing here controls the order in which it delivers them.
 - Lost replies, screens that are out of date, crashes and restarts.
-- Everything that the page shows (src/screens/), the memory that a search needs (src/book.tests), and a book of 8,760 orders on the built server (test/full_book.py).
+- Everything that the page shows (src/screens/), the memory that a search needs (src/book.tests), and a book of 8,760 orders on the built server, where the shop has to stay quick while cakes may move (test/full_book.py).
 
 ## Finding your way
 
-The server is in src/. Start with state.stet for the data, schedule.stet for the baking day, refit.stet for moving cakes, and access.stet for who may do what. The page starts in site/src/app.stet.
+The server is in src/. Start with state.stet for the data, schedule.stet for the baking day, refit.stet for moving cakes when hours are cut, room.stet for moving one to make room, and access.stet for who may do what. The page starts in site/src/app.stet.
 
 The page uses Stet's look, data table, dialogs, menus, toasts, combobox and icons. It leaves out three parts that might have fitted:
 
