@@ -1,6 +1,7 @@
 // Most scenes start with Saturday the 6th full of Lemons, and with moving a cake allowed.
 import calls { Edit }
 import tasks
+import time { Date }
 import server/scenarios { Checkpoint, TestClient, anonymous, checkpoint, kill, start, wait }
 import ./access { Mark }
 import ./account { joined }
@@ -268,5 +269,17 @@ test "a cake can move to a day beyond the dates that are now open" {
     expect is_offered(baker, cream, 27)
     _ = place_order(baker, cream, 27)
     expect shown(baker, id).baking_day == pickup
+  })
+}
+
+test "a date that has passed, or is too far off, is refused as it was before cakes could move" {
+  (date, words) = each(
+    (Date { year: 0, month: 1, day: 1 }, "too late to order"),
+    (Date { year: 2027, month: 2, day: 27 }, "too late to order"),
+    (Date { year: 9999, month: 12, day: 31 }, "only open up to"),
+  )
+  play(() => {
+    FullSaturday { ann, .. } = afresh()
+    expect ann.send(ordering(offer_of(ann, fruit), date)) fails e and e.message.contains(words)
   })
 }
