@@ -2,7 +2,7 @@
 
 ## Open questions for the owner
 
-There are none.
+- **What should undoing "ready" do when a cake was baked early, and its hours have since been sold or cut?** You asked that it take them again, but no day may be booked for more hours than it has. So for now that undo is refused, nothing moves, and you're told to free or add hours on that day first. A day that has passed can't be given hours, so there you may only be able to cancel the order and take it again. Would you rather that the cake moved to another day, or that a day that has passed could go over its hours?
 
 ## Rules that must always hold
 
@@ -15,7 +15,7 @@ There are none.
 - Nobody orders from someone else's account. An order that a baker takes is in nobody's, so she loses it along with her role.
 - No customer can find out what another's cake says, or their name, phone number or note.
 - A customer with no booked or ready order can't get the pickup directions.
-- Only a baker is told that a cake is kept, or has moved to make room. Neither the page nor a reply tells a customer that their order would move a cake, or did.
+- Only a baker is told that a cake is kept, has moved to make room, or was baked early. Neither the page nor a reply tells a customer that their order would move a cake, or did.
 
 ### Booking
 
@@ -30,14 +30,17 @@ There are none.
 - A cake moves for another order at most once, and its customer then has at least all of tomorrow to reword or cancel.
 - An order moves one cake at most, and none if it's refused, fits without that, or "Move a cake to make room for a new order" is off. A customer's order changes nothing else about anyone else's.
 - New hours move no cake unless the baker was shown that move. If the moves have changed, she's asked to look and save again.
-- A day's booked hours are the work of its cakes that aren't canceled, so canceling gives the hours back.
+- A day's booked hours are the work of its cakes that aren't canceled or baked early.
+- A cake that's shown as "Baked early" takes up no hours on any day.
+- No cake's hours are given back twice.
 - An order is never lost, and nor is its wording. Its cake, its price, its currency and its pickup date stay as they were when it was placed.
 - Nobody's order is placed twice because a reply was lost.
 
 ### Baking
 
-- An order goes from booked to ready to picked up, and a baker can take back one step at a time. A canceled order stays canceled, and one that's picked up can't be canceled.
+- An order goes from booked to ready to picked up, and a baker can take back one step at a time, unless that would book a day for more hours than it has. A canceled order stays canceled, and one that's picked up can't be canceled.
 - No cake is marked ready so early that it would be stale at pickup.
+- Marking a cake ready changes no other order.
 - A cake's inscription never changes while it's marked ready.
 - Once waiting mail has gone out, a customer's last mail about a cake that's still to be baked never says that it's ready.
 
@@ -58,13 +61,16 @@ There are none.
 - A cake can make room if it's booked, isn't kept, and hasn't made room before. A move by new hours doesn't count. It goes to the latest other day, earlier or later, that keeps it fresh and has the free hours as things stand. Neither day may be today, tomorrow, or sooner than a customer's notice allows, even for a phone order.
 - If several cakes would do, the one that keeps longest moves, and of those the latest order. It may be the same customer's.
 - A baker can keep a booked cake on its day, and let it move again, whatever that setting. Neither sends mail. Both are refused if the order isn't as she saw it, as when it's now on another day. Keeping lasts through "ready" and an undo.
-- While a cake is booked, the daily list and its order's screen tell a baker "Kept on this day", "Moved to make room" or both. A marked card on another day's list, as under Pickups, also gives its baking day. Orders from before there were marks have neither.
-- When a day's hours are cut, cakes that are already baked keep theirs first, then the kept ones, then the cakes that keep least long, then the earliest orders. The rest may move to any day from today on, whatever the notice, and the baker sees the moves before she saves. If one is kept or has nowhere to go, the cut is refused and she's told which, even if moving another cake would have done.
+- While a cake is booked, the daily list and its order's screen tell a baker "Kept on this day", "Moved to make room" or both. A card with any mark on another day's list, as under Pickups, also gives its baking day. Orders from before there were marks have neither.
+- When a day's hours are cut, cakes that were baked early need none, and stay. Other baked cakes keep theirs first, then the kept ones, then the cakes that keep least long, then the earliest orders. The rest may move to any day from today on, whatever the notice, and the baker sees the moves before she saves. If one is kept or has nowhere to go, the cut is refused and she's told which, even if moving another cake would have done.
 - A day that has passed can't be given hours.
-- A cake can be marked ready before its baking day, if it would stay fresh. Its hours stay on the day that it was booked for, so she can't then take that day off.
+- A cake can be marked ready before its baking day, if it would stay fresh. It's then "baked early", by the bakery's date, and its hours are given back at once, even if it's kept. Orders, moves and cuts can take them, but no cake moves just because they opened up. It takes no hours from the day on which it was marked.
+- That lasts through its baking day, its pickup and an undo of "picked up". Undoing "ready" makes it take its hours again, and is refused if its day no longer has them free. Marking it ready again goes by the new date.
+- A cake that's marked ready on its baking day or later keeps its hours. So does one that was already ready or picked up before hours were given back.
+- A cake that's baked early stays on the same daily lists. While it's ready or picked up, those and its order's screen tell a baker "Baked early", and that screen gives her its baking day.
 - A cake that isn't marked ready on its baking day, or isn't picked up on its date, stays on today's list. It takes none of today's hours.
 - A save that would change a ready cake's inscription is refused whole, and the baker is told to undo "ready" first. She can still change its name, phone and note.
-- Canceling gives a cake's hours back even if it had been baked.
+- Canceling gives a cake's hours back even if it had been baked, unless baking it early already has.
 - Customers pay at pickup, and the app doesn't record that.
 - A customer is emailed when their order is booked, ready or canceled, unless it has moved on again by the time that's sent.
 - Undoing "ready" mails the customer that the cake isn't ready yet, unless the order isn't booked by the time that's sent. Undoing "picked up" sends nothing.
