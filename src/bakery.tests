@@ -1,4 +1,4 @@
-import test_tabs { open_blank_tab, open_tab }
+import test_tabs { css, open_blank_tab, open_tab }
 import server/scenarios { wait }
 import ./account { sign_in_by_form, signed_in }
 import ./bakery
@@ -24,6 +24,16 @@ test "the baker names her bakery, and has to give a real time zone" with test_ta
     expect baker.send(Server.bakery.details())
       == Bakery { name: "Rosa's Cakes", time_zone: "America/New_York" }
     expect open_tab("/", browser: "visitor").is_visible("Rosa's Cakes")
+  })
+}
+
+test "the setting that lets a cake move is explained under it" with test_tabs {
+  play(() => {
+    tab = signed_in("admin").open_tab("/settings")
+    hint = "Each cake makes room once at most, and never to or from today or tomorrow."
+    expect tab.bounding_boxes("Move a cake to make room for a new order") is [box]
+      and tab.bounding_boxes(css("small", text: hint)) is [words]
+      and words.y >= box.y + box.height
   })
 }
 

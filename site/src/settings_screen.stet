@@ -63,10 +63,15 @@ view SettingsScreen() at "/settings" in Shell {
           required
         />
       </div>
-      <label>
-        <input type="checkbox" checked={edit @draft.moves_cakes}/>
-        "Move a cake to make room for a new order"
-      </label>
+      <div>
+        <label>
+          <input type="checkbox" aria-describedby="moves-hint" checked={edit @draft.moves_cakes}/>
+          "Move a cake to make room for a new order"
+        </label>
+        <small id="moves-hint" class="muted">
+          "Each cake makes room once at most, and never to or from today or tomorrow."
+        </small>
+      </div>
       <footer><button class="primary">"Save"</button></footer>
     </form>
   </main>
