@@ -67,6 +67,11 @@ pub fn set_status(edit db: State, id: Str, status: Status) {
   put_in(edit db, id, Order { ..order, status })
 }
 
+pub fn set_ready(edit db: State, id: Str, today: Day) {
+  order = take_out(edit db, id)
+  put_in(edit db, id, Order { ..order, status: :ready, was_ready_early: today < order.baking_day })
+}
+
 pub fn move_aside(edit db: State, move: Move) {
   order = take_out(edit db, move.id)
   put_in(edit db, move.id, Order { ..order, baking_day: move.to, has_made_room: true })

@@ -5,7 +5,7 @@ import server/backend { Now, Staff, Tx }
 import ./access
 import ./booking
 import ./calendar { DayLoad }
-import ./days { Day, date_of }
+import ./days { Day, date_of, day_text }
 import ./order { Order }
 import ./order_mail
 import ./orders { order_to_decide }
@@ -55,7 +55,7 @@ fn week_around(day: Day, today: Day) -> List<Day> {
 // allow(mass-assignment): what was seen is only compared.
 export mutation mark_ready(_: Staff, edit db: State, edit tx: Tx, seen: Seen<ShownOrder>) {
   _ = order_to_decide(db, tx, seen, :mark_ready)
-  booking.set_status(edit db, seen.value.id, :ready)
+  booking.set_ready(edit db, seen.value.id, db.today(tx.now))
   order_mail.queue(edit tx, seen.value.id, :ready)
 }
 
@@ -71,9 +71,25 @@ export mutation undo(_: Staff, edit db: State, edit tx: Tx, seen: Seen<ShownOrde
   if order.status is :picked_up {
     booking.set_status(edit db, seen.value.id, :ready)
   } else {
+    // The hours that it gave back may have been sold or cut. The screens offer "Undo" even so,
+    // since this is how the baker learns what to do about that.
+    if order.is_baked_early() and not db.has_room(order.baking_day, order.cake.work) {
+      fail calls.invalid(why_not_undone(order, db.today(tx.now)))
+    }
+
     booking.set_status(edit db, seen.value.id, :booked)
     order_mail.queue_correction(edit tx, seen.value.id, :not_ready)
   }
+}
+
+fn why_not_undone(order: Order, today: Day) -> Text {
+  advice = if order.baking_day < today {
+    "That day has passed."
+  } else {
+    "Free or add hours there first."
+  }
+
+  "That cake was baked early, and {day_text(order.baking_day)} no longer has the hours for it. {advice}"
 }
 
 // allow(mass-assignment): what was seen is only compared.

@@ -112,12 +112,13 @@ test "if an inscription is changed just as its cake is marked ready, only one of
   })
 }
 
-test "a cake that's baked keeps its hours, and the others on its day move" {
+test "a cake that's baked on its day keeps its hours, and the others on that day move" {
   is_picked_up = each(false, true)
   play(() => {
     baker = open_bakery()
-    (first, second) = (place_order(baker, lemon, 6), place_order(baker, lemon, 6))
-    wait(72h)
+    (first, second) = (place_order(baker, lemon, 7), place_order(baker, lemon, 7))
+    set_hours(baker, march(7), 3)
+    wait(120h)
     baker.send(Server.kitchen.mark_ready(seen_by(baker, second)))
     if is_picked_up {
       baker.send(Server.kitchen.mark_picked_up(seen_by(baker, second)))
@@ -125,7 +126,7 @@ test "a cake that's baked keeps its hours, and the others on its day move" {
 
     expect set_hours(baker, march(6), 2) fails e and e.message.contains("already baked")
     set_hours(baker, march(6), 3)
-    expect [first, second].map(id => shown(baker, id).baking_day) == [march(5), march(6)]
+    expect [first, second].map(id => shown(baker, id).baking_day) == [march(7), march(6)]
   })
 }
 

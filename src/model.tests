@@ -32,6 +32,11 @@ data Job {
   status: Status = :booked,
   is_kept: Bool = false,
   has_made_room: Bool = false,
+  marked_ready_on: Int? = none,
+}
+
+fn Job.has_given_hours_back(self) -> Bool {
+  @status is :canceled or (@marked_ready_on is some(marked) and marked < @day)
 }
 
 data Model {
@@ -47,9 +52,14 @@ fn Model.hours(self, day: Int) -> Hours {
   @own_hours.get(day) else [monday, tuesday, wednesday, thursday, friday, saturday, sunday][day % 7]
 }
 
+fn work_on(jobs: [Job], day: Int) -> Hours {
+  jobs
+    .filter(job => job.day == day and not job.has_given_hours_back())
+    .sum(job => Hours(job.cake.work))
+}
+
 fn Model.has_room(self, beside: [Job], cake: Cake, day: Int) -> Bool {
-  others = beside.filter(job => job.day == day and job.status is not :canceled)
-  others.sum(job => Hours(job.cake.work)) + cake.work <= @hours(day)
+  work_on(beside, day) + cake.work <= @hours(day)
 }
 
 fn Model.latest_day(self, beside: [Job], cake: Cake, pickup: Int, notice: Int) -> Int? {
@@ -105,7 +115,7 @@ type Stuck { job: Job }
 fn Model.rebooked(self) -> List<Job> {
   var placed = List<Job>(), displaced = List<Job>()
   for job in @jobs.sorted_by(it => (it.day, it.rank(), it.cake.days_ahead)) {
-    stays = job.day < @today or job.status is :canceled or @has_room(placed, job.cake, job.day)
+    stays = job.day < @today or job.has_given_hours_back() or @has_room(placed, job.cake, job.day)
     if stays { placed.push(job) } else { displaced.push(job) }
   }
 
@@ -202,12 +212,21 @@ fn Trial.press(edit self, at: Int, button: Button) {
     :undo => @baker.post_call(Server.kitchen.undo(seen))
   }
 
-  if @model.status_after(job, button) is some(status) {
-    expect reply.status() == 200
-    @model.jobs[at].status = status
-  } else {
+  status = @model.status_after(job, button) else {
     expect reply.status() == if button is :cancel_as_ann and not job.is_anns { 404 } else { 403 }
+    return
   }
+
+  needs_hours = status is :booked and job.has_given_hours_back()
+  if needs_hours and not @model.has_room(@model.jobs, job.cake, job.day) {
+    expect reply.status() == 400
+    return
+  }
+
+  expect reply.status() == 200
+  @model.jobs[at].status = status
+  if button is :ready { @model.jobs[at].marked_ready_on = @model.today }
+  if status is :booked { @model.jobs[at].marked_ready_on = none }
 }
 
 fn Trial.set_kept(edit self, at: Int, is_kept: Bool) {
@@ -282,6 +301,12 @@ fn Trial.compare_orders(self) {
   }
 }
 
+fn Trial.compare_hours(self) {
+  week = @baker.send(Server.kitchen.daily_list(none)).week
+  expect week.map(load => load.booked)
+    == List.filled_by(7, i => work_on(@model.jobs, @model.today + i))
+}
+
 // Looks at just the jobs that have changed, since each takes a call.
 fn Trial.compare_marks(self, earlier_jobs: [Job]) {
   for job in @model.jobs {
@@ -353,6 +378,7 @@ fn run_trial(seed: u64, settings: Bakery, take_step: fn(edit Trial, edit random.
       (earlier_jobs, since) = (copy trial.model.jobs, checkpoint())
       take_step(edit trial, edit dice)
       trial.compare_orders()
+      trial.compare_hours()
       trial.compare_marks(earlier_jobs)
       trial.compare_mail(earlier_jobs, since)
     }
@@ -372,5 +398,24 @@ test "the server agrees with the model on which cake makes room" (seed: u64) wit
     if dice.below(2) == 0 { return trial.take_any_step(edit dice) }
     saturday = 5 + 7 * dice.below(3)
     trial.order(cakes[dice.below(3)], saturday - [1, 0, 0, -1][dice.below(4)], dice.below(2) == 0)
+  })
+}
+
+// Nor are a cake's hours often given back and then wanted again, so here most steps are about the
+// next few days' cakes.
+test "the server agrees with the model on cakes that are baked early" (seed: u64) with scenarios {
+  set_time_limit(5m)
+  run_trial(seed, Bakery { directions, moves_cakes: true }, (trial, dice) => {
+    (today, job_count) = (trial.model.today, trial.model.jobs.size)
+    match dice.below(12) {
+      0 => trial.next_day()
+      1..=2 => trial.set_hours(today + dice.below(3), some_hours(edit dice))
+      3..=5 => trial.order(cakes[dice.below(3)], today + 1 + dice.below(3), dice.below(2) == 0)
+      6..=10 if job_count > 0 => {
+        button = [Button.ready, :ready, :undo, :undo, :picked_up][dice.below(5)]
+        trial.press(job_count - 1 - dice.below(min(job_count, 4)), button)
+      }
+      else => trial.take_any_step(edit dice)
+    }
   })
 }

@@ -22,6 +22,8 @@ pub data Order {
   status: Status = :booked,
   is_kept: Bool = false,        // The baker has kept it on its baking day.
   has_made_room: Bool = false,  // It has moved for another order, which it may only do once.
+  // When it was last marked ready, its baking day was still to come.
+  was_ready_early: Bool = false,
 }
 
 // Whether the two are the same in all but their baking day, their status and their marks.
@@ -34,6 +36,7 @@ pub fn Order.has_terms_of(self, other: Order) -> Bool {
       status: @status,
       is_kept: @is_kept,
       has_made_room: @has_made_room,
+      was_ready_early: @was_ready_early,
     })
 
   @customer_id == other.customer_id
@@ -45,13 +48,16 @@ pub fn Order.has_terms_of(self, other: Order) -> Bool {
     and @pickup == other.pickup
 }
 
+// Whether it was baked in spare time, and so has given back its hours.
+pub fn Order.is_baked_early(self) -> Bool { @was_ready_early and @status is :ready | :picked_up }
+
 // How much of its baking day the order takes up.
 pub fn Order.hours_held(self) -> Hours {
   // The rules and the code both call this, so only these claims would notice a mistake in it.
-  claim (result == 0) == (@status is :canceled)
-  claim if @status is :booked | :ready | :picked_up { result == @cake.work }
+  claim (result == 0) == (@status is :canceled or (@status is not :booked and @was_ready_early))
+  claim if result != 0 { result == @cake.work }
 
-  if @status is :canceled { 0 } else { @cake.work }
+  if @status is :canceled or @is_baked_early() { 0 } else { @cake.work }
 }
 
 // Whether the baker can't have started on it, as far as the order book knows.

@@ -110,7 +110,7 @@ fn all_displaced(db: State, today: Day) -> List<Text> {
 
 // Returns the orders that don't fit in the day's hours. Cakes that are already baked get those
 // hours first, then those that the baker has kept there, then the ones that keep least long, which
-// are hardest to move, and then the earliest orders.
+// are hardest to move, and then the earliest orders. One that was baked early needs none.
 fn displaced_from(db: State, day: Day) -> List<Text> {
   claim every id in result { db.orders.row(id)?.baking_day == day }
   claim if db.totals_are_right() { fits_without(result, db, day) }
@@ -131,7 +131,8 @@ fn displaced_from(db: State, day: Day) -> List<Text> {
     invariant db.hours_on(day).units - free.units + work_of(displaced, db, day)
       == orders[..at].sum(row => work_on(row.1, day))
 
-    if order.cake.work <= free { free -= order.cake.work } else { displaced.push(id) }
+    held = order.hours_held()
+    if held <= free { free -= held } else { displaced.push(id) }
   }
 
   displaced

@@ -68,14 +68,19 @@ test "a kept cake gets its hours first, and stops a cut even after ready is undo
 
     wait(72h)
     baker.send(Server.kitchen.mark_ready(seen_by(baker, bos)))
-    expect baker.send(Server.calendar.preview_own_hours(march(6), 0)) is :stuck(_)
-    expect set_hours(baker, march(6), 0) fails e and e.message.contains("already baked")
+    expect baker.send(Server.calendar.preview_own_hours(march(6), 0)) == :moves([])
     baker.send(Server.kitchen.undo(seen_by(baker, bos)))
     expect set_hours(baker, march(6), 0) fails e and e.message == is_kept_on_saturday
 
     baker.send(Server.kitchen.let_move(seen_by(baker, bos)))
     set_hours(baker, march(6), 0)
     expect baking_days(baker, [anns, bos]) == [5, 4]
+
+    // Once it's baked on its own day, letting it move wouldn't help.
+    keep_cake(baker, bos)
+    baker.send(Server.kitchen.mark_ready(seen_by(baker, bos)))
+    expect baker.send(Server.calendar.preview_own_hours(march(4), 0)) is :stuck(_)
+    expect set_hours(baker, march(4), 0) fails e and e.message.contains("already baked")
   })
 }
 

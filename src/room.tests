@@ -176,6 +176,7 @@ test "the cake that keeps longest is the one to move, unless it's baked" {
     bo.send(Server.orders.cancel(seen_by(bo, bos)))
     baked = place_order(bo, fruit, 6, "Bo")
     baker.send(Server.kitchen.mark_ready(seen_by(baker, baked)))
+    _ = place_order(cy, torte, 6, "Cy")  // This takes the hours that the Fruit gave back.
     _ = place_order(cy, cream, 6, "Cy")
     expect baking_days(baker, [anns, baked]) == [5, 6]
   })

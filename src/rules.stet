@@ -160,7 +160,8 @@ pub State is saved_state.Stored {
 
 // In hundredths of an hour.
 pub spec fn work_on(order: Order, day: Day) -> Int {
-  if order.baking_day == day and order.status is not :canceled { order.cake.work.units } else { 0 }
+  takes_hours = order.status is not :canceled and not order.is_baked_early()
+  if order.baking_day == day and takes_hours { order.cake.work.units } else { 0 }
 }
 
 pub spec fn State.totals_are_right(self) -> Bool {
