@@ -78,11 +78,13 @@ pub fn customer_directions(db: State, order: Order) -> Text {
   if order.status is :booked | :ready { db.bakery.directions } else { "" }
 }
 
-pub type Mark = kept | made_room
+pub type Mark = kept | made_room | baked_early
 
 // These are the baker's own plans, so a customer gets none.
 pub fn Viewer.marks(self, order: Order) -> List<Mark> {
-  if not @is_baker or order.status is not :booked { return [] }
+  if not @is_baker { return [] }
+  if order.is_baked_early() { return [:baked_early] }
+  if order.status is not :booked { return [] }
   var marks = List<Mark>()
   if order.is_kept { marks.push(:kept) }
   if order.has_made_room { marks.push(:made_room) }

@@ -314,6 +314,7 @@ fn Trial.compare_marks(self, earlier_jobs: [Job]) {
     marks = @baker.send(Server.orders.one(job.id)).listed.marks
     expect marks.has(:kept) == (job.status is :booked and job.is_kept)
     expect marks.has(:made_room) == (job.status is :booked and job.has_made_room)
+    expect marks.has(:baked_early) == (job.status is not :canceled and job.has_given_hours_back())
     if job.is_anns {
       expect @ann.send(Server.orders.one(job.id)).listed.marks.is_empty()
     }

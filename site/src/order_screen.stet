@@ -51,7 +51,7 @@ view Facts(order: ShownOrder, marks: [Mark], directions: Str) {
   <dl class="card facts">
     <dt>"Pickup"</dt><dd><strong>{long_date(order.pickup)}</strong></dd>
     if not directions.is_blank() { <dt>"Where"</dt><dd>{directions}</dd> }
-    if order.status is :booked {
+    if order.status is :booked or not marks.is_empty() {
       <dt>"Baking day"</dt><dd>{long_date(order.baking_day)}<MarkBadges marks={marks}/></dd>
     }
     <dt>"Inscription"</dt><dd><InscriptionText text={order.wording.inscription}/></dd>
@@ -79,7 +79,12 @@ view Changes(listed: ListedOrder) {
   action cancel() {
     skip if running
 
-    detail = "Its baking time will go to whoever orders next."
+    detail = if listed.marks.has(:baked_early) {
+      "Its baking time has already been given back."
+    } else {
+      "Its baking time will go to whoever orders next."
+    }
+
     if await dialog.confirm(
       "Cancel this order?",
       detail,

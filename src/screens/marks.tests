@@ -1,5 +1,6 @@
-// What a baker is shown of cakes that are kept or have made room, and what a customer isn't.
-import test_tabs { css }
+// What a baker is shown of cakes that are kept, have made room or were baked early, and what a
+// customer isn't.
+import test_tabs { BrowserTab, css }
 import server/scenarios { wait }
 import ../account { joined }
 import ../main { play }
@@ -26,7 +27,8 @@ test "the baker keeps a cake on its screen, which is marked while it's booked, a
 
     tab.click("Mark ready: Lemon for Bo")
     list.reload()
-    expect tab.count(css(".mark")) == 0 and list.count(css(".mark")) == 0
+    expect tab.texts(css(".mark")) == ["Baked early"]
+    expect list.texts(css(".mark")) == ["Baked early", "Baked early"]
     expect not tab.is_visible("Let it move") and not tab.is_visible("Keep on this day")
     tab.click("Undo: Lemon for Bo")
     expect tab.texts(css(".mark")) == ["Kept on this day"]
@@ -43,6 +45,58 @@ test "among another day's pickups, a mark says which day it's about" {
     keep_cake(baker, bos)
     expect baker.open_tab("/kitchen?day=2027-03-06").texts(css(".marks"))
       == ["Baking day Friday, Mar 5 Kept on this day"]
+  })
+}
+
+test "cakes that are baked early stay on their lists with a mark, and the day can be taken off" {
+  play(() => {
+    FullSaturday { baker, ann, anns, .. } = full_saturday()
+    wait(72h)
+    list = baker.open_tab("/kitchen?day=2027-03-06")
+    list.click(css("#to-bake .ticket:first-child .primary"))
+    list.click(css("#to-bake .ticket:last-child .primary"))
+
+    hours = baker.open_tab("/calendar")
+    hours.click("Saturday, Mar 6: 0/6 h")
+    hours.type("Hours on this day", "0")
+    expect hours.count(css(".consequences p")) == 0
+    hours.click("Save")
+    expect hours.is_visible("Saturday, Mar 6: Off")
+    hours.close()
+
+    home = ann.open_tab("/orders/{anns}")
+    expect home.texts(css("main .badge")) == ["Ready"] and not home.is_visible("Baking day")
+    home.close()
+
+    list.reload()
+    expect_both_baked_early(list)
+    wait(48h)
+    for button in ["Mark picked up", "Undo"] {
+      tab = baker.open_tab("/orders/{anns}")
+      tab.click("{button}: Lemon for Ann")
+      expect tab.texts(css("dd:has(.mark)")) == ["Saturday, Mar 6 Baked early"]
+      list.reload()
+      expect_both_baked_early(list)
+    }
+  })
+}
+
+fn expect_both_baked_early(list: BrowserTab) {
+  expect list.texts(css("#to-bake .marks")) == ["Baked early", "Baked early"]
+  expect list.texts(css("#pickups .marks")) == ["Baked early", "Baked early"]
+  expect list.is_visible("Saturday, Mar 6: Off")
+}
+
+test "canceling a cake that was baked early promises no more hours, and ends its mark" {
+  play(() => {
+    FullSaturday { baker, anns, .. } = full_saturday()
+    wait(72h)
+    tab = baker.open_tab("/orders/{anns}")
+    tab.click("Mark ready: Lemon for Ann")
+    tab.click("Cancel order")
+    expect tab.is_visible("Its baking time has already been given back.")
+    tab.click("Yes, cancel it")
+    expect tab.texts(css("main .badge")) == ["Canceled"]
   })
 }
 

@@ -85,7 +85,7 @@ test "a ready cake's inscription is refused, even from a form that was opened be
 
     tab.type("Inscription", "Happy 40th")
     tab.click("Save")
-    expect tab.texts(css(".badge")) == ["Ready"]
+    expect tab.texts(css(".badge")) == ["Ready", "Baked early"]
     expect shown(baker, id).wording
       == Wording { inscription: "Happy 40th", name: "Ann", phone: "555 0100" }
 
