@@ -87,6 +87,19 @@ fn expect_both_baked_early(list: BrowserTab) {
   expect list.is_visible("Saturday, Mar 6: Off")
 }
 
+test "a baker who undoes ready is told if the cake's hours have been sold" {
+  play(() => {
+    FullSaturday { baker, bo, anns, .. } = full_saturday()
+    wait(72h)
+    tab = baker.open_tab("/orders/{anns}")
+    tab.click("Mark ready: Lemon for Ann")
+    _ = place_order(bo, cream, 6, "Bo")
+    tab.click("Undo: Lemon for Ann")
+    expect tab.screen().contains("Saturday, March 6 no longer has the hours for it.")
+    expect tab.texts(css("main .badge")) == ["Ready", "Baked early"]
+  })
+}
+
 test "canceling a cake that was baked early promises no more hours, and ends its mark" {
   play(() => {
     FullSaturday { baker, anns, .. } = full_saturday()

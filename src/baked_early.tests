@@ -1,0 +1,205 @@
+// Each scene starts with Saturday the 6th full of Ann's Lemon and Bo's.
+import calls { Edit }
+import tasks
+import time
+import server/scenarios { TestClient, checkpoint, kill, start, wait }
+import ../share/hours { hours_number }
+import ./account { joined }
+import ./bakery
+import ./bakery_details { Bakery }
+import ./calendar
+import ./kitchen
+import ./main { play }
+import ./orders
+import ./samples {
+  FullSaturday, baking_days, cream, full_saturday, keep_cake, lemon, march, offer_of, ordering,
+  place_order, seen_by, set_hours, set_moving, shown,
+}
+import ./shop
+
+with scenarios
+
+fn wait_until(moment: Str) {
+  wait((time.parse(moment) else panic("that's no time")) - Clock.now())
+}
+
+fn mark_ready(baker: TestClient, id: Str) {
+  baker.send(Server.kitchen.mark_ready(seen_by(baker, id)))
+}
+
+fn undo(baker: TestClient, id: Str) { baker.send(Server.kitchen.undo(seen_by(baker, id))) }
+
+// Returns the booked hours and all the hours of a day in March, as in "3/6".
+fn load(baker: TestClient, day: Int) -> Text {
+  found = baker.send(Server.kitchen.daily_list(march(day))).load
+  "{hours_number(found.booked)}/{hours_number(found.hours)}"
+}
+
+fn says_baked_early(viewer: TestClient, id: Str) -> Bool {
+  viewer.send(Server.orders.one(id)).listed.marks.has(:baked_early)
+}
+
+fn is_cream_offered(buyer: TestClient) -> Bool {
+  buyer.send(Server.shop.one(offer_of(buyer, cream).id)).pickups.possible.has(march(6))
+}
+
+test "a cake that's baked early gives back its hours for others to order, and takes none today" {
+  play(() => {
+    (FullSaturday { baker, anns, .. }, cy) = (full_saturday(), joined("cy"))
+    wait(72h)
+    expect not is_cream_offered(cy)
+    since = checkpoint()
+    mark_ready(baker, anns)
+    wait(1m)
+    expect since.outgoing_calls("MAIL").size == 1
+    expect since.outgoing_calls("MAIL ann@example.com").map(sent => sent.header("subject"))
+      == ["Your cake is ready"]
+    expect [load(baker, 4), load(baker, 6)] == ["0/3", "3/6"]
+    kill()
+    start([])
+    expect [load(baker, 4), load(baker, 6)] == ["0/3", "3/6"]
+
+    for _ in 0..2 { _ = place_order(cy, cream, 6, "Cy") }
+    expect place_order(cy, cream, 6, "Cy") fails e and e.message.contains("enough baking time")
+  })
+}
+
+test "a cake that's marked ready once its day has begun at the bakery keeps its hours" {
+  (time_zone, last_minute) = each(
+    ("UTC", "2027-03-05T23:59:00Z"),
+    ("Asia/Tokyo", "2027-03-05T14:59:00Z"),
+    ("America/New_York", "2027-03-06T04:59:00Z"),
+  )
+  play(() => {
+    FullSaturday { baker, anns, bos, .. } = full_saturday()
+    _ = baker.send(Server.bakery.update(Edit.of(Bakery {}, Bakery { time_zone })))
+    wait_until(last_minute)
+    mark_ready(baker, anns)
+    wait(1m)
+    mark_ready(baker, bos)
+    expect load(baker, 6) == "3/6"
+    expect says_baked_early(baker, anns) and not says_baked_early(baker, bos)
+
+    expect baker.send(Server.calendar.preview_own_hours(march(6), 2)) == :stuck(shown(baker, bos))
+    expect set_hours(baker, march(6), 2) fails e and e.message.contains("already baked")
+    set_hours(baker, march(6), 3)
+    expect load(baker, 6) == "3/3"
+  })
+}
+
+test "undoing ready takes the hours again, and marking it again goes by the new date" {
+  play(() => {
+    FullSaturday { baker, bo, anns, .. } = full_saturday()
+    wait(72h)
+    mark_ready(baker, anns)
+    undo(baker, anns)
+    expect load(baker, 6) == "6/6" and not says_baked_early(baker, anns)
+    expect not is_cream_offered(bo)
+    wait(48h)
+    mark_ready(baker, anns)
+    expect load(baker, 6) == "6/6" and not says_baked_early(baker, anns)
+  })
+}
+
+test "a kept cake gives back its hours on a day off, and canceling it gives back no more" {
+  play(() => {
+    FullSaturday { baker, anns, .. } = full_saturday()
+    keep_cake(baker, anns)
+    set_hours(baker, march(4), 0)
+    wait(72h)
+    mark_ready(baker, anns)
+    expect load(baker, 6) == "3/6"
+    baker.send(Server.orders.cancel(seen_by(baker, anns)))
+    expect load(baker, 6) == "3/6"
+  })
+}
+
+test "no cake moves just because hours have come back, but a cut can move one into them" {
+  play(() => {
+    FullSaturday { baker, anns, .. } = full_saturday()
+    cys = place_order(joined("cy"), lemon, 6, "Cy")
+    wait(72h)
+    mark_ready(baker, anns)
+    expect baking_days(baker, [cys]) == [5]
+    set_hours(baker, march(5), 0)
+    expect baking_days(baker, [cys]) == [6] and load(baker, 6) == "6/6"
+  })
+}
+
+test "a cake can make room by moving into hours that have come back" {
+  play(() => {
+    FullSaturday { baker, anns, .. } = full_saturday()
+    set_moving(baker, true)
+    set_hours(baker, march(7), 3)
+    sundays = place_order(baker, lemon, 7, "Cy")
+    wait(72h)
+    expect place_order(baker, cream, 7, "Di") fails e and e.message.contains("enough baking time")
+    mark_ready(baker, anns)
+    expect baking_days(baker, [place_order(baker, cream, 7, "Di"), sundays]) == [7, 6]
+  })
+}
+
+const no_hours = "That cake was baked early, and Saturday, March 6 no longer has the hours for it."
+
+test "ready isn't undone while the cake's hours are sold or cut, and nothing moves or is mailed" {
+  is_sold = each(true, false)
+  play(() => {
+    FullSaturday { baker, bo, anns, bos, .. } = full_saturday()
+    wait(72h)
+    mark_ready(baker, anns)
+    if is_sold { _ = place_order(bo, cream, 6, "Bo") } else { set_hours(baker, march(6), 5.99) }
+    wait(1m)
+    (since, before) = (checkpoint(), load(baker, 6))
+    expect undo(baker, anns) fails e and e.message == "{no_hours} Free or add hours there first."
+    wait(1m)
+    expect load(baker, 6) == before and says_baked_early(baker, anns)
+    expect baking_days(baker, [anns, bos]) == [6, 6] and since.outgoing_calls("MAIL").is_empty()
+
+    set_hours(baker, march(6), if is_sold { 7.5 } else { 6 })
+    undo(baker, anns)
+    expect load(baker, 6) == if is_sold { "7.5/7.5" } else { "6/6" }
+  })
+}
+
+test "once its day has passed, ready is undone only if that day has the hours" {
+  play(() => {
+    FullSaturday { baker, anns, bos, .. } = full_saturday()
+    wait(72h)
+    for id in [copy anns, copy bos] { mark_ready(baker, id) }
+    set_hours(baker, march(6), 3)
+    wait(72h)
+    undo(baker, anns)
+    expect undo(baker, bos) fails e and e.message == "{no_hours} That day has passed."
+    expect load(baker, 6) == "3/3"
+  })
+}
+
+test "if ready is undone just as the hours are ordered, only one of those happens" {
+  play(() => {
+    (FullSaturday { baker, anns, .. }, cy) = (full_saturday(), joined("cy"))
+    wait(72h)
+    mark_ready(baker, anns)
+    requests = [
+      cy.new_call(ordering(offer_of(cy, cream), march(6))),
+      baker.new_call(Server.kitchen.undo(seen_by(baker, anns))),
+    ]
+    statuses = simulate(only: [], () => tasks.map_index(2, i => requests[i].send().status()))
+    expect statuses.sorted() == [200, 400]
+    expect load(baker, 6) == if statuses[0] == 200 { "4.5/6" } else { "6/6" }
+  })
+}
+
+test "a cake that's marked ready and canceled from several screens at once frees its hours once" {
+  play(() => {
+    FullSaturday { baker, ann, anns, .. } = full_saturday()
+    wait(72h)
+    seen = seen_by(baker, anns)
+    requests = [
+      baker.new_call(Server.kitchen.mark_ready(seen)),
+      baker.new_call(Server.kitchen.mark_ready(seen)),
+      ann.new_call(Server.orders.cancel(seen)),
+    ]
+    statuses = simulate(only: [], () => tasks.map_index(3, i => requests[i].send().status()))
+    expect statuses.sorted() == [200, 403, 403] and load(baker, 6) == "3/6"
+  })
+}
