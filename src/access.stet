@@ -8,7 +8,7 @@ import ./cake { Cake }
 import ./days { Day }
 import ./order { Order, Status, phone_customer }
 import ./roles
-import ./state { State, daily_order_limit }
+import ./state { State, daily_order_limit, work_on }
 import ./wording { Wording }
 
 // Who is asking. Only this module can make one, so an export can't ask as someone else.
@@ -82,6 +82,11 @@ pub type Mark = kept | made_room | baked_early
 
 // These are the baker's own plans, so a customer gets none.
 pub fn Viewer.marks(self, order: Order) -> List<Mark> {
+  claim if not @is_baker { identical(result, List<Mark>()) }
+  claim result.has(:baked_early)
+    == (@is_baker and order.status is :ready | :picked_up and order.hours_held() == 0)
+  claim if result.has(:baked_early) { every day: Day { work_on(order, day) == 0 } }
+
   if not @is_baker { return [] }
   if order.is_baked_early() { return [:baked_early] }
   if order.status is not :booked { return [] }

@@ -111,6 +111,7 @@ pub fn an_order_tells_no_marks(
   now: Now,
   is_kept: Bool,
   has_made_room: Bool,
+  was_ready_early: Bool,
   id: Text,
 ) -> ProofOnly<Bool> fails nothing {
   claim result
@@ -120,7 +121,7 @@ pub fn an_order_tells_no_marks(
   var other = copy db
 
   // allow(lost-edit): only the reply is compared.
-  other.orders.put(id, Order { ..order, is_kept, has_made_room })
+  other.orders.put(id, Order { ..order, is_kept, has_made_room, was_ready_early })
   here = outcome(() => orders.one(user, db, now, id))
   there = outcome(() => orders.one(user, other, now, id))
   proof_only(identical(here, there))

@@ -3,11 +3,14 @@
 import calls { Edit, Seen }
 import time { Date }
 import server/backend { Staff, Tx, User }
+import ./access
 import ./calendar { Preview }
-import ./days { DayHours, Week }
+import ./days { Day, DayHours, Week }
+import ./kitchen
 import ./orders
 import ./roles
 import ./shop
+import ./shown_order { ShownOrder }
 import ./state { State }
 import ./wording { Wording }
 
@@ -101,4 +104,50 @@ pub fn own_hours_move_nothing_unseen(
 
   _ = calendar.set_own_hours(staff, edit db, edit tx, seen, date, change)
   proof_only(seen.value.has_just_the_moves(old db, db))
+}
+
+// Whenever a cake is marked ready and then canceled, its day gets back its work just once, and no
+// other day gains or loses any hours.
+pub fn hours_come_back_once(
+  staff: Staff,
+  edit db: State,
+  edit marking: Tx,
+  edit canceling: Tx,
+  as_booked: Seen<ShownOrder>,
+  as_ready: Seen<ShownOrder>,
+  day: Day,
+) -> Bool {
+  claim if succeeds { result }
+
+  order = db.orders.get(as_booked.value.id) else return true
+  if as_ready.value.id != as_booked.value.id { return true }
+  booked = db.booked_on(day).units
+  work = if day == order.baking_day { order.cake.work.units } else { 0 }
+  is_early = db.today(marking.now) < order.baking_day
+
+  kitchen.mark_ready(staff, edit db, edit marking, as_booked)
+  back_at_once = booked - db.booked_on(day).units
+  orders.cancel(edit db, edit canceling, as_ready)
+  back_in_all = booked - db.booked_on(day).units
+  back_in_all == work and back_at_once == if is_early { work } else { 0 }
+}
+
+// From a screen that's up to date, a baker's undo is only refused if a ready cake has given back
+// its hours, and its day no longer has them.
+pub fn undo_is_only_refused_for_lack_of_hours(
+  staff: Staff,
+  edit db: State,
+  edit tx: Tx,
+  id: Text,
+) -> Bool {
+  claim if succeeds { result }
+
+  order = db.orders.get(id) else return true
+  if not roles.is_baker(tx.role) or order.status is not :ready | :picked_up { return true }
+  lacks_hours = order.status is :ready
+    and order.hours_held() == 0
+    and db.booked_on(order.baking_day) + order.cake.work > db.hours_on(order.baking_day)
+  seen = Seen.of(ShownOrder(db, access.writer(tx), id))
+  kitchen.undo(staff, edit db, edit tx, seen) catch _ { return lacks_hours }
+  not lacks_hours
 }

@@ -132,6 +132,7 @@ fn displaced_from(db: State, day: Day) -> List<Text> {
       == orders[..at].sum(row => work_on(row.1, day))
 
     held = order.hours_held()
+    prove held.units == work_on(order, day) and held.units == work_of_one(id, db, day)
     if held <= free { free -= held } else { displaced.push(id) }
   }
 

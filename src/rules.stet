@@ -73,6 +73,18 @@ pub State is saved_state.Stored {
     )
     proved require steps
 
+    early = tx.keeps_rule(
+      "a cake is baked early exactly when it's marked ready before its baking day",
+      are_early_by_date(before, after, today),
+    )
+    proved require early
+
+    alone = tx.keeps_rule(
+      "marking a cake ready changes no other order",
+      is_marked_ready_alone(before, after),
+    )
+    proved require alone
+
     moves = tx.keeps_rule(
       "a cake only moves before it's baked, when its day no longer has the hours or to make room",
       move_only_with_reason(before, after, today),
@@ -269,6 +281,23 @@ fn move_by_steps(before: State, after: State, today: Day) -> Bool {
     (some(order), some(next)) = (old_order, new_order?.status) else return true
     if order.status is :booked and next is :ready { return order.stays_fresh_from(today) }
     next == order.status or order.status.can_become(next)
+  })
+}
+
+// Nothing else changes that, so it lasts, and a cake that was ready before this rule isn't early.
+fn are_early_by_date(before: State, after: State, today: Day) -> Bool {
+  after.orders.all_changes(before.orders, (_, old_order, new_order) => {
+    (some(was), some(order)) = (old_order, new_order) else return true
+    is_marked = was.status is :booked and order.status is :ready
+    order.was_ready_early == if is_marked { today < was.baking_day } else { was.was_ready_early }
+  })
+}
+
+fn is_marked_ready_alone(before: State, after: State) -> Bool {
+  after.orders.all_changes(before.orders, (marked_id, old_order, new_order) => {
+    if old_order?.status != :booked or new_order?.status != :ready { return true }
+    after.orders.all_changes(before.orders, (id, _, _) => id == marked_id)
+      and after.wordings.all_changes(before.wordings, (id, _, _) => id == marked_id)
   })
 }
 

@@ -1,6 +1,7 @@
 // These tests break each rule on purpose. The mutations never do, so nothing else would notice if
 // one were weakened or removed.
 import ./bakery_details { NoticeDays }
+import ./booking
 import ./order { Status }
 import ./samples { lemon }
 
@@ -201,11 +202,62 @@ test "an order is never lost, and keeps its cake, price and pickup date" {
   expect broken_rule("baker", db => db.orders.remove("ann's")).contains("never lost")
 }
 
+fn baked_early(user_id: Str, status: Status = :ready) -> Order {
+  Order { ..order_by(user_id, status), was_ready_early: true }
+}
+
 test "a status moves one step at a time, and no cake is ready too early" {
-  (ready, picked_up) = (order_by("ann", :ready), order_by("ann", :picked_up))
+  (ready, picked_up) = (baked_early("ann"), order_by("ann", :picked_up))
   expect broken_rule("baker", today: 5, db => force(edit db, "ann's", ready)) == ""
   expect broken_rule("baker", today: 4, db => force(edit db, "ann's", ready)).contains("early")
   expect broken_rule("baker", today: 7, db => force(edit db, "ann's", picked_up)).contains("step")
+}
+
+test "a cake is baked early exactly when it's marked ready before its baking day" {
+  (today, was_ready_early) = (each(6, 7, 8), each(false, true))
+  ready = Order { ..order_by("ann", :ready), was_ready_early }
+  rule = broken_rule("baker", today: today, db => force(edit db, "ann's", ready))
+  expect if was_ready_early == (today == 6) { rule == "" } else { rule.contains("baked early") }
+}
+
+test "no later step changes whether a cake was baked early" {
+  (was, changed) = each(
+    (baked_early("ann"), order_by("ann", :picked_up)),
+    (baked_early("ann", :picked_up), order_by("ann", :ready)),
+    (order_by("ann", :picked_up), baked_early("ann")),
+    (order_by("ann", :ready), baked_early("ann")),
+  )
+  var start = sample_state()
+  force(edit start, "ann's", was)
+  expect broken_rule("baker", today: 6, start: start, db => force(edit db, "ann's", changed))
+    .contains("baked early")
+}
+
+// An earlier release saved no `was_ready_early`, so its orders are read with the default.
+test "a cake that was ready before hours were given back keeps them, until it's marked again" {
+  var db = sample_state()
+  force(edit db, "ann's", order_by("ann", :ready))
+  force(edit db, "bo's", order_by("bo"))
+  baker = access.writer(saved_state.fake_tx("baker", Moment.epoch(), Role.baker.rank()))
+  expect db.booked_on(7) == 6 and baker.marks(baker.order(db, "ann's")).is_empty()
+  booking.set_status(edit db, "ann's", :booked)
+  expect db.booked_on(7) == 6
+  booking.set_ready(edit db, "ann's", 5)
+  expect db.booked_on(7) == 3 and baker.marks(baker.order(db, "ann's")) == [:baked_early]
+}
+
+test "marking a cake ready changes no other order" {
+  changes_wording = each(false, true)
+  rule = broken_rule("baker", today: 6, start: full_day(), db => {
+    force(edit db, "ann's", baked_early("ann"))
+    if changes_wording {
+      word(edit db, "cy's", "cy", "Hi")
+    } else {
+      force(edit db, "cy's", order_by("cy", :canceled))
+    }
+  })
+
+  expect rule.contains("no other order")
 }
 
 // Ann's cake moves to day 8, and the 3 hours that it had on day 7 are cut to these.
@@ -370,6 +422,17 @@ test "no day is booked for more hours than it has" {
   expect rules.all(rule => rule.contains("more hours"))
   expect broken_rule("baker", db => db.own_hours.put(7, 3)) == ""
   expect broken_rule("baker", today: 8, db => { db.usual_week.thursday = 2 }) == ""
+}
+
+test "undoing ready doesn't book a day for more hours than it has" {
+  var start = sample_state()
+  force(edit start, "ann's", baked_early("ann"))
+  start.own_hours.put(7, 2.99)
+  rule = broken_rule("baker", today: each(6, 8), start: start, db => {
+    booking.set_status(edit db, "ann's", :booked)
+  })
+
+  expect rule.contains("more hours")
 }
 
 test "a new time zone doesn't bring back a day that has more work than hours" {
