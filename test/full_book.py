@@ -113,11 +113,44 @@ def make_room(bun, dates):
     assert call("shop/one", id=cream)["pickups"]["possible"] == []
 
 
+def bake_early(bun, date):
+    def daily_list():
+        return call("kitchen/daily_list", date=str(date))
+
+    for listed in daily_list()["to_bake"]:
+        call("kitchen/mark_ready", seen=listed["order"])
+    baked = daily_list()
+    assert float(baked["load"]["booked"]) == 0
+    assert [listed["marks"] for listed in baked["to_bake"]] == [["baked_early"]] * ROOM
+
+    # New orders and undos race for the hours that came back, and get just those between them.
+    def is_undone(order):
+        try:
+            call("kitchen/undo", seen=order)
+            return True
+        except urllib.error.HTTPError as refusal:
+            reason = refusal.read()
+            assert b"no longer has the hours" in reason, reason
+            return False
+
+    def race():
+        with ThreadPoolExecutor(8) as pool:
+            tries = []
+            for listed in baked["to_bake"]:
+                tries += [pool.submit(is_accepted, bun, date), pool.submit(is_undone, listed["order"])]
+            return sum(attempt.result() for attempt in tries)
+
+    assert quickly("a day's orders and undos", race) == ROOM
+    assert float(daily_list()["load"]["booked"]) == ROOM
+
+
 settings = {**os.environ, "ADMIN_EMAIL": EMAIL, "ADMIN_PASSWORD": PASSWORD}
 server = subprocess.Popen([os.environ["PROGRAM"]], env=settings, stderr=subprocess.DEVNULL)
 try:
     wait_for_server()
-    make_room(*fill_the_book())
+    bun, dates = fill_the_book()
+    make_room(bun, dates)
+    bake_early(bun, dates[50])
 finally:
     server.terminate()
     server.wait()
