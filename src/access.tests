@@ -1,6 +1,6 @@
 import calls { Edit, Seen }
 import server/access_test { Customer }
-import server/scenarios { TestClient, anonymous, checkpoint }
+import server/scenarios { TestClient, anonymous, checkpoint, wait }
 import server/two_worlds
 import ./account { joined, mailed_code, signed_in }
 import ./bakery
@@ -134,6 +134,31 @@ test "no customer can tell that a cake is kept, even their own" with scenarios {
       () => admin.post_call(Server.kitchen.keep(one)),
       () => admin.post_call(Server.kitchen.keep(other)),
     )
+    set_passwords([copy ann])
+    expect statuses_of_new_hours(ann) == [403, 403]
+  })
+}
+
+// The hours that come back may open a date to everyone, but a Cupcake's are too few to.
+test "no customer can tell that a cake was baked early, even their own" with scenarios {
+  set_time_limit(5m)
+  two_worlds.run(play_in_open_bakery, worlds => {
+    (admin, ann) = (signed_in("admin"), joined("ann"))
+    marking = Server.kitchen.mark_ready(seen_by(admin, place_order(ann, cupcake, 3)))
+    _ = worlds.secretly_either(
+      owner: admin,
+      outsiders: [copy ann],
+      () => {
+        reply = admin.post_call(marking)
+        wait(48h)
+        reply
+      },
+      () => {
+        wait(48h)
+        admin.post_call(marking)
+      },
+    )
+    _ = place_order(ann, cupcake, 6)
     set_passwords([copy ann])
     expect statuses_of_new_hours(ann) == [403, 403]
   })
