@@ -3,7 +3,7 @@
 A home baker's order book. It offers a pickup date only when the cake's work fits into a day on which it would stay fresh.
 
 - **Customers** choose a cake, pick one of its possible dates, and see their inscription on it as they type. They can follow, reword or cancel an order, and are emailed when it's ready, when that's undone, and when its baking day moves.
-- **The baker** lists her cakes, enters her hours, and works from a daily list. If she cuts a day's hours, she's shown which cakes would move. She can let a new order move one booked cake out of its way, and can keep any booked cake on its day.
+- **The baker** lists her cakes, enters her hours, and works from a daily list. If she cuts a day's hours, she's shown which cakes would move. She can let a new order move one booked cake out of its way, and can keep any booked cake on its day. A cake that she marks ready before its baking day gives its hours back.
 
 [NOTES.md](NOTES.md) has the rules.
 
@@ -21,7 +21,9 @@ These are proved for every change that the server can make, and are also checked
 
 - Every cake's baking day is within its freshness limit, and no later than its pickup.
 - When a cake is booked or moved, its day hasn't passed, and no later day up to its pickup has room for it.
-- No order, change of hours or change of time zone leaves a day with more work than hours, apart from days that have passed. A day's booked hours are the work of its cakes that aren't canceled.
+- No order, undo, change of hours or change of time zone leaves a day with more work than hours, apart from days that have passed. A day's booked hours are the work of its cakes that aren't canceled or baked early, so no cake's hours are given back twice.
+- A cake becomes baked early exactly when it's marked ready before its baking day. It stays so for as long as it's ready or picked up.
+- Marking a cake ready changes no other order, and no other order's wording.
 - A cake only moves while it's booked, and never when it's ready, picked up or canceled. The day that it leaves hasn't passed. Either that day no longer has the hours for the work that it was given, or the cake is making room for a new order.
 - A cake makes room at most once, and only while the setting is on. Neither its old day nor its new one is today, tomorrow, or sooner than a customer's notice allows.
 - A cake only makes room for a new order that takes its old day and fitted on no day as things stood. No other order changes with those two.
@@ -40,14 +42,17 @@ These are proved of particular calls:
 - The cake that makes room is on the latest day where one move is enough. Of several there, it's the one that keeps longest, and then the one with the last id (src/orders.stet). That ids are in the order of placing is left to Stet's library, and tested.
 - A cake's calendar offers a date exactly when an order for it would be accepted, for a visitor, a baker or a customer who isn't at their limit (src/promises.stet).
 - New hours make just the moves in the preview that's sent with them, however old that is. If it's up to date, hours for the usual week, or for a date that hasn't passed, are refused exactly when it shows a cake that's stuck or kept (src/promises.stet). That the page sends the preview that it showed is only tested.
+- An order's marks include "Baked early" exactly when they're for a baker, and the cake is ready or picked up and takes no hours on any day (src/access.stet). That the screens show those marks is only tested.
+- If a cake is marked ready and then canceled, its day gets back its work just once, and no other day's booked hours change. That happens at the marking if it's early, and otherwise at the canceling (src/promises.stet).
+- From a screen that's up to date, a baker's undo of "ready" or "picked up" is refused exactly when the cake is ready, has given back its hours, and its day no longer has them (src/promises.stet).
 - Enough cakes are taken off a day whose hours are cut (src/refit.stet).
 - The only function that can read an order's inscription, name, phone and note gives them only to a baker, or to that order's customer (src/access.stet). When a customer opens, rewords or cancels any order, neither the reply nor a refusal depends on what someone else's says (src/privacy.stet).
 - When a customer opens any order but one of their own that's booked or ready, neither the reply nor a refusal depends on the pickup directions (src/privacy.stet).
-- When a customer opens an order, the reply doesn't depend on whether it's kept or has made room (src/privacy.stet).
+- When a customer opens an order, the reply doesn't depend on whether it's kept, has made room or was baked early (src/privacy.stet).
 
 Where the proofs stop:
 
-- A day's work is what was booked on it, and not what's really baked on it early or late.
+- A day's work goes by what was booked on it and when that was marked ready, and not by what's really baked on it.
 - They take today's date as given, and trust Stet's libraries for storing rows and for who is signed in.
 - They're about calls that finish. One that panics saves nothing, but it isn't proved that none does.
 - A calendar or a preview holds only while the book and the date stay the same. After that, the order or the hours may be refused.
@@ -58,14 +63,15 @@ That only a baker can set someone else's name is checked on every change, and is
 ## What's only tested
 
 - Working out today's date in the bakery's time zone.
-- Which cakes move when hours are cut, that each had to, and that a cut is only refused when one of those is baked, is kept or has nowhere to go. Moving others instead isn't tried.
-- That a change which is allowed is accepted and does what was asked, other than placing an order. src/model.tests compares random runs of orders, cuts, keeping and status changes, and the mail that they send, with a plain model of the rules.
+- Which cakes move when hours are cut, that each had to, and that a cut is only refused when one of those is baked and still has its hours, is kept or has nowhere to go. Moving others instead isn't tried.
+- That a change which is allowed is accepted and does what was asked, other than placing an order and the undo above. src/model.tests compares random runs of orders, cuts, keeping and status changes, with the hours that they take and the mail that they send, against a plain model of the rules.
 - The earliest date that the shop shows for each cake.
-- That a baker is given the right marks, that no other reply tells a customer that a cake is kept, and that ordering doesn't tell them of a move.
-- Races: for the last hours, for the same move, between an order and a cut, between an order and keeping a cake, and between marking a cake ready and canceling or rewording it.
+- That a baker is given the other two marks, that no other reply tells a customer that a cake is kept or was baked early, and that ordering doesn't tell them of a move.
+- Races: for the last hours, for the same move, between an order and a cut, between an order and keeping a cake, between an order and undoing "ready", and between marking a cake ready and canceling or rewording it.
 - That no other reply gives one customer's details to another, or to a demoted baker, and that only bakers can read the bakers' screens.
 - That no other reply, and no mail, gives the directions to a customer with no booked or ready order, and that they're given when they're due.
 - Email: who gets which, its subject, words and link, and that an unbaked cake's last mail never says that it's ready. An order's mails go to the relay one at a time, but nothing here controls the order in which it delivers them.
+- That a cake which was ready before hours were given back keeps them. The test builds such an order, and doesn't open an earlier release's files.
 - Lost replies, screens that are out of date, crashes and restarts.
 - Everything that the page shows (src/screens/), the memory that a search needs (src/book.tests), and a book of 8,760 orders on the built server, where the shop has to stay quick while cakes may move (test/full_book.py).
 

@@ -85,7 +85,9 @@ pub fn Viewer.marks(self, order: Order) -> List<Mark> {
   claim if not @is_baker { identical(result, List<Mark>()) }
   claim result.has(:baked_early)
     == (@is_baker and order.status is :ready | :picked_up and order.hours_held() == 0)
-  claim if result.has(:baked_early) { every day: Day { work_on(order, day) == 0 } }
+  claim if result.has(:baked_early) {
+    every day: Day { work_on(order, day) == 0 }
+  }
 
   if not @is_baker { return [] }
   if order.is_baked_early() { return [:baked_early] }
@@ -99,7 +101,7 @@ pub fn Viewer.marks(self, order: Order) -> List<Mark> {
 pub type OrderAction = reword | cancel | mark_ready | mark_picked_up | undo | keep | let_move
 
 // Returns why the viewer can't do this to an order that they can see, or none if they can. The
-// screens ask this too, so they offer only what the server would allow.
+// screens ask this too, and offer only what it allows. `kitchen.undo` checks the day's hours too.
 pub fn Viewer.refusal(self, order: Order, action: OrderAction, today: Day) -> Str? {
   // These spell out what `is_unstarted` and `stays_fresh_from` mean, since the rules use those too.
   claim if not @is_baker {

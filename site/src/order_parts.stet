@@ -26,8 +26,8 @@ pub view StatusBadge(status: Status) {
 }
 
 table mark_text(mark: Mark) -> Str {
-  :kept      => "Kept on this day"
-  :made_room => "Moved to make room"
+  :kept        => "Kept on this day"
+  :made_room   => "Moved to make room"
   :baked_early => "Baked early"
 }
 
