@@ -17,46 +17,60 @@ To check a change, run `stet prove --thorough` and `stet test --thorough --scrip
 
 ## What's proved
 
+An order's *wording* is its inscription, name, phone and note.
+
 These are proved for every change that the server can make, and are also checked before each is saved (src/rules.stet):
 
 - Every cake's baking day is within its freshness limit, and no later than its pickup.
 - When a cake is booked or moved, its day hasn't passed, and no later day up to its pickup has room for it.
-- No order, undo, change of hours or change of time zone leaves a day with more work than hours, apart from days that have passed. A day's booked hours are the work of its cakes that aren't canceled or baked early, so no cake's hours are given back twice.
+- No change leaves today or a later day with more work than hours.
+- A day's booked hours are the work of its cakes that aren't canceled or baked early. So no cake's hours are given back twice.
 - A cake becomes baked early exactly when it's marked ready before its baking day. It stays so for as long as it's ready or picked up.
 - Marking a cake ready changes no other order, and no other order's wording.
-- A cake only moves while it's booked, and never when it's ready, picked up or canceled. The day that it leaves hasn't passed. Either that day no longer has the hours for the work that it was given, or the cake is making room for a new order.
-- A cake makes room at most once, and only while the setting is on. Neither its old day nor its new one is today, tomorrow, or sooner than a customer's notice allows.
-- A cake only makes room for a new order that takes its old day and fitted on no day as things stood. No other order changes with those two.
-- A kept cake never moves. Only a baker keeps one or lets it move, and only while it's booked, so marking it ready and undoing that leave it kept.
-- A customer's order starts as their own, and one that a baker takes is saved under "phone" and not under her. It's for a cake that's offered, at the menu's price and in the bakery's currency. Its pickup isn't after the last open date, and a customer's is first booked after the days of notice.
+- A cake only moves while it's booked, and never from a day that has passed. It moves either because its day's hours were cut below that day's work, or to make room for a new order.
+- A cake makes room at most once, and only while the baker allows that. Neither its old day nor its new one is today, tomorrow, or sooner than a customer's notice allows.
+- A cake only makes room for a new order that fits on no day without a move. That order takes the cake's old day, and no third order changes.
+- A kept cake never moves. Only a baker keeps one or lets it move, and only while it's booked. Marking it ready and undoing that leave it kept.
+- A customer's order goes in their own account. One that a baker takes by phone goes in nobody's.
+- A new order is for a cake that's offered, at the menu's price and in the bakery's currency. Its pickup isn't after the last open date, and a customer's is booked after the days of notice.
 - A customer who is found to be at their daily limit places no order. Counting their orders is only tested.
-- An order is never lost, and keeps its cake, price, currency and pickup date. It always has a wording, saved under its customer.
-- A customer can only reword or cancel their own order, while it's booked and before its baking day. All that they can change about anyone else's is to have its cake make room.
+- An order is never lost, and keeps its cake, price, currency and pickup date. It always has a wording, which belongs to its customer.
+- A customer can only reword or cancel their own order, while it's booked and before its baking day. Their new order may move someone else's cake to make room, and that's all that they can change about it.
 - An inscription only changes while its cake is booked, so never while it's marked ready.
 - Only a baker changes the menu, the hours or the settings.
-- A status moves one step at a time. A canceled order stays canceled, and one that's picked up isn't canceled. No booked cake is marked ready on a day that would leave it stale at pickup.
+- An order goes between booked, ready and picked up one step at a time. A canceled order stays canceled, and one that's picked up can't be canceled.
+- No booked cake is marked ready so early that it would be stale at pickup.
 
-These are proved of particular calls:
+These are proved of particular calls (src/orders.stet, promises.stet and refit.stet):
 
-- An order is accepted exactly when its cake is still offered as it was shown, its date is open, the customer isn't at their daily limit, and its work fits a fresh day after the notice, or would once a cake that may make room had moved. It's saved with the cake, price, date and wording that were sent (src/orders.stet).
-- The cake that makes room is on the latest day where one move is enough. Of several there, it's the one that keeps longest, and then the one with the last id (src/orders.stet). That ids are in the order of placing is left to Stet's library, and tested.
-- A cake's calendar offers a date exactly when an order for it would be accepted, for a visitor, a baker or a customer who isn't at their limit (src/promises.stet).
-- New hours make just the moves in the preview that's sent with them, however old that is. If it's up to date, hours for the usual week, or for a date that hasn't passed, are refused exactly when it shows a cake that's stuck or kept (src/promises.stet). That the page sends the preview that it showed is only tested.
-- An order's marks include "Baked early" exactly when they're for a baker, and the cake is ready or picked up and takes no hours on any day (src/access.stet). That the screens show those marks is only tested.
-- If a cake is marked ready and then canceled, its day gets back its work just once, and no other day's booked hours change. That happens at the marking if it's early, and otherwise at the canceling (src/promises.stet).
-- From a screen that's up to date, a baker's undo of "ready" or "picked up" is refused exactly when the cake is ready, has given back its hours, and its day no longer has them (src/promises.stet).
-- Enough cakes are taken off a day whose hours are cut (src/refit.stet).
-- The only function that can read an order's inscription, name, phone and note gives them only to a baker, or to that order's customer (src/access.stet). When a customer opens, rewords or cancels any order, neither the reply nor a refusal depends on what someone else's says (src/privacy.stet).
-- When a customer opens any order but one of their own that's booked or ready, neither the reply nor a refusal depends on the pickup directions (src/privacy.stet).
-- When a customer opens an order, the reply doesn't depend on whether it's kept, has made room or was baked early (src/privacy.stet).
+- An order is accepted exactly when its cake is still offered as it was shown, its date is open, the customer isn't at their daily limit, and it fits. It fits if a day after the notice keeps it fresh and has the hours, or would have once a cake had made room.
+- An order is saved with the cake, price, date and wording that were sent.
+- The cake that makes room is on the latest day where one move is enough. Of several there, it's the one that keeps longest, and then the latest order. That goes by order ids, and it's only tested that those follow the order of placing.
+- A cake's calendar offers a date exactly when an order for it would be accepted, unless the customer is at their limit.
+- New hours make just the moves in the preview that's sent with them, however old that is.
+- With a preview that's up to date, hours for the usual week, today or a later date are refused exactly when it shows a cake that can't move.
+- A cut in hours always picks enough cakes to take off the day.
+- If a cake is marked ready and then canceled, its day gets back its work just once: at the marking if that's early, and otherwise at the canceling. No other day's booked hours change.
+- From a screen that's up to date, a baker can always undo "picked up". Undoing "ready" is refused exactly when the cake was baked early and its day no longer has the hours for it.
+
+These are proved of who sees what (src/access.stet and privacy.stet):
+
+- Just one function can read a saved wording, and it only does so for a baker or that order's customer.
+- Opening, rewording or canceling an order tells a customer nothing about anyone else's wording, even by a refusal.
+- Opening an order tells a customer nothing about the pickup directions, unless it's their own and is booked or ready.
+- A cake gets the mark "Baked early" exactly when a baker is looking, and it's ready or picked up and takes no hours on any day.
+- A customer who opens an order isn't given its marks: kept, moved to make room, or baked early. They are given its status and baking day, so they can work out that it has moved or was baked early.
 
 Where the proofs stop:
 
+- They're about the server. It's only tested that the page shows its answers and marks, and sends back the preview that it showed.
+- What a customer can learn from other calls, such as "My orders", or from mail, is only tested.
+- They don't stop the same order from being placed twice. After a lost reply and a reload, it can be ([REVIEWS.md](REVIEWS.md)).
 - A day's work goes by what was booked on it and when that was marked ready, and not by what's really baked on it.
 - They take today's date as given, and trust Stet's libraries for storing rows and for who is signed in.
 - They're about calls that finish. One that panics saves nothing, but it isn't proved that none does.
 - A calendar or a preview holds only while the book and the date stay the same. After that, the order or the hours may be refused.
-- They don't cover rows that another release saved. The server checks their totals, freshness and wordings when it starts. That enough cakes move rests on those totals.
+- They don't cover rows that another release saved. The server checks those for right totals, freshness and wordings when it starts.
 
 That only a baker can set someone else's name is checked on every change, and isn't proved.
 
@@ -64,7 +78,7 @@ That only a baker can set someone else's name is checked on every change, and is
 
 - Working out today's date in the bakery's time zone.
 - Which cakes move when hours are cut, that each had to, and that a cut is only refused when one of those is baked and still has its hours, is kept or has nowhere to go. Moving others instead isn't tried.
-- That a change which is allowed is accepted and does what was asked, other than placing an order and the undo above. src/model.tests compares random runs of orders, cuts, keeping and status changes, with the hours that they take and the mail that they send, against a plain model of the rules.
+- That a change which is allowed is accepted and does what was asked, beyond what's said above. For example, it's proved when an undo is refused, but only tested that it takes the order back a step. src/model.tests compares random runs of orders, cuts, keeping and status changes, with the hours that they take and the mail that they send, against a plain model of the rules.
 - The earliest date that the shop shows for each cake.
 - That a baker is given the other two marks, that no other reply tells a customer that a cake is kept or was baked early, and that ordering doesn't tell them of a move.
 - Races: for the last hours, for the same move, between an order and a cut, between an order and keeping a cake, between an order and undoing "ready", and between marking a cake ready and canceling or rewording it.
@@ -73,7 +87,7 @@ That only a baker can set someone else's name is checked on every change, and is
 - Email: who gets which, its subject, words and link, and that an unbaked cake's last mail never says that it's ready. An order's mails go to the relay one at a time, but nothing here controls the order in which it delivers them.
 - That a cake which was ready before hours were given back keeps them. The test builds such an order, and doesn't open an earlier release's files.
 - Lost replies, screens that are out of date, crashes and restarts.
-- Everything that the page shows (src/screens/), the memory that a search needs (src/book.tests), and a book of 8,760 orders on the built server, where the shop has to stay quick while cakes may move (test/full_book.py).
+- The screens (src/screens/), the memory that a search needs (src/book.tests), and a book of 8,760 orders on the built server, where the shop has to stay quick while cakes may move (test/full_book.py).
 
 ## Finding your way
 
