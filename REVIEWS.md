@@ -39,3 +39,28 @@ The owner has accepted these before, and they still happen:
 - A Lemon left from Friday gave Saturday 9 hours of work, while it showed 6/6 h. Canceling a cake that was baked that day freed hours that were spent.
 - A day off still takes pickups.
 - A cut at 23:00 on Friday moved a cake to Friday, and ended its customer's time to cancel.
+
+## 2027-01-08, of 1c59df7
+
+I looked where the review above didn't, with the built server, Chromium, a mail relay of my own, and scenes. I found no new bug. The code hasn't changed since that review, so its two bugs are still open.
+
+These held up:
+
+- **Upgrades.** Books saved by builds of 311f74b and 85201ed opened with their hours, and a cake that was already ready behaved as in the ticket's case 7. From 311f74b, a waiting mail still went out. From 85201ed, a tab that was left open asked for a reload. Both old builds refused the upgraded book.
+- **The saved files.** The server refused to start on a journal that was cut short, emptied, damaged or missing, or that another server had open. It worked through a link.
+- **Mail.** A kill and a restart during 40 slow mails lost none, though 8 went twice. One customer's 12 refused or deferred corrections didn't delay another's mail. Odd characters in the bakery's name and directions did no harm.
+- **Accounts.** Joining with an invited or taken address, using a reset link twice, a customer's address as ADMIN_EMAIL, demoting someone whose tab is open, and two people sharing a browser.
+- **The page.** Pressing Order again while the next screen loads, the same phone order twice on purpose, a cake that's switched off while a customer types, a daily list through an outage and for 63 hours, a list of 500 cakes, printing, a narrow phone, bad addresses, and odd prices, hours and searches.
+
+### More on bug 1
+
+A scene also places the order twice with no reload. After `set_network(:lost_reply(1000))`, the click and `wait(2m)`, Ann goes `back()` to the shop. With the network back, she opens the Lemon and orders it again. She has only been told "This may or may not have been saved. Please check." In Chromium that second order wasn't stopped either, but the page had first said that hers "was saved after all", so I don't count it as a new bug.
+
+### For the owner to decide
+
+No rule forbids these, but they could hurt someone. I saw each happen.
+
+1. **A cake can be reworded while it's being baked early, and the baker may not be told.** Two days before its baking day, Ann changed "Happy 40th" to "Happy 41st", and added the note "No nuts". The baker got no mail. When she next opened the list, nothing marked the change, and "Mark ready" went through. So if she works from a printed list, Ann is told that the wrong cake is ready. Keeping the cake on its day doesn't prevent this. If the list stays open through the change, her first press is stopped.
+2. **A customer can move other people's cakes by ordering and canceling.** With moving on and two Lemons on Saturday, Cy ordered three Creams for that day and canceled them all. The Lemons stayed on Thursday and Friday, beside a Saturday at 0/6 h. Their customers were mailed, get older cakes, and lose up to two days in which to reword or cancel. Neither cake can make room again.
+3. **A customer who ignores an invitation for a week can't join.** "Forgot your password?" then mails nothing, and "Create an account" says to ask to be invited again. A visitor is shown no way to reach the baker, and People says only "invited".
+4. **A new currency keeps the menu's numbers, with no word of that.** After a change from USD to JPY, the shop offered the $30 Lemon at ¥30, and the $24.50 Cream at ¥25.
