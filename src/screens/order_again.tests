@@ -1,0 +1,130 @@
+// Ordering a cake for a date that it's already ordered for, by mistake or on purpose.
+import test_tabs { BrowserTab, css }
+import server/scenarios { TestClient, checkpoint, wait }
+import ../account { joined }
+import ../main { play }
+import ../orders
+import ../samples { lemon, offer_of, open_bakery, place_order }
+
+with scenarios, test_tabs
+
+const order_button = "Order for Saturday, Mar 6"
+
+fn choose_lemon(tab: BrowserTab, inscription: Str) {
+  tab.click("Lemon")
+  tab.click("Saturday, Mar 6")
+  tab.type("Inscription", inscription)
+}
+
+// The server gets what the button sends, but no reply comes for two minutes.
+fn click_unanswered(tab: BrowserTab, button: Str) {
+  tab.set_network(:lost_reply(1000))
+  tab.click(button)
+  wait(2m)
+  tab.set_network(:ok)
+}
+
+fn reload(tab: BrowserTab) {
+  tab.reload()
+  wait(2s)
+}
+
+// Returns the inscriptions of the orders that the question shows, or none if it isn't asked.
+fn asked_about(tab: BrowserTab) -> List<Text>? {
+  if not tab.is_visible("Order another?") { return none }
+  tab.texts(css("dialog .inscription"))
+}
+
+fn order_count(customer: TestClient) -> Int { customer.send(Server.orders.mine()).size }
+
+fn shows_load(baker: TestClient, load: Str) -> Bool { baker.open_tab("/kitchen").is_visible(load) }
+
+test "a customer whose reply was lost is shown her order, says no, and has one cake" {
+  (goes_back, inscription) = (each(false, true), each("Happy 40th", "Many happy returns"))
+  play(() => {
+    (baker, ann) = (open_bakery(), joined("ann"))
+    (tab, since) = (ann.open_tab("/"), checkpoint())
+    choose_lemon(tab, "Happy 40th")
+    click_unanswered(tab, order_button)
+    if goes_back {
+      tab.back()
+      choose_lemon(tab, inscription)
+    } else {
+      reload(tab)
+      tab.type("Inscription", inscription)
+    }
+
+    tab.click(order_button)
+    expect order_count(ann) == 1
+    expect asked_about(tab) == ["“Happy 40th”"]
+    tab.click("No")
+    wait(1m)
+    expect asked_about(tab) is none and tab.value("Inscription") == inscription
+    expect order_count(ann) == 1 and shows_load(baker, "Saturday, Mar 6: 3/6 h")
+    expect since.outgoing_calls("MAIL").map(sent => sent.header("subject"))
+      == ["Your cake is booked"]
+  })
+}
+
+test "yes places one more, and if that reply is lost too, she's shown both" {
+  is_lost = each(false, true)
+  play(() => {
+    (baker, ann) = (open_bakery(), joined("ann"))
+    tab = ann.open_tab("/")
+    choose_lemon(tab, "First")
+    click_unanswered(tab, order_button)
+    reload(tab)
+    tab.type("Inscription", "Second")
+    tab.click(order_button)
+    expect asked_about(tab) == ["“First”"]
+    if is_lost {
+      click_unanswered(tab, "Yes, order another")
+      reload(tab)
+      tab.click(order_button)
+      expect asked_about(tab) == ["“First”", "“Second”"]
+    } else {
+      tab.click("Yes, order another")
+      expect tab.texts(css("main .badge, .inscription")) == ["Booked", "“Second”"]
+    }
+
+    expect order_count(ann) == 2 and shows_load(baker, "Saturday, Mar 6: 6/6 h")
+  })
+}
+
+test "of two tabs that order at once, one places the order and the other asks" {
+  play(() => {
+    (_, bo) = (open_bakery(), joined("bo"))
+    address = "/cakes/{offer_of(bo, lemon).id}?pickup=2027-03-13"
+    tabs = [bo.open_tab(address), bo.open_tab(address)]
+    for tab in tabs {
+      tab.set_network(:late_request(1s))
+      tab.click("Order for Saturday, Mar 13")
+    }
+
+    expect order_count(bo) == 0
+    wait(10s)
+    expect order_count(bo) == 1
+    expect tabs.map(tab => tab.is_visible("Order another?")).sorted() == [false, true]
+  })
+}
+
+fn take_by_phone(baker: TestClient, name: Str) -> BrowserTab {
+  tab = baker.open_tab("/")
+  choose_lemon(tab, "For {name}")
+  tab.type("Name for pickup", name)
+  tab.click(order_button)
+  tab
+}
+
+test "a baker is asked about a second phone order under the same name, and not another name" {
+  play(() => {
+    (baker, ann) = (open_bakery(), joined("ann"))
+    _ = place_order(ann, lemon, 6)
+    expect take_by_phone(baker, "Cy").is_visible("Booked")
+    again = take_by_phone(baker, "Cy")
+    expect asked_about(again) == ["“For Cy”"]
+    again.click("No")
+    expect again.value("Name for pickup") == "Cy"
+    expect take_by_phone(baker, "Di").texts(css("dd"))[..2] == ["Saturday, Mar 6", "Friday, Mar 5"]
+  })
+}
