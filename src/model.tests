@@ -26,6 +26,7 @@ import ./shop
 data Job {
   id: Text,
   is_anns: Bool,
+  name: Text,
   cake: Cake,
   pickup: Int,
   day: Int,
@@ -104,6 +105,14 @@ fn Model.plan_for_order(self, cake: Cake, pickup: Int, is_customer: Bool) -> (In
   none
 }
 
+// Returns the ids of the jobs that have to be shown before this order is placed.
+fn Model.to_ask_about(self, cake: Cake, pickup: Int, is_anns: Bool, name: Str) -> List<Text> {
+  @jobs
+    .filter(job => job.cake == cake and job.pickup == pickup and job.status is not :canceled)
+    .filter(job => job.is_anns == is_anns and (is_anns or job.name == name))
+    .map(job => job.id)
+}
+
 // Baked cakes get a day's hours first, and then kept ones.
 fn Job.rank(self) -> Int {
   if @status is not :booked { 0 } else if @is_kept { 1 } else { 2 }
@@ -180,7 +189,8 @@ fn date(day: Int) -> Date { march(1).plus_days(day) else never }
 
 type Trial { baker: TestClient, ann: TestClient, model: Model = Model {} }
 
-fn Trial.order(edit self, cake: Cake, pickup: Int, is_anns: Bool) {
+fn Trial.order(edit self, cake: Cake, pickup: Int, edit dice: random.Rng) {
+  (is_anns, name) = (dice.below(2) == 0, ["Ann", "ann"][dice.below(2)])
   buyer = if is_anns { copy @ann } else { copy @baker }
   offer = offer_of(buyer, cake)
   possible = List
@@ -193,11 +203,20 @@ fn Trial.order(edit self, cake: Cake, pickup: Int, is_anns: Bool) {
     expect anonymous().send(Server.shop.one(offer.id)).pickups.possible == possible.map(date)
   }
 
+  // Nothing is placed while any one of these hasn't been shown.
+  earlier = @model.to_ask_about(cake, pickup, is_anns, name)
+  if not earlier.is_empty() {
+    unseen = earlier[dice.below(earlier.size)]
+    hasty = ordering(offer, date(pickup), name, shown_ids: earlier.filter(id => id != unseen))
+    expect buyer.send(hasty) fails e and e.code == "already_ordered"
+  }
+
+  call = ordering(offer, date(pickup), name, shown_ids: earlier)
   if @model.plan_for_order(cake, pickup, is_anns) is some((day, others)) {
-    id = buyer.send(ordering(offer, date(pickup)))
-    @model.jobs = others + [Job { id, is_anns, cake, pickup, day }]
+    id = buyer.send(call)
+    @model.jobs = others + [Job { id, is_anns, name, cake, pickup, day }]
   } else {
-    expect buyer.send(ordering(offer, date(pickup))) fails e and e.kind is :invalid
+    expect buyer.send(call) fails e and e.kind is :invalid and e.code != "already_ordered"
   }
 }
 
@@ -363,9 +382,9 @@ fn Trial.take_any_step(edit self, edit dice: random.Rng) {
       sunday: some_hours(edit dice),
     })
     7..=11 if job_count > 0 => @press(dice.below(job_count), Button.all[dice.below(5)])
-    12 => @order(cakes[dice.below(3)], today + 30 + dice.below(3), dice.below(2) == 0)
+    12 => @order(cakes[dice.below(3)], today + 30 + dice.below(3), edit dice)
     20..=21 if job_count > 0 => @set_kept(dice.below(job_count), dice.below(3) > 0)
-    else => @order(cakes[dice.below(3)], today - 1 + dice.below(7), dice.below(2) == 0)
+    else => @order(cakes[dice.below(3)], today - 1 + dice.below(7), edit dice)
   }
 }
 
@@ -398,7 +417,7 @@ test "the server agrees with the model on which cake makes room" (seed: u64) wit
   run_trial(seed, Bakery { directions, moves_cakes: true }, (trial, dice) => {
     if dice.below(2) == 0 { return trial.take_any_step(edit dice) }
     saturday = 5 + 7 * dice.below(3)
-    trial.order(cakes[dice.below(3)], saturday - [1, 0, 0, -1][dice.below(4)], dice.below(2) == 0)
+    trial.order(cakes[dice.below(3)], saturday - [1, 0, 0, -1][dice.below(4)], edit dice)
   })
 }
 
@@ -411,7 +430,7 @@ test "the server agrees with the model on cakes that are baked early" (seed: u64
     match dice.below(12) {
       0 => trial.next_day()
       1..=2 => trial.set_hours(today + dice.below(3), some_hours(edit dice))
-      3..=5 => trial.order(cakes[dice.below(3)], today + 1 + dice.below(3), dice.below(2) == 0)
+      3..=5 => trial.order(cakes[dice.below(3)], today + 1 + dice.below(3), edit dice)
       6..=10 if job_count > 0 => {
         button = [Button.ready, :ready, :undo, :undo, :picked_up][dice.below(5)]
         trial.press(job_count - 1 - dice.below(min(job_count, 4)), button)

@@ -7,7 +7,7 @@ import ./access { OrderAction }
 import ./booking { OpenDays, Place }
 import ./cake { Cake }
 import ./days { Day, day_text }
-import ./order { Order }
+import ./order { Order, phone_customer }
 import ./order_mail
 import ./roles
 import ./room
@@ -28,8 +28,35 @@ spec fn fits(db: State, tx: Tx, cake: Cake, pickup: Day) -> Bool {
     })
 }
 
+// The caller has an order for this cake and date that isn't canceled, and hasn't been shown it. A
+// baker's are the phone orders under the same name.
+spec fn repeats_unseen(
+  db: State,
+  tx: Tx,
+  cake_id: Str,
+  pickup: Day,
+  name: Str,
+  shown_ids: Set<Text>,
+) -> Bool {
+  any id: Text {
+    db.orders.row(id) is some(order)
+      and order.cake_id == cake_id
+      and order.pickup == pickup
+      and order.status is not :canceled
+      and not shown_ids.has(id)
+      and if roles.is_baker(tx.role) {
+        order.customer_id == phone_customer
+          and db.wordings.row(id) is some(stored)
+          and access.read_wording(access.writer(tx), stored)?.name == name
+      } else {
+        order.customer_id == tx.user_id
+      }
+  }
+}
+
 // Returns the new order's id. Changes are made one at a time, so of two customers who go for the
-// last hours, the second finds them taken.
+// last hours, the second finds them taken. `shown_ids` has the orders that the caller was shown
+// when they said yes to "Order another?".
 // allow(mass-assignment): all of a wording is its customer's to write.
 export mutation place(
   edit db: State,
@@ -37,7 +64,13 @@ export mutation place(
   seen: Seen<Offer>,
   pickup_date: Date,
   wording: Wording,
+  shown_ids: Set<Text> = Set(),
 ) -> Text {
+  // Nobody gets the same cake twice for one date without saying yes.
+  claim if succeeds {
+    not repeats_unseen(old db, old tx, seen.value.id, pickup_date.day_number(), wording.name, shown_ids)
+  }
+
   // The rules would let this refuse everyone, or save another order than the one that was asked
   // for.
   claim succeeds

@@ -66,8 +66,9 @@ pub fn offer_of(customer: TestClient, cake: Cake) -> Offer {
   offers.first_where(offer => offer.name == cake.name) else panic("it isn't in the shop")
 }
 
-pub fn ordering(offer: Offer, pickup: Date, name: Str = "Ann") -> ExportCall<Text> {
-  Server.orders.place(Seen.of(offer), pickup, Wording { inscription: "For {name}", name })
+pub fn ordering(offer: Offer, pickup: Date, name: Str = "Ann", shown_ids: [Text] = []) -> ExportCall<Text> {
+  wording = Wording { inscription: "For {name}", name }
+  Server.orders.place(Seen.of(offer), pickup, wording, shown_ids: Set.of(shown_ids))
 }
 
 // Orders a cake for a day in March, and returns the order's id.
