@@ -22,7 +22,7 @@
 - No cake is baked after its pickup, or further ahead than it stays fresh.
 - Each cake takes the latest such day that has enough free hours. Its work is never split over two days.
 - No day is booked for more hours than the baker has. If two customers go for the last hours at once, only one order is accepted.
-- A pickup date is offered exactly when an order for it would be accepted, unless the customer is at their limit.
+- A pickup date is offered exactly when an order for it would be accepted, after a yes to any "Order another?", unless the customer is at their limit.
 - A customer places at most 100 orders in 24 hours, counting canceled ones. A baker has no limit.
 - No cake is booked on a day that has passed. A new order is for an open date, and a customer's gives the bakery its notice.
 - A cake's baking day only changes while it's booked, and only when that day no longer has the hours for its work, or to make room for a new order.
@@ -34,7 +34,8 @@
 - A cake that's shown as "Baked early" takes up no hours on any day.
 - No cake's hours are given back twice.
 - An order is never lost, and nor is its wording. Its cake, its price, its currency and its pickup date stay as they were when it was placed.
-- Nobody's order is placed twice because a reply was lost.
+- Canceled orders aside, no customer gets a second order for the same cake and date without being shown the first and saying yes.
+- One press of Order places one order at most, however often the page has to send it.
 
 ### Baking
 
@@ -55,6 +56,8 @@
 - The bakery's notice starts at one day. With 0, a customer's cake may be baked on the day that it's ordered.
 - Anyone with an email address can join and order, with no deposit and no limit on open orders.
 - A baker can order for someone who phones, under their name. She needs no notice, so she can use today's hours. One that was saved without `taken_by` stays in her account, so to shut her out of those, disable it.
+- A customer who already has an order for that cake and pickup date, which isn't canceled, is shown each such order and asked "Order another?", whatever the wording. A baker is asked about any baker's phone orders that have the cake, the date and, as they're worded now, exactly that name.
+- That question comes before any refusal. No keeps what was typed. Yes places one more by the usual rules, or asks again if another such order has come since.
 - If a cake's price or description changes while a customer is looking at it, they're shown the change before their order is taken.
 - A cake stays on its day when a later one opens up, even if the order that it made room for is canceled.
 - "Move a cake to make room for a new order" starts off, and changing it moves nothing. While it's on, an order that doesn't fit, by phone or not, takes the latest of its days on which moving one cake leaves it enough hours. That needs no preview.

@@ -7,6 +7,15 @@ A home baker's order book. It offers a pickup date only when the cake's work fit
 
 [NOTES.md](NOTES.md) has the rules.
 
+## A cake that's ordered twice
+
+Someone who gets no reply may press Order again. So if they already have that cake for that pickup date, they're shown it and asked "Order another?" A baker is asked the same about a phone order under the same name. That doesn't catch a second order:
+
+- For another date or another cake. This is likeliest when the first order took a date's last hours. After a reload that date is "no longer available", and nothing says that her own order is why.
+- From another account, or once by phone and once from an account.
+- By phone, with the name written any other way, such as "cy" for "Cy", or after a phone order so old that it's in a baker's own account.
+- From someone who says yes without reading.
+
 ## Starting it
 
     ADMIN_EMAIL=you@example.com ADMIN_PASSWORD=… stet run --watch
@@ -41,12 +50,13 @@ These are proved for every change that the server can make, and are also checked
 - An order goes between booked, ready and picked up one step at a time. A canceled order stays canceled, and one that's picked up can't be canceled.
 - No booked cake is marked ready so early that it would be stale at pickup.
 
-These are proved of particular calls (src/orders.stet, promises.stet and refit.stet):
+These are proved of particular calls (src/orders.stet, access.stet, promises.stet and refit.stet):
 
-- An order is accepted exactly when its cake is still offered as it was shown, its date is open, the customer isn't at their daily limit, and it fits. It fits if a day after the notice keeps it fresh and has the hours, or would have once a cake had made room.
+- An order is only placed if it comes with a yes to each of that customer's orders for the same cake and date that isn't canceled. For a baker, those are the phone orders that also have the same name. It's only tested that the page shows them, and sends no yes unless she gives it.
+- An order is accepted exactly when it has that yes, its cake is still offered as it was shown, its date is open, the customer isn't at their daily limit, and it fits. It fits if a day after the notice keeps it fresh and has the hours, or would have once a cake had made room.
 - An order is saved with the cake, price, date and wording that were sent.
 - The cake that makes room is on the latest day where one move is enough. Of several there, it's the one that keeps longest, and then the latest order. That goes by order ids, and it's only tested that those follow the order of placing.
-- A cake's calendar offers a date exactly when an order for it would be accepted, unless the customer is at their limit.
+- A cake's calendar offers a date exactly when an order for it would be accepted, after any yes, unless the customer is at their limit.
 - New hours make just the moves in the preview that's sent with them, however old that is.
 - With a preview that's up to date, hours for the usual week, today or a later date are refused exactly when it shows a cake that can't move.
 - A cut in hours always picks enough cakes to take off the day.
@@ -65,7 +75,6 @@ Where the proofs stop:
 
 - They're about the server. It's only tested that the page shows its answers and marks, and sends back the preview that it showed.
 - What a customer can learn from other calls, such as "My orders", or from mail, is only tested.
-- They don't stop the same order from being placed twice. After a lost reply and a reload, it can be ([REVIEWS.md](REVIEWS.md)).
 - A day's work goes by what was booked on it and when that was marked ready, and not by what's really baked on it.
 - They take today's date as given, and trust Stet's libraries for storing rows and for who is signed in.
 - They're about calls that finish. One that panics saves nothing, but it isn't proved that none does.
@@ -81,7 +90,7 @@ That only a baker can set someone else's name is checked on every change, and is
 - That a change which is allowed is accepted and does what was asked, beyond what's said above. For example, it's proved when an undo is refused, but only tested that it takes the order back a step. src/model.tests compares random runs of orders, cuts, keeping and status changes, with the hours that they take and the mail that they send, against a plain model of the rules.
 - The earliest date that the shop shows for each cake.
 - That a baker is given the other two marks, that no other reply tells a customer that a cake is kept or was baked early, and that ordering doesn't tell them of a move.
-- Races: for the last hours, for the same move, between an order and a cut, between an order and keeping a cake, between an order and undoing "ready", and between marking a cake ready and canceling or rewording it.
+- Races: for the last hours, for the same move, between one customer's presses of Order, between an order and a cut, between an order and keeping a cake, between an order and undoing "ready", and between marking a cake ready and canceling or rewording it.
 - That no other reply gives one customer's details to another, or to a demoted baker, and that only bakers can read the bakers' screens.
 - That no other reply, and no mail, gives the directions to a customer with no booked or ready order, and that they're given when they're due.
 - Email: who gets which, its subject, words and link, and that an unbaked cake's last mail never says that it's ready. An order's mails go to the relay one at a time, but nothing here controls the order in which it delivers them.

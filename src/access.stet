@@ -68,6 +68,43 @@ pub fn Viewer.own_order_ids(self, db: State) -> List<Text> {
   db.orders.all_with_key(it => it.customer, @id).keys()
 }
 
+// The baker's words for when to ask "Order another?" about the order with this id.
+pub spec fn Viewer.would_repeat(
+  self,
+  db: State,
+  id: Str,
+  cake_id: Str,
+  pickup: Day,
+  name: Str,
+) -> Bool {
+  db.orders.row(id) is some(order)
+    and order.cake_id == cake_id
+    and order.pickup == pickup
+    and order.status is not :canceled
+    and if @is_baker {
+      order.customer_id == phone_customer
+        and db.wordings.row(id) is some(stored)
+        and read_wording(self, stored)?.name == name
+    } else {
+      order.customer_id == @id
+    }
+}
+
+pub fn Viewer.repeated_ids(self, db: State, cake_id: Str, pickup: Day, name: Str) -> List<Text> {
+  claim every id: Text {
+    result.has(id) == @would_repeat(db, id, cake_id, pickup, name)
+  }
+
+  (customer_id, _) = @new_order_parties()
+  db.orders.all_with_key(it => it.pickup, pickup).keys().filter(id => {
+    db.orders.get(id) is some(order)
+      and order.customer_id == customer_id
+      and order.cake_id == cake_id
+      and (not @is_baker
+        or (db.wordings.get(id) is some(stored) and read_wording(self, stored)?.name == name))
+  })
+}
+
 // A baker sees the pickup directions on every order.
 pub fn Viewer.directions(self, db: State, order: Order) -> Text {
   if @is_baker { db.bakery.directions } else { customer_directions(db, order) }

@@ -69,7 +69,7 @@ test "no other customer can tell what an order says" with scenarios {
       () => ann.post_call(Server.orders.place(seen, march(6), one)),
       () => ann.post_call(Server.orders.place(seen, march(6), other)),
     )
-    _ = place_order(bo, cupcake, 6, "Bo")
+    for name in ["Ann", "Annie", "Bo"] { _ = place_order(bo, cupcake, 6, name) }
     set_passwords([copy bo, anonymous()])
   })
 }
@@ -88,7 +88,7 @@ test "a baker who is demoted can't tell what an order that she took says now" wi
       () => admin.post_call(Server.orders.reword(order.id, one)),
       () => admin.post_call(Server.orders.reword(order.id, other)),
     )
-    _ = place_order(bea, cupcake, 6, "Bea")
+    for name in ["Ann", "Annie", "Bea"] { _ = place_order(bea, cupcake, 6, name) }
     set_passwords([copy bea])
     expect statuses_of_new_hours(bea) == [403, 403]
   })
@@ -134,6 +134,7 @@ test "no customer can tell that a cake is kept, even their own" with scenarios {
       () => admin.post_call(Server.kitchen.keep(one)),
       () => admin.post_call(Server.kitchen.keep(other)),
     )
+    _ = place_order(ann, cupcake, 6)
     set_passwords([copy ann])
     expect statuses_of_new_hours(ann) == [403, 403]
   })
@@ -158,6 +159,7 @@ test "no customer can tell that a cake was baked early, even their own" with sce
         admin.post_call(marking)
       },
     )
+    _ = ann.send(Server.orders.repeated(offer_of(ann, cupcake).id, march(3), "Ann"))
     _ = place_order(ann, cupcake, 6)
     set_passwords([copy ann])
     expect statuses_of_new_hours(ann) == [403, 403]

@@ -205,6 +205,8 @@ fn Trial.order(edit self, cake: Cake, pickup: Int, edit dice: random.Rng) {
 
   // Nothing is placed while any one of these hasn't been shown.
   earlier = @model.to_ask_about(cake, pickup, is_anns, name)
+  expect buyer.send(Server.orders.repeated(offer.id, date(pickup), name)).map(it => it.id)
+    == earlier
   if not earlier.is_empty() {
     unseen = earlier[dice.below(earlier.size)]
     hasty = ordering(offer, date(pickup), name, shown_ids: earlier.filter(id => id != unseen))

@@ -3,11 +3,12 @@ import calls { Edit, Seen }
 import time { Date }
 import server/backend { Now, Tx, User }
 import server/private_rows { Private }
+import ../share/refusals { already_ordered }
 import ./access { OrderAction }
 import ./booking { OpenDays, Place }
 import ./cake { Cake }
 import ./days { Day, day_text }
-import ./order { Order, phone_customer }
+import ./order { Order }
 import ./order_mail
 import ./roles
 import ./room
@@ -28,29 +29,18 @@ spec fn fits(db: State, tx: Tx, cake: Cake, pickup: Day) -> Bool {
     })
 }
 
-// The caller has an order for this cake and date that isn't canceled, and hasn't been shown it. A
-// baker's are the phone orders under the same name.
+// The order would repeat one that the caller hasn't been shown.
 spec fn repeats_unseen(
   db: State,
   tx: Tx,
-  cake_id: Str,
-  pickup: Day,
+  offer: Offer,
+  pickup: Date,
   name: Str,
   shown_ids: Set<Text>,
 ) -> Bool {
   any id: Text {
-    db.orders.row(id) is some(order)
-      and order.cake_id == cake_id
-      and order.pickup == pickup
-      and order.status is not :canceled
+    access.writer(tx).would_repeat(db, id, offer.id, pickup.day_number(), name)
       and not shown_ids.has(id)
-      and if roles.is_baker(tx.role) {
-        order.customer_id == phone_customer
-          and db.wordings.row(id) is some(stored)
-          and access.read_wording(access.writer(tx), stored)?.name == name
-      } else {
-        order.customer_id == tx.user_id
-      }
   }
 }
 
@@ -68,7 +58,7 @@ export mutation place(
 ) -> Text {
   // Nobody gets the same cake twice for one date without saying yes.
   claim if succeeds {
-    not repeats_unseen(old db, old tx, seen.value.id, pickup_date.day_number(), wording.name, shown_ids)
+    not repeats_unseen(old db, old tx, seen.value, pickup_date, wording.name, shown_ids)
   }
 
   // The rules would let this refuse everyone, or save another order than the one that was asked
@@ -78,6 +68,7 @@ export mutation place(
       and entry.is_offered
       and seen.value == Offer(seen.value.id, entry.cake, (old db).bakery.currency)
       and (roles.is_baker(tx.role) or not (old db).is_at_order_limit(tx.user_id, tx.now))
+      and not repeats_unseen(old db, old tx, seen.value, pickup_date, wording.name, shown_ids)
       and fits(old db, old tx, entry.cake, pickup_date.day_number()))
   claim if succeeds {
     db.orders.row(result) is some(saved)
@@ -98,10 +89,14 @@ export mutation place(
     }
   }
 
-  viewer = access.writer(tx)
-  viewer.check_order_limit(db, tx.now)
+  // This comes before any other refusal. If the first order took the last hours, "Choose another
+  // date" would lead to a second cake.
+  (viewer, cake_id, pickup) = (access.writer(tx), seen.value.id, pickup_date.day_number())
+  if viewer.repeated_ids(db, cake_id, pickup, wording.name).any(id => not shown_ids.has(id)) {
+    fail calls.invalid("That cake was already ordered for that date.").with_code(already_ordered)
+  }
 
-  (cake_id, pickup) = (seen.value.id, pickup_date.day_number())
+  viewer.check_order_limit(db, tx.now)
   cake = access.offered_cake(db, cake_id)
   currency = db.bakery.currency
   seen.check_unchanged(Offer(cake_id, cake, currency))
@@ -144,6 +139,18 @@ fn why_not(open_days: OpenDays, pickup: Day) -> Text {
   }
 
   "There isn't enough baking time left for {day_text(pickup)}. Choose another date."
+}
+
+// The orders to show with "Order another?"
+export query repeated(
+  user: User,
+  db: State,
+  cake_id: Text,
+  pickup: Date,
+  name: Text,
+) -> List<ShownOrder> {
+  viewer = access.viewer(user)
+  viewer.repeated_ids(db, cake_id, pickup.day_number(), name).map(id => ShownOrder(db, viewer, id))
 }
 
 // The soonest pickup comes first.

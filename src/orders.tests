@@ -8,7 +8,8 @@ import ./cake { Cake }
 import ./main { play }
 import ./people { invited }
 import ./samples {
-  cream, lemon, march, offer_of, open_bakery, ordering, place_order, seen_by, set_hours, shown,
+  cream, lemon, march, offer_of, open_bakery, ordering, ordering_another, place_order, seen_by,
+  set_hours, shown,
 }
 import ./bakery
 import ./menu
@@ -38,6 +39,45 @@ test "of four customers who go for the last hours at once, exactly one gets them
   })
 }
 
+test "of one customer's four presses at once, one places an order, whether or not she has said yes" {
+  earlier_count = each(0, 1)
+  play(() => {
+    (_, ann) = (open_bakery(), joined("ann"))
+    for _ in 0..earlier_count { _ = place_order(ann, cream, 6) }
+    call = ordering_another(ann, offer_of(ann, cream), march(6))
+    replies = simulate(only: [], () => tasks.map_index(4, _ => ann.post_call(call)))
+    expect replies.count(reply => reply.contains(already_ordered)) == 3
+    expect ann.send(Server.orders.mine()).size == earlier_count + 1
+  })
+}
+
+test "another customer, cake or date isn't asked about, and nor is a canceled order" {
+  (is_bo, cake, pickup, is_canceled) = each(
+    (true, lemon, 6, false),
+    (false, cream, 6, false),
+    (false, lemon, 7, false),
+    (false, lemon, 6, true),
+  )
+  play(() => {
+    (_, ann) = (open_bakery(), joined("ann"))
+    first = place_order(ann, lemon, 6)
+    if is_canceled { ann.send(Server.orders.cancel(seen_by(ann, first))) }
+    buyer = if is_bo { joined("bo") } else { ann }
+    expect buyer.post_call(ordering(offer_of(buyer, cake), march(pickup), "Ann")).status() == 200
+  })
+}
+
+test "any baker is asked about a phone order, by the name that it has now" {
+  play(() => {
+    (admin, (bea, _)) = (open_bakery(), invited("bea", :baker))
+    first = shown(admin, place_order(admin, lemon, 6, "Sy"))
+    _ = admin.send(Server.orders.reword(first.id, Edit.of(first.wording, Wording { name: "Cy" })))
+    offer = offer_of(bea, lemon)
+    expect bea.send(ordering(offer, march(6), "Cy")) fails e and e.code == already_ordered
+    expect bea.post_call(ordering(offer, march(6), "Sy")).status() == 200
+  })
+}
+
 test "a date is offered exactly when an order for it is accepted" {
   play(() => {
     (_, ann) = (open_bakery(), joined("ann"))
@@ -45,7 +85,8 @@ test "a date is offered exactly when an order for it is accepted" {
       offer = offer_of(ann, cake)
       for date in march(1).through(march(10)) {
         is_offered = ann.send(Server.shop.one(offer.id)).pickups.possible.has(date)
-        expect ann.post_call(ordering(offer, date)).status() == if is_offered { 200 } else { 400 }
+        expect ann.post_call(ordering_another(ann, offer, date)).status()
+          == if is_offered { 200 } else { 400 }
       }
     }
   })
@@ -149,11 +190,12 @@ test "a change to the menu stops an order from an old screen, and leaves earlier
       work: 1,
     })))
 
-    expect ann.send(ordering(offer, march(6))) fails e and e.code == "changed_elsewhere"
+    expect ann.send(ordering_another(ann, offer, march(6))) fails e
+      and e.code == "changed_elsewhere"
 
     dearer = offer_of(ann, lemon)
     baker.send(Server.menu.set_offered(offer.id, false))
-    expect ann.send(ordering(dearer, march(6))) fails e
+    expect ann.send(ordering_another(ann, dearer, march(6))) fails e
       and e.message == "That cake isn't on the menu any more."
     expect shown(ann, agreed.id) == agreed
   })
@@ -179,7 +221,7 @@ test "an order is saved once, and keeps its hours, through crashes and a failing
     kill()
     start([])
     expect same_call.send(call) == id and ann.send(Server.orders.mine()).size == 1
-    expect ann.send(call) fails e and e.message.contains("enough baking time")
+    expect place_order(ann, lemon, 4) fails e and e.message.contains("enough baking time")
   })
 }
 
@@ -199,8 +241,8 @@ test "a customer can place 100 orders in 24 hours, and canceling them allows no 
   bun = Cake { name: "Bun", price: 1, work: 0.01, days_ahead: 0 }
   play(() => {
     (baker, ann) = (open_bakery(cakes: [bun]), joined("ann"))
+    _ = place_order(ann, bun, 5)
     call = ordering(offer_of(ann, bun), march(6))
-    _ = ann.send(call)
     wait(2h)
     for _ in 1..100 { ann.send(Server.orders.cancel(seen_by(ann, ann.send(call)))) }
     wait(21h + 50m)
@@ -208,12 +250,12 @@ test "a customer can place 100 orders in 24 hours, and canceling them allows no 
 
     // That holds up nobody else, and a baker has no limit.
     _ = joined("bo").send(call)
-    for _ in 0..101 { _ = baker.send(call) }
+    for i in 0..101 { _ = place_order(baker, bun, 6, "Caller {i}") }
 
     // By now only her first order is a day old.
     wait(10m)
     _ = ann.send(call)
-    expect ann.send(call) fails e and e.message.contains("100 orders in 24 hours")
+    expect place_order(ann, bun, 6) fails e and e.message.contains("100 orders in 24 hours")
   })
 }
 
@@ -230,6 +272,19 @@ test "a stranger can't cancel or reword an order, even knowing all about it" {
     order = shown(ann, place_order(ann, lemon, 6))
     expect bo.send(Server.orders.cancel(Seen.of(order))) fails e and e.kind is :not_found
     expect bo.send(rewording(order)) fails e and e.kind is :not_found
+  })
+}
+
+// access.tests can't try this, since it sends each order more than once.
+test "a stranger who orders with another's order id is neither shown it nor changes it" {
+  play(() => {
+    (_, ann, bo) = (open_bakery(), joined("ann"), joined("bo"))
+    (anns, offer) = (shown(ann, place_order(ann, lemon, 6)), offer_of(bo, lemon))
+    call = ordering(offer, march(6), "Ann", shown_ids: [anns.id])
+    bos = bo.send(call)
+    expect bo.send(call) fails e and e.code == already_ordered
+    expect bo.send(Server.orders.repeated(offer.id, march(6), "Ann")).map(it => it.id) == [bos]
+    expect ann.send(Server.orders.mine()) == [anns]
   })
 }
 

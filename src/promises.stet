@@ -14,7 +14,8 @@ import ./shown_order { ShownOrder }
 import ./state { State }
 import ./wording { Wording }
 
-// With no user, this compares what a visitor is offered with what a customer can order.
+// With no user, this compares what a visitor is offered with what a customer can order. The answer
+// to "Order another?" is yes.
 pub fn date_is_offered_exactly_when_accepted(
   user: User?,
   edit db: State,
@@ -32,7 +33,15 @@ pub fn date_is_offered_exactly_when_accepted(
   }
 
   is_offered = page.pickups.possible.has(date)
-  _ = orders.place(edit db, edit tx, Seen.of(page.offer), date, wording) catch _ {
+  shown_ids = Set.of(access.writer(tx).repeated_ids(db, cake_id, date.day_number(), wording.name))
+  _ = orders.place(
+    edit db,
+    edit tx,
+    Seen.of(page.offer),
+    date,
+    wording,
+    shown_ids: shown_ids,
+  ) catch _ {
     return not is_offered
   }
 

@@ -66,14 +66,30 @@ pub fn offer_of(customer: TestClient, cake: Cake) -> Offer {
   offers.first_where(offer => offer.name == cake.name) else panic("it isn't in the shop")
 }
 
-pub fn ordering(offer: Offer, pickup: Date, name: Str = "Ann", shown_ids: [Text] = []) -> ExportCall<Text> {
+pub fn ordering(
+  offer: Offer,
+  pickup: Date,
+  name: Str = "Ann",
+  shown_ids: [Text] = [],
+) -> ExportCall<Text> {
   wording = Wording { inscription: "For {name}", name }
   Server.orders.place(Seen.of(offer), pickup, wording, shown_ids: Set.of(shown_ids))
 }
 
-// Orders a cake for a day in March, and returns the order's id.
+// The order that's sent once they've said yes to any "Order another?"
+pub fn ordering_another(
+  customer: TestClient,
+  offer: Offer,
+  pickup: Date,
+  name: Str = "Ann",
+) -> ExportCall<Text> {
+  repeated = customer.send(Server.orders.repeated(offer.id, pickup, name))
+  ordering(offer, pickup, name, shown_ids: repeated.map(order => order.id))
+}
+
+// Orders a cake for a day in March, even if they have one already, and returns the order's id.
 pub fn place_order(customer: TestClient, cake: Cake, pickup: Int, name: Str = "Ann") -> Text {
-  customer.send(ordering(offer_of(customer, cake), march(pickup), name))
+  customer.send(ordering_another(customer, offer_of(customer, cake), march(pickup), name))
 }
 
 pub fn shown(viewer: TestClient, id: Str) -> ShownOrder {

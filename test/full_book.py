@@ -6,6 +6,7 @@ That makes 8,760 orders, which is years of a home baker's trade, and her screens
 The cakes keep for 90 days, so the search for one that could make room is as long as it can be.
 """
 import datetime
+import itertools
 import json
 import os
 import subprocess
@@ -20,6 +21,7 @@ DAYS, ROOM, ASKED = 365, 24, 26
 
 browser = urllib.request.build_opener(urllib.request.ProxyHandler({}))
 headers = {"content-type": "application/json"}
+callers = itertools.count()  # Each has a name of their own, so the baker isn't asked "Order another?"
 
 
 def call(export, **arguments):
@@ -57,7 +59,8 @@ def add_cake(name, days_ahead):
 
 
 def is_accepted(offer, pickup):
-    wording = {"name": "n" * 100, "inscription": "i" * 50, "phone": "5" * 30, "note": "x" * 500}
+    name = str(next(callers)).rjust(100, "n")
+    wording = {"name": name, "inscription": "i" * 50, "phone": "5" * 30, "note": "x" * 500}
     try:
         call("orders/place", seen=offer, pickup_date=str(pickup), wording=wording)
         return True

@@ -1,18 +1,20 @@
 // Where a customer chooses a date for a cake, writes its inscription and orders it.
-import calls
+import calls { Seen }
 import editing { Draft }
 import locale
 import router
 import time { Date }
 import widgets/dialog
 import widgets/toasts
+import ../../share/refusals { already_ordered }
 import ../../src/account { Me }
 import ../../src/orders
 import ../../src/shop { CakePage, Offer }
+import ../../src/shown_order { ShownOrder }
 import ../../src/wording { Wording }
 import ./cake_picture { CakePicture }
 import ./layout { BackLink, Shell }
-import ./order_parts { ContactFields, InscriptionField }
+import ./order_parts { ContactFields, InscriptionField, OrderTicket, StatusBadge }
 import ./pickup_picker { PickupPicker }
 import ./sign_in { SignInForm }
 import ./words { freshness_text, long_date }
@@ -35,6 +37,9 @@ view CakeScreen(id: Text, edit pickup: Date? = none) at "/cakes/{id}" in Shell {
   </main>
 }
 
+// What an order is for, and the earlier orders that are shown before it's placed.
+data Request { offer: Seen<Offer>, pickup: Date, repeated: List<ShownOrder> = [] }
+
 view OrderForm(page: CakePage, me: Me?, edit pickup: Date?, on.sign_in) {
   // A baker orders for other people, so her own name isn't filled in.
   var draft = Draft<Wording>.blank()
@@ -42,6 +47,7 @@ view OrderForm(page: CakePage, me: Me?, edit pickup: Date?, on.sign_in) {
       new.name.set(member.name)
     })
 
+  var asking_about: Request? = none
   live decision = calls.deciding_on(page.offer)
   live chosen = if @pickup is some(date) and page.pickups.possible.has(date) {
     some(date)
@@ -54,8 +60,26 @@ view OrderForm(page: CakePage, me: Me?, edit pickup: Date?, on.sign_in) {
     edits={edit @draft}
     key={page.offer.id}
     on.submit={
-      date = @chosen else fail calls.invalid("Choose a pickup date first.")
-      id = await Server.orders.place(@decision.seen, date, form)
+      // While the question is open, only its yes can send the form.
+      request = @asking_about.take() else Request {
+        offer: @decision.seen,
+        pickup: @chosen else fail calls.invalid("Choose a pickup date first."),
+      }
+
+      shown_ids = Set.of(request.repeated.map(order => order.id))
+      id = await Server.orders.place(
+        request.offer,
+        request.pickup,
+        form,
+        shown_ids: shown_ids,
+      ) catch refusal {
+        if refusal.code != already_ordered { fail refusal }
+        repeated = await Server.orders.repeated(page.offer.id, request.pickup, @draft.name.text())
+        if repeated.is_empty() { fail refusal }  // It has just been canceled.
+        @asking_about = Request { ..request, repeated }
+        return
+      }
+
       toasts.show("Thank you! Your order is booked.", kind: :success)
       router.push("/orders/{id}")
     }
@@ -82,7 +106,31 @@ view OrderForm(page: CakePage, me: Me?, edit pickup: Date?, on.sign_in) {
         </small>
       }
     </div>
+    if @asking_about is some(request) {
+      <OrderAnother request={request} on.decline={@asking_about = none}/>
+    }
   </form>
+}
+
+view OrderAnother(request: Request, on.decline) {
+  <dialog.AlertDialog aria-label="Order another?" class="roomy" on.close={on.decline()}>
+    <hgroup>
+      <h2>"Order another?"</h2>
+      <p>"This cake is already ordered for {long_date(request.pickup)}."</p>
+    </hgroup>
+    <ul class="tickets">
+      for order in request.repeated {
+        <OrderTicket order={order}>
+          view details() { <p class="muted">"For "<bdi>{order.wording.name}</bdi></p> }
+          view buttons() { <StatusBadge status={order.status}/> }
+        </OrderTicket>
+      }
+    </ul>
+    <footer>
+      <button type="button" autofocus on.click={on.decline()}>"No"</button>
+      <button class="primary">"Yes, order another"</button>
+    </footer>
+  </dialog.AlertDialog>
 }
 
 view Showcase(offer: Offer, inscription: Str) {

@@ -1,10 +1,13 @@
 // Ordering a cake for a date that it's already ordered for, by mistake or on purpose.
+import calls { Edit }
 import test_tabs { BrowserTab, css }
 import server/scenarios { TestClient, checkpoint, wait }
 import ../account { joined }
+import ../cake { Cake }
 import ../main { play }
+import ../menu
 import ../orders
-import ../samples { lemon, offer_of, open_bakery, place_order }
+import ../samples { lemon, march, offer_of, open_bakery, place_order }
 
 with scenarios, test_tabs
 
@@ -91,20 +94,67 @@ test "yes places one more, and if that reply is lost too, she's shown both" {
   })
 }
 
+// The first order takes all of Thursday's hours, and the other tab mustn't suggest another date.
 test "of two tabs that order at once, one places the order and the other asks" {
+  (day, date) = each((13, "Saturday, Mar 13"), (4, "Thursday, Mar 4"))
   play(() => {
     (_, bo) = (open_bakery(), joined("bo"))
-    address = "/cakes/{offer_of(bo, lemon).id}?pickup=2027-03-13"
+    address = "/cakes/{offer_of(bo, lemon).id}?pickup={march(day)}"
     tabs = [bo.open_tab(address), bo.open_tab(address)]
     for tab in tabs {
       tab.set_network(:late_request(1s))
-      tab.click("Order for Saturday, Mar 13")
+      tab.click("Order for {date}")
     }
 
     expect order_count(bo) == 0
     wait(10s)
     expect order_count(bo) == 1
     expect tabs.map(tab => tab.is_visible("Order another?")).sorted() == [false, true]
+  })
+}
+
+test "only yes answers the question, and Order asks again after any other way out" {
+  key = each("enter", "escape")
+  play(() => {
+    (_, ann) = (open_bakery(), joined("ann"))
+    _ = place_order(ann, lemon, 6)
+    tab = ann.open_tab("/")
+    choose_lemon(tab, "Second")
+    tab.double_click(order_button)
+    tab.press(key)
+    expect asked_about(tab) is none and tab.value("Inscription") == "Second"
+    tab.click(order_button)
+    expect asked_about(tab) == ["“For Ann”"] and order_count(ann) == 1
+  })
+}
+
+test "yes places nothing if another order or a new price has come since the question" {
+  is_repriced = each(false, true)
+  play(() => {
+    (baker, ann) = (open_bakery(), joined("ann"))
+    _ = place_order(ann, lemon, 6)
+    tab = ann.open_tab("/")
+    choose_lemon(tab, "Second")
+    tab.click(order_button)
+    if is_repriced {
+      dearer = Edit.of(lemon, Cake { ..lemon, price: 45 })
+      _ = baker.send(Server.menu.update(offer_of(ann, lemon).id, dearer))
+    } else {
+      _ = place_order(ann, lemon, 6, "Annie")
+    }
+
+    wait(20s)
+    count = order_count(ann)
+    tab.click("Yes, order another")
+    expect order_count(ann) == count
+    if is_repriced {
+      expect tab.has_text(css(".showcase"), "$45.00") and tab.count(css(".form-error")) == 1
+      tab.click(order_button)
+    }
+
+    expect asked_about(tab)?.size == count
+    tab.click("Yes, order another")
+    expect order_count(ann) == count + 1
   })
 }
 

@@ -31,6 +31,8 @@ test "each screen gives what a customer typed its own direction" {
     home.visit("/cakes/{offer.id}")
     home.type("Inscription", typed)
     expect counts(home) == (1, 1) and home.attribute("Inscription", "dir") == "auto"
+    for button in ["Saturday, Mar 6", "Order for Saturday, Mar 6"] { home.click(button) }
+    expect home.is_visible("Order another?") and counts(home) == (3, 3)
 
     tab = baker.open_tab("/calendar")
     tab.click("Saturday, Mar 6: 3/6 h")
