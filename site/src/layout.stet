@@ -60,25 +60,25 @@ pub view Shell(children: view()) in Layout {
 
 view BakerLinks() {
   <nav>
-    <NavLink section="kitchen" label="Daily list"><Icon name={icons.chef_hat}/></NavLink>
-    <NavLink section="book" label="Orders"><Icon name={icons.book_open}/></NavLink>
-    <NavLink section="calendar" label="Hours"><Icon name={icons.calendar_days}/></NavLink>
-    <NavLink section="menu" label="Menu"><Icon name={icons.cake_slice}/></NavLink>
-    <NavLink section="" label="Shop"><Icon name={icons.store}/></NavLink>
+    <NavLink href="/kitchen" label="Daily list"><Icon name={icons.chef_hat}/></NavLink>
+    <NavLink href="/book" label="Orders"><Icon name={icons.book_open}/></NavLink>
+    <NavLink href="/calendar" label="Hours"><Icon name={icons.calendar_days}/></NavLink>
+    <NavLink href="/menu" label="Menu"><Icon name={icons.cake_slice}/></NavLink>
+    <NavLink href="/" label="Shop"><Icon name={icons.store}/></NavLink>
   </nav>
 }
 
 view CustomerLinks() {
   <nav>
-    <NavLink section="" label="Cakes"><Icon name={icons.store}/></NavLink>
-    <NavLink section="orders" label="My orders"><Icon name={icons.receipt_text}/></NavLink>
+    <NavLink href="/" label="Cakes"><Icon name={icons.store}/></NavLink>
+    <NavLink href="/orders" label="My orders"><Icon name={icons.receipt_text}/></NavLink>
   </nav>
 }
 
-view NavLink(section: Str, label: Str, children: view()) {
-  live is_current = (router.segments().first() else "") == section
+view NavLink(href: Href, label: Str, children: view()) {
+  live is_current = href.text() == "/{router.segments().first() else ""}"
 
-  <a href="/{section}" aria-current={if @is_current { "page" }}>
+  <a href={href} aria-current={if @is_current { "page" }}>
     children() {label}
   </a>
 }

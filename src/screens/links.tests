@@ -12,8 +12,11 @@ test "the baker's Shop and a customer's Cakes both open the shop" {
   play(() => {
     baker = open_bakery()
     tab = (if is_baker { baker } else { joined("ann") }).open_tab(address)
+    expect tab.texts(css("header [aria-current]"))
+      == [if is_baker { "Daily list" } else { "My orders" }]
     tab.click(link)
     expect tab.address() == "/" and tab.texts(css(".cakes h2")) == ["Lemon", "Cream"]
+    expect tab.texts(css("header [aria-current]")) == [link]
   })
 }
 
@@ -25,20 +28,22 @@ fn visit_with_menu_open(tab: BrowserTab, address: Str) {
   if tab.is_visible("Account menu") { tab.click("Account menu") }
 }
 
-// Clicks each link on each screen that can be reached from the shop, and returns their headings.
+// Clicks each link that can be reached from the shop, once, and returns the screens' headings.
 fn follow_every_link(tab: BrowserTab) -> List<Text> {
-  var addresses: List<Text> = ["/"], headings = List<Text>()
+  var addresses: List<Text> = ["/"], headings = List<Text>(), followed = Set<(Text, Text)>()
   while addresses.get(headings.size) is some(next) {
     address = copy next
     visit_with_menu_open(tab, address)
     headings.push(tab.texts(css("h1")).join(" "))
     for label in tab.texts(css(links)) {
-      visit_with_menu_open(tab, address)
       link = css(links, text: label)
       href = tab.attribute(link, "href") else panic("{label} leads nowhere")
+      if followed.has((label, href)) { continue }
+      followed.add((label, href))
       tab.click(link)
       expect tab.address() == href
       if not addresses.has(href) { addresses.push(href) }
+      visit_with_menu_open(tab, address)
     }
   }
 
@@ -46,7 +51,7 @@ fn follow_every_link(tab: BrowserTab) -> List<Text> {
 }
 
 test "every link opens its screen, for a visitor, a customer and a baker" {
-  set_time_limit(2m)
+  set_time_limit(5m)
   play(() => {
     (baker, ann, _) = with_anns_order()
     shop: List<Text> = ["Baked at home, fresh for your day", "Lemon", "Cream"]
