@@ -1,0 +1,58 @@
+// What a baker is shown of a customer's new words. Ann has a Lemon for Saturday the 6th.
+import test_tabs { css }
+import server/scenarios { TestClient, checkpoint, kill, start, wait }
+import ../kitchen
+import ../main { play }
+import ../orders
+import ../samples { seen_by, with_anns_order }
+
+with scenarios, test_tabs
+
+fn retype(editor: TestClient, id: Str, field: Str, text: Str) {
+  tab = editor.open_tab("/orders/{id}")
+  tab.click("Edit the wording")
+  tab.type(field, text)
+  tab.click("Save")
+  expect not tab.is_visible("Save")
+  tab.close()  // An open tab would follow the server through the days that a test waits.
+}
+
+// The baker has these on the order's screen, and twice on Saturday's list. Ann has none.
+fn expect_marks(baker: TestClient, ann: TestClient, id: Str, marks: List<Text>) {
+  tab = baker.open_tab("/orders/{id}")
+  expect tab.texts(css(".mark")) == marks
+  tab.visit("/kitchen?day=2027-03-06")
+  expect tab.texts(css("#to-bake .mark")) == marks and tab.texts(css("#pickups .mark")) == marks
+  tab.close()
+  for call in [ann.post_call(Server.orders.one(id)), ann.post_call(Server.orders.mine())] {
+    expect call.status() == 200 and not call.contains("reworded")
+  }
+}
+
+test "a baker is told when a customer last changed an inscription or a note, until its pickup" {
+  play(() => {
+    (baker, ann, id) = with_anns_order()
+    since = checkpoint()
+    wait(24h)
+    retype(ann, id, "Phone (optional)", "555 0100")
+    expect_marks(baker, ann, id, [])
+    wait(24h)
+    retype(ann, id, "Note for the baker (optional)", "No nuts")
+    expect_marks(baker, ann, id, ["Reworded on Wednesday, Mar 3"])
+    wait(24h)
+    retype(ann, id, "Inscription", "Happy 41st")
+    expect_marks(baker, ann, id, ["Reworded on Thursday, Mar 4"])
+
+    wait(24h)
+    retype(baker, id, "Note for the baker (optional)", "No nuts at all")
+    kill()
+    start([])
+    expect_marks(baker, ann, id, ["Reworded on Thursday, Mar 4"])
+    expect since.outgoing_calls("MAIL").is_empty()
+
+    baker.send(Server.kitchen.mark_ready(seen_by(baker, id)))
+    expect_marks(baker, ann, id, ["Baked early", "Reworded on Thursday, Mar 4"])
+    baker.send(Server.kitchen.mark_picked_up(seen_by(baker, id)))
+    expect_marks(baker, ann, id, ["Baked early"])
+  })
+}
