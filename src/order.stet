@@ -24,6 +24,7 @@ pub data Order {
   has_made_room: Bool = false,  // It has moved for another order, which it may only do once.
   // When it was last marked ready, its baking day was still to come.
   was_ready_early: Bool = false,
+  reworded_on: Day? = none,  // When its customer last changed its inscription or its note.
 }
 
 // Whether the two are the same in all but their baking day, their status and their marks.
@@ -37,6 +38,7 @@ pub fn Order.has_terms_of(self, other: Order) -> Bool {
       is_kept: @is_kept,
       has_made_room: @has_made_room,
       was_ready_early: @was_ready_early,
+      reworded_on: @reworded_on,
     })
 
   @customer_id == other.customer_id

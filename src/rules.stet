@@ -61,6 +61,12 @@ pub State is saved_state.Stored {
     )
     proved require icing
 
+    new_words = tx.keeps_rule(
+      "an order has the date on which its customer last changed its inscription or its note",
+      date_new_words(before, after, access.writer(tx), is_baker, today),
+    )
+    proved require new_words
+
     terms = tx.keeps_rule(
       "an order is never lost, and keeps its cake, price and pickup date",
       keep_their_terms(before, after),
@@ -225,7 +231,8 @@ fn are_for_open_days(before: State, after: State, is_baker: Bool, today: Day) ->
   })
 }
 
-// `make_room_once` and `make_needed_room` say when a cake may be moved for their order.
+// `make_room_once` and `make_needed_room` say when a cake may be moved for their order, and
+// `date_new_words` when `reworded_on` may change.
 fn only_cancels_own(before: State, after: State, user_id: Str, today: Day) -> Bool {
   after.orders.all_changes(before.orders, (_, old_order, new_order) => {
     order = old_order else return true
@@ -234,7 +241,10 @@ fn only_cancels_own(before: State, after: State, user_id: Str, today: Day) -> Bo
       return changed == Order { ..order, baking_day: changed.baking_day, has_made_room: true }
     }
 
-    order.customer_id == user_id and order.is_unstarted(today) and changed.status is :canceled
+    order.customer_id == user_id
+      and order.is_unstarted(today)
+      and (changed.status is :canceled
+        or changed == Order { ..order, reworded_on: changed.reworded_on })
   })
 }
 
@@ -257,6 +267,37 @@ fn only_inscribes_booked(before: State, after: State, writer: access.Viewer) -> 
     iced = access.read_wording(writer, was) else return false
     access.read_wording(writer, wording)?.inscription == iced.inscription
   })
+}
+
+// A customer's new words set the date, and nothing else changes it.
+fn date_new_words(
+  before: State,
+  after: State,
+  writer: access.Viewer,
+  is_baker: Bool,
+  today: Day,
+) -> Bool {
+  after.wordings.all_changes(before.wordings, (id, _, _) => {
+    is_baker
+      or not has_new_words(before, after, id, writer)
+      or after.orders.get(id)?.reworded_on == today
+  })
+    and after.orders.all_changes(before.orders, (id, old_order, new_order) => {
+      order = new_order else return true
+      order.reworded_on == old_order?.reworded_on
+        or (not is_baker
+          and order.reworded_on == today
+          and has_new_words(before, after, id, writer))
+    })
+}
+
+// `only_words_own` keeps a customer from changing a wording that they can't read.
+fn has_new_words(before: State, after: State, id: Str, writer: access.Viewer) -> Bool {
+  (some(old_row), some(new_row)) =
+    (before.wordings.get(id), after.wordings.get(id)) else return false
+  was = access.read_wording(writer, old_row) else return false
+  wording = access.read_wording(writer, new_row) else return false
+  wording.inscription != was.inscription or wording.note != was.note
 }
 
 fn have_their_wordings(before: State, after: State) -> Bool {

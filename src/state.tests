@@ -144,10 +144,40 @@ test "a customer can only cancel their own order, before it's started" {
 }
 
 test "a customer can only reword their own order, before it's started" {
-  expect broken_rule(each("ann", "baker"), db => word(edit db, "ann's", "ann", "Hi")) == ""
+  expect broken_rule("baker", db => word(edit db, "ann's", "ann", "Hi")) == ""
+  expect broken_rule("ann", db => {
+    word(edit db, "ann's", "ann", "Hi")
+    force(edit db, "ann's", Order { ..order_by("ann"), reworded_on: 0 })
+  }) == ""
+
   expect broken_rule("ann", today: 7, db => word(edit db, "ann's", "ann", "Hi")).contains("reword")
   expect broken_rule("ann", db => word(edit db, "ann's", "bo", "Hi")).contains("reword")
   expect broken_rule("bo", db => word(edit db, "ann's", each("ann", "bo"), "Hi")).contains("reword")
+}
+
+test "an order has the date on which its customer last changed its inscription or its note" {
+  (wording, has_new_words) = each(
+    (Wording { inscription: "Hi", name: "ann" }, true),
+    (Wording { inscription: "Hello", name: "ann", note: "No nuts" }, true),
+    (Wording { inscription: "Hello", name: "Annie", phone: "555 0100" }, false),
+    (Wording { inscription: "Hello", name: "ann" }, false),
+  )
+  user = each("ann", "baker")
+  reworded_on: Day? = each(none, some(1), some(2), some(3))
+  var start = sample_state()
+  force(edit start, "ann's", Order { ..order_by("ann"), reworded_on: 1 })
+  rule = broken_rule(user, today: 2, start: start, db => {
+    db.wordings.put("ann's", Private("ann", wording))
+    force(edit db, "ann's", Order { ..order_by("ann"), reworded_on })
+  })
+
+  right_date = if user == "ann" and has_new_words { 2 } else { 1 }
+  expect if reworded_on == right_date { rule == "" } else { rule.contains("last changed") }
+}
+
+test "a new order hasn't been reworded" {
+  order = Order { ..order_by("bo"), reworded_on: 0 }
+  expect broken_rule("bo", db => force(edit db, "new", order)).contains("last changed")
 }
 
 test "an inscription only changes while its cake is booked" {
