@@ -15,7 +15,7 @@
 - Nobody orders from someone else's account. An order that a baker takes is in nobody's, so she loses it along with her role.
 - No customer can find out what another's cake says, or their name, phone number or note.
 - A customer with no booked or ready order can't get the pickup directions.
-- Only a baker is told that a cake is kept, has moved to make room, or was baked early. Neither the page nor a reply tells a customer that their order would move a cake, or did.
+- Only a baker is told that a cake is kept, has moved to make room, was baked early, or was reworded. Neither the page nor a reply tells a customer that their order would move a cake, or did.
 
 ### Booking
 
@@ -43,6 +43,7 @@
 - No cake is marked ready so early that it would be stale at pickup.
 - Marking a cake ready changes no other order.
 - A cake's inscription never changes while it's marked ready.
+- While a cake is booked or ready, a baker is shown when its customer last changed its inscription or its note.
 - Once waiting mail has gone out, a customer's last mail about a cake that's still to be baked never says that it's ready.
 
 ## Other rules that a user would notice
@@ -73,6 +74,8 @@
 - A cake that's baked early stays on the same daily lists. While it's ready or picked up, those and its order's screen tell a baker "Baked early", and that screen gives her its baking day.
 - A cake that isn't marked ready on its baking day, or isn't picked up on its date, stays on today's list. It takes none of today's hours.
 - A save that would change a ready cake's inscription is refused whole, and the baker is told to undo "ready" first. She can still change its name, phone and note.
+- After a customer's new inscription or note, the daily lists and the order's screen say "Reworded on Thursday, Mar 4", after any other marks. That's the bakery's date at the time, so a new time zone doesn't change it. It sends no mail.
+- A new name or phone, a save that changes nothing and a baker's own edits neither set that mark nor clear it. Changing the words back counts as a change. Changes from before there was such a mark have none.
 - Canceling gives a cake's hours back even if it had been baked, unless baking it early already has.
 - Customers pay at pickup, and the app doesn't record that.
 - A customer is emailed when their order is booked, ready or canceled, unless it has moved on again by the time that's sent.

@@ -3,7 +3,7 @@
 A home baker's order book. It offers a pickup date only when the cake's work fits into a day on which it would stay fresh.
 
 - **Customers** choose a cake, pick one of its possible dates, and see their inscription on it as they type. They can follow, reword or cancel an order, and are emailed when it's ready, when that's undone, and when its baking day moves.
-- **The baker** lists her cakes, enters her hours, and works from a daily list. If she cuts a day's hours, she's shown which cakes would move. She can let a new order move one booked cake out of its way, and can keep any booked cake on its day. A cake that she marks ready before its baking day gives its hours back.
+- **The baker** lists her cakes, enters her hours, and works from a daily list. If she cuts a day's hours, she's shown which cakes would move. She can let a new order move one booked cake out of its way, and can keep any booked cake on its day. A cake that she marks ready before its baking day gives its hours back. She's warned if a customer has reworded a cake.
 
 [NOTES.md](NOTES.md) has the rules.
 
@@ -46,6 +46,7 @@ These are proved for every change that the server can make, and are also checked
 - An order is never lost, and keeps its cake, price, currency and pickup date. It always has a wording, which belongs to its customer.
 - A customer can only reword or cancel their own order, while it's booked and before its baking day. Their new order may move someone else's cake to make room, and that's all that they can change about it.
 - An inscription only changes while its cake is booked, so never while it's marked ready.
+- A customer's new inscription or note gives the order that day's date as when it was reworded. Nothing else sets or clears that.
 - Only a baker changes the menu, the hours or the settings.
 - An order goes between booked, ready and picked up one step at a time. A canceled order stays canceled, and one that's picked up can't be canceled.
 - No booked cake is marked ready so early that it would be stale at pickup.
@@ -69,7 +70,8 @@ These are proved of who sees what (src/access.stet and privacy.stet):
 - Opening, rewording or canceling an order tells a customer nothing about anyone else's wording, even by a refusal.
 - Opening an order tells a customer nothing about the pickup directions, unless it's their own and is booked or ready.
 - A cake gets the mark "Baked early" exactly when a baker is looking, and it's ready or picked up and takes no hours on any day.
-- A customer who opens an order isn't given its marks: kept, moved to make room, or baked early. They are given its status and baking day, so they can work out that it has moved or was baked early.
+- A cake gets the mark "Reworded on", with that date, exactly when a baker is looking, it has such a date, and it's booked or ready.
+- A customer who opens an order isn't given its marks: kept, moved to make room, baked early or reworded. They are given its status and baking day, so they can work out that it has moved or was baked early.
 
 Where the proofs stop:
 
@@ -87,9 +89,9 @@ That only a baker can set someone else's name is checked on every change, and is
 
 - Working out today's date in the bakery's time zone.
 - Which cakes move when hours are cut, that each had to, and that a cut is only refused when one of those is baked and still has its hours, is kept or has nowhere to go. Moving others instead isn't tried.
-- That a change which is allowed is accepted and does what was asked, beyond what's said above. For example, it's proved when an undo is refused, but only tested that it takes the order back a step. src/model.tests compares random runs of orders, cuts, keeping and status changes, with the hours that they take and the mail that they send, against a plain model of the rules.
+- That a change which is allowed is accepted and does what was asked, beyond what's said above. For example, it's proved when an undo is refused, but only tested that it takes the order back a step. src/model.tests compares random runs of orders, cuts, keeping, rewording and status changes, with the hours that they take and the mail that they send, against a plain model of the rules.
 - The earliest date that the shop shows for each cake.
-- That a baker is given the other two marks, that no other reply tells a customer that a cake is kept or was baked early, and that ordering doesn't tell them of a move.
+- That a baker is given the other two marks, that no other reply tells a customer that a cake is kept, was baked early or was reworded, and that ordering doesn't tell them of a move.
 - Races: for the last hours, for the same move, between one customer's presses of Order, between an order and a cut, between an order and keeping a cake, between an order and undoing "ready", and between marking a cake ready and canceling or rewording it.
 - That no other reply gives one customer's details to another, or to a demoted baker, and that only bakers can read the bakers' screens.
 - That no other reply, and no mail, gives the directions to a customer with no booked or ready order, and that they're given when they're due.

@@ -32,7 +32,7 @@ dialog.bare { width: 24rem; padding: 0; border: 0; background: none }
 .ticket-text { display: grid; gap: 0.2rem; min-width: 0; overflow-wrap: anywhere }
 .ticket-text > * { margin: 0 }
 .ticket h3 a { color: inherit; text-decoration-color: var(--border) }
-.mark { margin-block: 0.1rem }
+.mark { height: auto; margin-block: 0.1rem; white-space: normal }
 .inscription { width: fit-content; color: var(--primary-text); font: italic 1.15rem / 1.3 var(--font-heading) }
 
 /* A large picture of a cake, and what goes with it. */

@@ -1,11 +1,12 @@
 // Who may see and do what. Queries and mutations get their rows from these functions, and don't
 // test the user themselves. An export that's only for bakers takes `Staff` as well.
 import calls
+import time { Date }
 import server/backend { Staff, Tx, User }
 import server/private_rows { Private }
 import ./bakery_details { NoticeDays }
 import ./cake { Cake }
-import ./days { Day }
+import ./days { Day, date_of }
 import ./order { Order, Status, phone_customer }
 import ./roles
 import ./state { State, daily_order_limit, work_on }
@@ -115,9 +116,14 @@ pub fn customer_directions(db: State, order: Order) -> Text {
   if order.status is :booked | :ready { db.bakery.directions } else { "" }
 }
 
-pub type Mark = kept | made_room | baked_early
+pub type Mark = kept | made_room | baked_early | reworded(Date)
 
-// These are the baker's own plans, so a customer gets none.
+// A baker may already have baked from the old words, unless she changed them herself.
+pub fn Viewer.leaves_reworded_mark(self, was: Wording, wording: Wording) -> Bool {
+  not @is_baker and (wording.inscription != was.inscription or wording.note != was.note)
+}
+
+// These are for the baker's own use, so a customer gets none.
 pub fn Viewer.marks(self, order: Order) -> List<Mark> {
   claim if not @is_baker { identical(result, List<Mark>()) }
   claim result.has(:baked_early)
@@ -126,12 +132,23 @@ pub fn Viewer.marks(self, order: Order) -> List<Mark> {
     every day: Day { work_on(order, day) == 0 }
   }
 
+  claim every date: Date {
+    result.has(:reworded(date))
+      == (@is_baker
+        and order.status is :booked | :ready
+        and order.reworded_on is some(day)
+        and date == date_of(day))
+  }
+
   if not @is_baker { return [] }
-  if order.is_baked_early() { return [:baked_early] }
-  if order.status is not :booked { return [] }
   var marks = List<Mark>()
-  if order.is_kept { marks.push(:kept) }
-  if order.has_made_room { marks.push(:made_room) }
+  if order.is_baked_early() { marks.push(:baked_early) }
+  if order.status is :booked and order.is_kept { marks.push(:kept) }
+  if order.status is :booked and order.has_made_room { marks.push(:made_room) }
+  if order.status is :booked | :ready and order.reworded_on is some(day) {
+    marks.push(:reworded(date_of(day)))
+  }
+
   marks
 }
 

@@ -166,6 +166,24 @@ test "no customer can tell that a cake was baked early, even their own" with sce
   })
 }
 
+test "no customer is told when a cake was reworded, even their own" with scenarios {
+  set_time_limit(5m)
+  two_worlds.run(play_in_open_bakery, worlds => {
+    (admin, ann) = (signed_in("admin"), joined("ann"))
+    order = shown(ann, place_order(ann, cupcake, 6))
+    rewording = Server.orders.reword(order.id, Edit.of(order.wording, Wording { name: "Ann" }))
+    _ = worlds.secretly_either(
+      owner: admin,
+      outsiders: [copy ann],
+      () => ann.post_call(rewording),
+      () => admin.post_call(rewording),
+    )
+    _ = place_order(ann, cupcake, 6)
+    set_passwords([copy ann])
+    expect statuses_of_new_hours(ann) == [403, 403]
+  })
+}
+
 fn statuses_of_new_hours(outsider: TestClient) -> List<Int> {
   week = Server.calendar.set_usual_week(no_moves_seen(), Edit.of(usual_week, Week {}))
   day = Server.calendar.set_own_hours(no_moves_seen(), march(6), Edit.of(none, some(0)))

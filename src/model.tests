@@ -17,7 +17,9 @@ import ./kitchen
 import ./main { play }
 import ./order { Status }
 import ./orders
-import ./samples { cream, lemon, march, offer_of, open_bakery, ordering, seen_by, usual_week }
+import ./samples {
+  cream, lemon, march, offer_of, open_bakery, ordering, seen_by, shown, usual_week,
+}
 import ./shop
 
 // ## The model
@@ -34,6 +36,7 @@ data Job {
   is_kept: Bool = false,
   has_made_room: Bool = false,
   marked_ready_on: Int? = none,
+  reworded_on: Int? = none,
 }
 
 fn Job.has_given_hours_back(self) -> Bool {
@@ -259,6 +262,35 @@ fn Trial.set_kept(edit self, at: Int, is_kept: Bool) {
   if is_allowed { @model.jobs[at].is_kept = is_kept }
 }
 
+type Part = inscription | name | phone | note | nothing
+
+fn Trial.reword(edit self, at: Int, part: Part, as_ann: Bool) {
+  job = copy @model.jobs[at]
+  was = shown(@baker, job.id).wording
+  var wording = copy was
+  match part {
+    :inscription => wording.inscription = "{was.inscription}!"
+    :name => wording.name = if was.name == "Ann" { "ann" } else { "Ann" }
+    :phone => wording.phone = "{was.phone}5"
+    :note => wording.note = if was.note == "" { "No nuts" } else { "" }
+    :nothing => {}
+  }
+
+  is_allowed = if as_ann {
+    job.is_anns and job.status is :booked and @model.today < job.day
+  } else {
+    job.status is :booked or (job.status is :ready and part is not :inscription)
+  }
+
+  editor = if as_ann { copy @ann } else { copy @baker }
+  status = editor.post_call(Server.orders.reword(job.id, Edit.of(was, wording))).status()
+  expect status == if is_allowed { 200 } else if as_ann and not job.is_anns { 404 } else { 403 }
+  if not is_allowed { return }
+  @model.jobs[at].name = wording.name
+  if as_ann and part is :inscription | :note { @model.jobs[at].reworded_on = @model.today }
+  @compare_marks_of(@model.jobs[at])
+}
+
 fn Trial.set_week(edit self, week: Week) {
   preview = @baker.send(Server.calendar.preview_usual_week(week))
   reply =
@@ -331,14 +363,24 @@ fn Trial.compare_hours(self) {
 // Looks at just the jobs that have changed, since each takes a call.
 fn Trial.compare_marks(self, earlier_jobs: [Job]) {
   for job in @model.jobs {
-    if earlier_jobs.has(job) { continue }
-    marks = @baker.send(Server.orders.one(job.id)).listed.marks
-    expect marks.has(:kept) == (job.status is :booked and job.is_kept)
-    expect marks.has(:made_room) == (job.status is :booked and job.has_made_room)
-    expect marks.has(:baked_early) == (job.status is not :canceled and job.has_given_hours_back())
-    if job.is_anns {
-      expect @ann.send(Server.orders.one(job.id)).listed.marks.is_empty()
-    }
+    if not earlier_jobs.has(job) { @compare_marks_of(job) }
+  }
+}
+
+fn Trial.compare_marks_of(self, job: Job) {
+  marks = @baker.send(Server.orders.one(job.id)).listed.marks
+  expect marks.has(:kept) == (job.status is :booked and job.is_kept)
+  expect marks.has(:made_room) == (job.status is :booked and job.has_made_room)
+  expect marks.has(:baked_early) == (job.status is not :canceled and job.has_given_hours_back())
+  rewordings = marks.filter(mark => mark is :reworded(_))
+  if job.status is :booked | :ready and job.reworded_on is some(day) {
+    expect rewordings == [:reworded(date(day))]
+  } else {
+    expect rewordings.is_empty()
+  }
+
+  if job.is_anns {
+    expect @ann.send(Server.orders.one(job.id)).listed.marks.is_empty()
   }
 }
 
@@ -364,7 +406,7 @@ fn some_hours(edit dice: random.Rng) -> DayHours {
 
 fn Trial.take_any_step(edit self, edit dice: random.Rng) {
   (today, job_count) = (@model.today, @model.jobs.size)
-  match dice.below(22) {
+  match dice.below(25) {
     0 => @next_day()
     1 => @set_settings(Bakery {
       directions,
@@ -386,6 +428,8 @@ fn Trial.take_any_step(edit self, edit dice: random.Rng) {
     7..=11 if job_count > 0 => @press(dice.below(job_count), Button.all[dice.below(5)])
     12 => @order(cakes[dice.below(3)], today + 30 + dice.below(3), edit dice)
     20..=21 if job_count > 0 => @set_kept(dice.below(job_count), dice.below(3) > 0)
+    22..=24 if job_count > 0 =>
+      @reword(dice.below(job_count), Part.all[dice.below(5)], dice.below(3) > 0)
     else => @order(cakes[dice.below(3)], today - 1 + dice.below(7), edit dice)
   }
 }
@@ -396,7 +440,7 @@ fn run_trial(seed: u64, settings: Bakery, take_step: fn(edit Trial, edit random.
     var trial = Trial { baker: open_bakery(cakes: cakes), ann: joined("ann") }
     trial.set_settings(settings)
     var dice = random.new(seed)
-    for _ in 0..88 {
+    for _ in 0..100 {
       (earlier_jobs, since) = (copy trial.model.jobs, checkpoint())
       take_step(edit trial, edit dice)
       trial.compare_orders()

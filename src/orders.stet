@@ -169,8 +169,8 @@ export query one(user: User, db: State, now: Now, id: Text) -> OrderPage {
 
 // allow(mass-assignment): all of a wording is its customer's to write.
 export mutation reword(edit db: State, edit tx: Tx, id: Text, change: Edit<Wording>) -> Wording {
-  viewer = access.writer(tx)
-  order = viewer.order_to_change(db, id, :reword, db.today(tx.now))
+  (viewer, today) = (access.writer(tx), db.today(tx.now))
+  order = viewer.order_to_change(db, id, :reword, today)
   saved = ShownOrder(db, viewer, id).wording
   wording = change.over(saved)
   if order.status is :ready and wording.inscription != saved.inscription {
@@ -178,6 +178,12 @@ export mutation reword(edit db: State, edit tx: Tx, id: Text, change: Edit<Wordi
   }
 
   db.wordings.put(id, Private(order.customer_id, wording))
+  prove (old db).wordings.row(id) is some(was) and access.read_wording(viewer, was) == saved
+  prove db.wordings.row(id) is some(stored) and access.read_wording(viewer, stored) == wording
+  if viewer.leaves_reworded_mark(saved, wording) {
+    db.orders.put(id, Order { ..order, reworded_on: today })
+  }
+
   wording
 }
 

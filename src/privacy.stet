@@ -7,6 +7,7 @@ import calls { Edit, Seen }
 import server/backend { Now, Tx, User }
 import server/private_rows { Private }
 import ./bakery_details { Directions }
+import ./days { Day }
 import ./order { Order }
 import ./orders
 import ./roles { Role }
@@ -112,6 +113,7 @@ pub fn an_order_tells_no_marks(
   is_kept: Bool,
   has_made_room: Bool,
   was_ready_early: Bool,
+  reworded_on: Day?,
   id: Text,
 ) -> ProofOnly<Bool> fails nothing {
   claim result
@@ -121,7 +123,7 @@ pub fn an_order_tells_no_marks(
   var other = copy db
 
   // allow(lost-edit): only the reply is compared.
-  other.orders.put(id, Order { ..order, is_kept, has_made_room, was_ready_early })
+  other.orders.put(id, Order { ..order, is_kept, has_made_room, was_ready_early, reworded_on })
   here = outcome(() => orders.one(user, db, now, id))
   there = outcome(() => orders.one(user, other, now, id))
   proof_only(identical(here, there))

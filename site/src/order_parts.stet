@@ -6,6 +6,7 @@ import ../../src/shown_order { ShownOrder }
 import ../../src/wording { Wording }
 import ./cake_picture { CakePicture }
 import ./layout { Field }
+import ./words { long_date }
 
 pub table status_text(status: Status) -> Str {
   :booked    => "Booked"
@@ -25,14 +26,19 @@ pub view StatusBadge(status: Status) {
   </span>
 }
 
-table mark_text(mark: Mark) -> Str {
-  :kept        => "Kept on this day"
-  :made_room   => "Moved to make room"
-  :baked_early => "Baked early"
+fn mark_text(mark: Mark) -> Text {
+  match mark {
+    :kept => "Kept on this day"
+    :made_room => "Moved to make room"
+    :baked_early => "Baked early"
+    :reworded(date) => "Reworded on {long_date(date)}"
+  }
 }
 
 pub view MarkBadges(marks: [Mark]) {
-  for mark in marks { " "<span class="badge mark">{mark_text(mark)}</span> }
+  for i, mark in marks key i {
+    " "<span class="badge mark" class.danger={mark is :reworded(_)}>{mark_text(mark)}</span>
+  }
 }
 
 // `details` goes under the inscription, and `buttons` at the end.

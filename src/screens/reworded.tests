@@ -1,10 +1,13 @@
 // What a baker is shown of a customer's new words. Ann has a Lemon for Saturday the 6th.
+import calls { Edit }
 import test_tabs { css }
 import server/scenarios { TestClient, checkpoint, kill, start, wait }
+import ../bakery
+import ../bakery_details { Bakery }
 import ../kitchen
 import ../main { play }
 import ../orders
-import ../samples { seen_by, with_anns_order }
+import ../samples { keep_cake, seen_by, with_anns_order }
 
 with scenarios, test_tabs
 
@@ -54,5 +57,35 @@ test "a baker is told when a customer last changed an inscription or a note, unt
     expect_marks(baker, ann, id, ["Baked early", "Reworded on Thursday, Mar 4"])
     baker.send(Server.kitchen.mark_picked_up(seen_by(baker, id)))
     expect_marks(baker, ann, id, ["Baked early"])
+  })
+}
+
+test "the date is the bakery's when she changed them, and stays through a new time zone" {
+  play(() => {
+    (baker, ann, id) = with_anns_order()
+    in_utc = baker.send(Server.bakery.details())
+    in_tokyo = baker.send(Server.bakery.update(Edit.of(in_utc, Bakery {
+      ..in_utc,
+      time_zone: "Asia/Tokyo",
+    })))
+
+    wait(7h)  // until 01:00 on Tuesday in Tokyo
+    retype(ann, id, "Inscription", "")
+    _ = baker.send(Server.bakery.update(Edit.of(in_tokyo, in_utc)))
+    keep_cake(baker, id)
+    expect_marks(baker, ann, id, ["Kept on this day", "Reworded on Tuesday, Mar 2"])
+  })
+}
+
+test "on a narrow phone, the mark stays inside its card" {
+  play(() => {
+    (baker, ann, id) = with_anns_order()
+    wait(48h)
+    retype(ann, id, "Inscription", "Happy 41st")
+    tab = baker.open_tab("/kitchen?day=2027-03-06")
+    tab.resize(320, 800)
+    mark = tab.bounding_box(css("#to-bake .mark"))
+    card = tab.bounding_box(css("#to-bake .card"))
+    expect mark.x + mark.width < card.x + card.width
   })
 }
