@@ -12,9 +12,10 @@ import ./days { Week }
 import ./kitchen
 import ./main { play }
 import ./orders
+import ./people
 import ./samples {
-  baking_days, lemon, march, no_moves_seen, open_bakery, place_order, seen_by, set_hours, set_week,
-  shown, usual_week, with_anns_order,
+  baking_days, lemon, march, no_moves_seen, open_bakery, place_order, seen_by, set_directions,
+  set_hours, set_week, shown, usual_week, with_anns_order,
 }
 
 with scenarios
@@ -126,6 +127,50 @@ test "undoing ready is mailed, and undoing picked up isn't" {
       "Cake Order Calendar",
       "12 Elm Street",
     ]
+  })
+}
+
+fn set_ann_disabled(baker: TestClient, is_disabled: Bool) {
+  ann = baker.send(Server.people.list()).first_where(it => it.name == "ann") else panic("no Ann")
+  baker.send(Server.people.set_disabled(ann.id, is_disabled))
+}
+
+test "a disabled customer gets each mail without the directions, until she's enabled" {
+  play(() => {
+    (baker, _, id) = with_anns_order()
+    wait(72h)
+    since = checkpoint()
+    set_ann_disabled(baker, true)
+    set_directions(baker, "7 Oak Lane")
+    for button in [Button.ready, :undo] { press(baker, id, button) }
+    set_ann_disabled(baker, false)
+    press(baker, id, :ready)
+
+    expect subjects_to("ann", since)
+      == ["Your cake is ready", "Your cake isn't ready yet", "Your cake is ready"]
+    rest: Text = "https://app.example/orders/{id}\n\nCake Order Calendar"
+    expect order_mails("ann", since).map(sent => Text(sent.body.trim())) == [
+      "Your Lemon for Saturday, March 6 is ready.\n\n{rest}",
+      "Your Lemon for Saturday, March 6 isn't ready yet.\n\n{rest}",
+      "Your Lemon for Saturday, March 6 is ready.\n\n{rest}\n7 Oak Lane",
+    ]
+  })
+}
+
+test "a mail that has waited goes by whether its customer is disabled when it's sent" {
+  is_disabled = each(true, false)
+  play(() => {
+    (baker, _, _) = with_anns_order()
+    since = checkpoint()
+    set_ann_disabled(baker, not is_disabled)
+    set_peer("smtp", :down)
+    set_hours(baker, march(6), 0)
+    wait(1m)
+    set_ann_disabled(baker, is_disabled)
+    set_peer("smtp", :ok)
+    wait(20m)
+    expect order_mails("ann", since).map(sent => sent.body.contains("12 Elm Street"))
+      == [not is_disabled]
   })
 }
 
