@@ -6,19 +6,20 @@ import smtp
 import server/backend { Tx }
 import server/jobs
 import server/mail
+import server/members { Member }
 import ./access
 import ./days { Day, day_text }
 import ./mail_settings
 import ./order { Order, Status }
 import ./roles
-import ./state { database }
+import ./state { database, State }
 
 // News of an order that's booked, which replaces something that its customer was told.
 pub type Correction = not_ready | moved_to(Day)
 pub Correction is Json
 
-data Update { order_id: Text, status: Status, correction: Correction? = none }
-Update is Json { is_saved = true }
+pub data Update { order_id: Text, status: Status, correction: Correction? = none }
+pub Update is Json { is_saved = true }
 
 data Updates {}
 
@@ -60,9 +61,7 @@ fn send(update: Update) {
   if order.status != update.status or roles.is_baker(customer.role) { return }
   if update.correction is some(:moved_to(day)) and day != order.baking_day { return }
 
-  (mailer, bakery) = (mail_settings.mailer(), copy database.state().bakery)
-  directions = access.customer_directions(database.state(), order)
-  today = database.state().today(Clock.now())
+  mailer = mail_settings.mailer()
   address = smtp.Address.parse_international(customer.name)
     else fail jobs.give_up(error.other("bad address"))
   link: Href = "{mail_settings.site_url()}/orders/{update.order_id}"
@@ -70,7 +69,7 @@ fn send(update: Update) {
     sender: smtp.Mailbox { name: "", address: mailer.sender },
     to: [smtp.Mailbox { name: "", address }],
     subject: subject(update),
-    text: "{opening(update, order, today)}\n\n{link}\n\n{bakery.name}\n{directions}\n",
+    text: body(database.state(), customer, update, order, link, Clock.now()),
   }
 
   with mail.Transport = mailer.relay { jobs.require_sent(mail.try_send("", message)) }
@@ -82,6 +81,18 @@ fn subject(update: Update) -> Text {
     some(:not_ready) => "Your cake isn't ready yet"
     some(:moved_to(_)) => "Your cake has a new baking day"
   }
+}
+
+pub fn body(
+  db: State,
+  _customer: Member,
+  update: Update,
+  order: Order,
+  link: Href,
+  now: Moment,
+) -> Text {
+  directions = access.customer_directions(db, order)
+  "{opening(update, order, db.today(now))}\n\n{link}\n\n{db.bakery.name}\n{directions}\n"
 }
 
 fn opening(update: Update, order: Order, today: Day) -> Text {

@@ -1,14 +1,16 @@
 // Proves that what's written on someone else's order makes no difference to the reply, when a
 // customer opens, rewords or cancels any order. access.tests tests that of every other call.
 // It proves the same of the directions, when they open any order that isn't booked or ready, and
-// of an order's marks, when they open it.
+// of an order's marks, when they open it. Nor do the directions affect a mail that isn't due them.
 // Nothing calls this code. `stet prove` shows that each function returns true for any arguments.
 import calls { Edit, Seen }
 import server/backend { Now, Tx, User }
+import server/members { Member }
 import server/private_rows { Private }
 import ./bakery_details { Directions }
 import ./days { Day }
 import ./order { Order }
+import ./order_mail { Update }
 import ./orders
 import ./roles { Role }
 import ./shown_order { ShownOrder }
@@ -104,6 +106,25 @@ pub fn a_past_order_tells_no_directions(
   here = outcome(() => orders.one(user, db, now, id))
   there = outcome(() => orders.one(user, other, now, id))
   proof_only(identical(here, there))
+}
+
+// Of an order's mail, only the body is made from the bakery's details.
+pub fn a_mail_tells_no_directions_unless_due(
+  db: State,
+  directions: Directions,
+  customer: Member,
+  update: Update,
+  order: Order,
+  link: Href,
+  now: Moment,
+) -> Bool {
+  claim result
+
+  if not customer.disabled and order.status is :booked | :ready { return true }
+  var other = copy db
+  other.bakery.directions = directions
+  order_mail.body(db, customer, update, order, link, now)
+    == order_mail.body(other, customer, update, order, link, now)
 }
 
 pub fn an_order_tells_no_marks(
