@@ -15,6 +15,7 @@
 - Nobody orders from someone else's account. An order that a baker takes is in nobody's, so she loses it along with her role.
 - No customer can find out what another's cake says, or their name, phone number or note.
 - A customer with no booked or ready order can't get the pickup directions.
+- No mail sent to a disabled customer has the pickup directions.
 - Only a baker is told that a cake is kept, has moved to make room, was baked early, or was reworded. Neither the page nor a reply tells a customer that their order would move a cake, or did.
 
 ### Booking
@@ -84,4 +85,5 @@
 - An order that a baker took sends no mail, and nor does one whose customer is now a baker.
 - A mail is given up if the relay refuses it, or after three days of failing. "Isn't ready yet" is never given up.
 - A customer gets the pickup directions only for an order that's booked or ready, on its screen and in its mail. A baker sees them on every order. They aren't in the shop.
+- A disabled customer's orders stay, and they get each mail without the directions. That goes by whether they're disabled when it's sent.
 - An inscription has up to 50 characters, and may be blank. It runs in its own script's direction, as do names and notes.

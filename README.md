@@ -69,6 +69,7 @@ These are proved of who sees what (src/access.stet and privacy.stet):
 - Just one function can read a saved wording, and it only does so for a baker or that order's customer.
 - Opening, rewording or canceling an order tells a customer nothing about anyone else's wording, even by a refusal.
 - Opening an order tells a customer nothing about the pickup directions, unless it's their own and is booked or ready.
+- The body of an order's mail tells nothing about the directions if its customer is disabled, or the order isn't booked or ready. It's only tested that both are looked up as it's sent.
 - A cake gets the mark "Baked early" exactly when a baker is looking, and it's ready or picked up and takes no hours on any day.
 - A cake gets the mark "Reworded on", with that date, exactly when a baker is looking, it has such a date, and it's booked or ready.
 - A customer who opens an order isn't given its marks: kept, moved to make room, baked early or reworded. They are given its status and baking day, so they can work out that it has moved or was baked early.
@@ -76,7 +77,7 @@ These are proved of who sees what (src/access.stet and privacy.stet):
 Where the proofs stop:
 
 - They're about the server. It's only tested that the page shows its answers and marks, and sends back the preview that it showed.
-- What a customer can learn from other calls, such as "My orders", or from mail, is only tested.
+- What a customer can learn from other calls, such as "My orders", or otherwise from mail, is only tested.
 - A day's work goes by what was booked on it and when that was marked ready, and not by what's really baked on it.
 - They take today's date as given, and trust Stet's libraries for storing rows and for who is signed in.
 - They're about calls that finish. One that panics saves nothing, but it isn't proved that none does.
@@ -94,7 +95,7 @@ That only a baker can set someone else's name is checked on every change, and is
 - That a baker is given the other two marks, that no other reply tells a customer that a cake is kept, was baked early or was reworded, and that ordering doesn't tell them of a move.
 - Races: for the last hours, for the same move, between one customer's presses of Order, between an order and a cut, between an order and keeping a cake, between an order and undoing "ready", and between marking a cake ready and canceling or rewording it.
 - That no other reply gives one customer's details to another, or to a demoted baker, and that only bakers can read the bakers' screens.
-- That no other reply, and no mail, gives the directions to a customer with no booked or ready order, and that they're given when they're due.
+- That no other reply gives the directions to a customer with no booked or ready order, and that they're given when they're due.
 - Email: who gets which, its subject, words and link, and that an unbaked cake's last mail never says that it's ready. An order's mails go to the relay one at a time, but nothing here controls the order in which it delivers them.
 - That a cake which was ready before hours were given back keeps them. The test builds such an order, and doesn't open an earlier release's files.
 - Lost replies, screens that are out of date, crashes and restarts.

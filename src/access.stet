@@ -3,6 +3,7 @@
 import calls
 import time { Date }
 import server/backend { Staff, Tx, User }
+import server/members { Member }
 import server/private_rows { Private }
 import ./bakery_details { NoticeDays }
 import ./cake { Cake }
@@ -111,8 +112,13 @@ pub fn Viewer.directions(self, db: State, order: Order) -> Text {
   if @is_baker { db.bakery.directions } else { customer_directions(db, order) }
 }
 
+// Someone who is disabled can't open their order, but is still mailed about it.
+pub fn mailed_directions(db: State, customer: Member, order: Order) -> Text {
+  if customer.disabled { "" } else { customer_directions(db, order) }
+}
+
 // They may be the baker's home address, so they're blank unless there's a cake to pick up.
-pub fn customer_directions(db: State, order: Order) -> Text {
+fn customer_directions(db: State, order: Order) -> Text {
   if order.status is :booked | :ready { db.bakery.directions } else { "" }
 }
 

@@ -85,13 +85,13 @@ fn subject(update: Update) -> Text {
 
 pub fn body(
   db: State,
-  _customer: Member,
+  customer: Member,
   update: Update,
   order: Order,
   link: Href,
   now: Moment,
 ) -> Text {
-  directions = access.customer_directions(db, order)
+  directions = access.mailed_directions(db, customer, order)
   "{opening(update, order, db.today(now))}\n\n{link}\n\n{db.bakery.name}\n{directions}\n"
 }
 
