@@ -1,4 +1,4 @@
-// Each scene starts with Saturday the 6th full of Ann's Lemon and Bo's.
+// Most scenes start with Saturday the 6th full of Ann's Lemon and Bo's.
 import calls { Edit }
 import tasks
 import time
@@ -7,13 +7,14 @@ import ../share/hours { hours_number }
 import ./account { joined }
 import ./bakery
 import ./bakery_details { Bakery }
+import ./cake { Cake }
 import ./calendar
 import ./kitchen
 import ./main { play }
 import ./orders
 import ./samples {
-  FullSaturday, baking_days, cream, full_saturday, keep_cake, lemon, march, offer_of, ordering,
-  place_order, seen_by, set_hours, set_moving, shown,
+  FullSaturday, baking_days, cream, full_saturday, keep_cake, lemon, march, offer_of, open_bakery,
+  ordering, place_order, seen_by, set_hours, set_moving, shown,
 }
 import ./shop
 
@@ -161,7 +162,7 @@ test "ready isn't undone while the cake's hours are sold or cut, and nothing mov
   })
 }
 
-test "once its day has passed, ready is undone only if that day has the hours" {
+test "once its day has passed, ready is undone whether or not that day has the hours" {
   play(() => {
     FullSaturday { baker, anns, bos, .. } = full_saturday()
     wait(72h)
@@ -169,8 +170,32 @@ test "once its day has passed, ready is undone only if that day has the hours" {
     set_hours(baker, march(6), 3)
     wait(72h)
     undo(baker, anns)
-    expect undo(baker, bos) fails e and e.message == "{no_hours} That day has passed."
     expect load(baker, 6) == "3/3"
+    undo(baker, bos)
+    expect [load(baker, 6), load(baker, 7)] == ["6/3", "0/0"]
+    expect baking_days(baker, [anns, bos]) == [6, 6]
+  })
+}
+
+test "undos can leave a day that has passed with more than 24 hours of work" {
+  wedding = Cake { name: "Wedding", price: 400, work: 24, days_ahead: 1 }
+  play(() => {
+    baker = open_bakery(cakes: [wedding])
+    set_hours(baker, march(2), 24)
+    var ids = List<Text>()
+    for name in ["Ann", "Bo", "Cy"] {
+      id = place_order(baker, wedding, 2, name)
+      mark_ready(baker, id)
+      ids.push(id)
+    }
+
+    wait(48h)
+    for id in ids { undo(baker, id) }
+    kill()
+    start([])
+    expect load(baker, 2) == "72/24"
+    baker.send(Server.orders.cancel(seen_by(baker, ids[0])))
+    expect load(baker, 2) == "48/24"
   })
 }
 
