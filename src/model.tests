@@ -241,7 +241,7 @@ fn Trial.press(edit self, at: Int, button: Button) {
     return
   }
 
-  needs_hours = status is :booked and job.has_given_hours_back()
+  needs_hours = status is :booked and job.has_given_hours_back() and job.day >= @model.today
   if needs_hours and not @model.has_room(@model.jobs, job.cake, job.day) {
     expect reply.status() == 400
     return
@@ -355,9 +355,11 @@ fn Trial.compare_orders(self) {
 }
 
 fn Trial.compare_hours(self) {
-  week = @baker.send(Server.kitchen.daily_list(none)).week
-  expect week.map(load => load.booked)
-    == List.filled_by(7, i => work_on(@model.jobs, @model.today + i))
+  for first in [@model.today - 7, @model.today] {
+    week = @baker.send(Server.kitchen.daily_list(date(first))).week
+    expect week.map(load => load.booked) == List.filled_by(7, i => work_on(@model.jobs, first + i))
+    if first == @model.today { expect week.all(load => load.booked <= load.hours) }
+  }
 }
 
 // Looks at just the jobs that have changed, since each takes a call.
@@ -481,6 +483,26 @@ test "the server agrees with the model on cakes that are baked early" (seed: u64
         button = [Button.ready, :ready, :undo, :undo, :picked_up][dice.below(5)]
         trial.press(job_count - 1 - dice.below(min(job_count, 4)), button)
       }
+      else => trial.take_any_step(edit dice)
+    }
+  })
+}
+
+// Nor does a day often pass while it lacks those hours, so here each ready cake's day is soon cut.
+test "the server agrees with the model on undoing ready after the baking day" (seed: u64)
+    with scenarios {
+  set_time_limit(5m)
+  run_trial(seed, Bakery { directions }, (trial, dice) => {
+    today = trial.model.today
+    ready = List
+      .filled_by(trial.model.jobs.size, at => at)
+      .filter(at => trial.model.jobs[at].status is :ready)
+    match dice.below(12) {
+      0..=1 => trial.next_day()
+      2..=4 => trial.order(cakes[dice.below(3)], today + 1 + dice.below(3), edit dice)
+      5..=7 if not trial.model.jobs.is_empty() => trial.press(trial.model.jobs.size - 1, :ready)
+      8..=9 if ready.last() is some(at) => trial.set_hours(max(today, trial.model.jobs[at].day), 0)
+      10 if not ready.is_empty() => trial.press(ready[dice.below(ready.size)], :undo)
       else => trial.take_any_step(edit dice)
     }
   })

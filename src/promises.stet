@@ -142,7 +142,7 @@ pub fn hours_come_back_once(
 }
 
 // From a screen that's up to date, a baker's undo is only refused if a ready cake has given back
-// its hours, and its day no longer has them.
+// its hours, and its day no longer has them. That day hasn't passed, so she can add hours to it.
 pub fn undo_is_only_refused_for_lack_of_hours(
   staff: Staff,
   edit db: State,
@@ -155,6 +155,7 @@ pub fn undo_is_only_refused_for_lack_of_hours(
   if not roles.is_baker(tx.role) or order.status is not :ready | :picked_up { return true }
   lacks_hours = order.status is :ready
     and order.hours_held() == 0
+    and order.baking_day >= db.today(tx.now)
     and db.booked_on(order.baking_day) + order.cake.work > db.hours_on(order.baking_day)
   seen = Seen.of(ShownOrder(db, access.writer(tx), id))
   kitchen.undo(staff, edit db, edit tx, seen) catch _ { return lacks_hours }
