@@ -2,7 +2,7 @@
 
 ## Open questions for the owner
 
-- **What should undoing "ready" do when a cake was baked early, and its hours have since been sold or cut?** You asked that it take them again, but no day may be booked for more hours than it has. So for now that undo is refused, nothing moves, and you're told to free or add hours on that day first. A day that has passed can't be given hours, so there you may only be able to cancel the order and take it again. Would you rather that the cake moved to another day, or that a day that has passed could go over its hours?
+There are none.
 
 ## Rules that must always hold
 
@@ -22,10 +22,10 @@
 
 - No cake is baked after its pickup, or further ahead than it stays fresh.
 - Each cake takes the latest such day that has enough free hours. Its work is never split over two days.
-- No day is booked for more hours than the baker has. If two customers go for the last hours at once, only one order is accepted.
+- Neither today nor any later day is booked for more hours than the baker has. If two customers go for the last hours at once, only one order is accepted.
 - A pickup date is offered exactly when an order for it would be accepted, after a yes to any "Order another?", unless the customer is at their limit.
 - A customer places at most 100 orders in 24 hours, counting canceled ones. A baker has no limit.
-- No cake is booked on a day that has passed. A new order is for an open date, and a customer's gives the bakery its notice.
+- No cake is placed on, or moved to, a day that has passed. A new order is for an open date, and a customer's gives the bakery its notice.
 - A cake's baking day only changes while it's booked, and only when that day no longer has the hours for its work, or to make room for a new order.
 - A kept cake never moves.
 - A cake moves for another order at most once, and its customer then has at least all of tomorrow to reword or cancel.
@@ -40,7 +40,7 @@
 
 ### Baking
 
-- An order goes from booked to ready to picked up, and a baker can take back one step at a time, unless that would book a day for more hours than it has. A canceled order stays canceled, and one that's picked up can't be canceled.
+- An order goes from booked to ready to picked up, and a baker can take back one step at a time, unless that would book today or a later day for more hours than it has. A canceled order stays canceled, and one that's picked up can't be canceled.
 - No cake is marked ready so early that it would be stale at pickup.
 - Marking a cake ready changes no other order.
 - A cake's inscription never changes while it's marked ready.
@@ -50,7 +50,7 @@
 ## Other rules that a user would notice
 
 - "Today" is the date in the bakery's time zone, which is UTC until a baker sets it.
-- A new time zone is refused while it would bring back a day that has more work than hours, as when she has since cut that weekday.
+- A new time zone is refused while it would bring back a day that has more work than hours, as when she has since cut that weekday or undone "ready".
 - The baker enters her usual hours for each weekday, and can give any date hours of its own. A new bakery has no hours.
 - Hours have up to two decimals, such as 1.25.
 - Pickups are offered up to 90 days ahead, which the baker can change.
@@ -70,7 +70,8 @@
 - When a day's hours are cut, cakes that were baked early need none, and stay. Other baked cakes keep theirs first, then the kept ones, then the cakes that keep least long, then the earliest orders. The rest may move to any day from today on, whatever the notice, and the baker sees the moves before she saves. If one is kept or has nowhere to go, the cut is refused and she's told which, even if moving another cake would have done.
 - A day that has passed can't be given hours.
 - A cake can be marked ready before its baking day, if it would stay fresh. It's then "baked early", by the bakery's date, and its hours are given back at once, even if it's kept. Orders, moves and cuts can take them, but no cake moves just because they opened up. It takes no hours from the day on which it was marked.
-- That lasts through its baking day, its pickup and an undo of "picked up". Undoing "ready" makes it take its hours again, and is refused if its day no longer has them free. Marking it ready again goes by the new date.
+- That lasts through its baking day, its pickup and an undo of "picked up". Undoing "ready" makes it take its hours again, and is refused if its day is today or later and no longer has them free. Marking it ready again goes by the new date.
+- Once that day has passed, the undo goes through whatever its hours, and the cake stays on it. A past day with more work than hours shows both, as in "3/0 h", if it had hours of its own. Otherwise it shows just its work, as in "3 h", since the usual week may have changed.
 - A cake that's marked ready on its baking day or later keeps its hours. So does one that was already ready or picked up before hours were given back.
 - A cake that's baked early stays on the same daily lists. While it's ready or picked up, those and its order's screen tell a baker "Baked early", and that screen gives her its baking day.
 - A cake that isn't marked ready on its baking day, or isn't picked up on its date, stays on today's list. It takes none of today's hours.

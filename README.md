@@ -62,7 +62,7 @@ These are proved of particular calls (src/orders.stet, access.stet, promises.ste
 - With a preview that's up to date, hours for the usual week, today or a later date are refused exactly when it shows a cake that can't move.
 - A cut in hours always picks enough cakes to take off the day.
 - If a cake is marked ready and then canceled, its day gets back its work just once: at the marking if that's early, and otherwise at the canceling. No other day's booked hours change.
-- From a screen that's up to date, a baker can always undo "picked up". Undoing "ready" is refused exactly when the cake was baked early and its day no longer has the hours for it.
+- From a screen that's up to date, a baker can always undo "picked up". Undoing "ready" is refused exactly when the cake was baked early, and its day hasn't passed and no longer has the hours for it.
 
 These are proved of who sees what (src/access.stet and privacy.stet):
 

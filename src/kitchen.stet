@@ -72,24 +72,20 @@ export mutation undo(_: Staff, edit db: State, edit tx: Tx, seen: Seen<ShownOrde
     booking.set_status(edit db, seen.value.id, :ready)
   } else {
     // The hours that it gave back may have been sold or cut. The screens offer "Undo" even so,
-    // since this is how the baker learns what to do about that.
-    if order.is_baked_early() and not db.has_room(order.baking_day, order.cake.work) {
-      fail calls.invalid(why_not_undone(order, db.today(tx.now)))
+    // since this is how the baker learns what to do about that. She can do nothing about a day
+    // that has passed, so that may go over its hours.
+    day = order.baking_day
+    if order.is_baked_early()
+        and day >= db.today(tx.now)
+        and not db.has_room(day, order.cake.work) {
+      fail calls.invalid(
+        "That cake was baked early, and {day_text(day)} no longer has the hours for it. Free or add hours there first."
+      )
     }
 
     booking.set_status(edit db, seen.value.id, :booked)
     order_mail.queue_correction(edit tx, seen.value.id, :not_ready)
   }
-}
-
-fn why_not_undone(order: Order, today: Day) -> Text {
-  advice = if order.baking_day < today {
-    "That day has passed."
-  } else {
-    "Free or add hours there first."
-  }
-
-  "That cake was baked early, and {day_text(order.baking_day)} no longer has the hours for it. {advice}"
 }
 
 // allow(mass-assignment): what was seen is only compared.

@@ -138,7 +138,7 @@ pub State is saved_state.Stored {
     proved require latest
 
     capacity = tx.keeps_rule(
-      "no day is booked for more hours than it has",
+      "neither today nor a later day is booked for more hours than it has",
       fits_the_hours(before, after, tx.now),
     )
     proved require capacity
@@ -429,14 +429,15 @@ pub fn State.has_no_later_day(self, order: Order) -> Bool {
 }
 
 // A day can be overbooked by more work, by fewer hours of its own, or by a shorter usual week. A
-// new usual week says nothing about the days that have passed, and a new time zone may bring one
+// day that has passed may be, after an undo or a new usual week, and a new time zone may bring one
 // back.
 fn fits_the_hours(before: State, after: State, now: Moment) -> Bool {
+  today = after.today(now)
   has_same_calendar =
     after.usual_week == before.usual_week and after.bakery.time_zone == before.bakery.time_zone
   after.booked.all_changes(before.booked, (day, _, _) => {
-    after.booked_on(day) <= before.booked_on(day) or not after.is_overbooked(day)
+    day < today or after.booked_on(day) <= before.booked_on(day) or not after.is_overbooked(day)
   })
     and after.own_hours.all_changes(before.own_hours, (day, _, _) => not after.is_overbooked(day))
-    and (has_same_calendar or after.overbooked_days(after.today(now)).is_empty())
+    and (has_same_calendar or after.overbooked_days(today).is_empty())
 }

@@ -8,6 +8,7 @@ import server/members
 import server/private_rows { Private }
 import server/saved_state
 import server/store
+import ../share/hours { Hours }
 import ./access
 import ./bakery_details { Bakery }
 import ./cake { Cake, Work }
@@ -23,6 +24,9 @@ pub type UserName = Text
 
 // A cake that isn't offered is hidden from customers, as when it's out of season.
 pub data MenuEntry { cake: Cake, is_offered: Bool = true }
+
+// A day's total has no upper limit, since undoing "ready" can add to one that has passed.
+pub type BookedHours = Hours where it >= 0
 
 // A canceled order is only in the first of these.
 pub data OrderIndexes {
@@ -50,7 +54,8 @@ pub type State {
   pub menu: store.Table<Text, MenuEntry> = store.Table(),  // by cake id
   pub usual_week: Week = Week {},
   pub own_hours: store.Table<Day, DayHours> = store.Table(),  // These replace the usual week's.
-  pub booked: store.Table<Day, DayHours> = store.Table(),  // The work that each day has been given.
+  // The work that each day has been given.
+  pub booked: store.Table<Day, BookedHours> = store.Table(),
 
   // These two are by order id. The schedule needs everyone's orders, so what's personal is kept
   // apart, where only access.stet can read it.
@@ -101,7 +106,7 @@ pub fn State.hours_on(self, day: Day) -> DayHours {
   @own_hours.get(day) else @usual_week.hours_on(day)
 }
 
-pub fn State.booked_on(self, day: Day) -> DayHours {
+pub fn State.booked_on(self, day: Day) -> BookedHours {
   claim if @booked.get(day) is some(total) { result == total } else { result == 0 }
 
   @booked.get(day) else 0

@@ -454,15 +454,16 @@ test "no day is booked for more hours than it has" {
   expect broken_rule("baker", today: 8, db => { db.usual_week.thursday = 2 }) == ""
 }
 
-test "undoing ready doesn't book a day for more hours than it has" {
+test "undoing ready doesn't book a day for more hours than it has, unless that has passed" {
   var start = sample_state()
   force(edit start, "ann's", baked_early("ann"))
   start.own_hours.put(7, 2.99)
-  rule = broken_rule("baker", today: each(6, 8), start: start, db => {
+  today = each(6, 7, 8)
+  rule = broken_rule("baker", today: today, start: start, db => {
     booking.set_status(edit db, "ann's", :booked)
   })
 
-  expect rule.contains("more hours")
+  expect if today == 8 { rule == "" } else { rule.contains("more hours") }
 }
 
 test "a new time zone doesn't bring back a day that has more work than hours" {

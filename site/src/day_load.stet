@@ -6,7 +6,7 @@ pub fn load_text(load: DayLoad) -> Text {
   if load.hours == 0 and load.booked == 0 { return "Off" }
 
   // A day that has passed may have had more hours than the usual week now gives it.
-  if load.booked > load.hours { return hours_text(load.booked) }
+  if load.own_hours is none and load.booked > load.hours { return hours_text(load.booked) }
   "{hours_number(load.booked)}/{hours_text(load.hours)}"
 }
 
