@@ -147,6 +147,30 @@ def bake_early(bun, date):
     assert float(daily_list()["load"]["booked"]) == ROOM
 
 
+def order_again(date):
+    """Fills a day with one caller's smallest cakes, each of which says yes to all before it."""
+    for listed in call("kitchen/daily_list", date=str(date))["to_bake"]:
+        call("orders/cancel", seen=listed["order"])
+    cake_id = call("menu/add", cake={"name": "Crumb", "price": 1, "work": 0.01, "days_ahead": 0})
+    order = {"seen": call("shop/one", id=cake_id)["offer"], "pickup_date": str(date), "wording": {"name": "Cy"}}
+
+    def place(shown_ids):
+        try:
+            return call("orders/place", **order, shown_ids=shown_ids)
+        except urllib.error.HTTPError as refusal:
+            reason = refusal.read()
+            assert b"already_ordered" in reason, reason
+            return None
+
+    ids = []
+    while len(ids) < ROOM * 100 - 1:
+        ids.append(place(ids))
+    shown = quickly("the question", lambda: call("orders/repeated", cake_id=cake_id, pickup=str(date), name="Cy"))
+    assert [listed["id"] for listed in shown] == ids
+    with ThreadPoolExecutor(8) as pool:
+        assert quickly("eight presses of yes", lambda: list(pool.map(place, [ids] * 8))).count(None) == 7
+
+
 settings = {**os.environ, "ADMIN_EMAIL": EMAIL, "ADMIN_PASSWORD": PASSWORD}
 server = subprocess.Popen([os.environ["PROGRAM"]], env=settings, stderr=subprocess.DEVNULL)
 try:
@@ -154,6 +178,7 @@ try:
     bun, dates = fill_the_book()
     make_room(bun, dates)
     bake_early(bun, dates[50])
+    order_again(dates[100])
 finally:
     server.terminate()
     server.wait()
