@@ -99,7 +99,7 @@ That only a baker can set someone else's name is checked on every change, and is
 - Email: who gets which, its subject, words and link, and that an unbaked cake's last mail never says that it's ready. An order's mails go to the relay one at a time, but nothing here controls the order in which it delivers them.
 - That a cake which was ready before hours were given back keeps them. The test builds such an order, and doesn't open an earlier release's files.
 - Lost replies, screens that are out of date, crashes and restarts.
-- The screens and the links between them (src/screens/), the memory that a search needs (src/book.tests), and a book of 8,760 orders on the built server, where the shop has to stay quick while cakes may move (test/full_book.py).
+- The screens and the links between them (src/screens/), the memory that a search needs (src/book.tests), and a book of 8,760 orders on the built server, where the shop has to stay quick while cakes may move (test/full_book.py). That also asks "Order another?" about 2,399 orders at once.
 
 ## Finding your way
 

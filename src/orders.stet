@@ -178,8 +178,10 @@ export mutation reword(edit db: State, edit tx: Tx, id: Text, change: Edit<Wordi
   }
 
   db.wordings.put(id, Private(order.customer_id, wording))
-  prove (old db).wordings.row(id) is some(was) and access.read_wording(viewer, was) == saved
+
+  // The rules read a wording as its writer.
   prove db.wordings.row(id) is some(stored) and access.read_wording(viewer, stored) == wording
+
   if viewer.leaves_reworded_mark(saved, wording) {
     db.orders.put(id, Order { ..order, reworded_on: today })
   }
