@@ -59,7 +59,7 @@ There are none.
 - Anyone with an email address can join and order, with no deposit and no limit on open orders.
 - A baker can order for someone who phones, under their name. She needs no notice, so she can use today's hours. One that was saved without `taken_by` stays in her account, so to shut her out of those, disable it.
 - A customer who already has an order for that cake and pickup date, which isn't canceled, is shown each such order and asked "Order another?", whatever the wording. A baker is asked about any baker's phone orders that have the cake, the date and, as they're worded now, exactly that name.
-- That question comes before any refusal. No keeps what was typed. Yes places one more by the usual rules, or asks again if another such order has come since.
+- That question comes first, even if the order would then be refused for lack of hours. No keeps what was typed. Yes places one more by the usual rules, or asks again if another such order has come since.
 - If a cake's price or description changes while a customer is looking at it, they're shown the change before their order is taken.
 - A cake stays on its day when a later one opens up, even if the order that it made room for is canceled.
 - "Move a cake to make room for a new order" starts off, and changing it moves nothing. While it's on, an order that doesn't fit, by phone or not, takes the latest of its days on which moving one cake leaves it enough hours. That needs no preview.

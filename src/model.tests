@@ -6,7 +6,7 @@ import time { Date }
 import extra/data_table { Query }
 import server/scenarios { Checkpoint, TestClient, anonymous, checkpoint, wait }
 import ../share/hours { Hours }
-import ./account { joined }
+import ./account { joined, signed_in }
 import ./bakery
 import ./bakery_details { Bakery }
 import ./book
@@ -340,6 +340,7 @@ fn Trial.set_settings(edit self, settings: Bakery) {
 fn Trial.next_day(edit self) {
   wait(24h)
   @model.today += 1
+  (@baker, @ann) = (signed_in("admin"), signed_in("ann"))  // A long run would outlast a session.
 }
 
 fn Trial.compare_orders(self) {
