@@ -12,8 +12,8 @@ import ./kitchen
 import ./main { play }
 import ./people { invited }
 import ./samples {
-  march, no_moves_seen, offer_of, open_bakery, place_order, seen_by, set_hours, set_week, shown,
-  usual_week,
+  march, no_moves_seen, offer_of, open_bakery, place_order, press, seen_by, set_hours, set_week,
+  shown, usual_week,
 }
 import ./wording { Wording }
 import ./menu
@@ -99,9 +99,9 @@ test "someone with no booked or ready order can't tell what the directions are" 
   two_worlds.run(play_in_open_bakery, worlds => {
     (admin, ann, bo) = (signed_in("admin"), joined("ann"), joined("bo"))
     (canceled, collected) = (place_order(ann, cupcake, 6), place_order(ann, cupcake, 6))
-    ann.send(Server.orders.cancel(seen_by(ann, canceled)))
-    admin.send(Server.kitchen.mark_ready(seen_by(admin, collected)))
-    admin.send(Server.kitchen.mark_picked_up(seen_by(admin, collected)))
+    press(ann, canceled, :cancel)
+    press(admin, collected, :mark_ready)
+    press(admin, collected, :mark_picked_up)
     _ = place_order(admin, cupcake, 6)
     one = Edit.of(Bakery {}, Bakery { directions: "12 Elm Street" })
     other = Edit.of(Bakery {}, Bakery { directions: "7 Oak Lane" })

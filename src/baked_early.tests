@@ -13,8 +13,8 @@ import ./kitchen
 import ./main { play }
 import ./orders
 import ./samples {
-  FullSaturday, baking_days, cream, full_saturday, keep_cake, lemon, march, offer_of, open_bakery,
-  ordering, place_order, seen_by, set_hours, set_moving, shown,
+  FullSaturday, baking_days, cream, full_saturday, lemon, march, offer_of, open_bakery, ordering,
+  place_order, press, seen_by, set_hours, set_moving, shown,
 }
 import ./shop
 
@@ -23,12 +23,6 @@ with scenarios
 fn wait_until(moment: Str) {
   wait((time.parse(moment) else panic("that's no time")) - Clock.now())
 }
-
-fn mark_ready(baker: TestClient, id: Str) {
-  baker.send(Server.kitchen.mark_ready(seen_by(baker, id)))
-}
-
-fn undo(baker: TestClient, id: Str) { baker.send(Server.kitchen.undo(seen_by(baker, id))) }
 
 // Returns the booked hours and all the hours of a day in March, as in "3/6".
 fn load(baker: TestClient, day: Int) -> Text {
@@ -50,7 +44,7 @@ test "a cake that's baked early gives back its hours for others to order, and ta
     wait(72h)
     expect not is_cream_offered(cy)
     since = checkpoint()
-    mark_ready(baker, anns)
+    press(baker, anns, :mark_ready)
     wait(1m)
     expect since.outgoing_calls("MAIL").size == 1
     expect since.outgoing_calls("MAIL ann@example.com").map(sent => sent.header("subject"))
@@ -75,9 +69,9 @@ test "a cake that's marked ready once its day has begun at the bakery keeps its 
     FullSaturday { baker, anns, bos, .. } = full_saturday()
     _ = baker.send(Server.bakery.update(Edit.of(Bakery {}, Bakery { time_zone })))
     wait_until(last_minute)
-    mark_ready(baker, anns)
+    press(baker, anns, :mark_ready)
     wait(1m)
-    mark_ready(baker, bos)
+    press(baker, bos, :mark_ready)
     expect load(baker, 6) == "3/6"
     expect says_baked_early(baker, anns) and not says_baked_early(baker, bos)
 
@@ -92,12 +86,12 @@ test "undoing ready takes the hours again, and marking it again goes by the new 
   play(() => {
     FullSaturday { baker, bo, anns, .. } = full_saturday()
     wait(72h)
-    mark_ready(baker, anns)
-    undo(baker, anns)
+    press(baker, anns, :mark_ready)
+    press(baker, anns, :undo)
     expect load(baker, 6) == "6/6" and not says_baked_early(baker, anns)
     expect not is_cream_offered(bo)
     wait(48h)
-    mark_ready(baker, anns)
+    press(baker, anns, :mark_ready)
     expect load(baker, 6) == "6/6" and not says_baked_early(baker, anns)
   })
 }
@@ -105,12 +99,12 @@ test "undoing ready takes the hours again, and marking it again goes by the new 
 test "a kept cake gives back its hours on a day off, and canceling it gives back no more" {
   play(() => {
     FullSaturday { baker, anns, .. } = full_saturday()
-    keep_cake(baker, anns)
+    press(baker, anns, :keep)
     set_hours(baker, march(4), 0)
     wait(72h)
-    mark_ready(baker, anns)
+    press(baker, anns, :mark_ready)
     expect load(baker, 6) == "3/6"
-    baker.send(Server.orders.cancel(seen_by(baker, anns)))
+    press(baker, anns, :cancel)
     expect load(baker, 6) == "3/6"
   })
 }
@@ -120,7 +114,7 @@ test "no cake moves just because hours have come back, but a cut can move one in
     FullSaturday { baker, anns, .. } = full_saturday()
     cys = place_order(joined("cy"), lemon, 6, "Cy")
     wait(72h)
-    mark_ready(baker, anns)
+    press(baker, anns, :mark_ready)
     expect baking_days(baker, [cys]) == [5]
     set_hours(baker, march(5), 0)
     expect baking_days(baker, [cys]) == [6] and load(baker, 6) == "6/6"
@@ -135,7 +129,7 @@ test "a cake can make room by moving into hours that have come back" {
     sundays = place_order(baker, lemon, 7, "Cy")
     wait(72h)
     expect place_order(baker, cream, 7, "Di") fails e and e.message.contains("enough baking time")
-    mark_ready(baker, anns)
+    press(baker, anns, :mark_ready)
     expect baking_days(baker, [place_order(baker, cream, 7, "Di"), sundays]) == [7, 6]
   })
 }
@@ -147,17 +141,18 @@ test "ready isn't undone while the cake's hours are sold or cut, and nothing mov
   play(() => {
     FullSaturday { baker, bo, anns, bos, .. } = full_saturday()
     wait(72h)
-    mark_ready(baker, anns)
+    press(baker, anns, :mark_ready)
     if is_sold { _ = place_order(bo, cream, 6, "Bo") } else { set_hours(baker, march(6), 5.99) }
     wait(1m)
     (since, before) = (checkpoint(), load(baker, 6))
-    expect undo(baker, anns) fails e and e.message == "{no_hours} Free or add hours there first."
+    expect press(baker, anns, :undo) fails e
+      and e.message == "{no_hours} Free or add hours there first."
     wait(1m)
     expect load(baker, 6) == before and says_baked_early(baker, anns)
     expect baking_days(baker, [anns, bos]) == [6, 6] and since.outgoing_calls("MAIL").is_empty()
 
     set_hours(baker, march(6), if is_sold { 7.5 } else { 6 })
-    undo(baker, anns)
+    press(baker, anns, :undo)
     expect load(baker, 6) == if is_sold { "7.5/7.5" } else { "6/6" }
   })
 }
@@ -166,12 +161,12 @@ test "once its day has passed, ready is undone whether or not that day has the h
   play(() => {
     FullSaturday { baker, anns, bos, .. } = full_saturday()
     wait(72h)
-    for id in [copy anns, copy bos] { mark_ready(baker, id) }
+    for id in [copy anns, copy bos] { press(baker, id, :mark_ready) }
     set_hours(baker, march(6), 3)
     wait(72h)
-    undo(baker, anns)
+    press(baker, anns, :undo)
     expect load(baker, 6) == "3/3"
-    undo(baker, bos)
+    press(baker, bos, :undo)
     expect [load(baker, 6), load(baker, 7)] == ["6/3", "0/0"]
     expect baking_days(baker, [anns, bos]) == [6, 6]
   })
@@ -185,16 +180,16 @@ test "undos can leave a day that has passed with more than 24 hours of work" {
     var ids = List<Text>()
     for name in ["Ann", "Bo", "Cy"] {
       id = place_order(baker, wedding, 2, name)
-      mark_ready(baker, id)
+      press(baker, id, :mark_ready)
       ids.push(id)
     }
 
     wait(48h)
-    for id in ids { undo(baker, id) }
+    for id in ids { press(baker, id, :undo) }
     kill()
     start([])
     expect load(baker, 2) == "72/24"
-    baker.send(Server.orders.cancel(seen_by(baker, ids[0])))
+    press(baker, ids[0], :cancel)
     expect load(baker, 2) == "48/24"
   })
 }
@@ -203,7 +198,7 @@ test "if ready is undone just as the hours are ordered, only one of those happen
   play(() => {
     (FullSaturday { baker, anns, .. }, cy) = (full_saturday(), joined("cy"))
     wait(72h)
-    mark_ready(baker, anns)
+    press(baker, anns, :mark_ready)
     requests = [
       cy.new_call(ordering(offer_of(cy, cream), march(6))),
       baker.new_call(Server.kitchen.undo(seen_by(baker, anns))),

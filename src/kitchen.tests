@@ -4,8 +4,8 @@ import server/scenarios { checkpoint, wait }
 import ./account { joined }
 import ./main { play }
 import ./samples {
-  FullSaturday, full_saturday, keep_cake, lemon, march, open_bakery, place_order, seen_by,
-  set_hours, shown, with_anns_order,
+  FullSaturday, full_saturday, lemon, march, open_bakery, place_order, press, seen_by, set_hours,
+  shown, with_anns_order,
 }
 import ./wording { Wording }
 
@@ -15,10 +15,10 @@ test "a cake can't be marked ready until it would be fresh at pickup" {
   play(() => {
     baker = open_bakery()
     id = place_order(baker, lemon, 4)
-    expect baker.send(Server.kitchen.mark_ready(seen_by(baker, id))) fails e
+    expect press(baker, id, :mark_ready) fails e
       and e.message == "A cake that's made today wouldn't be fresh at that pickup."
     wait(24h)
-    baker.send(Server.kitchen.mark_ready(seen_by(baker, id)))
+    press(baker, id, :mark_ready)
     expect shown(baker, id).status is :ready
   })
 }
@@ -28,22 +28,20 @@ test "an order moves one step at a time, forward or back" {
     baker = open_bakery()
     id = place_order(baker, lemon, 4)
     wait(24h)
-    expect baker.send(Server.kitchen.mark_picked_up(seen_by(baker, id))) fails e
-      and e.message == "Mark that cake ready first."
-    baker.send(Server.kitchen.mark_ready(seen_by(baker, id)))
-    expect baker.send(Server.kitchen.mark_ready(seen_by(baker, id))) fails e
+    expect press(baker, id, :mark_picked_up) fails e and e.message == "Mark that cake ready first."
+    press(baker, id, :mark_ready)
+    expect press(baker, id, :mark_ready) fails e
       and e.message == "That cake is already marked ready."
-    baker.send(Server.kitchen.mark_picked_up(seen_by(baker, id)))
-    expect baker.send(Server.orders.cancel(seen_by(baker, id))) fails e
+    press(baker, id, :mark_picked_up)
+    expect press(baker, id, :cancel) fails e
       and e.message == "That cake has already been picked up."
 
     undoing = Server.kitchen.undo(seen_by(baker, id))
     baker.send(undoing)
     expect baker.send(undoing) fails e and e.code == "changed_elsewhere"
     expect shown(baker, id).status is :ready
-    baker.send(Server.kitchen.undo(seen_by(baker, id)))
-    expect baker.send(Server.kitchen.undo(seen_by(baker, id))) fails e
-      and e.message == "That cake isn't marked ready."
+    press(baker, id, :undo)
+    expect press(baker, id, :undo) fails e and e.message == "That cake isn't marked ready."
   })
 }
 
@@ -119,10 +117,8 @@ test "a cake that's baked on its day keeps its hours, and the others on that day
     (first, second) = (place_order(baker, lemon, 7), place_order(baker, lemon, 7))
     set_hours(baker, march(7), 3)
     wait(120h)
-    baker.send(Server.kitchen.mark_ready(seen_by(baker, second)))
-    if is_picked_up {
-      baker.send(Server.kitchen.mark_picked_up(seen_by(baker, second)))
-    }
+    press(baker, second, :mark_ready)
+    if is_picked_up { press(baker, second, :mark_picked_up) }
 
     expect set_hours(baker, march(6), 2) fails e and e.message.contains("already baked")
     set_hours(baker, march(6), 3)
@@ -145,7 +141,7 @@ test "only a baker keeps a cake or lets it move, only while it's booked, and nob
     expect since.outgoing_calls("MAIL").is_empty()
 
     baker.send(Server.kitchen.mark_ready(seen))
-    expect keep_cake(baker, bos) fails e and e.message == "That cake is already marked ready."
+    expect press(baker, bos, :keep) fails e and e.message == "That cake is already marked ready."
   })
 }
 
@@ -155,6 +151,6 @@ test "a cake isn't kept if new hours have moved it since the baker saw it" {
     on_saturday = seen_by(baker, bos)
     set_hours(baker, march(6), 3)
     expect baker.send(Server.kitchen.keep(on_saturday)) fails e and e.code == "changed_elsewhere"
-    keep_cake(baker, bos)
+    press(baker, bos, :keep)
   })
 }

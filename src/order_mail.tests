@@ -9,12 +9,10 @@ import ./bakery
 import ./bakery_details { Bakery }
 import ./calendar
 import ./days { Week }
-import ./kitchen
 import ./main { play }
-import ./orders
 import ./people
 import ./samples {
-  baking_days, lemon, march, no_moves_seen, open_bakery, place_order, seen_by, set_directions,
+  Button, baking_days, lemon, march, no_moves_seen, open_bakery, place_order, press, set_directions,
   set_hours, set_week, shown, usual_week, with_anns_order,
 }
 
@@ -35,21 +33,9 @@ fn subjects_to(name: Str, since: Checkpoint) -> List<Text> {
   order_mails(name, since).map(sent => sent.header("subject"))
 }
 
-type Button = ready | picked_up | undo | cancel
-
-fn send_press(baker: TestClient, id: Str, button: Button) {
-  seen = seen_by(baker, id)
-  match button {
-    :ready => baker.send(Server.kitchen.mark_ready(seen))
-    :picked_up => baker.send(Server.kitchen.mark_picked_up(seen))
-    :undo => baker.send(Server.kitchen.undo(seen))
-    :cancel => baker.send(Server.orders.cancel(seen))
-  }
-}
-
 // Leaves time for any mail to go.
-fn press(baker: TestClient, id: Str, button: Button) {
-  send_press(baker, id, button)
+fn press_and_wait(baker: TestClient, id: Str, button: Button) {
+  press(baker, id, button)
   wait(1m)
 }
 
@@ -60,10 +46,8 @@ test "a customer is told when their cake is booked, ready and canceled, and a ba
     id = place_order(ann, lemon, 4)
     _ = place_order(baker, lemon, 6)
     wait(24h)
-    baker.send(Server.kitchen.mark_ready(seen_by(baker, id)))
-    wait(1m)
-    baker.send(Server.orders.cancel(seen_by(baker, id)))
-    wait(1m)
+    press_and_wait(baker, id, :mark_ready)
+    press_and_wait(baker, id, :cancel)
     expect mail_to("ann", since) == [
       "Your Lemon for Thursday, March 4 is booked.",
       "Your Lemon for Thursday, March 4 is ready.",
@@ -77,7 +61,7 @@ test "mail waits out a broken relay and a restart, and then only the latest news
   play(() => {
     (baker, ann) = (open_bakery(), joined("ann"))
     set_peer("smtp", :down)
-    baker.send(Server.orders.cancel(seen_by(baker, place_order(ann, lemon, 4))))
+    press(baker, place_order(ann, lemon, 4), :cancel)
     wait(1m)
     kill()
     since = checkpoint()
@@ -94,7 +78,7 @@ test "a mail has the true subject, a link that opens its order, and any directio
     since = checkpoint()
     (baker, ann, id) = with_anns_order()
     wait(72h)
-    for button in [Button.ready, :cancel] { press(baker, id, button) }
+    for button in [Button.mark_ready, :cancel] { press_and_wait(baker, id, button) }
     expect subjects_to("ann", since)
       == ["Your cake is booked", "Your cake is ready", "Your cake is canceled"]
 
@@ -112,7 +96,10 @@ test "undoing ready is mailed, and undoing picked up isn't" {
     since = checkpoint()
     (baker, _, id) = with_anns_order()
     wait(72h)
-    for button in [Button.ready, :undo, :ready, :picked_up, :undo] { press(baker, id, button) }
+    for button in [Button.mark_ready, :undo, :mark_ready, :mark_picked_up, :undo] {
+      press_and_wait(baker, id, button)
+    }
+
     expect subjects_to("ann", since) == [
       "Your cake is booked",
       "Your cake is ready",
@@ -142,9 +129,9 @@ test "a disabled customer gets each mail without the directions, until she's ena
     since = checkpoint()
     set_ann_disabled(baker, true)
     set_directions(baker, "7 Oak Lane")
-    for button in [Button.ready, :undo] { press(baker, id, button) }
+    for button in [Button.mark_ready, :undo] { press_and_wait(baker, id, button) }
     set_ann_disabled(baker, false)
-    press(baker, id, :ready)
+    press_and_wait(baker, id, :mark_ready)
 
     expect subjects_to("ann", since)
       == ["Your cake is ready", "Your cake isn't ready yet", "Your cake is ready"]
@@ -177,8 +164,8 @@ test "a mail that has waited goes by whether its customer is disabled when it's 
 // A ready cake is taken back or handed over, and any other is marked ready.
 fn next_button(status: Status, edit dice: random.Rng) -> Button {
   match status {
-    :booked => :ready
-    :ready if dice.below(5) == 0 => :picked_up
+    :booked => :mark_ready
+    :ready if dice.below(5) == 0 => :mark_picked_up
     else => :undo
   }
 }
@@ -197,13 +184,13 @@ test "an unbaked cake's last mail never says that it's ready" (seed: u64) {
       match dice.below(10) {
         0..=2 => set_peer("smtp", relay_states[dice.below(relay_states.size)], optional: true)
         3 => start([])
-        else => send_press(baker, id, next_button(shown(baker, id).status, edit dice))
+        else => press(baker, id, next_button(shown(baker, id).status, edit dice))
       }
 
       wait([0s, 1s, 20s][dice.below(3)])
     }
 
-    while shown(baker, id).status is not :booked { send_press(baker, id, :undo) }
+    while shown(baker, id).status is not :booked { press(baker, id, :undo) }
     wait(if dice.below(4) == 0 { 96h } else { 1m })
     set_peer("smtp", :ok, optional: true)
     wait(20m)
@@ -216,10 +203,10 @@ test "the mail that takes back ready outlasts a long outage, and a relay that re
   play(() => {
     (baker, _, id) = with_anns_order()
     wait(72h)
-    press(baker, id, :ready)
+    press_and_wait(baker, id, :mark_ready)
     since = checkpoint()
     set_peer("smtp", fault)
-    press(baker, id, :undo)
+    press_and_wait(baker, id, :undo)
     kill()
     start([])
     wait(96h)
@@ -236,10 +223,10 @@ test "an order's mail isn't sent while the relay is still taking its last one" {
     wait(72h)
     since = checkpoint()
     set_peer("smtp", :slow(20s))
-    send_press(baker, id, :ready)
+    press(baker, id, :mark_ready)
     wait(1s)
     set_peer("smtp", :ok)
-    press(baker, id, :undo)
+    press_and_wait(baker, id, :undo)
     expect subjects_to("ann", since) == ["Your cake is ready", "Your cake isn't ready yet"]
     expect order_mails("ann", since) is [ready, undone] and undone.at - ready.at >= 20_000
   })
@@ -249,10 +236,10 @@ test "the mail that takes back ready is dropped if the order is canceled before 
   play(() => {
     (baker, _, id) = with_anns_order()
     wait(72h)
-    press(baker, id, :ready)
+    press_and_wait(baker, id, :mark_ready)
     since = checkpoint()
     set_peer("smtp", :down)
-    for button in [Button.undo, :cancel] { press(baker, id, button) }
+    for button in [Button.undo, :cancel] { press_and_wait(baker, id, button) }
     set_peer("smtp", :ok)
     wait(20m)
     expect subjects_to("ann", since) == ["Your cake is canceled"]
@@ -351,14 +338,15 @@ test "a move's mail goes by the bakery's date when it's sent, and not when the c
 }
 
 test "a move's mail is dropped if the order isn't booked when it would go" {
-  (button, subject) = each((Button.ready, "Your cake is ready"), (:cancel, "Your cake is canceled"))
+  (button, subject) =
+    each((Button.mark_ready, "Your cake is ready"), (:cancel, "Your cake is canceled"))
   play(() => {
     (baker, _, id) = with_anns_order()
     wait(72h)
     since = checkpoint()
     set_peer("smtp", :down)
     set_hours(baker, march(6), 0)
-    press(baker, id, button)
+    press_and_wait(baker, id, button)
     set_peer("smtp", :ok)
     wait(20m)
     expect subjects_to("ann", since) == [subject]

@@ -8,8 +8,8 @@ import ./cake { Cake }
 import ./main { play }
 import ./people { invited }
 import ./samples {
-  cream, lemon, march, offer_of, open_bakery, ordering, ordering_another, place_order, seen_by,
-  set_hours, shown,
+  cream, lemon, march, offer_of, open_bakery, ordering, ordering_another, place_order, press,
+  seen_by, set_hours, shown,
 }
 import ./bakery
 import ./menu
@@ -61,7 +61,7 @@ test "another customer, cake or date isn't asked about, and nor is a canceled or
   play(() => {
     (_, ann) = (open_bakery(), joined("ann"))
     first = place_order(ann, lemon, 6)
-    if is_canceled { ann.send(Server.orders.cancel(seen_by(ann, first))) }
+    if is_canceled { press(ann, first, :cancel) }
     buyer = if is_bo { joined("bo") } else { ann }
     expect buyer.post_call(ordering(offer_of(buyer, cake), march(pickup), "Ann")).status() == 200
   })
@@ -244,7 +244,7 @@ test "a customer can place 100 orders in 24 hours, and canceling them allows no 
     _ = place_order(ann, bun, 5)
     call = ordering(offer_of(ann, bun), march(6))
     wait(2h)
-    for _ in 1..100 { ann.send(Server.orders.cancel(seen_by(ann, ann.send(call)))) }
+    for _ in 1..100 { press(ann, ann.send(call), :cancel) }
     wait(21h + 50m)
     expect ann.send(call) fails e and e.message.contains("100 orders in 24 hours")
 
@@ -322,7 +322,7 @@ test "once its baking day begins, only the baker can cancel or reword an order" 
     expect ann.send(rewording(order)) fails e and e.message.contains("started")
 
     _ = baker.send(rewording(order))
-    baker.send(Server.orders.cancel(seen_by(baker, order.id)))
+    press(baker, order.id, :cancel)
     changed = shown(ann, order.id)
     expect changed.wording.inscription == "Hooray" and changed.status is :canceled
   })

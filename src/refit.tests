@@ -4,11 +4,10 @@ import ./cake { Cake }
 import ./days { Week }
 import ./main { play }
 import ./samples {
-  FullSaturday, baking_days, cream, full_saturday, keep_cake, lemon, march, open_bakery,
-  place_order, seen_by, set_hours, set_week, usual_week,
+  FullSaturday, baking_days, cream, full_saturday, lemon, march, open_bakery, place_order, press,
+  set_hours, set_week, usual_week,
 }
 import ./calendar
-import ./kitchen
 
 test "cutting a day moves its later order, which stays put when the hours return" with scenarios {
   play(() => {
@@ -59,7 +58,7 @@ const is_kept_on_saturday = "Lemon on Saturday, March 6 is kept on that day. Let
 test "a kept cake gets its hours first, and stops a cut even after ready is undone" with scenarios {
   play(() => {
     FullSaturday { baker, anns, bos, .. } = full_saturday()
-    keep_cake(baker, bos)
+    press(baker, bos, :keep)
     set_hours(baker, march(6), 3)
     expect baking_days(baker, [anns, bos]) == [5, 6]
     expect set_hours(baker, march(6), 0) fails e and e.message == is_kept_on_saturday
@@ -67,18 +66,18 @@ test "a kept cake gets its hours first, and stops a cut even after ready is undo
     expect baker.send(Server.calendar.month(none)).days[5].hours == 3
 
     wait(72h)
-    baker.send(Server.kitchen.mark_ready(seen_by(baker, bos)))
+    press(baker, bos, :mark_ready)
     expect baker.send(Server.calendar.preview_own_hours(march(6), 0)) == :moves([])
-    baker.send(Server.kitchen.undo(seen_by(baker, bos)))
+    press(baker, bos, :undo)
     expect set_hours(baker, march(6), 0) fails e and e.message == is_kept_on_saturday
 
-    baker.send(Server.kitchen.let_move(seen_by(baker, bos)))
+    press(baker, bos, :let_move)
     set_hours(baker, march(6), 0)
     expect baking_days(baker, [anns, bos]) == [5, 4]
 
     // Once it's baked on its own day, letting it move wouldn't help.
-    keep_cake(baker, bos)
-    baker.send(Server.kitchen.mark_ready(seen_by(baker, bos)))
+    press(baker, bos, :keep)
+    press(baker, bos, :mark_ready)
     expect baker.send(Server.calendar.preview_own_hours(march(4), 0)) is :stuck(_)
     expect set_hours(baker, march(4), 0) fails e and e.message.contains("already baked")
   })
@@ -88,12 +87,12 @@ test "a kept cake comes after a baked one, and before one that keeps less long" 
   play(() => {
     baker = open_bakery()
     ids = [cream, lemon].map(cake => place_order(baker, cake, 6))
-    keep_cake(baker, ids[1])
+    press(baker, ids[1], :keep)
     week = Week { ..usual_week, saturday: 3 }
     expect set_week(baker, week) fails e and e.message.starts_with("Cream on Saturday, March 6")
 
     wait(120h)
-    baker.send(Server.kitchen.mark_ready(seen_by(baker, ids[0])))
+    press(baker, ids[0], :mark_ready)
     expect set_week(baker, week) fails e and e.message == is_kept_on_saturday
   })
 }

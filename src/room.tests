@@ -13,8 +13,8 @@ import ./menu
 import ./main { play }
 import ./orders
 import ./samples {
-  FullSaturday, baking_days, cream, full_saturday, keep_cake, lemon, march, offer_of, open_bakery,
-  set_week, shown, ordering, place_order, seen_by, set_hours, set_moving,
+  FullSaturday, baking_days, cream, full_saturday, lemon, march, offer_of, open_bakery, ordering,
+  place_order, press, seen_by, set_hours, set_moving, set_week, shown,
 }
 import ./shop
 
@@ -85,8 +85,8 @@ test "with the setting on, each Cream that doesn't fit moves one Lemon, until no
 test "a kept cake is passed over, and a customer can't keep theirs" {
   play(() => {
     FullSaturday { baker, bo, anns, bos, .. } = afresh()
-    expect keep_cake(bo, bos) fails e and e.kind is :forbidden
-    keep_cake(baker, bos)
+    expect press(bo, bos, :keep) fails e and e.kind is :forbidden
+    press(baker, bos, :keep)
     _ = place_order(joined("cy"), cream, 6, "Cy")
     expect baking_days(baker, [anns, bos]) == [5, 6]
   })
@@ -95,12 +95,12 @@ test "a kept cake is passed over, and a customer can't keep theirs" {
 test "a day of kept cakes has no room, even after a restart, until one may move" {
   play(() => {
     (FullSaturday { baker, anns, bos, .. }, cy) = (afresh(), joined("cy"))
-    for id in [copy anns, bos] { keep_cake(baker, id) }
+    for id in [copy anns, bos] { press(baker, id, :keep) }
     expect_no_room(cy, cream, 6)
     kill()
     start([])
     expect_no_room(cy, cream, 6)
-    baker.send(Server.kitchen.let_move(seen_by(baker, anns)))
+    press(baker, anns, :let_move)
     expect is_offered(cy, cream, 6)
   })
 }
@@ -146,7 +146,7 @@ test "no cake moves to a day that's sooner than a customer's notice, even for th
 test "a cake stays put when the order that moved it is canceled, and only new hours move it again" {
   play(() => {
     (FullSaturday { baker, bos, .. }, cy) = (afresh(), joined("cy"))
-    cy.send(Server.orders.cancel(seen_by(cy, place_order(cy, cream, 6, "Cy"))))
+    press(cy, place_order(cy, cream, 6, "Cy"), :cancel)
     expect baking_days(baker, [bos]) == [5]
     expect_no_room(cy, cream, 5)
 
@@ -173,9 +173,9 @@ test "the cake that keeps longest is the one to move, unless it's baked" {
     _ = place_order(cy, cream, 13, "Cy")
     expect baking_days(baker, next_week) == [12, 13]
 
-    bo.send(Server.orders.cancel(seen_by(bo, bos)))
+    press(bo, bos, :cancel)
     baked = place_order(bo, fruit, 6, "Bo")
-    baker.send(Server.kitchen.mark_ready(seen_by(baker, baked)))
+    press(baker, baked, :mark_ready)
     _ = place_order(cy, torte, 6, "Cy")  // This takes the hours that the Fruit gave back.
     _ = place_order(cy, cream, 6, "Cy")
     expect baking_days(baker, [anns, baked]) == [5, 6]
@@ -214,7 +214,7 @@ test "a refused order moves nothing, and of two that need the same move, one get
   play(() => {
     FullSaturday { baker, anns, bos, .. } = afresh()
     buyers = ["cy", "di"].map(name => joined(name))
-    keep_cake(baker, anns)
+    press(baker, anns, :keep)
     (since, cheaper) = (checkpoint(), offer_of(baker, torte))
     _ = baker.send(Server.menu.update(cheaper.id, Edit.of(torte, Cake { ..torte, price: 45 })))
     expect buyers[0].send(ordering(cheaper, march(6))) fails e and e.code == "changed_elsewhere"
@@ -230,7 +230,7 @@ test "a refused order moves nothing, and of two that need the same move, one get
 test "if a cake is kept just as an order would move it, only one of those happens" {
   play(() => {
     (FullSaturday { baker, anns, bos, .. }, cy) = (afresh(), joined("cy"))
-    keep_cake(baker, anns)
+    press(baker, anns, :keep)
     requests = [
       cy.new_call(ordering(offer_of(cy, cream), march(6))),
       baker.new_call(Server.kitchen.keep(seen_by(baker, bos))),

@@ -98,6 +98,21 @@ pub fn shown(viewer: TestClient, id: Str) -> ShownOrder {
 
 pub fn seen_by(viewer: TestClient, id: Str) -> Seen<ShownOrder> { Seen.of(shown(viewer, id)) }
 
+pub type Button = mark_ready | mark_picked_up | undo | cancel | keep | let_move
+
+// Presses one of an order's buttons, on a screen that's up to date.
+pub fn press(viewer: TestClient, id: Str, button: Button) {
+  seen = seen_by(viewer, id)
+  viewer.send(match button {
+    :mark_ready => Server.kitchen.mark_ready(seen)
+    :mark_picked_up => Server.kitchen.mark_picked_up(seen)
+    :undo => Server.kitchen.undo(seen)
+    :cancel => Server.orders.cancel(seen)
+    :keep => Server.kitchen.keep(seen)
+    :let_move => Server.kitchen.let_move(seen)
+  })
+}
+
 // Returns the day of the month on which each is baked.
 pub fn baking_days(viewer: TestClient, ids: [Text]) -> List<Int> {
   ids.map(id => Int(shown(viewer, id).baking_day.day))
@@ -112,8 +127,6 @@ pub fn full_saturday(cakes: [Cake] = [lemon, cream]) -> FullSaturday {
   wait(1m)
   FullSaturday { baker, ann, bo, anns, bos }
 }
-
-pub fn keep_cake(baker: TestClient, id: Str) { baker.send(Server.kitchen.keep(seen_by(baker, id))) }
 
 pub fn set_moving(baker: TestClient, moves_cakes: Bool, notice_days: NoticeDays = 1) {
   was = baker.send(Server.bakery.details())

@@ -3,8 +3,7 @@ import test_tabs { BrowserTab, css }
 import server/scenarios { wait }
 import ../account { joined }
 import ../main { play }
-import ../orders
-import ../samples { cream, lemon, open_bakery, place_order, seen_by }
+import ../samples { cream, lemon, open_bakery, place_order, press }
 
 with scenarios, test_tabs
 
@@ -17,7 +16,7 @@ test "the baker sorts, filters, pages and searches her orders, and opens one" {
     expect tab.is_visible("Nobody has ordered yet.")
 
     _ = place_order(ann, lemon, 12, "Zoë")
-    ann.send(Server.orders.cancel(seen_by(ann, place_order(ann, lemon, 4, "bo"))))
+    press(ann, place_order(ann, lemon, 4, "bo"), :cancel)
     _ = place_order(ann, cream, 6, "Cy")
     tab.reload()
     expect names(tab) == "Cy bo Zoë"

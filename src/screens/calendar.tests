@@ -3,10 +3,9 @@ import test_tabs { BrowserTab, css }
 import server/scenarios { wait }
 import ../account { signed_in }
 import ../main { play }
-import ../orders
 import ../samples {
-  FullSaturday, baking_days, cream, full_saturday, keep_cake, lemon, march, open_bakery,
-  place_order, seen_by, set_hours,
+  FullSaturday, baking_days, cream, full_saturday, lemon, march, open_bakery, place_order, press,
+  set_hours,
 }
 
 with scenarios, test_tabs
@@ -46,7 +45,7 @@ test "before she cuts a day, the baker sees which cake would move, or can't" {
   play(() => {
     baker = open_bakery()
     _ = (place_order(baker, lemon, 6, "Ann"), place_order(baker, cream, 6, "Bo"))
-    baker.send(Server.orders.cancel(seen_by(baker, place_order(baker, cream, 6, "Cy"))))
+    press(baker, place_order(baker, cream, 6, "Cy"), :cancel)
     tab = baker.open_tab("/calendar")
     expect tab.texts(css(".count")) == ["2 cakes"]
 
@@ -69,7 +68,7 @@ test "before she cuts a day, the baker sees which cake would move, or can't" {
 test "the preview and the save both say that a cake is kept, and the preview leads to it" {
   play(() => {
     FullSaturday { baker, bos, .. } = full_saturday()
-    keep_cake(baker, bos)
+    press(baker, bos, :keep)
     set_hours(baker, march(6), 3)
     tab = baker.open_tab("/calendar")
     tab.click("Saturday, Mar 6: 3/3 h")

@@ -4,10 +4,9 @@ import test_tabs { BrowserTab, css, open_tab }
 import server/scenarios { becomes_true, wait }
 import ../account { joined, sign_in_by_form, signed_in }
 import ../cake { Cake }
-import ../kitchen
 import ../main { play }
 import ../orders
-import ../samples { cream, lemon, march, offer_of, open_bakery, place_order, seen_by }
+import ../samples { cream, lemon, march, offer_of, open_bakery, place_order, press }
 import ../wording { Wording }
 
 with scenarios, test_tabs
@@ -21,7 +20,7 @@ test "a day lists what to bake and who is coming, without canceled orders" {
     wording = Wording { name: "Bo", phone: "555 0100", note: "No nuts" }
     _ = baker.send(Server.orders.place(Seen.of(offer_of(baker, cream)), march(6), wording))
     _ = place_order(baker, lemon, 6, "Cy")  // This one reaches back to Friday.
-    baker.send(Server.orders.cancel(seen_by(baker, place_order(baker, cream, 6, "Di"))))
+    press(baker, place_order(baker, cream, 6, "Di"), :cancel)
 
     tab = open_tab("/sign-in")
     sign_in_by_form(tab, "admin", "a-password")
@@ -95,11 +94,9 @@ test "cakes that weren't baked or picked up on their day stay on today's list" {
       (place_order(baker, cream, 4, "forgotten"), place_order(baker, cream, 4, "gone"))
     waiting = place_order(baker, lemon, 6, "waiting")
     wait(24h * 4)
-    for id in [forgotten, copy gone, waiting] {
-      baker.send(Server.kitchen.mark_ready(seen_by(baker, id)))
-    }
+    for id in [forgotten, copy gone, waiting] { press(baker, id, :mark_ready) }
 
-    baker.send(Server.kitchen.mark_picked_up(seen_by(baker, gone)))
+    press(baker, gone, :mark_picked_up)
 
     tab = baker.open_tab("/kitchen")
     expect heading(tab)[1] == "2 cakes still to bake, 3 h of work"

@@ -6,11 +6,8 @@ import ../account { joined }
 import ../bakery
 import ../bakery_details { Bakery }
 import ../days { Week }
-import ../kitchen
 import ../main { play }
-import ../samples {
-  lemon, march, open_bakery, place_order, seen_by, set_hours, set_week, usual_week,
-}
+import ../samples { lemon, march, open_bakery, place_order, press, set_hours, set_week, usual_week }
 
 with scenarios, test_tabs
 
@@ -21,7 +18,7 @@ fn ready_on_friday() -> (TestClient, Text) {
   baker = open_bakery()
   id = place_order(joined("ann"), lemon, 7)
   wait(96h)
-  baker.send(Server.kitchen.mark_ready(seen_by(baker, id)))
+  press(baker, id, :mark_ready)
   (baker, id)
 }
 

@@ -5,8 +5,7 @@ import server/scenarios { wait }
 import ../account { joined }
 import ../main { play }
 import ../samples {
-  FullSaturday, cream, full_saturday, keep_cake, march, offer_of, place_order, set_hours,
-  set_moving,
+  FullSaturday, cream, full_saturday, march, offer_of, place_order, press, set_hours, set_moving,
 }
 
 with scenarios, test_tabs
@@ -42,7 +41,7 @@ test "among another day's pickups, a mark says which day it's about" {
   play(() => {
     FullSaturday { baker, bos, .. } = full_saturday()
     set_hours(baker, march(6), 3)
-    keep_cake(baker, bos)
+    press(baker, bos, :keep)
     expect baker.open_tab("/kitchen?day=2027-03-06").texts(css(".marks"))
       == ["Baking day Friday, Mar 5 Kept on this day"]
   })
@@ -118,7 +117,7 @@ test "a customer's screen is the same when their cake is kept" {
     FullSaturday { baker, bo, bos, .. } = full_saturday()
     tab = bo.open_tab("/orders/{bos}")
     unmarked = tab.screen()
-    keep_cake(baker, bos)
+    press(baker, bos, :keep)
     tab.reload()
     expect tab.screen() == unmarked
     expect tab.texts(css("main button")) == ["Edit the wording", "Cancel order"]

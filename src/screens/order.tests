@@ -5,11 +5,10 @@ import server/scenarios { TestClient, wait }
 import ../account { joined }
 import ../bakery
 import ../bakery_details { Bakery }
-import ../kitchen
 import ../main { play }
 import ../orders
 import ../samples {
-  cream, lemon, open_bakery, place_order, seen_by, set_directions, shown, with_anns_order,
+  cream, lemon, open_bakery, place_order, press, set_directions, shown, with_anns_order,
 }
 import ../wording { Wording }
 
@@ -23,7 +22,7 @@ test "a customer's orders are listed by pickup, with the finished ones apart" {
     expect tab.is_visible("You have no cakes on the way.")
 
     ids = [12, 4, 6].map(pickup => place_order(ann, lemon, pickup))
-    ann.send(Server.orders.cancel(seen_by(ann, ids[1])))
+    press(ann, ids[1], :cancel)
     tab.reload()
     expect tab.texts(css(".ticket .muted"))
       == ["For Saturday, Mar 6", "For Friday, Mar 12", "For Thursday, Mar 4"]
@@ -109,7 +108,7 @@ test "a customer gets the directions only for an order that's booked or ready" {
   play(() => {
     (baker, ann, first) = with_anns_order()
     second = place_order(ann, lemon, 6)
-    ann.send(Server.orders.cancel(seen_by(ann, second)))
+    press(ann, second, :cancel)
     set_directions(baker, "7 Oak Lane")
     expect gets_new_address(ann, first) == [true, true]
     expect gets_new_address(ann, second) == [false, false]
@@ -117,12 +116,12 @@ test "a customer gets the directions only for an order that's booked or ready" {
     expect gets_new_address(baker, second) == [true, true]
 
     wait(120h)
-    baker.send(Server.kitchen.mark_ready(seen_by(baker, first)))
+    press(baker, first, :mark_ready)
     expect gets_new_address(ann, first) == [true, true]
-    baker.send(Server.kitchen.mark_picked_up(seen_by(baker, first)))
+    press(baker, first, :mark_picked_up)
     expect gets_new_address(ann, first) == [false, false]
     expect gets_new_address(baker, first) == [true, true]
-    baker.send(Server.kitchen.undo(seen_by(baker, first)))
+    press(baker, first, :undo)
     expect gets_new_address(ann, first) == [true, true]
   })
 }

@@ -4,10 +4,9 @@ import test_tabs { css }
 import server/scenarios { TestClient, checkpoint, kill, start, wait }
 import ../bakery
 import ../bakery_details { Bakery }
-import ../kitchen
 import ../main { play }
 import ../orders
-import ../samples { keep_cake, seen_by, with_anns_order }
+import ../samples { press, with_anns_order }
 
 with scenarios, test_tabs
 
@@ -53,9 +52,9 @@ test "a baker is told when a customer last changed an inscription or a note, unt
     expect_marks(baker, ann, id, ["Reworded on Thursday, Mar 4"])
     expect since.outgoing_calls("MAIL").is_empty()
 
-    baker.send(Server.kitchen.mark_ready(seen_by(baker, id)))
+    press(baker, id, :mark_ready)
     expect_marks(baker, ann, id, ["Baked early", "Reworded on Thursday, Mar 4"])
-    baker.send(Server.kitchen.mark_picked_up(seen_by(baker, id)))
+    press(baker, id, :mark_picked_up)
     expect_marks(baker, ann, id, ["Baked early"])
   })
 }
@@ -72,7 +71,7 @@ test "the date is the bakery's when she changed them, and stays through a new ti
     wait(7h)  // until 01:00 on Tuesday in Tokyo
     retype(ann, id, "Inscription", "")
     _ = baker.send(Server.bakery.update(Edit.of(in_tokyo, in_utc)))
-    keep_cake(baker, id)
+    press(baker, id, :keep)
     expect_marks(baker, ann, id, ["Kept on this day", "Reworded on Tuesday, Mar 2"])
   })
 }
