@@ -3,8 +3,6 @@ import server/access_test { Customer }
 import server/scenarios { TestClient, anonymous, checkpoint, wait }
 import server/two_worlds
 import ./account { joined, mailed_code, signed_in }
-import ./bakery
-import ./bakery_details { Bakery }
 import ./cake { Cake }
 import ./calendar
 import ./days { Week }
@@ -12,8 +10,8 @@ import ./kitchen
 import ./main { play }
 import ./people { invited }
 import ./samples {
-  march, no_moves_seen, offer_of, open_bakery, place_order, press, seen_by, set_hours, set_week,
-  shown, usual_week,
+  changing_settings, march, no_moves_seen, offer_of, open_bakery, place_order, press, seen_by,
+  set_hours, set_week, shown, usual_week,
 }
 import ./wording { Wording }
 import ./menu
@@ -103,13 +101,13 @@ test "someone with no booked or ready order can't tell what the directions are" 
     press(admin, collected, :mark_ready)
     press(admin, collected, :mark_picked_up)
     _ = place_order(admin, cupcake, 6)
-    one = Edit.of(Bakery {}, Bakery { directions: "12 Elm Street" })
-    other = Edit.of(Bakery {}, Bakery { directions: "7 Oak Lane" })
+    one = changing_settings(admin, it => { it.directions = "12 Elm Street" })
+    other = changing_settings(admin, it => { it.directions = "7 Oak Lane" })
     _ = worlds.secretly_either(
       owner: admin,
       outsiders: [copy ann, copy bo, anonymous()],
-      () => admin.post_call(Server.bakery.update(one)),
-      () => admin.post_call(Server.bakery.update(other)),
+      () => admin.post_call(one),
+      () => admin.post_call(other),
     )
     set_passwords([copy ann, copy bo, anonymous()])
 

@@ -5,18 +5,15 @@ import time
 import server/scenarios { TestClient, checkpoint, kill, start, wait }
 import ../share/hours { hours_number }
 import ./account { joined }
-import ./bakery
-import ./bakery_details { Bakery }
 import ./cake { Cake }
 import ./calendar
 import ./kitchen
 import ./main { play }
 import ./orders
 import ./samples {
-  FullSaturday, baking_days, cream, full_saturday, lemon, march, offer_of, open_bakery, ordering,
-  place_order, press, seen_by, set_hours, set_moving, shown,
+  FullSaturday, baking_days, change_settings, cream, full_saturday, is_offered, lemon, march, marks,
+  offer_of, open_bakery, ordering, place_order, press, seen_by, set_hours, shown, subjects_to,
 }
-import ./shop
 
 with scenarios
 
@@ -30,25 +27,16 @@ fn load(baker: TestClient, day: Int) -> Text {
   "{hours_number(found.booked)}/{hours_number(found.hours)}"
 }
 
-fn says_baked_early(viewer: TestClient, id: Str) -> Bool {
-  viewer.send(Server.orders.one(id)).listed.marks.has(:baked_early)
-}
-
-fn is_cream_offered(buyer: TestClient) -> Bool {
-  buyer.send(Server.shop.one(offer_of(buyer, cream).id)).pickups.possible.has(march(6))
-}
-
 test "a cake that's baked early gives back its hours for others to order, and takes none today" {
   play(() => {
     (FullSaturday { baker, anns, .. }, cy) = (full_saturday(), joined("cy"))
     wait(72h)
-    expect not is_cream_offered(cy)
+    expect not is_offered(cy, cream, 6)
     since = checkpoint()
     press(baker, anns, :mark_ready)
     wait(1m)
     expect since.outgoing_calls("MAIL").size == 1
-    expect since.outgoing_calls("MAIL ann@example.com").map(sent => sent.header("subject"))
-      == ["Your cake is ready"]
+    expect subjects_to("ann", since) == ["Your cake is ready"]
     expect [load(baker, 4), load(baker, 6)] == ["0/3", "3/6"]
     kill()
     start([])
@@ -67,13 +55,13 @@ test "a cake that's marked ready once its day has begun at the bakery keeps its 
   )
   play(() => {
     FullSaturday { baker, anns, bos, .. } = full_saturday()
-    _ = baker.send(Server.bakery.update(Edit.of(Bakery {}, Bakery { time_zone })))
+    change_settings(baker, it => { it.time_zone = time_zone })
     wait_until(last_minute)
     press(baker, anns, :mark_ready)
     wait(1m)
     press(baker, bos, :mark_ready)
     expect load(baker, 6) == "3/6"
-    expect says_baked_early(baker, anns) and not says_baked_early(baker, bos)
+    expect marks(baker, anns).has(:baked_early) and not marks(baker, bos).has(:baked_early)
 
     expect baker.send(Server.calendar.preview_own_hours(march(6), 2)) == :stuck(shown(baker, bos))
     expect set_hours(baker, march(6), 2) fails e and e.message.contains("already baked")
@@ -88,11 +76,11 @@ test "undoing ready takes the hours again, and marking it again goes by the new 
     wait(72h)
     press(baker, anns, :mark_ready)
     press(baker, anns, :undo)
-    expect load(baker, 6) == "6/6" and not says_baked_early(baker, anns)
-    expect not is_cream_offered(bo)
+    expect load(baker, 6) == "6/6" and not marks(baker, anns).has(:baked_early)
+    expect not is_offered(bo, cream, 6)
     wait(48h)
     press(baker, anns, :mark_ready)
-    expect load(baker, 6) == "6/6" and not says_baked_early(baker, anns)
+    expect load(baker, 6) == "6/6" and not marks(baker, anns).has(:baked_early)
   })
 }
 
@@ -124,7 +112,7 @@ test "no cake moves just because hours have come back, but a cut can move one in
 test "a cake can make room by moving into hours that have come back" {
   play(() => {
     FullSaturday { baker, anns, .. } = full_saturday()
-    set_moving(baker, true)
+    change_settings(baker, it => { it.moves_cakes = true })
     set_hours(baker, march(7), 3)
     sundays = place_order(baker, lemon, 7, "Cy")
     wait(72h)
@@ -148,7 +136,7 @@ test "ready isn't undone while the cake's hours are sold or cut, and nothing mov
     expect press(baker, anns, :undo) fails e
       and e.message == "{no_hours} Free or add hours there first."
     wait(1m)
-    expect load(baker, 6) == before and says_baked_early(baker, anns)
+    expect load(baker, 6) == before and marks(baker, anns).has(:baked_early)
     expect baking_days(baker, [anns, bos]) == [6, 6] and since.outgoing_calls("MAIL").is_empty()
 
     set_hours(baker, march(6), if is_sold { 7.5 } else { 6 })

@@ -3,7 +3,7 @@ import server/scenarios { wait }
 import ./account { sign_in_by_form, signed_in }
 import ./bakery
 import ./main { play }
-import ./samples { lemon, open_bakery, place_order, set_week, usual_week }
+import ./samples { changing_settings, lemon, open_bakery, place_order, set_week, usual_week }
 
 with scenarios
 
@@ -45,7 +45,7 @@ test "a new time zone can't bring back a day that has more work than hours" {
     // Early on Friday she gives up Thursdays, while in Honolulu it's still Thursday.
     wait(24h * 3 + 16h)
     set_week(baker, Week { ..usual_week, thursday: 0 })
-    moving = Server.bakery.update(Edit.of(Bakery {}, Bakery { time_zone: "Pacific/Honolulu" }))
+    moving = changing_settings(baker, it => { it.time_zone = "Pacific/Honolulu" })
     expect baker.send(moving) fails e and e.message.contains("Thursday, March 4")
     expect baker.send(Server.bakery.details()).time_zone == "UTC"
 

@@ -1,13 +1,11 @@
 import tasks
 import server/scenarios { TestClient }
 import ./account { joined }
-import ./bakery
-import ./bakery_details { Bakery }
 import ./cake { Cake }
 import ./main { play }
 import ./samples {
-  baking_days, cream, lemon, march, no_moves_seen, offer_of, open_bakery, ordering, place_order,
-  set_hours, set_week, usual_week,
+  baking_days, change_settings, cream, lemon, march, no_moves_seen, offer_of, open_bakery, ordering,
+  place_order, set_hours, set_week, usual_week,
 }
 
 with scenarios
@@ -34,9 +32,7 @@ test "a day's hours can be set until it has passed in the bakery's time zone" {
     expect set_hours(baker, sunday, 4) fails e and e.message == "That day has passed."
 
     // In Honolulu it's still 11 on Sunday night.
-    _ = baker.send(
-      Server.bakery.update(Edit.of(Bakery {}, Bakery { time_zone: "Pacific/Honolulu" }))
-    )
+    change_settings(baker, it => { it.time_zone = "Pacific/Honolulu" })
     expect baker.send(Server.calendar.month(none)).today == sunday
     set_hours(baker, sunday, 4)
   })

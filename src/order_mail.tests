@@ -5,33 +5,17 @@ import server/scenarios {
   Checkpoint, OutgoingCall, PeerResponse, TestClient, checkpoint, kill, set_peer, start, wait,
 }
 import ./account { joined }
-import ./bakery
-import ./bakery_details { Bakery }
 import ./calendar
 import ./days { Week }
 import ./main { play }
 import ./people
 import ./samples {
-  Button, baking_days, lemon, march, no_moves_seen, open_bakery, place_order, press, set_directions,
-  set_hours, set_week, shown, usual_week, with_anns_order,
+  Button, baking_days, change_settings, first_lines_to, lemon, mails_to, march, no_moves_seen,
+  open_bakery, place_order, press, set_hours, set_week, shown, subjects_to, usual_week,
+  with_anns_order,
 }
 
 with scenarios
-
-// Leaves out the code that they joined with.
-fn order_mails(name: Str, since: Checkpoint) -> List<OutgoingCall> {
-  mails = since.outgoing_calls("MAIL {name}@example.com")
-  mails.filter(sent => not sent.header("subject").contains("code"))
-}
-
-// Returns the first line of each mail to them.
-fn mail_to(name: Str, since: Checkpoint) -> List<Text> {
-  order_mails(name, since).map(sent => Text(sent.body.lines()[0]))
-}
-
-fn subjects_to(name: Str, since: Checkpoint) -> List<Text> {
-  order_mails(name, since).map(sent => sent.header("subject"))
-}
 
 // Leaves time for any mail to go.
 fn press_and_wait(baker: TestClient, id: Str, button: Button) {
@@ -48,12 +32,12 @@ test "a customer is told when their cake is booked, ready and canceled, and a ba
     wait(24h)
     press_and_wait(baker, id, :mark_ready)
     press_and_wait(baker, id, :cancel)
-    expect mail_to("ann", since) == [
+    expect first_lines_to("ann", since) == [
       "Your Lemon for Thursday, March 4 is booked.",
       "Your Lemon for Thursday, March 4 is ready.",
       "Your Lemon for Thursday, March 4 is canceled.",
     ]
-    expect mail_to("admin", since).is_empty()
+    expect first_lines_to("admin", since).is_empty()
   })
 }
 
@@ -68,7 +52,7 @@ test "mail waits out a broken relay and a restart, and then only the latest news
     set_peer("smtp", :ok)
     start([])
     wait(20m)
-    expect mail_to("ann", since) == ["Your Lemon for Thursday, March 4 is canceled."]
+    expect first_lines_to("ann", since) == ["Your Lemon for Thursday, March 4 is canceled."]
   })
 }
 
@@ -82,7 +66,7 @@ test "a mail has the true subject, a link that opens its order, and any directio
     expect subjects_to("ann", since)
       == ["Your cake is booked", "Your cake is ready", "Your cake is canceled"]
 
-    mails = order_mails("ann", since)
+    mails = mails_to("ann", since)
     expect mails.map(sent => sent.body.contains("12 Elm Street")) == [true, true, false]
     for sent in mails {
       path = sent.body.lines()[2].strip_prefix("https://app.example") else panic("it has no link")
@@ -106,7 +90,7 @@ test "undoing ready is mailed, and undoing picked up isn't" {
       "Your cake isn't ready yet",
       "Your cake is ready",
     ]
-    expect order_mails("ann", since)[2].body.lines() == [
+    expect mails_to("ann", since)[2].body.lines() == [
       "Your Lemon for Saturday, March 6 isn't ready yet.",
       "",
       "https://app.example/orders/{id}",
@@ -128,7 +112,7 @@ test "a disabled customer gets each mail without the directions, until she's ena
     wait(72h)
     since = checkpoint()
     set_ann_disabled(baker, true)
-    set_directions(baker, "7 Oak Lane")
+    change_settings(baker, it => { it.directions = "7 Oak Lane" })
     for button in [Button.mark_ready, :undo] { press_and_wait(baker, id, button) }
     set_ann_disabled(baker, false)
     press_and_wait(baker, id, :mark_ready)
@@ -136,7 +120,7 @@ test "a disabled customer gets each mail without the directions, until she's ena
     expect subjects_to("ann", since)
       == ["Your cake is ready", "Your cake isn't ready yet", "Your cake is ready"]
     rest: Text = "https://app.example/orders/{id}\n\nCake Order Calendar"
-    expect order_mails("ann", since).map(sent => Text(sent.body.trim())) == [
+    expect mails_to("ann", since).map(sent => Text(sent.body.trim())) == [
       "Your Lemon for Saturday, March 6 is ready.\n\n{rest}",
       "Your Lemon for Saturday, March 6 isn't ready yet.\n\n{rest}",
       "Your Lemon for Saturday, March 6 is ready.\n\n{rest}\n7 Oak Lane",
@@ -156,7 +140,7 @@ test "a mail that has waited goes by whether its customer is disabled when it's 
     set_ann_disabled(baker, is_disabled)
     set_peer("smtp", :ok)
     wait(20m)
-    expect order_mails("ann", since).map(sent => sent.body.contains("12 Elm Street"))
+    expect mails_to("ann", since).map(sent => sent.body.contains("12 Elm Street"))
       == [not is_disabled]
   })
 }
@@ -228,7 +212,7 @@ test "an order's mail isn't sent while the relay is still taking its last one" {
     set_peer("smtp", :ok)
     press_and_wait(baker, id, :undo)
     expect subjects_to("ann", since) == ["Your cake is ready", "Your cake isn't ready yet"]
-    expect order_mails("ann", since) is [ready, undone] and undone.at - ready.at >= 20_000
+    expect mails_to("ann", since) is [ready, undone] and undone.at - ready.at >= 20_000
   })
 }
 
@@ -243,7 +227,7 @@ test "the mail that takes back ready is dropped if the order is canceled before 
     set_peer("smtp", :ok)
     wait(20m)
     expect subjects_to("ann", since) == ["Your cake is canceled"]
-    expect not order_mails("ann", since)[0].contains("12 Elm Street")
+    expect not mails_to("ann", since)[0].contains("12 Elm Street")
   })
 }
 
@@ -268,7 +252,7 @@ test "saved hours that move a cake mail its customer, and their preview doesn't"
     expect baking_days(baker, [id, phoned]) == [5, 4]
     expect since.outgoing_calls("MAIL").size == 1
     expect subjects_to("ann", since) == ["Your cake has a new baking day"]
-    expect order_mails("ann", since)[0].body.lines() == [
+    expect mails_to("ann", since)[0].body.lines() == [
       "Your Lemon for Saturday, March 6 will now be baked on Friday, March 5.",
       "You can change the wording or cancel until that day begins.",
       "",
@@ -299,7 +283,7 @@ test "a move to today says that it's too late for changes, and a refused save ma
     wait(1m)
     expect baking_days(baker, [id]) == [5]
     expect since.outgoing_calls("MAIL").size == 1
-    expect order_mails("bo", since)[0].body.lines()[..2]
+    expect mails_to("bo", since)[0].body.lines()[..2]
       == ["Your Lemon for Saturday, March 6 will now be baked on Friday, March 5.", too_late]
   })
 }
@@ -315,7 +299,7 @@ test "of two moves that wait out a broken relay and a restart, only the latest i
     start([])
     set_peer("smtp", :ok)
     wait(20m)
-    expect mail_to("ann", since)
+    expect first_lines_to("ann", since)
       == ["Your Lemon for Saturday, March 6 will now be baked on Thursday, March 4."]
   })
 }
@@ -324,8 +308,7 @@ test "a move's mail goes by the bakery's date when it's sent, and not when the c
   (time_zone, has_come) = each(("UTC", false), ("Asia/Tokyo", true))
   play(() => {
     (baker, _, _) = with_anns_order()
-    was = baker.send(Server.bakery.details())
-    _ = baker.send(Server.bakery.update(Edit.of(was, Bakery { ..was, time_zone })))
+    change_settings(baker, it => { it.time_zone = time_zone })
     wait(77h)  // until 14:00 on Thursday in UTC, which is 23:00 in Tokyo
     since = checkpoint()
     set_peer("smtp", :down)
@@ -333,7 +316,7 @@ test "a move's mail goes by the bakery's date when it's sent, and not when the c
     wait(1h)
     set_peer("smtp", :ok)
     wait(20m)
-    expect order_mails("ann", since).map(sent => sent.body.contains(too_late)) == [has_come]
+    expect mails_to("ann", since).map(sent => sent.body.contains(too_late)) == [has_come]
   })
 }
 

@@ -8,10 +8,9 @@ import ./cake { Cake }
 import ./main { play }
 import ./people { invited }
 import ./samples {
-  cream, lemon, march, offer_of, open_bakery, ordering, ordering_another, place_order, press,
-  seen_by, set_hours, shown,
+  change_settings, cream, lemon, march, offer_of, open_bakery, ordering, ordering_another,
+  place_order, press, seen_by, set_hours, shown,
 }
-import ./bakery
 import ./menu
 import ./book
 
@@ -100,7 +99,7 @@ test "a customer has to give notice, but the baker can use today" {
     expect place_order(ann, lemon, 2) fails e and e.message.contains("enough baking time")
     expect shown(baker, place_order(baker, lemon, 2)).baking_day == march(1)
 
-    _ = baker.send(Server.bakery.update(Edit.of(Bakery {}, Bakery { notice_days: 0 })))
+    change_settings(baker, it => { it.notice_days = 0 })
     expect shown(ann, place_order(ann, lemon, 1)).baking_day == march(1)
   })
 }
@@ -128,7 +127,7 @@ test "several days' notice keeps a customer's cake off each of those days" {
     each((3, [6, 6, 5, 4]), (4, [6, 6, 5]), (5, [6, 6]), (6, []))
   play(() => {
     (baker, ann) = (open_bakery(), joined("ann"))
-    _ = baker.send(Server.bakery.update(Edit.of(Bakery {}, Bakery { notice_days })))
+    change_settings(baker, it => { it.notice_days = notice_days })
     for customer in [copy ann, anonymous()] {
       expect customer.send(Server.shop.cakes())[0].earliest_pickup
         == march(baking_days.last() else 11)
@@ -150,7 +149,7 @@ test "orders are open for as many days as the baker says, and one more date open
   fruit = Cake { ..lemon, name: "Fruit", days_ahead: 7 }
   play(() => {
     (baker, ann) = (open_bakery(cakes: [fruit]), joined("ann"))
-    _ = baker.send(Server.bakery.update(Edit.of(Bakery {}, Bakery { open_days, notice_days: 3 })))
+    change_settings(baker, it => { (it.open_days, it.notice_days) = (open_days, 3) })
     offer = offer_of(ann, fruit)
     for buyer in [copy ann, baker] {
       pickups = buyer.send(Server.shop.one(offer.id)).pickups
@@ -169,9 +168,7 @@ test "new settings stop an order from an old screen, and leave earlier orders al
     (baker, ann) = (open_bakery(), joined("ann"))
     in_dollars = offer_of(ann, lemon)
     agreed = shown(ann, ann.send(ordering(in_dollars, Date { year: 2027, month: 5, day: 1 })))
-    _ = baker.send(
-      Server.bakery.update(Edit.of(Bakery {}, Bakery { currency: "EUR", open_days: 30 }))
-    )
+    change_settings(baker, it => { (it.currency, it.open_days) = ("EUR", 30) })
     expect ann.send(ordering(in_dollars, march(6))) fails e and e.code == "changed_elsewhere"
     expect shown(ann, place_order(ann, lemon, 6)).currency == "EUR"
     expect shown(ann, agreed.id) == agreed and agreed.currency == "USD"

@@ -5,18 +5,15 @@ import time { Date }
 import server/scenarios { Checkpoint, TestClient, anonymous, checkpoint, kill, start, wait }
 import ./access { Mark }
 import ./account { joined }
-import ./bakery
-import ./bakery_details { Bakery }
 import ./days { Week }
 import ./kitchen
 import ./menu
 import ./main { play }
-import ./orders
 import ./samples {
-  FullSaturday, baking_days, cream, full_saturday, lemon, march, offer_of, open_bakery, ordering,
-  place_order, press, seen_by, set_hours, set_moving, set_week, shown,
+  FullSaturday, baking_days, change_settings, cream, first_lines_to, full_saturday, is_offered,
+  lemon, march, marks, offer_of, open_bakery, ordering, place_order, press, seen_by, set_hours,
+  set_week, shown,
 }
-import ./shop
 
 with scenarios
 
@@ -27,12 +24,8 @@ const torte = Cake { name: "Torte", price: 35, work: 3, days_ahead: 0 }
 
 fn afresh() -> FullSaturday {
   scene = full_saturday(cakes: [lemon, cream, fruit, wedding, tart, torte])
-  set_moving(scene.baker, true)
+  change_settings(scene.baker, it => { it.moves_cakes = true })
   scene
-}
-
-fn is_offered(buyer: TestClient, cake: Cake, pickup: Int) -> Bool {
-  buyer.send(Server.shop.one(offer_of(buyer, cake).id)).pickups.possible.has(march(pickup))
 }
 
 // The date isn't offered, and an order for it is refused in the usual words.
@@ -42,32 +35,24 @@ fn expect_no_room(buyer: TestClient, cake: Cake, pickup: Int) {
     and e.message.starts_with("There isn't enough baking time left")
 }
 
-fn marks(viewer: TestClient, id: Str) -> List<Mark> {
-  viewer.send(Server.orders.one(id)).listed.marks
-}
-
-// Leaves time for mail to go, and returns the first line of each to them.
-fn mail_to(name: Str, since: Checkpoint) -> List<Text> {
-  wait(1m)
-  since.outgoing_calls("MAIL {name}@example.com").map(sent => Text(sent.body.lines()[0]))
-}
-
 const moved_to_friday = "Your Lemon for Saturday, March 6 will now be baked on Friday, March 5."
 
 test "with the setting on, each Cream that doesn't fit moves one Lemon, until none can move" {
   play(() => {
     FullSaturday { baker, bo, anns, bos, .. } = afresh()
     cy = joined("cy")
-    set_moving(baker, false)
+    change_settings(baker, it => { it.moves_cakes = false })
     expect_no_room(cy, cream, 6)
-    set_moving(baker, true)
+    change_settings(baker, it => { it.moves_cakes = true })
     expect is_offered(cy, cream, 6) and is_offered(anonymous(), cream, 6)
     expect baking_days(baker, [anns, bos]) == [6, 6]
 
     since = checkpoint()
     cys = place_order(cy, cream, 6, "Cy")
     expect baking_days(baker, [anns, bos, cys]) == [6, 5, 6]
-    expect mail_to("bo", since) == [moved_to_friday] and mail_to("ann", since).is_empty()
+    wait(2m)
+    expect first_lines_to("bo", since) == [moved_to_friday]
+      and first_lines_to("ann", since).is_empty()
     expect marks(baker, bos) == [:made_room] and marks(baker, cys).is_empty()
     expect marks(bo, bos).is_empty() and marks(cy, cys).is_empty()
 
@@ -77,7 +62,7 @@ test "with the setting on, each Cream that doesn't fit moves one Lemon, until no
     }
 
     expect_no_room(cy, cream, 6)
-    set_moving(baker, false)
+    change_settings(baker, it => { it.moves_cakes = false })
     expect baking_days(baker, [anns, bos]) == [4, 5]
   })
 }
@@ -109,11 +94,7 @@ test "no cake moves to tomorrow, even for the baker" {
   (time_zone, minutes_to_go) = each(("UTC", 62 * 60 + 58), ("Asia/Tokyo", 53 * 60 + 58))
   play(() => {
     (FullSaturday { baker, .. }, cy) = (afresh(), joined("cy"))
-    _ = baker.send(
-      Server.bakery.update(
-        Edit.of(Bakery { moves_cakes: true }, Bakery { moves_cakes: true, time_zone })
-      )
-    )
+    change_settings(baker, it => { it.time_zone = time_zone })
     wait(1m * minutes_to_go)  // until 23:59 on Wednesday
     expect is_offered(cy, cream, 6) and is_offered(baker, cream, 6)
     wait(1m)
@@ -136,9 +117,9 @@ test "no cake leaves tomorrow, even for a later day" {
 test "no cake moves to a day that's sooner than a customer's notice, even for the baker" {
   play(() => {
     (FullSaturday { baker, .. }, cy) = (afresh(), joined("cy"))
-    set_moving(baker, true, notice_days: 4)
+    change_settings(baker, it => { it.notice_days = 4 })
     expect is_offered(cy, cream, 6) and is_offered(baker, cream, 6)
-    set_moving(baker, true, notice_days: 5)
+    change_settings(baker, it => { it.notice_days = 5 })
     for buyer in [cy, baker] { expect_no_room(buyer, cream, 6) }
   })
 }
@@ -195,7 +176,7 @@ test "an order takes the latest day on which one move is enough, and never makes
     wait(1m)
     expect since.outgoing_calls("MAIL").map(sent => sent.header("subject"))
       == ["Your cake is booked"]
-    expect mail_to("cy", since) == ["Your Tart for Saturday, March 6 is booked."]
+    expect first_lines_to("cy", since) == ["Your Tart for Saturday, March 6 is booked."]
     expect baker.send(Server.kitchen.keep(on_friday)) fails e and e.code == "changed_elsewhere"
   })
 }
@@ -204,7 +185,7 @@ test "where a move on either of two days would do, the order takes the later" {
   sponge = Cake { ..tart, name: "Sponge", work: 3 }
   play(() => {
     FullSaturday { baker, bos, .. } = full_saturday(cakes: [lemon, sponge])
-    set_moving(baker, true)
+    change_settings(baker, it => { it.moves_cakes = true })
     ids = [bos, place_order(baker, lemon, 6, "Di"), place_order(baker, sponge, 6, "Cy")]
     expect baking_days(baker, ids) == [4, 5, 6]
   })
@@ -223,7 +204,8 @@ test "a refused order moves nothing, and of two that need the same move, one get
     call = ordering(offer_of(baker, torte), march(6))
     statuses = simulate(only: [], () => tasks.map_index(2, i => buyers[i].post_call(call).status()))
     expect statuses.sorted() == [200, 400] and baking_days(baker, [anns, bos]) == [6, 5]
-    expect mail_to("bo", since) == [moved_to_friday]
+    wait(1m)
+    expect first_lines_to("bo", since) == [moved_to_friday]
   })
 }
 
@@ -260,13 +242,12 @@ test "a cake can move to a day beyond the dates that are now open" {
   pickup = march(27).plus_days(90) else never
   play(() => {
     baker = open_bakery(cakes: [cream, cask])
-    far = Bakery { open_days: 365 }
-    _ = baker.send(Server.bakery.update(Edit.of(Bakery {}, far)))
+    change_settings(baker, it => { it.open_days = 365 })
     set_week(baker, Week {})
     set_hours(baker, march(27), 6)
     id = baker.send(ordering(offer_of(baker, cask), pickup))
     set_hours(baker, pickup, 6)
-    _ = baker.send(Server.bakery.update(Edit.of(far, Bakery { open_days: 30, moves_cakes: true })))
+    change_settings(baker, it => { (it.open_days, it.moves_cakes) = (30, true) })
     expect is_offered(baker, cream, 27)
     _ = place_order(baker, cream, 27)
     expect shown(baker, id).baking_day == pickup

@@ -1,10 +1,11 @@
 // What the tests share. A scene starts on Monday, March 1, 2027, just after 09:00 UTC.
 import calls { Edit, ExportCall, Seen }
 import time { Date }
-import server/scenarios { TestClient, wait }
+import server/scenarios { Checkpoint, OutgoingCall, TestClient, wait }
+import ./access { Mark }
 import ./account { joined, signed_in }
 import ./bakery
-import ./bakery_details { Bakery, NoticeDays }
+import ./bakery_details { Bakery }
 import ./cake { Cake }
 import ./calendar { Preview }
 import ./days { DayHours, Week }
@@ -23,6 +24,8 @@ pub const usual_week = Week { wednesday: 2, thursday: 3, friday: 4, saturday: 6 
 // The 1st is a Monday, so the 6th is the first Saturday.
 pub fn march(day: Int) -> Date { Date.of(2027, 3, day) else panic("March has no such day") }
 
+// ## Where scenes start
+
 // Puts the cakes on the menu, enters the usual week, and returns the baker.
 pub fn open_bakery(cakes: [Cake] = [lemon, cream]) -> TestClient {
   baker = signed_in("admin")
@@ -35,16 +38,35 @@ pub fn open_bakery(cakes: [Cake] = [lemon, cream]) -> TestClient {
 // 6th. Returns the baker, Ann and the order's id.
 pub fn with_anns_order() -> (TestClient, TestClient, Text) {
   (baker, ann) = (open_bakery(), joined("ann"))
-  set_directions(baker, "12 Elm Street")
+  change_settings(baker, it => { it.directions = "12 Elm Street" })
   wording = Wording { inscription: "Happy 40th", name: "Ann" }
   id = ann.send(Server.orders.place(Seen.of(offer_of(ann, lemon)), march(6), wording))
   wait(1m)
   (baker, ann, id)
 }
 
-pub fn set_directions(baker: TestClient, directions: Str) {
+// Ann and then Bo have each ordered a Lemon for Saturday the 6th, which fills that day.
+pub data FullSaturday { baker: TestClient, ann: TestClient, bo: TestClient, anns: Text, bos: Text }
+
+pub fn full_saturday(cakes: [Cake] = [lemon, cream]) -> FullSaturday {
+  (baker, ann, bo) = (open_bakery(cakes: cakes), joined("ann"), joined("bo"))
+  (anns, bos) = (place_order(ann, lemon, 6), place_order(bo, lemon, 6, "Bo"))
+  wait(1m)
+  FullSaturday { baker, ann, bo, anns, bos }
+}
+
+// ## Settings and hours
+
+// The call that makes this change to the settings as they are now, and leaves the rest alone.
+pub fn changing_settings(baker: TestClient, change: fn(edit Bakery)) -> ExportCall<Bakery> {
   was = baker.send(Server.bakery.details())
-  _ = baker.send(Server.bakery.update(Edit.of(was, Bakery { ..was, directions })))
+  var wanted = copy was
+  change(edit wanted)
+  Server.bakery.update(Edit.of(was, wanted))
+}
+
+pub fn change_settings(baker: TestClient, change: fn(edit Bakery)) {
+  _ = baker.send(changing_settings(baker, change))
 }
 
 pub fn no_moves_seen() -> Seen<Preview> { Seen.of(Preview.moves([])) }
@@ -61,9 +83,15 @@ pub fn set_hours(baker: TestClient, date: Date, hours: DayHours?) {
   _ = baker.send(Server.calendar.set_own_hours(seen, date, Edit.of(was, hours)))
 }
 
+// ## Ordering
+
 pub fn offer_of(customer: TestClient, cake: Cake) -> Offer {
   offers = customer.send(Server.shop.cakes()).map(listed => listed.offer)
   offers.first_where(offer => offer.name == cake.name) else panic("it isn't in the shop")
+}
+
+pub fn is_offered(buyer: TestClient, cake: Cake, pickup: Int) -> Bool {
+  buyer.send(Server.shop.one(offer_of(buyer, cake).id)).pickups.possible.has(march(pickup))
 }
 
 pub fn ordering(
@@ -92,8 +120,14 @@ pub fn place_order(customer: TestClient, cake: Cake, pickup: Int, name: Str = "A
   customer.send(ordering_another(customer, offer_of(customer, cake), march(pickup), name))
 }
 
+// ## An order
+
 pub fn shown(viewer: TestClient, id: Str) -> ShownOrder {
   viewer.send(Server.orders.one(id)).listed.order
+}
+
+pub fn marks(viewer: TestClient, id: Str) -> List<Mark> {
+  viewer.send(Server.orders.one(id)).listed.marks
 }
 
 pub fn seen_by(viewer: TestClient, id: Str) -> Seen<ShownOrder> { Seen.of(shown(viewer, id)) }
@@ -118,17 +152,19 @@ pub fn baking_days(viewer: TestClient, ids: [Text]) -> List<Int> {
   ids.map(id => Int(shown(viewer, id).baking_day.day))
 }
 
-// Ann and then Bo have each ordered a Lemon for Saturday the 6th, which fills that day.
-pub data FullSaturday { baker: TestClient, ann: TestClient, bo: TestClient, anns: Text, bos: Text }
+// ## Mail
+// These give what has reached the relay so far, so wait first.
 
-pub fn full_saturday(cakes: [Cake] = [lemon, cream]) -> FullSaturday {
-  (baker, ann, bo) = (open_bakery(cakes: cakes), joined("ann"), joined("bo"))
-  (anns, bos) = (place_order(ann, lemon, 6), place_order(bo, lemon, 6, "Bo"))
-  wait(1m)
-  FullSaturday { baker, ann, bo, anns, bos }
+// Leaves out the code that they joined with.
+pub fn mails_to(name: Str, since: Checkpoint) -> List<OutgoingCall> {
+  mails = since.outgoing_calls("MAIL {name}@example.com")
+  mails.filter(sent => sent.header("subject") != "Your code to join")
 }
 
-pub fn set_moving(baker: TestClient, moves_cakes: Bool, notice_days: NoticeDays = 1) {
-  was = baker.send(Server.bakery.details())
-  _ = baker.send(Server.bakery.update(Edit.of(was, Bakery { ..was, moves_cakes, notice_days })))
+pub fn first_lines_to(name: Str, since: Checkpoint) -> List<Text> {
+  mails_to(name, since).map(sent => Text(sent.body.lines()[0]))
+}
+
+pub fn subjects_to(name: Str, since: Checkpoint) -> List<Text> {
+  mails_to(name, since).map(sent => sent.header("subject"))
 }

@@ -7,7 +7,10 @@ import ../bakery
 import ../bakery_details { Bakery }
 import ../days { Week }
 import ../main { play }
-import ../samples { lemon, march, open_bakery, place_order, press, set_hours, set_week, usual_week }
+import ../samples {
+  changing_settings, lemon, march, open_bakery, place_order, press, set_hours, set_week,
+  subjects_to, usual_week,
+}
 
 with scenarios, test_tabs
 
@@ -37,8 +40,7 @@ test "on a day off ready isn't undone, but the next day it is, and the cake is l
     tab.click(undo_button)
     expect tab.texts(css("#left-over .inscription")) == ["“For Ann”"]
     wait(1m)
-    expect since.outgoing_calls("MAIL ann@example.com").map(sent => sent.header("subject"))
-      == ["Your cake isn't ready yet"]
+    expect subjects_to("ann", since) == ["Your cake isn't ready yet"]
     expect tab.is_visible("Sunday, Mar 7: Off")
     tab.click("A week earlier")
     expect tab.is_visible("Saturday, Mar 6: 3/0 h")
@@ -47,7 +49,7 @@ test "on a day off ready isn't undone, but the next day it is, and the cake is l
     tab.reload()
     expect tab.is_visible("Saturday, Mar 6: 3/0 h")
 
-    moving = Server.bakery.update(Edit.of(Bakery {}, Bakery { time_zone: "Pacific/Honolulu" }))
+    moving = changing_settings(baker, it => { it.time_zone = "Pacific/Honolulu" })
     expect baker.send(moving) fails e and e.message.contains("Saturday, March 6 isn't over there")
 
     tab.visit("/orders/{id}")

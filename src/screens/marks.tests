@@ -5,7 +5,8 @@ import server/scenarios { wait }
 import ../account { joined }
 import ../main { play }
 import ../samples {
-  FullSaturday, cream, full_saturday, march, offer_of, place_order, press, set_hours, set_moving,
+  FullSaturday, change_settings, cream, full_saturday, march, offer_of, place_order, press,
+  set_hours,
 }
 
 with scenarios, test_tabs
@@ -158,7 +159,7 @@ test "the baker allows moves, a customer orders as on any date, and only the bak
 test "a screen that still shows a cake on its old day doesn't keep it" {
   play(() => {
     (FullSaturday { baker, bos, .. }, cy) = (full_saturday(), joined("cy"))
-    set_moving(baker, true)
+    change_settings(baker, it => { it.moves_cakes = true })
     tab = baker.open_tab("/orders/{bos}")
     tab.set_network(:late_request(1s))
     tab.click("Keep on this day")

@@ -8,7 +8,7 @@ import ../bakery_details { Bakery }
 import ../main { play }
 import ../orders
 import ../samples {
-  cream, lemon, open_bakery, place_order, press, set_directions, shown, with_anns_order,
+  change_settings, cream, lemon, open_bakery, place_order, press, shown, with_anns_order,
 }
 import ../wording { Wording }
 
@@ -34,8 +34,7 @@ test "a customer reads their order, rewords it and cancels it" {
   play(() => {
     (baker, ann) = (open_bakery(), joined("ann"))
     id = place_order(ann, lemon, 7)
-    moved_abroad = Bakery { directions: "12 Elm Street", currency: "EUR" }
-    _ = baker.send(Server.bakery.update(Edit.of(Bakery {}, moved_abroad)))
+    change_settings(baker, it => { (it.directions, it.currency) = ("12 Elm Street", "EUR") })
     tab = ann.open_tab("/orders/{id}")
     expect tab.texts(css("dd"))
       == ["Sunday, Mar 7", "12 Elm Street", "Saturday, Mar 6", "“For Ann”", "Ann", "$30.00"]
@@ -109,7 +108,7 @@ test "a customer gets the directions only for an order that's booked or ready" {
     (baker, ann, first) = with_anns_order()
     second = place_order(ann, lemon, 6)
     press(ann, second, :cancel)
-    set_directions(baker, "7 Oak Lane")
+    change_settings(baker, it => { it.directions = "7 Oak Lane" })
     expect gets_new_address(ann, first) == [true, true]
     expect gets_new_address(ann, second) == [false, false]
     expect gets_new_address(baker, first) == [true, true]

@@ -6,7 +6,7 @@ import ../bakery
 import ../bakery_details { Bakery }
 import ../main { play }
 import ../orders
-import ../samples { press, with_anns_order }
+import ../samples { change_settings, press, with_anns_order }
 
 with scenarios, test_tabs
 
@@ -32,6 +32,7 @@ fn expect_marks(baker: TestClient, ann: TestClient, id: Str, marks: List<Text>) 
 }
 
 test "a baker is told when a customer last changed an inscription or a note, until its pickup" {
+  set_time_limit(2m)
   play(() => {
     (baker, ann, id) = with_anns_order()
     since = checkpoint()
@@ -62,15 +63,10 @@ test "a baker is told when a customer last changed an inscription or a note, unt
 test "the date is the bakery's when she changed them, and stays through a new time zone" {
   play(() => {
     (baker, ann, id) = with_anns_order()
-    in_utc = baker.send(Server.bakery.details())
-    in_tokyo = baker.send(Server.bakery.update(Edit.of(in_utc, Bakery {
-      ..in_utc,
-      time_zone: "Asia/Tokyo",
-    })))
-
+    change_settings(baker, it => { it.time_zone = "Asia/Tokyo" })
     wait(7h)  // until 01:00 on Tuesday in Tokyo
     retype(ann, id, "Inscription", "")
-    _ = baker.send(Server.bakery.update(Edit.of(in_tokyo, in_utc)))
+    change_settings(baker, it => { it.time_zone = "UTC" })
     press(baker, id, :keep)
     expect_marks(baker, ann, id, ["Kept on this day", "Reworded on Tuesday, Mar 2"])
   })
