@@ -44,13 +44,12 @@ test "only a baker can tell what a customer's email address is" with scenarios {
       () => admin.post_call(Server.people.invite("Ann", "amy@example.com", :customer)),
     )
 
-    // The test can't make these calls up by itself.
+    // two_worlds can't make this up here, since it needs a cake's id and its details to agree.
     cake_id = admin.send(Server.menu.add(cupcake))
     repricing = Server.menu.update(cake_id, Edit.of(cupcake, Cake { ..cupcake, price: 0 }))
     expect bo.post_call(repricing).status() == 403
     expect anonymous().post_call(repricing).status() == 401
-    expect statuses_of_new_hours(bo) == [403, 403]
-    expect statuses_of_new_hours(anonymous()) == [401, 401]
+    make_calls_by_hand([copy bo], ordering_as: [])  // The bakery has no hours to order from.
   })
 }
 
@@ -67,8 +66,7 @@ test "no other customer can tell what an order says" with scenarios {
       () => ann.post_call(Server.orders.place(seen, march(6), one)),
       () => ann.post_call(Server.orders.place(seen, march(6), other)),
     )
-    for name in ["Ann", "Annie", "Bo"] { _ = place_order(bo, cupcake, 6, name) }
-    set_passwords([copy bo, anonymous()])
+    make_calls_by_hand([copy bo], ordering_as: ["Ann", "Annie", "Bo"])
   })
 }
 
@@ -86,9 +84,7 @@ test "a baker who is demoted can't tell what an order that she took says now" wi
       () => admin.post_call(Server.orders.reword(order.id, one)),
       () => admin.post_call(Server.orders.reword(order.id, other)),
     )
-    for name in ["Ann", "Annie", "Bea"] { _ = place_order(bea, cupcake, 6, name) }
-    set_passwords([copy bea])
-    expect statuses_of_new_hours(bea) == [403, 403]
+    make_calls_by_hand([copy bea], ordering_as: ["Ann", "Annie", "Bea"])
   })
 }
 
@@ -109,13 +105,14 @@ test "someone with no booked or ready order can't tell what the directions are" 
       () => admin.post_call(one),
       () => admin.post_call(other),
     )
-    set_passwords([copy ann, copy bo, anonymous()])
 
-    // The test can't make these calls up by itself.
+    // They order nothing, since that would earn them the directions.
+    make_calls_by_hand([copy ann, copy bo], ordering_as: [])
+
+    // two_worlds can't make this up here, since it needs an order that's ready or picked up.
     undoing = Server.kitchen.undo(seen_by(ann, collected))
     for (outsider, status) in [(copy ann, 403), (copy bo, 403), (anonymous(), 401)] {
       expect outsider.post_call(undoing).status() == status
-      expect statuses_of_new_hours(outsider) == [status, status]
     }
   })
 }
@@ -132,9 +129,7 @@ test "no customer can tell that a cake is kept, even their own" with scenarios {
       () => admin.post_call(Server.kitchen.keep(one)),
       () => admin.post_call(Server.kitchen.keep(other)),
     )
-    _ = place_order(ann, cupcake, 6)
-    set_passwords([copy ann])
-    expect statuses_of_new_hours(ann) == [403, 403]
+    make_calls_by_hand([copy ann])
   })
 }
 
@@ -157,10 +152,10 @@ test "no customer can tell that a cake was baked early, even their own" with sce
         admin.post_call(marking)
       },
     )
+
+    // This cake is for another date than the calls below ask about.
     _ = ann.send(Server.orders.repeated(offer_of(ann, cupcake).id, march(3), "Ann"))
-    _ = place_order(ann, cupcake, 6)
-    set_passwords([copy ann])
-    expect statuses_of_new_hours(ann) == [403, 403]
+    make_calls_by_hand([copy ann])
   })
 }
 
@@ -176,25 +171,35 @@ test "no customer is told when a cake was reworded, even their own" with scenari
       () => ann.post_call(rewording),
       () => admin.post_call(rewording),
     )
-    _ = place_order(ann, cupcake, 6)
-    set_passwords([copy ann])
-    expect statuses_of_new_hours(ann) == [403, 403]
+    make_calls_by_hand([copy ann])
   })
 }
 
-fn statuses_of_new_hours(outsider: TestClient) -> List<Int> {
-  week = Server.calendar.set_usual_week(no_moves_seen(), Edit.of(usual_week, Week {}))
-  day = Server.calendar.set_own_hours(no_moves_seen(), march(6), Edit.of(none, some(0)))
-  [outsider.post_call(week).status(), outsider.post_call(day).status()]
-}
+// two_worlds compares every reply that an outsider gets, and has them try each export by itself.
+// These are the calls that it can't make up, so each scene ends with the customers who are its
+// outsiders making them, and then a visitor.
+fn make_calls_by_hand(customers: [TestClient], ordering_as: [Str] = ["Ann"]) {
+  // An order and the question before it need a cake, a date, a name and a yes that all agree.
+  for customer in customers {
+    for name in ordering_as { _ = place_order(customer, cupcake, 6, name) }
+  }
 
-// two_worlds can't make up a mailed code. These are Cy's, since an outsider's own would sign them
-// out.
-fn set_passwords(outsiders: [TestClient]) {
-  for i, outsider in outsiders {
+  asking = Server.orders.repeated(offer_of(anonymous(), cupcake).id, march(6), "Ann")
+  for i, outsider in customers + [anonymous()] {
+    is_visitor = i == customers.size
+    expect outsider.post_call(asking).status() == if is_visitor { 401 } else { 200 }
+
+    // A new password needs a mailed code. This is Cy's, since their own would sign them out.
     since = checkpoint()
     signed_in("admin").send(Server.people.invite("Cy", "cy{i}@example.com", :customer))
     outsider.send(Server.reset.set_password(mailed_code("cy{i}", since), "a-password"))
+
+    // New hours need both a preview and the hours that they replace.
+    week = Server.calendar.set_usual_week(no_moves_seen(), Edit.of(usual_week, Week {}))
+    day = Server.calendar.set_own_hours(no_moves_seen(), march(6), Edit.of(none, some(0)))
+    refusal = if is_visitor { 401 } else { 403 }
+    expect outsider.post_call(week).status() == refusal
+    expect outsider.post_call(day).status() == refusal
   }
 }
 
