@@ -2,6 +2,7 @@ import calls { Edit, Seen }
 import server/access_test { Customer }
 import server/scenarios { TestClient, anonymous, checkpoint, wait }
 import server/two_worlds
+import ../share/refusals { already_ordered }
 import ./account { joined, mailed_code, signed_in }
 import ./cake { Cake }
 import ./calendar
@@ -10,9 +11,10 @@ import ./kitchen
 import ./main { play }
 import ./people { invited }
 import ./samples {
-  changing_settings, march, no_moves_seen, offer_of, open_bakery, place_order, press, seen_by,
-  set_hours, set_week, shown, usual_week,
+  changing_settings, lemon, load, mails_to, march, no_moves_seen, offer_of, open_bakery, ordering,
+  place_order, press, seen_by, set_hours, set_week, shown, usual_week,
 }
+import ./shop { Offer }
 import ./wording { Wording }
 import ./menu
 import ./orders
@@ -30,7 +32,83 @@ test "each route keeps users apart" with scenarios {
   ])
 }
 
-// The test above lets a `:shared` route send anything. This one plays a scene twice, changing only
+// ## Placing an order
+// That test needs a request that works again and again, and a second order for a cake and date is
+// refused. So it tries `orders.place` only in part, and says "not tested". These scenes do the
+// rest.
+
+// All that a customer can read of their own.
+fn own_replies(customer: TestClient) -> List<Text> {
+  orders_read = customer.send(Server.orders.mine())
+    .map(order => customer.post_call(Server.orders.one(order.id)).body)
+  orders_read + [customer.post_call(Server.account.me()).body]
+}
+
+test "someone who orders with another's id is neither shown their data nor changes it"
+    with scenarios {
+  (is_baker, sends_order_id) = (each(false, true), each(false, true))
+  play_in_open_bakery(() => {
+    ((ann, ann_id), (bo, _)) =
+      (invited("ann"), invited("bo", if is_baker { :baker } else { :customer }))
+    anns = place_order(ann, cupcake, 6)
+    wait(1m)
+    (before, since, offer) = (own_replies(ann), checkpoint(), offer_of(bo, cupcake))
+    (id, unknown_id) = (if sends_order_id { anns } else { ann_id }, "0".repeat(32))
+
+    // As the cake's id, it gets the same answer as one that doesn't exist.
+    [refusal, usual_refusal] = [copy id, unknown_id].map(cake_id => {
+      bo.post_call(ordering(Offer { ..offer, id: cake_id }, march(6))).body
+    }) else never
+
+    expect refusal == usual_refusal and refusal.contains("isn't on the menu")
+
+    // As a yes or as words, it counts for nothing, and the reply is just the new order's id.
+    wording = Wording { inscription: id, name: "Ann", note: id }
+    call = Server.orders.place(Seen.of(offer), march(6), wording, shown_ids: Set.of([copy id]))
+    bos = bo.send(call)
+    expect bo.send(call) fails e and e.code == already_ordered
+    expect bo.send(Server.orders.repeated(offer.id, march(6), "Ann")).map(it => it.id) == [bos]
+    expect shown(ann, bos) fails e and e.kind is :not_found
+
+    wait(1m)
+    expect own_replies(ann) == before and mails_to("ann", since).is_empty()
+    expect mails_to("bo", since).size == if is_baker { 0 } else { 1 }
+    expect not mails_to("bo", since).any(sent => sent.body.contains(anns))
+  })
+}
+
+test "nobody orders without a session, or with one that's forged or has ended" with scenarios {
+  play_in_open_bakery(() => {
+    (admin, signed_out, (left, left_id)) =
+      (signed_in("admin"), joined("ann"), invited("bea", :baker))
+    forged = anonymous().with_header("cookie", "s={"0".repeat(32)}")
+    expect signed_out.post("/_calls/sign_out", "").status() == 204
+    admin.send(Server.people.set_disabled(left_id, true))
+
+    call = ordering(offer_of(admin, cupcake), march(6))
+    for outsider in [anonymous(), forged, signed_out, left] {
+      expect outsider.send(call) fails e and e.kind is :signed_out
+    }
+
+    expect admin.send(Server.kitchen.daily_list(march(6))).pickups.is_empty()
+  })
+}
+
+test "a disabled customer can't order again, or ask what she would repeat" with scenarios {
+  play(() => {
+    (baker, (ann, ann_id)) = (open_bakery(), invited("ann"))
+    (first, offer) = (place_order(ann, lemon, 6), offer_of(ann, lemon))
+    baker.send(Server.people.set_disabled(ann_id, true))
+    expect ann.send(ordering(offer, march(6), shown_ids: [first])) fails e and e.kind is :signed_out
+    expect ann.send(Server.orders.repeated(offer.id, march(6), "Ann")) fails e
+      and e.kind is :signed_out
+    expect load(baker, 6) == "3/6"
+  })
+}
+
+// ## Secrets
+
+// The first test lets a `:shared` route send anything. This one plays a scene twice, changing only
 // a secret, and fails if any route then sends an outsider something different. Copy it for each
 // thing that your app hides, such as a private title or a bid.
 test "only a baker can tell what a customer's email address is" with scenarios {
@@ -228,6 +306,9 @@ fn set_up_users(name: Str) -> Customer {
     (invited("clerk-{name}", :baker), invited("left-{name}", :baker))
   _ = place_order(user, cupcake, 13, name)
   set_week(admin, usual_week)
+
+  // The orders that the test makes up are for tomorrow. With no hours then, its "not tested" would
+  // go, but only because it would place none of them.
   set_hours(admin, march(2), 1)
   Customer {
     people: [user],

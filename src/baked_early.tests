@@ -3,7 +3,6 @@ import calls { Edit }
 import tasks
 import time
 import server/scenarios { TestClient, checkpoint, kill, start, wait }
-import ../share/hours { hours_number }
 import ./account { joined }
 import ./cake { Cake }
 import ./calendar
@@ -11,20 +10,15 @@ import ./kitchen
 import ./main { play }
 import ./orders
 import ./samples {
-  FullSaturday, baking_days, change_settings, cream, full_saturday, is_offered, lemon, march, marks,
-  offer_of, open_bakery, ordering, place_order, press, seen_by, set_hours, shown, subjects_to,
+  FullSaturday, baking_days, change_settings, cream, full_saturday, is_offered, lemon, load, march,
+  marks, offer_of, open_bakery, ordering, place_order, press, seen_by, set_hours, shown,
+  subjects_to,
 }
 
 with scenarios
 
 fn wait_until(moment: Str) {
   wait((time.parse(moment) else panic("that's no time")) - Clock.now())
-}
-
-// Returns the booked hours and all the hours of a day in March, as in "3/6".
-fn load(baker: TestClient, day: Int) -> Text {
-  found = baker.send(Server.kitchen.daily_list(march(day))).load
-  "{hours_number(found.booked)}/{hours_number(found.hours)}"
 }
 
 test "a cake that's baked early gives back its hours for others to order, and takes none today" {

@@ -272,19 +272,6 @@ test "a stranger can't cancel or reword an order, even knowing all about it" {
   })
 }
 
-// access.tests can't try this, since it sends each order more than once.
-test "a stranger who orders with another's order id is neither shown it nor changes it" {
-  play(() => {
-    (_, ann, bo) = (open_bakery(), joined("ann"), joined("bo"))
-    (anns, offer) = (shown(ann, place_order(ann, lemon, 6)), offer_of(bo, lemon))
-    call = ordering(offer, march(6), "Ann", shown_ids: [anns.id])
-    bos = bo.send(call)
-    expect bo.send(call) fails e and e.code == already_ordered
-    expect bo.send(Server.orders.repeated(offer.id, march(6), "Ann")).map(it => it.id) == [bos]
-    expect ann.send(Server.orders.mine()) == [anns]
-  })
-}
-
 test "a baker who is demoted keeps her own order, but not one that she took by phone" {
   play(() => {
     (admin, (bea, bea_id)) = (open_bakery(), invited("bea"))

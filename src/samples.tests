@@ -2,6 +2,7 @@
 import calls { Edit, ExportCall, Seen }
 import time { Date }
 import server/scenarios { Checkpoint, OutgoingCall, TestClient, wait }
+import ../share/hours { hours_number }
 import ./access { Mark }
 import ./account { joined, signed_in }
 import ./bakery
@@ -81,6 +82,12 @@ pub fn set_hours(baker: TestClient, date: Date, hours: DayHours?) {
   was = baker.send(Server.calendar.month(date)).days[date.day - 1].own_hours
   seen = Seen.of(baker.send(Server.calendar.preview_own_hours(date, hours)))
   _ = baker.send(Server.calendar.set_own_hours(seen, date, Edit.of(was, hours)))
+}
+
+// Returns the booked hours and all the hours of a day in March, as in "3/6".
+pub fn load(baker: TestClient, day: Int) -> Text {
+  found = baker.send(Server.kitchen.daily_list(march(day))).load
+  "{hours_number(found.booked)}/{hours_number(found.hours)}"
 }
 
 // ## Ordering
