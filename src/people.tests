@@ -1,10 +1,11 @@
-import test_tabs { open_tab }
-import server/scenarios { TestClient, anonymous, checkpoint }
+import test_tabs { css, open_tab }
+import server/scenarios { TestClient, anonymous, checkpoint, wait }
 import ./account { mailed_code, signed_in }
 import ./main { play }
 import ./people
 import ./reset
 import ./roles { Role }
+import ./samples { subjects_to }
 
 // Returns someone whom the admin has invited, and their account's id.
 pub fn invited(name: Str, role: Role = :customer) -> (TestClient, Text) {
@@ -37,6 +38,30 @@ test "an admin invites someone as a baker, demotes them, and disables them"
     expect ann.send(Server.people.list()) fails e and e.kind is :forbidden
     office.click("Disable ann@example.com")
     expect ann.send(Server.people.list()) fails e and e.kind is :signed_out
+  })
+}
+
+test "an invitation that has expired gets no link, until they're invited again"
+    with scenarios, test_tabs {
+  play(() => {
+    (baker, inviting) =
+      (signed_in("admin"), Server.people.invite("Di", "di@example.com", :customer))
+    baker.send(inviting)
+    wait(24h * 8)
+    (tab, since) = (open_tab("/sign-in"), checkpoint())
+    tab.click("Forgot your password?")
+    tab.type("Email", "di@example.com")
+    tab.click("Send a link")
+    wait(1m)
+    expect tab.has_text(css("main"), "ask to be invited again")
+    expect since.outgoing_calls("MAIL").is_empty()
+
+    baker.send(inviting)
+    tab.visit("/reset#{mailed_code("di", since)}")
+    expect subjects_to("di", since) == ["You're invited"]
+    tab.type("Password", "a-password")
+    tab.click("Set password")
+    expect signed_in("di").send(Server.account.me())?.name == "Di"
   })
 }
 

@@ -1,7 +1,7 @@
 // The baker's month, and entering her hours.
 import test_tabs { BrowserTab, css }
 import server/scenarios { wait }
-import ../account { signed_in }
+import ../account { joined, signed_in }
 import ../main { play }
 import ../samples {
   FullSaturday, baking_days, cream, full_saturday, lemon, march, open_bakery, place_order, press,
@@ -81,6 +81,28 @@ test "the preview and the save both say that a cake is kept, and the preview lea
 
     tab.click("Lemon on Saturday, March 6")
     expect tab.address() == "/orders/{bos}"
+  })
+}
+
+test "the preview and the save both say that a cake is baked, even if it was kept" {
+  play(() => {
+    baker = open_bakery()
+    id = place_order(joined("ann"), cream, 3)
+    press(baker, id, :keep)
+    wait(48h)
+    press(baker, id, :mark_ready)
+    tab = baker.open_tab("/calendar")
+    tab.click("Wednesday, Mar 3: 1.5/2 h")
+    tab.type("Hours on this day", "1")
+    expect tab.texts(css(".consequences p"))
+      == ["Cream for Ann is already baked, so its hours have to stay."]
+    tab.click("Save")
+    expect tab.texts(css(".form-error"))
+      == ["Cream on Wednesday, March 3 is already baked, so its hours have to stay."]
+
+    tab.type("Hours on this day", "1.5")
+    tab.click("Save")
+    expect tab.is_visible("Wednesday, Mar 3: 1.5/1.5 h") and tab.count(css("dialog")) == 0
   })
 }
 

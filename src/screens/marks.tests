@@ -1,13 +1,16 @@
 // What a baker is shown of cakes that are kept, have made room or were baked early, and what a
 // customer isn't.
+import calls { Edit }
 import test_tabs { BrowserTab, css }
 import server/scenarios { wait }
 import ../account { joined }
 import ../main { play }
+import ../orders
 import ../samples {
   FullSaturday, change_settings, cream, full_saturday, march, offer_of, place_order, press,
-  set_hours,
+  set_hours, shown,
 }
+import ../wording { Wording }
 
 with scenarios, test_tabs
 
@@ -153,6 +156,28 @@ test "the baker allows moves, a customer orders as on any date, and only the bak
     expect friday.texts(css(".mark")) == ["Kept on this day", "Moved to make room"]
     friday.visit("/kitchen?day=2027-03-05")
     expect friday.texts(css(".mark")) == ["Kept on this day", "Moved to make room"]
+  })
+}
+
+test "a cake's marks come in one order on every list, and go when it's canceled" {
+  play(() => {
+    FullSaturday { baker, bo, bos, .. } = full_saturday()
+    change_settings(baker, it => { it.moves_cakes = true })
+    _ = place_order(joined("cy"), cream, 6, "Cy")
+    press(baker, bos, :keep)
+    was = shown(bo, bos).wording
+    _ = bo.send(Server.orders.reword(bos, Edit.of(was, Wording { ..was, note: "No nuts" })))
+
+    all_three = "Kept on this day Moved to make room Reworded on Monday, Mar 1"
+    tab = baker.open_tab("/kitchen?day=2027-03-05")
+    expect tab.texts(css("#to-bake .marks")) == [all_three]
+    tab.visit("/kitchen?day=2027-03-06")
+    expect tab.texts(css("#pickups .marks")) == ["Baking day Friday, Mar 5 {all_three}"]
+    expect bo.open_tab("/orders/{bos}").count(css(".mark")) == 0
+
+    press(bo, bos, :cancel)
+    tab.visit("/orders/{bos}")
+    expect tab.texts(css("main .badge")) == ["Canceled"] and not tab.is_visible("Baking day")
   })
 }
 

@@ -7,7 +7,7 @@ import ../cake { Cake }
 import ../main { play }
 import ../menu
 import ../orders
-import ../samples { lemon, march, offer_of, open_bakery, place_order }
+import ../samples { Button, lemon, march, offer_of, open_bakery, place_order, press }
 
 with scenarios, test_tabs
 
@@ -113,6 +113,14 @@ test "of two tabs that order at once, one places the order and the other asks" {
   })
 }
 
+// Ann presses Order for a Lemon that says "Second".
+fn order_second(ann: TestClient) -> BrowserTab {
+  tab = ann.open_tab("/")
+  choose_lemon(tab, "Second")
+  tab.click(order_button)
+  tab
+}
+
 test "only yes answers the question, and Order asks again after any other way out" {
   key = each("enter", "escape")
   play(() => {
@@ -133,9 +141,7 @@ test "yes places nothing if another order or a new price has come since the ques
   play(() => {
     (baker, ann) = (open_bakery(), joined("ann"))
     _ = place_order(ann, lemon, 6)
-    tab = ann.open_tab("/")
-    choose_lemon(tab, "Second")
-    tab.click(order_button)
+    tab = order_second(ann)
     if is_repriced {
       dearer = Edit.of(lemon, Cake { ..lemon, price: 45 })
       _ = baker.send(Server.menu.update(offer_of(ann, lemon).id, dearer))
@@ -155,6 +161,49 @@ test "yes places nothing if another order or a new price has come since the ques
     expect asked_about(tab)?.size == count
     tab.click("Yes, order another")
     expect order_count(ann) == count + 1
+  })
+}
+
+test "yes is refused if the hours have gone since the question, and what she typed stays" {
+  wait_before_yes = each(0s, 20s)  // After the longer, the page knows that the date has gone.
+  play(() => {
+    (baker, ann) = (open_bakery(), joined("ann"))
+    _ = place_order(ann, lemon, 6)
+    tab = order_second(ann)
+    for name in ["Bo", "Cy", "Di"] { _ = place_order(baker, lemon, 6, name) }
+    wait(wait_before_yes)
+    tab.click("Yes, order another")
+    expect asked_about(tab) is none
+    expect tab.texts(css(".form-error"))
+      == ["There isn't enough baking time left for Saturday, March 6. Choose another date."]
+    expect order_count(ann) == 1 and tab.value("Inscription") == "Second"
+  })
+}
+
+test "yes still places the order if the first has been canceled since the question" {
+  play(() => {
+    (_, ann) = (open_bakery(), joined("ann"))
+    first = place_order(ann, lemon, 6)
+    tab = order_second(ann)
+    press(ann, first, :cancel)
+    tab.click("Yes, order another")
+    expect ann.send(Server.orders.mine())
+        .map(it => (it.wording.inscription, it.status, it.baking_day))
+      == [("For Ann", :canceled, march(6)), ("Second", :booked, march(6))]
+  })
+}
+
+test "an order that has been picked up is asked about too" {
+  play(() => {
+    (baker, ann) = (open_bakery(), joined("ann"))
+    first = place_order(ann, lemon, 6)
+    wait(72h)
+    for button in [Button.mark_ready, :mark_picked_up] { press(baker, first, button) }
+    tab = order_second(ann)
+    expect asked_about(tab) == ["“For Ann”"] and tab.texts(css("dialog .badge")) == ["Picked up"]
+    tab.click("Yes, order another")
+    expect tab.texts(css("main .badge, .inscription")) == ["Booked", "“Second”"]
+    expect shows_load(baker, "Saturday, Mar 6: 3/6 h")
   })
 }
 

@@ -5,7 +5,7 @@ import ../account { join_by_form, joined }
 import ../cake { Cake }
 import ../main { play }
 import ../orders
-import ../samples { cream, lemon, offer_of, open_bakery, place_order }
+import ../samples { change_settings, cream, lemon, offer_of, open_bakery, place_order }
 
 with scenarios, test_tabs
 
@@ -30,6 +30,18 @@ test "the shop gives each cake's price and its earliest pickup" {
       == ["From Thursday, Mar 4", "From Wednesday, Mar 3", "No dates at the moment"]
     tab.click("Wedding")
     expect offered_days(tab) == "" and tab.has_text(css(".picker"), "no baking time for this cake")
+  })
+}
+
+test "a new currency keeps the menu's numbers, and an earlier order keeps its currency" {
+  play(() => {
+    (baker, ann) = (open_bakery(), joined("ann"))
+    id = place_order(ann, lemon, 6)
+    change_settings(baker, it => { it.currency = "EUR" })
+    tab = ann.open_tab("/")
+    expect tab.texts(css(".title strong")) == ["€30.00", "€24.50"]
+    tab.visit("/orders/{id}")
+    expect tab.texts(css("dd")).last() == "$30.00"
   })
 }
 
