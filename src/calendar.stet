@@ -7,7 +7,7 @@ import ./access { Viewer }
 import ./days { Day, DayHours, Week, date_of, day_text }
 import ./order { Order }
 import ./order_mail
-import ./refit { Refitted, dry_run, refit }
+import ./refit { CannotMove, Obstacle, Refitted, dry_run, refit }
 import ./shown_order { ShownOrder }
 import ./state { State }
 
@@ -82,7 +82,7 @@ fn put_own_hours(edit db: State, day: Day, own_hours: DayHours?) {
 // that the baker saw.
 fn make_room(edit db: State, edit tx: Tx, seen: Seen<Preview>, viewer: Viewer, today: Day) {
   before = copy db
-  moved = refit(edit db, today) catch stuck { fail calls.invalid(why_stuck(stuck.order)) }
+  moved = refit(edit db, today) catch stuck { fail calls.invalid(refusal_text(stuck)) }
   made = show_moves(before, Refitted { db: copy db, moved }, viewer)
   seen.check_unchanged(made, message: "Check which cakes would move, and save again.")
   for id in moved {
@@ -93,17 +93,23 @@ fn make_room(edit db: State, edit tx: Tx, seen: Seen<Preview>, viewer: Viewer, t
 
 fn cake_on_its_day(order: Order) -> Text { "{order.cake.name} on {day_text(order.baking_day)}" }
 
-fn why_stuck(order: Order) -> Text {
-  cake = cake_on_its_day(order)
-  if order.status is not :booked { return "{cake} is already baked, so its hours have to stay." }
-  if order.is_kept { return "{cake} is kept on that day. Let it move first." }
-  "{cake} would no longer fit, and no other day that keeps it fresh has room. Add hours to one, or cancel that order."
+fn refusal_text(stuck: CannotMove) -> Text {
+  cake = cake_on_its_day(stuck.order)
+  match stuck.obstacle {
+    :baked => "{cake} is already baked, so its hours have to stay."
+    :kept => "{cake} is kept on that day. Let it move first."
+    :no_room => "{cake} would no longer fit, and no other day that keeps it fresh has room. Add hours to one, or cancel that order."
+  }
 }
 
 // ## Showing what new hours would do, before they're saved
 
 pub data Move { order: ShownOrder, to: Date }
-pub type Preview = moves(List<Move>) | stuck(ShownOrder) | kept(order_id: Text, cake: Text)
+
+// `cake_on_its_day` names it as the refusal would, as in "Lemon on Saturday, March 6".
+pub data StuckCake { order: ShownOrder, obstacle: Obstacle, cake_on_its_day: Text }
+
+pub type Preview = moves(List<Move>) | stuck(StuckCake)
 
 // allow(mass-assignment): nothing is saved.
 export query preview_usual_week(staff: Staff, db: State, now: Now, week: Week) -> Preview {
@@ -129,11 +135,11 @@ export query preview_own_hours(
 // `trial` has the new hours, and its cakes haven't moved yet.
 fn preview(trial: State, viewer: Viewer, today: Day) -> Preview {
   after = dry_run(trial, today) catch stuck {
-    if stuck.order.status is :booked and stuck.order.is_kept {
-      return :kept(stuck.id, cake_on_its_day(stuck.order))
-    }
-
-    return :stuck(ShownOrder(trial, viewer, stuck.id))
+    return :stuck(StuckCake {
+      order: ShownOrder(trial, viewer, stuck.id),
+      obstacle: stuck.obstacle,
+      cake_on_its_day: cake_on_its_day(stuck.order),
+    })
   }
 
   show_moves(trial, after, viewer)

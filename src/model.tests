@@ -17,6 +17,7 @@ import ./kitchen
 import ./main { play }
 import ./order { Status }
 import ./orders
+import ./refit { Obstacle }
 import ./samples {
   cream, lemon, march, offer_of, open_bakery, ordering, seen_by, shown, usual_week,
 }
@@ -315,13 +316,9 @@ fn Trial.set_hours(edit self, day: Int, hours: DayHours?) {
 
 fn Trial.follow_new_hours(edit self, wanted: Model, preview: Preview, status: Int) {
   jobs = wanted.rebooked() catch stuck {
+    obstacle = [Obstacle.baked, :kept, :no_room][stuck.job.rank()]
     expect status == 400
-      and if stuck.job.rank() == 1 {
-        preview is :kept(id, _) and id == stuck.job.id
-      } else {
-        preview is :stuck(order) and order.id == stuck.job.id
-      }
-
+    expect preview is :stuck(cake) and cake.order.id == stuck.job.id and cake.obstacle == obstacle
     return
   }
 

@@ -48,7 +48,7 @@ pub fn date_is_offered_exactly_when_accepted(
   is_offered
 }
 
-// New hours are refused exactly when their preview shows a cake that's stuck or kept, and otherwise
+// New hours are refused exactly when their preview shows a cake that's stuck, and otherwise
 // make just the moves that it shows. These two say nothing if the preview itself is refused.
 pub fn usual_week_is_saved_as_shown(
   staff: Staff,
@@ -61,7 +61,7 @@ pub fn usual_week_is_saved_as_shown(
   preview = calendar.preview_usual_week(staff, db, tx.now, week)
   change = Edit.of(db.usual_week, week)
   _ = calendar.set_usual_week(staff, edit db, edit tx, Seen.of(preview), change) catch _ {
-    return proof_only(preview is :stuck(_) | :kept(_, _))
+    return proof_only(preview is :stuck(_))
   }
 
   proof_only(preview.has_just_the_moves(old db, db))
@@ -81,7 +81,7 @@ pub fn own_hours_are_saved_as_shown(
   preview = calendar.preview_own_hours(staff, db, tx.now, date, hours)
   change = Edit.of(db.own_hours.get(day), hours)
   _ = calendar.set_own_hours(staff, edit db, edit tx, Seen.of(preview), date, change) catch _ {
-    return proof_only(preview is :stuck(_) | :kept(_, _))
+    return proof_only(preview is :stuck(_))
   }
 
   proof_only(preview.has_just_the_moves(old db, db))

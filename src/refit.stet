@@ -8,7 +8,10 @@ import ./order { Order }
 import ./schedule
 import ./state { State, work_on }
 
-pub data CannotMove { id: Text, order: Order }
+// Why a cake that no longer fits can't go to another day.
+pub type Obstacle = baked | kept | no_room
+
+pub data CannotMove { id: Text, order: Order, obstacle: Obstacle }
 
 // Returns the ids of the orders that it moved. If it fails, `db` is half changed and mustn't be
 // kept.
@@ -83,9 +86,11 @@ fn too_few_moved(totals_were_right: ProofOnly<Bool>) -> never {
 }
 
 fn book_again(edit db: State, id: Str, order: Order, today: Day) {
-  if order.status is not :booked or order.is_kept { fail CannotMove { id, order } }
+  // Baked comes first, since letting a baked cake move wouldn't help.
+  if order.status is not :booked { fail CannotMove { id, order, obstacle: :baked } }
+  if order.is_kept { fail CannotMove { id, order, obstacle: :kept } }
   baking_day = schedule.baking_day(db, order.cake, order.pickup, today)
-    else fail CannotMove { id, order }
+    else fail CannotMove { id, order, obstacle: :no_room }
   booking.put_in(edit db, id, Order { ..order, baking_day })
 }
 

@@ -3,7 +3,7 @@ import calls
 import editing { Draft }
 import widgets/dialog
 import ../../share/hours { hours_number, hours_text }
-import ../../src/calendar { DayLoad, Preview }
+import ../../src/calendar { DayLoad, Preview, StuckCake }
 import ../../src/days { DayHours, Week }
 import ../../src/shown_order { ShownOrder }
 import ./layout { Field, FormButtons }
@@ -95,23 +95,24 @@ view Consequences(preview: Preview) {
           <span><OrderLink order={move.order}/>" will move to {long_date(move.to)}."</span>
         </p>
       }
-      :stuck(order) => <p class="alert danger">
-        <span>
-          <OrderLink order={order}/>
-          if order.status is :booked {
-            " has no other day with room that keeps it fresh."
-          } else {
-            " is already baked, so its hours have to stay."
-          }
-        </span>
-      </p>
-      :kept(order_id, cake) => <p class="alert danger">
-        <span>
-          <a href="/orders/{order_id}">{cake}</a>" is kept on that day. Let it move first."
-        </span>
-      </p>
+      :stuck(cake) => <p class="alert danger"><WhyStuck cake={cake}/></p>
     }
   </div>
+}
+
+view WhyStuck(cake: StuckCake) {
+  match cake.obstacle {
+    :baked => <span>
+      <OrderLink order={cake.order}/>" is already baked, so its hours have to stay."
+    </span>
+    :kept => <span>
+      <a href="/orders/{cake.order.id}">{cake.cake_on_its_day}</a>
+      " is kept on that day. Let it move first."
+    </span>
+    :no_room => <span>
+      <OrderLink order={cake.order}/>" has no other day with room that keeps it fresh."
+    </span>
+  }
 }
 
 view OrderLink(order: ShownOrder) {
