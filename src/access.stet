@@ -125,7 +125,7 @@ fn customer_directions(db: State, order: Order) -> Text {
 pub type Mark = kept | made_room | baked_early | reworded(Date)
 
 // A baker may already have baked from the old words, unless she changed them herself.
-pub fn Viewer.leaves_reworded_mark(self, was: Wording, wording: Wording) -> Bool {
+pub fn Viewer.updates_reworded_on(self, was: Wording, wording: Wording) -> Bool {
   not @is_baker and (wording.inscription != was.inscription or wording.note != was.note)
 }
 

@@ -51,7 +51,7 @@ export mutation set_usual_week(
 ) -> Week {
   week = change.over(db.usual_week)
   db.usual_week = week
-  make_room(edit db, edit tx, seen, access.baker(staff), db.today(tx.now))
+  refit_as_previewed(edit db, edit tx, seen, access.baker(staff), db.today(tx.now))
   week
 }
 
@@ -70,7 +70,7 @@ export mutation set_own_hours(
 
   own_hours = change.over(db.own_hours.get(day))
   put_own_hours(edit db, day, own_hours)
-  make_room(edit db, edit tx, seen, access.baker(staff), today)
+  refit_as_previewed(edit db, edit tx, seen, access.baker(staff), today)
   own_hours
 }
 
@@ -80,7 +80,13 @@ fn put_own_hours(edit db: State, day: Day, own_hours: DayHours?) {
 
 // Moves the cakes that no longer fit, and tells their customers. Fails unless those are the moves
 // that the baker saw.
-fn make_room(edit db: State, edit tx: Tx, seen: Seen<Preview>, viewer: Viewer, today: Day) {
+fn refit_as_previewed(
+  edit db: State,
+  edit tx: Tx,
+  seen: Seen<Preview>,
+  viewer: Viewer,
+  today: Day,
+) {
   before = copy db
   moved = refit(edit db, today) catch stuck { fail calls.invalid(refusal_text(stuck)) }
   made = show_moves(before, Refitted { db: copy db, moved }, viewer)
@@ -104,12 +110,12 @@ fn refusal_text(stuck: CannotMove) -> Text {
 
 // ## Showing what new hours would do, before they're saved
 
-pub data Move { order: ShownOrder, to: Date }
+pub data ShownMove { order: ShownOrder, to: Date }
 
 // `cake_on_its_day` names it as the refusal would, as in "Lemon on Saturday, March 6".
 pub data StuckCake { order: ShownOrder, obstacle: Obstacle, cake_on_its_day: Text }
 
-pub type Preview = moves(List<Move>) | stuck(StuckCake)
+pub type Preview = moves(List<ShownMove>) | stuck(StuckCake)
 
 // allow(mass-assignment): nothing is saved.
 export query preview_usual_week(staff: Staff, db: State, now: Now, week: Week) -> Preview {
@@ -150,19 +156,19 @@ fn show_moves(before: State, after: Refitted, viewer: Viewer) -> Preview {
     result.has_just_the_moves(before, after.db)
   }
 
-  var moves = List<Move>()
+  var moves = List<ShownMove>()
   for at, id in after.moved {
     invariant moves.size == at and every i in 0..at { moves[i].order.id == after.moved[i] }
     invariant every move in moves { move.is_made_in(after.db) }
 
     to = date_of(viewer.order(after.db, id).baking_day)
-    moves.push(Move { order: ShownOrder(before, viewer, id), to })
+    moves.push(ShownMove { order: ShownOrder(before, viewer, id), to })
   }
 
   :moves(moves)
 }
 
-spec fn Move.is_made_in(self, db: State) -> Bool {
+spec fn ShownMove.is_made_in(self, db: State) -> Bool {
   db.orders.row(@order.id) is some(saved) and date_of(saved.baking_day) == @to
 }
 

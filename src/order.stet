@@ -22,7 +22,8 @@ pub data Order {
   status: Status = :booked,
   is_kept: Bool = false,        // The baker has kept it on its baking day.
   has_made_room: Bool = false,  // It has moved for another order, which it may only do once.
-  // When it was last marked ready, its baking day was still to come.
+  // When it was last marked ready, its baking day was still to come. This stays true after an undo
+  // or a canceling, so to know whether it's baked early now, ask `is_baked_early`.
   was_ready_early: Bool = false,
   reworded_on: Day? = none,  // When its customer last changed its inscription or its note.
 }

@@ -182,7 +182,7 @@ export mutation reword(edit db: State, edit tx: Tx, id: Text, change: Edit<Wordi
   // The rules read a wording as its writer.
   prove db.wordings.row(id) is some(stored) and access.read_wording(viewer, stored) == wording
 
-  if viewer.leaves_reworded_mark(saved, wording) {
+  if viewer.updates_reworded_on(saved, wording) {
     db.orders.put(id, Order { ..order, reworded_on: today })
   }
 

@@ -46,7 +46,10 @@ pub fn refit(edit db: State, today: Day) -> List<Text> {
     }
 
     invariant only_adds_what_fits(old db, db)
-    invariant every key: Text { _rest.has(key) or is_kept_or_moved(old db, db, key, today) }
+    invariant every key: Text {
+      _rest.has(key) or is_unchanged_or_rebooked(old db, db, key, today)
+    }
+
     invariant every key: Text {
       ids.has(key) or identical(db.orders.row(key), (old db).orders.row(key))
     }

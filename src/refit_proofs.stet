@@ -8,7 +8,7 @@ spec fn is_on_overbooked_day(db: State, id: Str, today: Day) -> Bool {
 }
 
 // The order is as it was, or it has left an overbooked day, unbaked, for the latest that has room.
-spec fn is_kept_or_moved(before: State, after: State, id: Str, today: Day) -> Bool {
+spec fn is_unchanged_or_rebooked(before: State, after: State, id: Str, today: Day) -> Bool {
   identical(after.orders.row(id), before.orders.row(id))
     or (before.orders.row(id) is some(was)
       and after.orders.row(id) is some(order)

@@ -43,11 +43,11 @@ pub State is saved_state.Stored {
     )
     proved require limit
 
-    canceling = tx.keeps_rule(
-      "a customer can only cancel their own order, before it's started, or move one to make room",
-      is_baker or only_cancels_own(before, after, tx.user_id, today),
+    changing = tx.keeps_rule(
+      "a customer only cancels or dates new words on their own unstarted order, or makes room",
+      is_baker or changes_orders_as_customer(before, after, tx.user_id, today),
     )
-    proved require canceling
+    proved require changing
 
     rewording = tx.keeps_rule(
       "a customer can only reword their own order, before it's started",
@@ -231,9 +231,10 @@ fn are_for_open_days(before: State, after: State, is_baker: Bool, today: Day) ->
   })
 }
 
-// `make_room_once` and `make_needed_room` say when a cake may be moved for their order, and
-// `date_new_words` when `reworded_on` may change.
-fn only_cancels_own(before: State, after: State, user_id: Str, today: Day) -> Bool {
+// A customer may cancel their own order or set its `reworded_on`, and may move anyone's cake to
+// make room. `date_new_words`, `make_room_once` and `make_needed_room` say when those last two are
+// right.
+fn changes_orders_as_customer(before: State, after: State, user_id: Str, today: Day) -> Bool {
   after.orders.all_changes(before.orders, (_, old_order, new_order) => {
     order = old_order else return true
     changed = new_order else return false

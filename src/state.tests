@@ -135,7 +135,7 @@ test "a new order is for an open date" {
   expect if days_off == 91 { rule.contains("open date") } else { rule == "" }
 }
 
-test "a customer can only cancel their own order, before it's started" {
+test "a customer only cancels their own order, before it's started, and doesn't just move it" {
   (canceled, moved) = (order_by("ann", :canceled), Order { ..order_by("ann"), baking_day: 6 })
   expect broken_rule("ann", today: 6, db => force(edit db, "ann's", canceled)) == ""
   expect broken_rule("ann", today: 7, db => force(edit db, "ann's", canceled)).contains("cancel")
@@ -369,7 +369,7 @@ test "a customer's order may move someone else's cake, and change nothing else a
     Order { ..moved_aside("ann"), is_kept: true },
     Order { ..moved_aside("ann"), has_made_room: false },
   )
-  expect rule_against_room(anns: changed).contains("can only cancel")
+  expect rule_against_room(anns: changed).contains("only cancels")
 }
 
 test "a cake only makes room if the baker allows that, and with notice" {
@@ -441,7 +441,7 @@ test "a cake takes the latest day that has room" {
   expect broken_rule("bo", db => force(edit db, "new", too_soon)).contains("latest day")
 }
 
-test "no day is booked for more hours than it has" {
+test "neither today nor a later day is booked for more hours than it has" {
   rules = [
     broken_rule("bo", db => {
       for id in ["one", "two"] { force(edit db, id, order_by("bo")) }
