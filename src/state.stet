@@ -114,8 +114,10 @@ pub fn State.booked_on(self, day: Day) -> BookedHours {
 
 pub fn State.has_room(self, day: Day, work: Work) -> Bool {
   claim result == (work.units <= @hours_on(day).units - @booked_on(day).units)
+  claim never panics  // The rules call this outside any request, where a panic ends the server.
 
-  @booked_on(day) + work <= @hours_on(day)
+  // A day's total has no upper limit, so adding to it could overflow.
+  @booked_on(day) <= @hours_on(day) - work
 }
 
 pub fn State.is_overbooked(self, day: Day) -> Bool {

@@ -481,6 +481,12 @@ test "a day's booked hours are the work of its cakes" {
   expect broken_rule("baker", db => db.booked.put(7, each(0, 4))).contains("work of its cakes")
 }
 
+test "a day with the largest total that can be saved has no room" {
+  var db = sample_state()
+  db.booked.put(7, Hours.units(Int.max_value()))
+  expect not db.has_room(7, 24)
+}
+
 // The rules and the code both take today's date from this, and it has no claim.
 test "a day ends at midnight in the bakery's time zone, in winter and in summer" {
   (time_zone, midnight, next_date) = each(
