@@ -6,7 +6,7 @@ import time
 import tzdata
 import server/members
 import server/private_rows { Private }
-import server/saved_state
+import server/saved_state { Tx }
 import server/store
 import ../share/hours { Hours }
 import ./access

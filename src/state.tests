@@ -1,5 +1,6 @@
 // These tests break each rule on purpose. The mutations never do, so nothing else would notice if
-// one were weakened or removed.
+// one were weakened or removed. They're in the order of rules.stet. A change that breaks several
+// rules is stopped by the first.
 import ./bakery_details { NoticeDays }
 import ./booking
 import ./order { Status }
@@ -65,6 +66,39 @@ fn broken_rule(
   if tx.broken_rule is some(rule) { "{rule.text()}" } else { "" }
 }
 
+fn baked_early(user_id: Str, status: Status = :ready) -> Order {
+  Order { ..order_by(user_id, status), was_ready_early: true }
+}
+
+// Ann's cake and one like it fill day 7, which Bo needs for a cake that's made on the day.
+const torte = Cake { ..lemon, days_ahead: 0 }
+
+fn full_day() -> State {
+  var db = sample_state()
+  db.bakery.moves_cakes = true
+  db.menu.put("torte", MenuEntry { cake: torte })
+  force(edit db, "cy's", order_by("cy"))
+  db
+}
+
+fn moved_aside(user_id: Str) -> Order {
+  Order { ..order_by(user_id), baking_day: 6, has_made_room: true }
+}
+
+// Saves Bo's new order, and makes this of Ann's.
+fn rule_against_room(
+  anns: Order = moved_aside("ann"),
+  start: State? = none,
+  today: Day = 0,
+) -> Text {
+  broken_rule("bo", today: today, start: copy start else full_day(), db => {
+    force(edit db, "ann's", anns)
+    force(edit db, "new", Order { ..placed_on(today, "bo"), cake_id: "torte", cake: torte })
+  })
+}
+
+// ## Names, and how the bakery is set up
+
 test "only a baker can set someone else's name" {
   expect broken_rule(each("ann", "baker"), db => db.names.put("ann", "Ann")) == ""
   expect broken_rule("bo", db => db.names.put("ann", "Ann")).contains("else's name")
@@ -80,6 +114,8 @@ test "only a baker changes the settings, the menu or the hours" {
   ]
   expect rules.all(rule => rule.is_empty() == (user == "baker"))
 }
+
+// ## Placing an order, and what may change about it
 
 test "a baker's order is in nobody's account, and says who took it" {
   expect broken_rule("baker", db => force(edit db, "new", order_by("baker"))) == ""
@@ -115,26 +151,6 @@ test "a customer who is at the daily limit places no order" {
   expect broken_rule("bo", db => force(edit db, "new", backdated)).contains("daily limit")
 }
 
-test "a customer's new order gives notice" {
-  var start = sample_state()
-  start.bakery.notice_days = 3
-  (user, today) = (each("bo", "baker"), each(4, 5))
-  rule = broken_rule(
-    user,
-    today: today,
-    start: start,
-    db => force(edit db, "new", placed_on(today, user)),
-  )
-  expect if user == "bo" and today == 5 { rule.contains("notice") } else { rule == "" }
-}
-
-test "a new order is for an open date" {
-  (user, days_off) = (each("bo", "baker"), each(90, 91))
-  today = 7 - days_off
-  rule = broken_rule(user, today: today, db => force(edit db, "new", placed_on(today, user)))
-  expect if days_off == 91 { rule.contains("open date") } else { rule == "" }
-}
-
 test "a customer only cancels their own order, before it's started, and doesn't just move it" {
   (canceled, moved) = (order_by("ann", :canceled), Order { ..order_by("ann"), baking_day: 6 })
   expect broken_rule("ann", today: 6, db => force(edit db, "ann's", canceled)) == ""
@@ -142,6 +158,29 @@ test "a customer only cancels their own order, before it's started, and doesn't 
   expect broken_rule("bo", db => force(edit db, "ann's", canceled)).contains("cancel")
   expect broken_rule("ann", db => force(edit db, "ann's", moved)).contains("cancel")
 }
+
+test "a customer's order may move someone else's cake, and change nothing else about it" {
+  expect rule_against_room() == ""
+  changed = each(
+    Order { ..moved_aside("ann"), status: :canceled },
+    Order { ..moved_aside("ann"), is_kept: true },
+    Order { ..moved_aside("ann"), has_made_room: false },
+  )
+  expect rule_against_room(anns: changed).contains("only cancels")
+}
+
+test "an order is never lost, and keeps its cake, price and pickup date" {
+  changed = each(
+    order_by("bo"),
+    Order { ..order_by("ann"), pickup: 8 },
+    Order { ..order_by("ann"), currency: "EUR" },
+    Order { ..order_by("ann"), cake: Cake { ..lemon, price: 99 } },
+  )
+  expect broken_rule("baker", db => force(edit db, "ann's", changed)).contains("never lost")
+  expect broken_rule("baker", db => db.orders.remove("ann's")).contains("never lost")
+}
+
+// ## Wordings
 
 test "a customer can only reword their own order, before it's started" {
   expect broken_rule("baker", db => word(edit db, "ann's", "ann", "Hi")) == ""
@@ -153,6 +192,30 @@ test "a customer can only reword their own order, before it's started" {
   expect broken_rule("ann", today: 7, db => word(edit db, "ann's", "ann", "Hi")).contains("reword")
   expect broken_rule("ann", db => word(edit db, "ann's", "bo", "Hi")).contains("reword")
   expect broken_rule("bo", db => word(edit db, "ann's", each("ann", "bo"), "Hi")).contains("reword")
+}
+
+test "an inscription only changes while its cake is booked" {
+  var start = sample_state()
+  (status, inscription) = (each(Status.booked, :ready, :picked_up), each("Hello", "Hi"))
+  force(edit start, "ann's", order_by("ann", status))
+  rule = broken_rule("baker", start: start, db => {
+    db.wordings.put("ann's", Private("ann", Wording { inscription, name: "Annie" }))
+  })
+
+  expect if status is :booked or inscription == "Hello" {
+    rule == ""
+  } else {
+    rule.contains("inscription")
+  }
+}
+
+test "an inscription doesn't change as its cake is marked ready" {
+  rule = broken_rule("baker", today: 7, db => {
+    word(edit db, "ann's", "ann", "Hi")
+    force(edit db, "ann's", order_by("ann", :ready))
+  })
+
+  expect rule.contains("inscription")
 }
 
 test "an order has the date on which its customer last changed its inscription or its note" {
@@ -180,30 +243,6 @@ test "a new order hasn't been reworded" {
   expect broken_rule("bo", db => force(edit db, "new", order)).contains("last changed")
 }
 
-test "an inscription only changes while its cake is booked" {
-  var start = sample_state()
-  (status, inscription) = (each(Status.booked, :ready, :picked_up), each("Hello", "Hi"))
-  force(edit start, "ann's", order_by("ann", status))
-  rule = broken_rule("baker", start: start, db => {
-    db.wordings.put("ann's", Private("ann", Wording { inscription, name: "Annie" }))
-  })
-
-  expect if status is :booked or inscription == "Hello" {
-    rule == ""
-  } else {
-    rule.contains("inscription")
-  }
-}
-
-test "an inscription doesn't change as its cake is marked ready" {
-  rule = broken_rule("baker", today: 7, db => {
-    word(edit db, "ann's", "ann", "Hi")
-    force(edit db, "ann's", order_by("ann", :ready))
-  })
-
-  expect rule.contains("inscription")
-}
-
 test "each order has its wording, saved under its customer" {
   rules = [
     broken_rule("baker", db => db.wordings.remove("ann's")),
@@ -221,20 +260,7 @@ test "each order has its wording, saved under its customer" {
   expect rules.all(rule => rule.contains("has its wording"))
 }
 
-test "an order is never lost, and keeps its cake, price and pickup date" {
-  changed = each(
-    order_by("bo"),
-    Order { ..order_by("ann"), pickup: 8 },
-    Order { ..order_by("ann"), currency: "EUR" },
-    Order { ..order_by("ann"), cake: Cake { ..lemon, price: 99 } },
-  )
-  expect broken_rule("baker", db => force(edit db, "ann's", changed)).contains("never lost")
-  expect broken_rule("baker", db => db.orders.remove("ann's")).contains("never lost")
-}
-
-fn baked_early(user_id: Str, status: Status = :ready) -> Order {
-  Order { ..order_by(user_id, status), was_ready_early: true }
-}
+// ## An order's status, and baking early
 
 test "a status moves one step at a time, and no cake is ready too early" {
   (ready, picked_up) = (baked_early("ann"), order_by("ann", :picked_up))
@@ -290,6 +316,8 @@ test "marking a cake ready changes no other order" {
   expect rule.contains("no other order")
 }
 
+// ## Moving a cake, and keeping it on its day
+
 // Ann's cake moves to day 8, and the 3 hours that it had on day 7 are cut to these.
 fn rule_against_move(status: Status, hours_left: DayHours, today: Day) -> Text {
   order = Order { ..order_by("ann", status), pickup: 8 }
@@ -308,68 +336,6 @@ test "a cake only moves before it's baked, when its day no longer has the hours"
   expect rule_against_move(:booked, hours_left: 0, today: 8).contains("only moves")
   status = each(Status.ready, :picked_up, :canceled)
   expect rule_against_move(status, hours_left: 0, today: 7).contains("only moves")
-}
-
-test "only a baker keeps a cake or lets it move, while it's booked" {
-  (status, was_kept) = (each(Status.booked, :ready), each(false, true))
-  order = Order { ..order_by("ann", status), is_kept: was_kept }
-  var start = sample_state()
-  force(edit start, "ann's", order)
-  changed = Order { ..order, is_kept: not was_kept }
-  rule = broken_rule("baker", start: start, db => force(edit db, "ann's", changed))
-  expect if status is :booked { rule == "" } else { rule.contains("keeps a cake") }
-
-  kept_at_once = Order { ..order_by("bo"), is_kept: true }
-  expect broken_rule("bo", db => force(edit db, "new", kept_at_once)).contains("keeps a cake")
-}
-
-test "a kept cake never moves" {
-  (was_kept, is_kept) = each((true, true), (true, false), (false, true))
-  var start = sample_state()
-  force(edit start, "ann's", Order { ..order_by("ann"), is_kept: was_kept })
-  rule = broken_rule("baker", start: start, db => {
-    db.own_hours.put(7, 0)
-    force(edit db, "ann's", Order { ..order_by("ann"), baking_day: 6, is_kept })
-  })
-
-  expect rule.contains("never moves")
-}
-
-// Ann's cake and one like it fill day 7, which Bo needs for a cake that's made on the day.
-const torte = Cake { ..lemon, days_ahead: 0 }
-
-fn full_day() -> State {
-  var db = sample_state()
-  db.bakery.moves_cakes = true
-  db.menu.put("torte", MenuEntry { cake: torte })
-  force(edit db, "cy's", order_by("cy"))
-  db
-}
-
-fn moved_aside(user_id: Str) -> Order {
-  Order { ..order_by(user_id), baking_day: 6, has_made_room: true }
-}
-
-// Saves Bo's new order, and makes this of Ann's.
-fn rule_against_room(
-  anns: Order = moved_aside("ann"),
-  start: State? = none,
-  today: Day = 0,
-) -> Text {
-  broken_rule("bo", today: today, start: copy start else full_day(), db => {
-    force(edit db, "ann's", anns)
-    force(edit db, "new", Order { ..placed_on(today, "bo"), cake_id: "torte", cake: torte })
-  })
-}
-
-test "a customer's order may move someone else's cake, and change nothing else about it" {
-  expect rule_against_room() == ""
-  changed = each(
-    Order { ..moved_aside("ann"), status: :canceled },
-    Order { ..moved_aside("ann"), is_kept: true },
-    Order { ..moved_aside("ann"), has_made_room: false },
-  )
-  expect rule_against_room(anns: changed).contains("only cancels")
 }
 
 test "a cake only makes room if the baker allows that, and with notice" {
@@ -417,6 +383,33 @@ test "a cake only makes room by itself, for a new order that fits no other way" 
   expect rule.contains("by itself")
 }
 
+test "only a baker keeps a cake or lets it move, while it's booked" {
+  (status, was_kept) = (each(Status.booked, :ready), each(false, true))
+  order = Order { ..order_by("ann", status), is_kept: was_kept }
+  var start = sample_state()
+  force(edit start, "ann's", order)
+  changed = Order { ..order, is_kept: not was_kept }
+  rule = broken_rule("baker", start: start, db => force(edit db, "ann's", changed))
+  expect if status is :booked { rule == "" } else { rule.contains("keeps a cake") }
+
+  kept_at_once = Order { ..order_by("bo"), is_kept: true }
+  expect broken_rule("bo", db => force(edit db, "new", kept_at_once)).contains("keeps a cake")
+}
+
+test "a kept cake never moves" {
+  (was_kept, is_kept) = each((true, true), (true, false), (false, true))
+  var start = sample_state()
+  force(edit start, "ann's", Order { ..order_by("ann"), is_kept: was_kept })
+  rule = broken_rule("baker", start: start, db => {
+    db.own_hours.put(7, 0)
+    force(edit db, "ann's", Order { ..order_by("ann"), baking_day: 6, is_kept })
+  })
+
+  expect rule.contains("never moves")
+}
+
+// ## Which day a cake gets, and that day's hours
+
 test "no cake is booked on a day that has passed" {
   var start = sample_state()
   start.bakery.notice_days = 0
@@ -430,10 +423,24 @@ test "no cake is booked on a day that has passed" {
   expect if today == 8 { rule.contains("passed") } else { rule == "" }
 }
 
-test "a cake is baked by its pickup, and no earlier than it stays fresh" {
-  pickup = each(6, 7, 9, 10)
-  rule = broken_rule("bo", db => force(edit db, "new", Order { ..order_by("bo"), pickup }))
-  expect if pickup is 7 | 9 { rule == "" } else { rule.contains("stays fresh") }
+test "a new order is for an open date" {
+  (user, days_off) = (each("bo", "baker"), each(90, 91))
+  today = 7 - days_off
+  rule = broken_rule(user, today: today, db => force(edit db, "new", placed_on(today, user)))
+  expect if days_off == 91 { rule.contains("open date") } else { rule == "" }
+}
+
+test "a customer's new order gives notice" {
+  var start = sample_state()
+  start.bakery.notice_days = 3
+  (user, today) = (each("bo", "baker"), each(4, 5))
+  rule = broken_rule(
+    user,
+    today: today,
+    start: start,
+    db => force(edit db, "new", placed_on(today, user)),
+  )
+  expect if user == "bo" and today == 5 { rule.contains("notice") } else { rule == "" }
 }
 
 test "a cake takes the latest day that has room" {
@@ -480,6 +487,14 @@ test "a new time zone doesn't bring back a day that has more work than hours" {
 test "a day's booked hours are the work of its cakes" {
   expect broken_rule("baker", db => db.booked.put(7, each(0, 4))).contains("work of its cakes")
 }
+
+test "a cake is baked by its pickup, and no earlier than it stays fresh" {
+  pickup = each(6, 7, 9, 10)
+  rule = broken_rule("bo", db => force(edit db, "new", Order { ..order_by("bo"), pickup }))
+  expect if pickup is 7 | 9 { rule == "" } else { rule.contains("stays fresh") }
+}
+
+// ## What the rules and the code share
 
 test "a day with the largest total that can be saved has no room" {
   var db = sample_state()
