@@ -7,7 +7,7 @@ import server/members { Member }
 import server/private_rows { Private }
 import ./bakery_details { NoticeDays }
 import ./cake { Cake }
-import ./days { Day, date_of }
+import ./days { Day, date_of, day_text }
 import ./order { Order, Status, phone_customer }
 import ./roles
 import ./state { State, daily_order_limit, work_on }
@@ -44,19 +44,7 @@ pub fn notice_days(db: State, rank: Int?) -> NoticeDays {
   if roles.is_baker(rank else 0) { 0 } else { db.bakery.notice_days }
 }
 
-// ## Orders
-
-// Returns a new order's `customer_id` and `taken_by`. A baker orders for someone who phones.
-pub fn Viewer.new_order_parties(self) -> (Text, Text?) {
-  if @is_baker { (phone_customer, @id) } else { (@id, none) }
-}
-
-pub fn Viewer.check_order_limit(self, db: State, now: Moment) {
-  if @is_baker or not db.is_at_order_limit(@id, now) { return }
-  fail calls.forbidden(
-    "You've placed {daily_order_limit} orders in 24 hours. Ask the baker if you need more."
-  )
-}
+// ## Whose order it is
 
 // Someone else's order gets the same answer as one that doesn't exist.
 pub fn Viewer.order(self, db: State, id: Str) -> Order {
@@ -69,6 +57,28 @@ pub fn Viewer.order(self, db: State, id: Str) -> Order {
 pub fn Viewer.own_order_ids(self, db: State) -> List<Text> {
   db.orders.all_with_key(it => it.customer, @id).keys()
 }
+
+pub fn read_wording(reader: Viewer, stored: Private<Wording>) -> Wording? {
+  claim (result is not none) == (reader.is_baker or stored.owner == reader.id)
+
+  stored.read(private_rows.read_as(if reader.is_baker { stored.owner } else { reader.id }))
+}
+
+// Returns a new order's `customer_id` and `taken_by`. A baker orders for someone who phones.
+pub fn Viewer.new_order_parties(self) -> (Text, Text?) {
+  if @is_baker { (phone_customer, @id) } else { (@id, none) }
+}
+
+// ## The daily limit
+
+pub fn Viewer.check_order_limit(self, db: State, now: Moment) {
+  if @is_baker or not db.is_at_order_limit(@id, now) { return }
+  fail calls.forbidden(
+    "You've placed {daily_order_limit} orders in 24 hours. Ask the baker if you need more."
+  )
+}
+
+// ## "Order another?"
 
 // The baker's words for when to ask "Order another?" about the order with this id.
 pub spec fn Viewer.would_repeat(
@@ -107,6 +117,8 @@ pub fn Viewer.repeated_ids(self, db: State, cake_id: Str, pickup: Day, name: Str
   })
 }
 
+// ## The pickup directions
+
 // A baker sees the pickup directions on every order.
 pub fn Viewer.directions(self, db: State, order: Order) -> Text {
   if @is_baker { db.bakery.directions } else { customer_directions(db, order) }
@@ -122,12 +134,9 @@ fn customer_directions(db: State, order: Order) -> Text {
   if order.status is :booked | :ready { db.bakery.directions } else { "" }
 }
 
-pub type Mark = kept | made_room | baked_early | reworded(Date)
+// ## An order's marks
 
-// A baker may already have baked from the old words, unless she changed them herself.
-pub fn Viewer.updates_reworded_on(self, was: Wording, wording: Wording) -> Bool {
-  not @is_baker and (wording.inscription != was.inscription or wording.note != was.note)
-}
+pub type Mark = kept | made_room | baked_early | reworded(Date)
 
 // These are for the baker's own use, so a customer gets none.
 pub fn Viewer.marks(self, order: Order) -> List<Mark> {
@@ -158,10 +167,24 @@ pub fn Viewer.marks(self, order: Order) -> List<Mark> {
   marks
 }
 
+// A baker may already have baked from the old words, unless she changed them herself.
+pub fn Viewer.updates_reworded_on(self, was: Wording, wording: Wording) -> Bool {
+  not @is_baker and (wording.inscription != was.inscription or wording.note != was.note)
+}
+
+// ## What may be done to an order
+
 pub type OrderAction = reword | cancel | mark_ready | mark_picked_up | undo | keep | let_move
 
+pub fn Viewer.order_to_change(self, db: State, id: Str, action: OrderAction, today: Day) -> Order {
+  order = @order(db, id)
+  if @refusal(order, action, today) is some(reason) { fail calls.forbidden(reason) }
+  order
+}
+
 // Returns why the viewer can't do this to an order that they can see, or none if they can. The
-// screens ask this too, and offer only what it allows. `kitchen.undo` checks the day's hours too.
+// screens ask this too, and offer only what it allows. Two refusals need more than the order, and
+// only come once she has pressed: `check_new_wording` and `check_hours_to_undo_ready`, below.
 pub fn Viewer.refusal(self, order: Order, action: OrderAction, today: Day) -> Str? {
   // These spell out what `is_unstarted` and `stays_fresh_from` mean, since the rules use those too.
   claim if not @is_baker {
@@ -201,14 +224,21 @@ table baker_refusal(
   _                                 | _          | _     | _     => none
 }
 
-pub fn Viewer.order_to_change(self, db: State, id: Str, action: OrderAction, today: Day) -> Order {
-  order = @order(db, id)
-  if @refusal(order, action, today) is some(reason) { fail calls.forbidden(reason) }
-  order
+// A ready cake's name, phone and note may still change, so the screens offer to edit it.
+pub fn check_new_wording(order: Order, was: Wording, wording: Wording) {
+  if order.status is :ready and wording.inscription != was.inscription {
+    fail calls.forbidden("That cake is marked ready. Undo that first to change its inscription.")
+  }
 }
 
-pub fn read_wording(reader: Viewer, stored: Private<Wording>) -> Wording? {
-  claim (result is not none) == (reader.is_baker or stored.owner == reader.id)
-
-  stored.read(private_rows.read_as(if reader.is_baker { stored.owner } else { reader.id }))
+// The hours that a ready cake gave back may have been sold or cut. The screens offer "Undo" even
+// so, since this is how the baker learns what to do about that. She can do nothing about a day that
+// has passed, so that may go over its hours.
+pub fn check_hours_to_undo_ready(db: State, order: Order, now: Moment) {
+  day = order.baking_day
+  if order.is_baked_early() and day >= db.today(now) and not db.has_room(day, order.cake.work) {
+    fail calls.invalid(
+      "That cake was baked early, and {day_text(day)} no longer has the hours for it. Free or add hours there first."
+    )
+  }
 }

@@ -5,7 +5,7 @@ import server/backend { Now, Staff, Tx }
 import ./access
 import ./booking
 import ./calendar { DayLoad }
-import ./days { Day, date_of, day_text }
+import ./days { Day, date_of }
 import ./order { Order }
 import ./order_mail
 import ./orders { order_to_decide }
@@ -71,18 +71,7 @@ export mutation undo(_: Staff, edit db: State, edit tx: Tx, seen: Seen<ShownOrde
   if order.status is :picked_up {
     booking.set_status(edit db, seen.value.id, :ready)
   } else {
-    // The hours that it gave back may have been sold or cut. The screens offer "Undo" even so,
-    // since this is how the baker learns what to do about that. She can do nothing about a day
-    // that has passed, so that may go over its hours.
-    day = order.baking_day
-    if order.is_baked_early()
-        and day >= db.today(tx.now)
-        and not db.has_room(day, order.cake.work) {
-      fail calls.invalid(
-        "That cake was baked early, and {day_text(day)} no longer has the hours for it. Free or add hours there first."
-      )
-    }
-
+    access.check_hours_to_undo_ready(db, order, tx.now)
     booking.set_status(edit db, seen.value.id, :booked)
     order_mail.queue_correction(edit tx, seen.value.id, :not_ready)
   }

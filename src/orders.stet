@@ -173,10 +173,7 @@ export mutation reword(edit db: State, edit tx: Tx, id: Text, change: Edit<Wordi
   order = viewer.order_to_change(db, id, :reword, today)
   saved = ShownOrder(db, viewer, id).wording
   wording = change.over(saved)
-  if order.status is :ready and wording.inscription != saved.inscription {
-    fail calls.forbidden("That cake is marked ready. Undo that first to change its inscription.")
-  }
-
+  access.check_new_wording(order, saved, wording)
   db.wordings.put(id, Private(order.customer_id, wording))
 
   // The rules read a wording as its writer.
