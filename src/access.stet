@@ -5,6 +5,7 @@ import time { Date }
 import server/backend { Staff, Tx, User }
 import server/members { Member }
 import server/private_rows { Private }
+import ../share/refusals { already_ordered }
 import ./bakery_details { NoticeDays }
 import ./cake { Cake }
 import ./days { Day, date_of, day_text }
@@ -115,6 +116,20 @@ pub fn Viewer.repeated_ids(self, db: State, cake_id: Str, pickup: Day, name: Str
       and (not @is_baker
         or (db.wordings.get(id) is some(stored) and read_wording(self, stored)?.name == name))
   })
+}
+
+// The page answers this refusal by asking the question.
+pub fn Viewer.check_repeats_were_shown(
+  self,
+  db: State,
+  cake_id: Str,
+  pickup: Day,
+  name: Str,
+  shown_ids: Set<Text>,
+) {
+  if @repeated_ids(db, cake_id, pickup, name).any(id => not shown_ids.has(id)) {
+    fail calls.invalid("That cake was already ordered for that date.").with_code(already_ordered)
+  }
 }
 
 // ## The pickup directions

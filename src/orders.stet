@@ -3,7 +3,6 @@ import calls { Edit, Seen }
 import time { Date }
 import server/backend { Now, Tx, User }
 import server/private_rows { Private }
-import ../share/refusals { already_ordered }
 import ./access { OrderAction }
 import ./booking { OpenDays, Place }
 import ./cake { Cake }
@@ -11,7 +10,7 @@ import ./days { Day, day_text }
 import ./order { Order }
 import ./order_mail
 import ./roles
-import ./room
+import ./room { Move }
 import ./schedule
 import ./shop { Offer }
 import ./shown_order { ListedOrder, ShownOrder }
@@ -56,13 +55,8 @@ export mutation place(
   wording: Wording,
   shown_ids: Set<Text> = Set(),
 ) -> Text {
-  // Nobody gets the same cake twice for one date without saying yes.
-  claim if succeeds {
-    not repeats_unseen(old db, old tx, seen.value, pickup_date, wording.name, shown_ids)
-  }
-
-  // The rules would let this refuse everyone, or save another order than the one that was asked
-  // for.
+  // The rules would let this refuse everyone, order a cake twice with no yes, or save another order
+  // than the one that was asked for.
   claim succeeds
     == ((old db).menu.row(seen.value.id) is some(entry)
       and entry.is_offered
@@ -89,24 +83,31 @@ export mutation place(
     }
   }
 
-  // This comes before any other refusal. If the first order took the last hours, "Choose another
-  // date" would lead to a second cake.
-  (viewer, cake_id, pickup) = (access.writer(tx), seen.value.id, pickup_date.day_number())
-  if viewer.repeated_ids(db, cake_id, pickup, wording.name).any(id => not shown_ids.has(id)) {
-    fail calls.invalid("That cake was already ordered for that date.").with_code(already_ordered)
-  }
-
+  // The question comes before any other refusal. If the first order took the last hours, "Choose
+  // another date" would lead to a second cake.
+  (viewer, pickup) = (access.writer(tx), pickup_date.day_number())
+  viewer.check_repeats_were_shown(db, seen.value.id, pickup, wording.name, shown_ids)
   viewer.check_order_limit(db, tx.now)
+  (order, move) = plan_order(db, tx, seen, pickup)
+
+  id = tx.new_id()
+  if move is some(aside) { move_and_mail(edit db, edit tx, aside) }
+  save_and_mail(edit db, edit tx, id, order, wording)
+  id
+}
+
+// Returns the order to save, and any move that has to come first. Fails if the cake isn't offered
+// as it was seen, or doesn't fit.
+fn plan_order(db: State, tx: Tx, seen: Seen<Offer>, pickup: Day) -> (Order, Move?) {
+  (cake_id, currency) = (seen.value.id, db.bakery.currency)
   cake = access.offered_cake(db, cake_id)
-  currency = db.bakery.currency
   seen.check_unchanged(Offer(cake_id, cake, currency))
 
   open_days = OpenDays(db, tx.now, access.notice_days(db, tx.role))
   Place { baking_day, move } =
     open_days.place_for(db, cake, pickup) else fail calls.invalid(why_not(open_days, pickup))
 
-  id = tx.new_id()
-  (customer_id, taken_by) = viewer.new_order_parties()
+  (customer_id, taken_by) = access.writer(tx).new_order_parties()
   order = Order {
     customer_id,
     taken_by,
@@ -118,15 +119,7 @@ export mutation place(
     baking_day,
   }
 
-  if move is some(aside) {
-    booking.move_aside(edit db, aside)
-    order_mail.queue_correction(edit tx, aside.id, :moved_to(aside.to))
-  }
-
-  booking.put_in(edit db, id, order)
-  db.wordings.insert(id, Private(order.customer_id, wording))
-  order_mail.queue(edit tx, id, :booked)
-  id
+  (order, move)
 }
 
 fn why_not(open_days: OpenDays, pickup: Day) -> Text {
@@ -139,6 +132,17 @@ fn why_not(open_days: OpenDays, pickup: Day) -> Text {
   }
 
   "There isn't enough baking time left for {day_text(pickup)}. Choose another date."
+}
+
+fn move_and_mail(edit db: State, edit tx: Tx, move: Move) {
+  booking.move_aside(edit db, move)
+  order_mail.queue_correction(edit tx, move.id, :moved_to(move.to))
+}
+
+fn save_and_mail(edit db: State, edit tx: Tx, id: Str, order: Order, wording: Wording) {
+  booking.put_in(edit db, id, order)
+  db.wordings.insert(id, Private(order.customer_id, wording))
+  order_mail.queue(edit tx, id, :booked)
 }
 
 // The orders to show with "Order another?"

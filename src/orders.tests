@@ -2,6 +2,7 @@
 import calls { ExportCall }
 import tasks
 import server/scenarios { anonymous, checkpoint, kill, start, wait }
+import ../share/refusals { already_ordered }
 import ./account { joined }
 import ./bakery_details { Bakery, Horizon, NoticeDays }
 import ./cake { Cake }
