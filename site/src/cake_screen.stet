@@ -1,5 +1,5 @@
 // Where a customer chooses a date for a cake, writes its inscription and orders it.
-import calls { Seen }
+import calls { CallError, Seen }
 import editing { Draft }
 import locale
 import router
@@ -37,8 +37,24 @@ view CakeScreen(id: Text, edit pickup: Date? = none) at "/cakes/{id}" in Shell {
   </main>
 }
 
-// What an order is for, and the earlier orders that are shown before it's placed.
-data Request { offer: Seen<Offer>, pickup: Date, repeated: List<ShownOrder> = [] }
+// The cake as it was shown, and the date that was chosen, when Order was pressed.
+data Choice { offer: Seen<Offer>, pickup: Date }
+
+// "Order another?", which waits for an answer. A yes orders this choice, and not a newer one.
+data Question { choice: Choice, repeated: List<ShownOrder> }
+
+// Returns the question that a refusal calls for, or else fails with that refusal.
+fn question_for(refusal: CallError, choice: Choice, name: Str) -> Question {
+  if refusal.code != already_ordered { fail refusal }
+  repeated = await Server.orders.repeated(choice.offer.value.id, choice.pickup, name)
+  if repeated.is_empty() { fail refusal }  // It has just been canceled.
+  Question { choice, repeated }
+}
+
+fn ids_shown_in(answered: Question?) -> Set<Text> {
+  question = answered else return Set()
+  Set.of(question.repeated.map(order => order.id))
+}
 
 view OrderForm(page: CakePage, me: Me?, edit pickup: Date?, on.sign_in) {
   // A baker orders for other people, so her own name isn't filled in.
@@ -47,12 +63,17 @@ view OrderForm(page: CakePage, me: Me?, edit pickup: Date?, on.sign_in) {
       new.name.set(member.name)
     })
 
-  var asking_about: Request? = none
+  var question: Question? = none
   live decision = calls.deciding_on(page.offer)
   live chosen = if @pickup is some(date) and page.pickups.possible.has(date) {
     some(date)
   } else {
     none
+  }
+
+  fn present_choice() -> Choice {
+    pickup_date = @chosen else fail calls.invalid("Choose a pickup date first.")
+    Choice { offer: @decision.seen, pickup: pickup_date }
   }
 
   <form
@@ -61,22 +82,16 @@ view OrderForm(page: CakePage, me: Me?, edit pickup: Date?, on.sign_in) {
     key={page.offer.id}
     on.submit={
       // While the question is open, only its yes can send the form.
-      request = @asking_about.take() else Request {
-        offer: @decision.seen,
-        pickup: @chosen else fail calls.invalid("Choose a pickup date first."),
-      }
-
-      shown_ids = Set.of(request.repeated.map(order => order.id))
+      answered = @question.take()
+      choice = answered?.choice else present_choice()
+      shown_ids = ids_shown_in(answered)
       id = await Server.orders.place(
-        request.offer,
-        request.pickup,
+        choice.offer,
+        choice.pickup,
         form,
         shown_ids: shown_ids,
       ) catch refusal {
-        if refusal.code != already_ordered { fail refusal }
-        repeated = await Server.orders.repeated(page.offer.id, request.pickup, @draft.name.text())
-        if repeated.is_empty() { fail refusal }  // It has just been canceled.
-        @asking_about = Request { ..request, repeated }
+        @question = await question_for(refusal, choice, @draft.name.text())
         return
       }
 
@@ -106,20 +121,22 @@ view OrderForm(page: CakePage, me: Me?, edit pickup: Date?, on.sign_in) {
         </small>
       }
     </div>
-    if @asking_about is some(request) {
-      <OrderAnother request={request} on.decline={@asking_about = none}/>
+    if @question is some(question) {
+      <OrderAnother question={question} on.decline={@question = none}/>
     }
   </form>
 }
 
-view OrderAnother(request: Request, on.decline) {
+// Draw this inside the order's form. Its yes has no handler, but submits that form again, which so
+// sends what was typed.
+view OrderAnother(question: Question, on.decline) {
   <dialog.AlertDialog aria-label="Order another?" class="roomy" on.close={on.decline()}>
     <hgroup>
       <h2>"Order another?"</h2>
-      <p>"This cake is already ordered for {long_date(request.pickup)}."</p>
+      <p>"This cake is already ordered for {long_date(question.choice.pickup)}."</p>
     </hgroup>
     <ul class="tickets">
-      for order in request.repeated {
+      for order in question.repeated {
         <OrderTicket order={order}>
           view details() { <p class="muted">"For "<bdi>{order.wording.name}</bdi></p> }
           view buttons() { <StatusBadge status={order.status}/> }
@@ -128,7 +145,7 @@ view OrderAnother(request: Request, on.decline) {
     </ul>
     <footer>
       <button type="button" autofocus on.click={on.decline()}>"No"</button>
-      <button class="primary">"Yes, order another"</button>
+      <button type="submit" class="primary">"Yes, order another"</button>
     </footer>
   </dialog.AlertDialog>
 }

@@ -193,6 +193,21 @@ test "yes still places the order if the first has been canceled since the questi
   })
 }
 
+test "nothing is asked if the first order is canceled before it can be shown" {
+  play(() => {
+    (_, ann) = (open_bakery(), joined("ann"))
+    first = place_order(ann, lemon, 6)
+    tab = ann.open_tab("/")
+    choose_lemon(tab, "Second")
+    tab.set_network(:late_request(2s), only: "orders/repeated")
+    tab.click(order_button)
+    press(ann, first, :cancel)
+    wait(5s)
+    expect asked_about(tab) is none and order_count(ann) == 1
+    expect tab.texts(css(".form-error")) == ["That cake was already ordered for that date."]
+  })
+}
+
 test "an order that has been picked up is asked about too" {
   play(() => {
     (baker, ann) = (open_bakery(), joined("ann"))
