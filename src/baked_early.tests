@@ -57,9 +57,8 @@ test "a cake that's marked ready once its day has begun at the bakery keeps its 
     expect load(baker, 6) == "3/6"
     expect marks(baker, anns).has(:baked_early) and not marks(baker, bos).has(:baked_early)
 
-    expect baker.send(Server.calendar.preview_own_hours(march(6), 2)) is :stuck(cake)
-      and cake.order == shown(baker, bos)
-      and cake.obstacle is :baked
+    expect baker.send(Server.calendar.preview_own_hours(march(6), 2))
+      == :stuck(:baked(shown(baker, bos)))
     expect set_hours(baker, march(6), 2) fails e and e.message.contains("already baked")
     set_hours(baker, march(6), 3)
     expect load(baker, 6) == "3/3"

@@ -7,7 +7,7 @@ import ./access { Viewer }
 import ./days { Day, DayHours, Week, date_of, day_text }
 import ./order { Order }
 import ./order_mail
-import ./refit { CannotMove, Obstacle, Refitted, dry_run, refit }
+import ./refit { CannotMove, Refitted, dry_run, refit }
 import ./shown_order { ShownOrder }
 import ./state { State }
 
@@ -112,8 +112,9 @@ fn refusal_text(stuck: CannotMove) -> Text {
 
 pub data ShownMove { order: ShownOrder, to: Date }
 
-// `cake_on_its_day` names it as the refusal would, as in "Lemon on Saturday, March 6".
-pub data StuckCake { order: ShownOrder, obstacle: Obstacle, cake_on_its_day: Text }
+// Each obstacle comes with what the dialog's sentence is made from. A preview that changes stops
+// her next save, so a kept cake, whose sentence names no customer, leaves out its wording.
+pub type StuckCake = baked(ShownOrder) | kept(order_id: Text, cake: Text) | no_room(ShownOrder)
 
 pub type Preview = moves(List<ShownMove>) | stuck(StuckCake)
 
@@ -140,15 +141,16 @@ export query preview_own_hours(
 
 // `trial` has the new hours, and its cakes haven't moved yet.
 fn preview(trial: State, viewer: Viewer, today: Day) -> Preview {
-  after = dry_run(trial, today) catch stuck {
-    return :stuck(StuckCake {
-      order: ShownOrder(trial, viewer, stuck.id),
-      obstacle: stuck.obstacle,
-      cake_on_its_day: cake_on_its_day(stuck.order),
-    })
-  }
-
+  after = dry_run(trial, today) catch stuck { return :stuck(show_stuck(trial, stuck, viewer)) }
   show_moves(trial, after, viewer)
+}
+
+fn show_stuck(db: State, stuck: CannotMove, viewer: Viewer) -> StuckCake {
+  match stuck.obstacle {
+    :baked => :baked(ShownOrder(db, viewer, stuck.id))
+    :kept => :kept(stuck.id, cake_on_its_day(stuck.order))
+    :no_room => :no_room(ShownOrder(db, viewer, stuck.id))
+  }
 }
 
 fn show_moves(before: State, after: Refitted, viewer: Viewer) -> Preview {

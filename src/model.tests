@@ -17,7 +17,6 @@ import ./kitchen
 import ./main { play }
 import ./order { Status }
 import ./orders
-import ./refit { Obstacle }
 import ./samples {
   cream, lemon, march, offer_of, open_bakery, ordering, seen_by, shown, usual_week,
 }
@@ -316,9 +315,12 @@ fn Trial.set_hours(edit self, day: Int, hours: DayHours?) {
 
 fn Trial.follow_new_hours(edit self, wanted: Model, preview: Preview, status: Int) {
   jobs = wanted.rebooked() catch stuck {
-    obstacle = [Obstacle.baked, :kept, :no_room][stuck.job.rank()]
-    expect status == 400
-    expect preview is :stuck(cake) and cake.order.id == stuck.job.id and cake.obstacle == obstacle
+    expect status == 400 and match stuck.job.rank() {
+      0 => preview is :stuck(:baked(order)) and order.id == stuck.job.id
+      1 => preview is :stuck(:kept(id, _)) and id == stuck.job.id
+      else => preview is :stuck(:no_room(order)) and order.id == stuck.job.id
+    }
+
     return
   }
 

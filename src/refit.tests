@@ -78,8 +78,7 @@ test "a kept cake gets its hours first, and stops a cut even after ready is undo
     // Once it's baked on its own day, letting it move wouldn't help.
     press(baker, bos, :keep)
     press(baker, bos, :mark_ready)
-    expect baker.send(Server.calendar.preview_own_hours(march(4), 0)) is :stuck(cake)
-      and cake.obstacle is :baked
+    expect baker.send(Server.calendar.preview_own_hours(march(4), 0)) is :stuck(:baked(_))
     expect set_hours(baker, march(4), 0) fails e and e.message.contains("already baked")
   })
 }

@@ -95,22 +95,21 @@ view Consequences(preview: Preview) {
           <span><OrderLink order={move.order}/>" will move to {long_date(move.to)}."</span>
         </p>
       }
-      :stuck(cake) => <p class="alert danger"><WhyStuck cake={cake}/></p>
+      :stuck(stuck) => <p class="alert danger"><WhyStuck stuck={stuck}/></p>
     }
   </div>
 }
 
-view WhyStuck(cake: StuckCake) {
-  match cake.obstacle {
-    :baked => <span>
-      <OrderLink order={cake.order}/>" is already baked, so its hours have to stay."
+view WhyStuck(stuck: StuckCake) {
+  match stuck {
+    :baked(order) => <span>
+      <OrderLink order={order}/>" is already baked, so its hours have to stay."
     </span>
-    :kept => <span>
-      <a href="/orders/{cake.order.id}">{cake.cake_on_its_day}</a>
-      " is kept on that day. Let it move first."
+    :kept(order_id, cake) => <span>
+      <a href="/orders/{order_id}">{cake}</a>" is kept on that day. Let it move first."
     </span>
-    :no_room => <span>
-      <OrderLink order={cake.order}/>" has no other day with room that keeps it fresh."
+    :no_room(order) => <span>
+      <OrderLink order={order}/>" has no other day with room that keeps it fresh."
     </span>
   }
 }

@@ -1,12 +1,15 @@
 // The baker's month, and entering her hours.
+import calls { Edit }
 import test_tabs { BrowserTab, css }
 import server/scenarios { wait }
 import ../account { joined, signed_in }
 import ../main { play }
+import ../orders
 import ../samples {
   FullSaturday, baking_days, cream, full_saturday, lemon, march, open_bakery, place_order, press,
-  set_hours,
+  set_hours, shown,
 }
+import ../wording { Wording }
 
 with scenarios, test_tabs
 
@@ -67,7 +70,7 @@ test "before she cuts a day, the baker sees which cake would move, or can't" {
 
 test "the preview and the save both say that a cake is kept, and the preview leads to it" {
   play(() => {
-    FullSaturday { baker, bos, .. } = full_saturday()
+    FullSaturday { baker, bo, bos, .. } = full_saturday()
     press(baker, bos, :keep)
     set_hours(baker, march(6), 3)
     tab = baker.open_tab("/calendar")
@@ -75,6 +78,11 @@ test "the preview and the save both say that a cake is kept, and the preview lea
     tab.type("Hours on this day", "0")
     refusal = "Lemon on Saturday, March 6 is kept on that day. Let it move first."
     expect tab.texts(css(".consequences p")) == [refusal]
+
+    // New words make no difference to that, so they don't stop her save with another message.
+    was = shown(bo, bos).wording
+    _ = bo.send(Server.orders.reword(bos, Edit.of(was, Wording { ..was, note: "No nuts" })))
+    wait(20s)
     tab.click("Save")
     expect tab.texts(css("dialog"))[0].split_text(refusal).list().size == 3
     expect first_week(tab) == "Off, Off, 0/2 h, 0/3 h, 3/4 h, 3/3 h, Off"
