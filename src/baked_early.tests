@@ -1,8 +1,7 @@
 // Most scenes start with Saturday the 6th full of Ann's Lemon and Bo's.
-import calls { Edit }
 import tasks
 import time
-import server/scenarios { TestClient, checkpoint, kill, start, wait }
+import server/scenarios { checkpoint, kill, start, wait }
 import ./account { joined }
 import ./cake { Cake }
 import ./calendar

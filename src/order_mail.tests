@@ -1,9 +1,7 @@
 import calls { Edit }
 import random
 import test_tabs { css }
-import server/scenarios {
-  Checkpoint, OutgoingCall, PeerResponse, TestClient, checkpoint, kill, set_peer, start, wait,
-}
+import server/scenarios { PeerResponse, TestClient, checkpoint, kill, set_peer, start, wait }
 import ./account { joined }
 import ./calendar
 import ./days { Week }

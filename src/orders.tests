@@ -4,7 +4,7 @@ import tasks
 import server/scenarios { anonymous, checkpoint, kill, start, wait }
 import ../share/refusals { already_ordered }
 import ./account { joined }
-import ./bakery_details { Bakery, Horizon, NoticeDays }
+import ./bakery_details { Horizon, NoticeDays }
 import ./cake { Cake }
 import ./main { play }
 import ./people { invited }

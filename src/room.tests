@@ -2,7 +2,7 @@
 import calls { Edit }
 import tasks
 import time { Date }
-import server/scenarios { Checkpoint, TestClient, anonymous, checkpoint, kill, start, wait }
+import server/scenarios { TestClient, anonymous, checkpoint, kill, start, wait }
 import ./access { Mark }
 import ./account { joined }
 import ./days { Week }

@@ -1,10 +1,7 @@
 // Undoing "ready" for a cake that was baked early, once its baking day has passed.
-import calls { Edit }
 import test_tabs { css }
 import server/scenarios { TestClient, checkpoint, kill, start, wait }
 import ../account { joined }
-import ../bakery
-import ../bakery_details { Bakery }
 import ../days { Week }
 import ../main { play }
 import ../samples {

@@ -3,8 +3,6 @@ import calls { Edit }
 import test_tabs { css }
 import server/scenarios { TestClient, wait }
 import ../account { joined }
-import ../bakery
-import ../bakery_details { Bakery }
 import ../main { play }
 import ../orders
 import ../samples {

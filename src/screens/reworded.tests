@@ -2,8 +2,6 @@
 import calls { Edit }
 import test_tabs { css }
 import server/scenarios { TestClient, checkpoint, kill, start, wait }
-import ../bakery
-import ../bakery_details { Bakery }
 import ../main { play }
 import ../orders
 import ../samples { change_settings, press, with_anns_order }
